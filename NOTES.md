@@ -1,0 +1,36 @@
+# Notes
+
+## Open questions
+The brief leaves these open. Each says what the app does until the owner decides otherwise.
+
+- **What if a pledge reaches a level that's already full?** It stays there, as an extra place. It doesn't spill down to fill a lower one, since the brief says "the highest level its amount reaches".
+- **What if a pledge is below the lowest level?** Its money counts toward the goal, and it fills no place. A prospect who is hoped for that little counts at no level. The pyramid says how many there are of each.
+- **Who may see what someone pledged?** The whole board. Only the notes on a prospect are kept from it.
+- **Does each campaign have a chair of its own?** No. A server is for one board, and a chair is in charge of all of its campaigns.
+
+## Rules that always hold
+
+### Who may see and do what
+- A visitor sees nothing but the sign-in form. Nobody joins without an invitation from a chair.
+- A board member sees every campaign, prospect, asker and answer. They add prospects, and take on those that nobody is asking.
+- Only a chair starts, plans, closes or reopens a campaign, invites or disables people, sees their email addresses, or downloads the list.
+- Only a prospect's asker or a chair reads or writes the notes on them.
+
+### Asking
+- A prospect has one asker at a time.
+- Nobody but a chair takes a prospect away from their asker, or gives one to someone else.
+- Only a prospect's asker or a chair records, corrects or takes back the answer.
+- A prospect who has answered keeps their asker, and can't be removed.
+- Nobody is on a campaign's list twice.
+- Every change of asker or answer goes in the history, under the name of whoever made it. The history is never rewritten.
+- A closed campaign's plan, names and answers don't change.
+
+### Counting
+- Each pledge fills one place, at the highest level that its amount reaches, whatever was hoped for.
+- A prospect who hasn't answered counts once, at the highest level that the hoped-for amount reaches.
+- A prospect who has pledged or declined no longer counts as a prospect. So one who gives less than hoped fills a lower level, and reopens the gap above.
+- The names that a level still needs are its open places times its prospects per gift, less its prospects, and never fewer than none.
+- No two levels of a campaign have the same amount.
+
+## Other rules that a user would notice
+- Amounts are whole US dollars.
