@@ -1,16 +1,25 @@
 // Signing in, and a user's own account. Nobody joins by themselves: a chair invites them.
+import calls { Edit }
 import server/backend { Password, Session, User }
 import ./roles
 import ./state { database, State }
 
 pub type Name = state.Name
 
-pub data Me { id: Text, name: Text, is_chair: Bool }
+pub data Me { id: Text, name: Name, is_chair: Bool }
 
-pub fn name_of(db: State, user_id: Str) -> Text { db.names.get(user_id) else "" }
+pub fn name_of(db: State, user_id: Str) -> Name {
+  db.names.get(user_id) else panic("every account is given a name")
+}
 
 export query me(user: User, db: State) -> Me {
   Me { id: user.id, name: name_of(db, user.id), is_chair: roles.with_rank(user.role) is :chair }
+}
+
+export mutation rename(user: User, edit db: State, change: Edit<Name>) -> Name {
+  name = change.over(name_of(db, user.id))
+  db.names.put(user.id, name)
+  name
 }
 
 export mutation sign_in(edit session: Session, email: Text, password: Password) by anyone {

@@ -1,5 +1,5 @@
 // Scenes get their users from `as_chair`, and from `invited` in people.tests.
-import test_tabs { BrowserTab, open_tab }
+import test_tabs { BrowserTab, css, open_tab }
 import server/scenarios {
   Checkpoint, TestClient, anonymous, as_user, becomes_true, checkpoint, last_as_reply,
 }
@@ -42,5 +42,17 @@ test "signing in takes the right password, which its owner can change" with scen
     tab.type("New password", "another-password")
     tab.click("Change password")
     expect tab.is_visible("Your password has been changed.")
+  })
+}
+
+test "the first chair gives their real name, and signs out" with scenarios, test_tabs {
+  play(() => {
+    tab = as_chair().open_tab("/account")
+    tab.type("What the board calls you", "Ruth Okafor")
+    tab.click("Change name")
+    expect tab.has_text(css(".shell > header"), "Ruth Okafor")
+    tab.click("Menu")
+    tab.click("Sign out")
+    expect tab.is_visible("Sign in")
   })
 }

@@ -1,26 +1,46 @@
 // A user's own account.
-import ../../src/account
-import ./layout { Field, Layout }
+import editing { Draft }
+import widgets/toasts
+import ../../src/account { Me }
+import ./frame { BoardLayout }
+import ./layout { Field }
 
-view AccountScreen() at "/account" in Layout {
+view AccountScreen() at "/account" in BoardLayout {
   live me = await Server.account.me()
-  var is_changed = false
 
   <title>"Your account"</title>
-  <nav class="row">
-    <a href="/">"Back"</a>
-    if @me.is_chair { <a href="/people">"People"</a> }
-  </nav>
   <h1>"Your account"</h1>
+  <div class="columns"><NameForm me={@me}/> <PasswordForm/></div>
+}
+
+view NameForm(me: Me) {
+  var draft = Draft.of(me.name)
+
+  <form
+    class="card"
+    edits={edit @draft}
+    key={me.id}
+    on.submit={
+      await Server.account.rename(form)
+      toasts.show("Your name has been changed.", kind: :success)
+    }
+  >
+    <h2>"Name"</h2>
+    <Field label="What the board calls you" value={edit @draft} required autocomplete="name"/>
+    <footer><button>"Change name"</button></footer>
+  </form>
+}
+
+view PasswordForm() {
   <form
     class="card"
     on.submit={
-      @is_changed = false
       await Server.account.change_password(form)
       form.reset()
-      @is_changed = true
+      toasts.show("Your password has been changed.", kind: :success)
     }
   >
+    <h2>"Password"</h2>
     <Field
       label="Current password"
       name="old_password"
@@ -35,9 +55,6 @@ view AccountScreen() at "/account" in Layout {
       required
       autocomplete="new-password"
     />
-    <button class="primary">"Change password"</button>
-    <p role="status">
-      if @is_changed { "Your password has been changed." }
-    </p>
+    <footer><button>"Change password"</button></footer>
   </form>
 }

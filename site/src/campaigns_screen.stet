@@ -1,14 +1,14 @@
 // The first screen, which lists the board's campaigns.
 import ../../share/money { dollars }
 import ../../src/campaigns
-import ./layout { Field, Layout }
+import ./frame { BoardLayout }
+import ./layout { Field }
 
-view CampaignsScreen() at "/" in Layout {
+view CampaignsScreen() at "/" in BoardLayout {
   live overviews = await Server.campaigns.list()
 
   <header>
     <h1>"Campaigns"</h1>
-    <button on.click={Server.sign_out("/")}>"Sign out"</button>
   </header>
   <ul class="list">
     for campaign in @overviews { <li>"{campaign.name}: {dollars(campaign.goal)}"</li> }

@@ -5,9 +5,10 @@ import widgets/menus
 import widgets/toasts
 import ../../src/people { Person, Standing }
 import ../../src/roles { Role }
-import ./layout { Field, Layout }
+import ./frame { BoardLayout }
+import ./layout { Field }
 
-view PeopleScreen() at "/people" in Layout {
+view PeopleScreen() at "/people" in BoardLayout {
   live everyone = await Server.people.list()
   live columns = [
     data_table.column("name", "Name"),

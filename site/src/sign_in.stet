@@ -1,6 +1,19 @@
 // Signing in, which loads the page afresh at the same address.
 import ../../src/account
-import ./layout { Field }
+import ./layout { Field, Logo }
+
+pub view Welcome() {
+  <main class="welcome">
+    <div class="stack">
+      <Logo/>
+      <h1>"Enough Names for the Goal"</h1>
+      <p class="muted">
+        "Set your prospects against the gifts you need at each size, and see where the campaign will run out of people to ask."
+      </p>
+    </div>
+    <SignInForm/>
+  </main>
+}
 
 pub view SignInForm() {
   <form class="card sign-in" on.submit={await Server.account.sign_in(form)}>
