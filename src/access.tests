@@ -37,7 +37,10 @@ fn set_up_users(name: Str) -> Customer {
   Customer {
     people: [member],
     staff: [chair],
-    staff_only: ["/_calls/people/*", "/_calls/campaigns/start"],
+    staff_only: [
+      "/_calls/people/*", "/_calls/campaigns/start", "/_calls/campaigns/plan",
+      "/_calls/campaigns/replan",
+    ],
     refused: [(leaver, all_but_signing_in)],
   }
 }

@@ -1,7 +1,7 @@
 // Signing in, and a user's own account. Nobody joins by themselves: a chair invites them.
 import calls { Edit }
 import server/backend { Password, Session, User }
-import ./roles
+import ./access
 import ./state { database, State }
 
 pub type Name = state.Name
@@ -13,7 +13,7 @@ pub fn name_of(db: State, user_id: Str) -> Name {
 }
 
 export query me(user: User, db: State) -> Me {
-  Me { id: user.id, name: name_of(db, user.id), is_chair: roles.with_rank(user.role) is :chair }
+  Me { id: user.id, name: name_of(db, user.id), is_chair: access.is_chair(user) }
 }
 
 export mutation rename(user: User, edit db: State, change: Edit<Name>) -> Name {

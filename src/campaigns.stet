@@ -1,21 +1,81 @@
-// Starting campaigns, and listing them.
+// Starting a campaign, planning it, and seeing how it stands.
+import calls { Edit }
+import time
 import server/backend { Staff, Tx, User }
-import ../share/money { Amount }
+import ../share/gift_table { GiftTable, Level, max_levels }
+import ../share/money { Amount, dollars }
+import ./access
 import ./state { Campaign, State }
 
 pub type Name = state.Name
 
-pub data Overview { key id: Text, name: Text, goal: Amount }
+pub data Overview { key id: Text, name: Name, goal: Amount, ends_on: time.Date?, levels: GiftTable }
 
-// The newest comes first.
-export query list(_: User, db: State) -> List<Overview> {
-  db.campaigns.all()
-    .reversed()
-    .map(row => Overview { id: row.key(), name: row.value().name, goal: row.value().goal })
+// What the chair's form edits. Its levels may be in any order.
+pub data Plan { name: Name, goal: Amount, ends_on: time.Date?, levels: List<Level> }
+
+fn Overview.new(id: Str, campaign: Campaign) -> Overview {
+  Campaign { name, goal, ends_on, levels } = campaign
+  Overview { id, name, goal, ends_on, levels }
 }
 
-export mutation start(_: Staff, edit db: State, edit tx: Tx, name: Name, goal: Amount) -> Text {
+fn Plan.new(campaign: Campaign) -> Plan {
+  Campaign { name, goal, ends_on, levels, .. } = campaign
+  Plan { name, goal, ends_on, levels }
+}
+
+export query list(user: User, db: State) -> List<Overview> {
+  access.campaigns(db, user).map(((id, campaign)) => Overview(id, campaign))
+}
+
+export query overview(user: User, db: State, id: Text) -> Overview {
+  Overview(id, access.campaign(db, user, id))
+}
+
+export query plan(chair: Staff, db: State, id: Text) -> Plan {
+  Plan(access.campaign(db, User.of_staff(chair), id))
+}
+
+// A new campaign has a suggested gift table, so it's never without one.
+export mutation start(
+  _: Staff,
+  edit db: State,
+  edit tx: Tx,
+  name: Name,
+  goal: Amount,
+  ends_on: time.Date?,
+) -> Text {
   id = tx.new_id()
-  db.campaigns.insert(id, Campaign { name, goal })
+  db.campaigns.insert(id, Campaign { name, goal, ends_on, levels: gift_table.suggested(goal) })
   id
+}
+
+// No prospect or pledge is tied to a level, so they all find their places in the new table.
+export mutation replan(chair: Staff, edit db: State, id: Text, change: Edit<Plan>) -> Plan {
+  saved = access.campaign_to_plan(db, chair, id)
+  Plan { name, goal, ends_on, levels } = change.over(Plan(saved))
+  campaign = Campaign { name, goal, ends_on, levels: as_table(levels) }
+  db.campaigns.put(id, campaign)
+  Plan(campaign)
+}
+
+fn as_table(levels: [Level]) -> GiftTable {
+  if not 1 <= levels.size <= max_levels {
+    fail calls.invalid("A gift table has from 1 to {max_levels} levels.")
+  }
+
+  for i, level in levels {
+    if levels[..i].any(earlier => earlier.amount == level.amount) {
+      fail calls.invalid(
+        "There's already a level at {dollars(level.amount)}.",
+        field: "levels[{i}].amount",
+      )
+    }
+
+    if levels[..i].any(earlier => earlier.id == level.id) {
+      fail calls.invalid("Two levels were sent as the same row. Reload the page, and try again.")
+    }
+  }
+
+  levels.sorted_by(level => -level.amount)
 }

@@ -1,8 +1,10 @@
 // What the server saves, and the rules that it follows. Rows are held in memory, and each change is
 // synced to a log on disk before the reply is sent.
+import time
 import server/members
 import server/saved_state
 import server/store
+import ../share/gift_table { GiftTable }
 import ../share/money { Amount }
 import ./roles { Role }
 
@@ -10,7 +12,7 @@ import ./roles { Role }
 pub type Name = Text
   where not it.is_blank() and it.char_count() <= 100, "Enter a name of up to 100 characters."
 
-pub data Campaign { name: Name, goal: Amount }
+pub data Campaign { name: Name, goal: Amount, ends_on: time.Date?, levels: GiftTable }
 
 pub type State {
   // By user id. Show these to others, and not email addresses.

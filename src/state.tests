@@ -17,7 +17,13 @@ test "only a chair can set someone else's name" {
 }
 
 test "only a chair changes a campaign" {
-  roof = Campaign { name: "New roof", goal: 100_000 }
+  roof = Campaign {
+    name: "New roof",
+    goal: 100_000,
+    ends_on: none,
+    levels: gift_table.roof_levels(),
+  }
+
   expect not is_allowed("ann", current => current.campaigns.put("roof", roof))
   expect is_allowed("bo", Role.chair.rank, current => current.campaigns.put("roof", roof))
 }
