@@ -9,6 +9,12 @@ pub type Odds = Int where 1 <= it <= 100, "Enter a whole number from 1 to 100."
 // `id` only tells the rows of the chair's form apart.
 pub data Level { key id: Int, amount: Amount, gifts: GiftCount, prospects_per_gift: Odds = 3 }
 
+// What the level brings in if every place is filled at just its amount.
+pub fn Level.total(self) -> Int { @amount * @gifts }
+
+// How many prospects it takes to fill the level from empty.
+pub fn Level.names(self) -> Int { @gifts * @prospects_per_gift }
+
 // The largest gift comes first, and no two levels have the same amount.
 pub type GiftTable = List<Level> where 1 <= it.size <= max_levels and is_descending(it)
 
@@ -32,8 +38,7 @@ pub fn level_reached(levels: GiftTable, amount: Int) -> Size? {
   levels.find_where(level => level.amount <= amount)
 }
 
-// What the levels bring in if every place is filled at just its amount.
-pub fn planned_total(levels: [Level]) -> Int { levels.sum(level => level.amount * level.gifts) }
+pub fn planned_total(levels: [Level]) -> Int { levels.sum(level => level.total()) }
 
 // The sizes that people are used to seeing on a gift table.
 const round_amounts: List<Amount> = [

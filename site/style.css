@@ -25,6 +25,9 @@ h2 { font-size: 1.3rem }
 /* Fields that sit side by side where there's room. */
 .fields { display: grid; grid-template-columns: repeat(auto-fit, minmax(11rem, 1fr)); gap: 1rem; align-items: start }
 
+.refusal { padding: 4rem 1.5rem; place-items: center; text-align: center }
+.refusal .logo { width: 4rem }
+
 .welcome { display: flex; flex-wrap: wrap; gap: 2rem 5rem; align-items: center; place-content: center; min-height: 100dvh; padding: 1.5rem }
 .welcome > .stack { max-width: 26rem }
 .welcome .logo { width: 7rem }

@@ -2,10 +2,11 @@
 // import that file here.
 import calls { CallError }
 import site
-import ./layout { Brand, Layout }
+import ./layout { Layout, Logo }
 import ./account_screen
 import ./campaigns_screen
 import ./people_screen
+import ./plan_screen
 import ./reset_screens
 import ./sign_in { Welcome }
 
@@ -19,10 +20,10 @@ view ErrorPage(error: CallError) at else in Layout {
   if error.kind is :signed_out and not Server.session_ended {
     <Welcome/>
   } else {
-    <main class="flow narrow">
-      <Brand/>
+    <div class="stack refusal">
+      <Logo/>
       <h1>{error.message}</h1>
       <a href="/">"Go to the campaigns"</a>
-    </main>
+    </div>
   }
 }

@@ -1,26 +1,63 @@
 // The first screen, which lists the board's campaigns.
+import icons { Icon }
+import router
+import widgets/dialog
 import ../../share/money { dollars }
-import ../../src/campaigns
+import ../../src/account
+import ../../src/campaigns { Overview }
 import ./frame { BoardLayout }
-import ./layout { Field }
+import ./layout { Field, MoneyField }
 
 view CampaignsScreen() at "/" in BoardLayout {
+  live me = await Server.account.me()
   live overviews = await Server.campaigns.list()
+  var is_starting = false
 
+  <title>"Campaigns"</title>
   <header>
     <h1>"Campaigns"</h1>
-  </header>
-  <ul class="list">
-    for campaign in @overviews { <li>"{campaign.name}: {dollars(campaign.goal)}"</li> }
-  </ul>
-  <form
-    on.submit={
-      _ = await Server.campaigns.start(form)
-      form.reset()
+    if @me.is_chair {
+      <button class="primary" on.click={@is_starting = true}>
+        <Icon name={icons.plus}/> "Start a campaign"
+      </button>
     }
-  >
-    <Field label="Campaign name" name="name" required/>
-    <Field label="Goal" name="goal" inputmode="numeric" required/>
-    <button class="primary">"Start"</button>
-  </form>
+  </header>
+  if @overviews.is_empty() {
+    <p class="empty">
+      if @me.is_chair {
+        "Start a campaign by naming its goal, and you'll get a gift table to work from."
+      } else {
+        "Your chair hasn't started a campaign yet."
+      }
+    </p>
+  }
+  for campaign in @overviews { <CampaignCard campaign={campaign}/> }
+  if @is_starting { <StartDialog on.close={@is_starting = false}/> }
+}
+
+view CampaignCard(campaign: Overview) {
+  <div class="card"><h2>{campaign.name}</h2> <p>{dollars(campaign.goal)}</p></div>
+}
+
+view StartDialog(on.close) {
+  <dialog.Dialog aria-label="New campaign" on.close={on.close()}>
+    <form
+      on.submit={
+        id = await Server.campaigns.start(form)
+        router.push("/campaigns/{id}/plan")
+      }
+    >
+      <h2>"New campaign"</h2>
+      <Field label="Campaign name" name="name" required autocomplete="off"/>
+      <div class="fields">
+        <MoneyField label="Goal" name="goal"/>
+        <Field label="Ends on (optional)" name="ends_on" type="date"/>
+      </div>
+      <p class="muted">"We'll suggest a gift table for that goal, which you can change next."</p>
+      <footer>
+        <button type="button" on.click={on.close()}>"Cancel"</button>
+        <button class="primary">"Start"</button>
+      </footer>
+    </form>
+  </dialog.Dialog>
 }

@@ -1,5 +1,7 @@
 // The bar along the top, for the screens that need an account.
 import avatar { Avatar }
+import icons { Icon }
+import router
 import widgets/menus
 import ../../src/account { Me }
 import ./layout { Brand, Layout }
@@ -10,7 +12,28 @@ pub view BoardLayout(children: view()) in Layout {
   <Frame me={@me}>children()</Frame>
 }
 
-pub view Frame(me: Me, navigation: view(), children: view()) {
+pub view CampaignLayout(
+  campaign_id: Text,
+  children: view(),
+) at "/campaigns/{campaign_id}" in Layout {
+  live me = await Server.account.me()
+  live section = router.segments().get(2) else ""
+
+  <Frame me={@me}>
+    view navigation() {
+      <nav aria-label="Campaign">
+        if @me.is_chair {
+          <a href="/campaigns/{campaign_id}/plan" aria-current={if @section == "plan" { "page" }}>
+            <Icon name={icons.sliders_horizontal}/> "Plan"
+          </a>
+        }
+      </nav>
+    }
+    children()
+  </Frame>
+}
+
+view Frame(me: Me, navigation: view(), children: view()) {
   // Shows what the rest of the board has done meanwhile.
   task live { await Server.follow_changes() }
 

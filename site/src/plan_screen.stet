@@ -1,0 +1,143 @@
+// Where a chair sets the goal, and the gifts that are needed at each size.
+import editing { Draft }
+import icons { Icon }
+import widgets/toasts
+import ../../share/gift_table { Level, max_levels }
+import ../../share/money { dollars }
+import ../../src/campaigns { Plan }
+import ./frame { CampaignLayout }
+import ./layout { Field, MoneyField, MoneyInput }
+
+view PlanScreen(campaign_id: Text) at "/campaigns/{campaign_id}/plan" in CampaignLayout {
+  live plan = await Server.campaigns.plan(campaign_id)
+
+  <title>"Plan"</title>
+  <header>
+    <hgroup>
+      <h1>"Plan"</h1>
+      <p>"How many gifts you need at each size, and how many prospects it takes to get one."</p>
+    </hgroup>
+  </header>
+  <PlanForm campaign_id={campaign_id} plan={@plan}/>
+}
+
+view PlanForm(campaign_id: Text, plan: Plan) {
+  var draft = Draft.of(plan)
+  live finished_levels = @draft.levels.filter_map(level => level.value())
+
+  fn suggest() {
+    goal = @draft.goal.value() else return
+    @draft.levels.set(gift_table.suggested(goal)
+      .map(level => Level { ..level, id: new_level_id() }))
+  }
+
+  <form
+    edits={edit @draft}
+    key={campaign_id}
+    on.submit={
+      await Server.campaigns.replan(campaign_id, form)
+      toasts.show("The plan is saved.", kind: :success)
+    }
+  >
+    <div class="fields">
+      <Field label="Campaign name" value={edit @draft.name} required/>
+      <MoneyField label="Goal" value={edit @draft.goal}/>
+      <Field label="Ends on (optional)" type="date" value={edit @draft.ends_on}/>
+    </div>
+    <div class="card levels">
+      <div class="level headings" aria-hidden="true">
+        <span>"Gift of at least"</span>
+        <span>"Gifts needed"</span>
+        <span>"Prospects per gift"</span>
+        <span class="figure">"Names"</span>
+        <span class="figure">"Raises"</span>
+      </div>
+      for i, _level in @draft.levels {
+        <LevelRow
+          number={i + 1}
+          level={edit @draft.levels[i]}
+          is_only={@draft.levels.size == 1}
+          on.remove={_ = @draft.levels.remove(i)}
+        />
+      }
+      <div class="row">
+        <button
+          type="button"
+          disabled={@draft.levels.size >= max_levels}
+          on.click={@draft.levels.add().id.set(new_level_id())}
+        >
+          <Icon name={icons.plus}/> "Add a level"
+        </button>
+        <button
+          type="button"
+          class="ghost"
+          disabled={@draft.goal.value() is none}
+          on.click={suggest()}
+        >
+          "Suggest levels for this goal"
+        </button>
+      </div>
+    </div>
+    if @draft.goal.value() is some(goal) { <Verdict levels={@finished_levels} goal={goal}/> }
+    <footer><button class="primary">"Save the plan"</button></footer>
+  </form>
+}
+
+fn new_level_id() -> Int { Random.below(1 << 50) }
+
+view LevelRow(number: Int, edit level: Draft<Level>, is_only: Bool, on.remove) {
+  <div class="level">
+    <div>
+      <MoneyInput aria-label="Level {number}: gift of at least" value={edit @level.amount}/>
+    </div>
+    <div>
+      <input
+        aria-label="Level {number}: gifts needed"
+        inputmode="numeric"
+        required
+        value={edit @level.gifts}
+      />
+    </div>
+    <div>
+      <input
+        aria-label="Level {number}: prospects per gift"
+        inputmode="numeric"
+        required
+        value={edit @level.prospects_per_gift}
+      />
+    </div>
+    <span class="figure names">{@level.value().map(it => it.names().with_commas()) else ""}</span>
+    <span class="figure raises">{@level.value().map(it => dollars(it.total())) else ""}</span>
+    <button
+      type="button"
+      class="ghost icon"
+      aria-label="Remove level {number}"
+      disabled={is_only}
+      on.click={on.remove()}
+    >
+      <Icon name={icons.x}/>
+    </button>
+  </div>
+}
+
+view Verdict(levels: List<Level>, goal: Int) {
+  live total = gift_table.planned_total(levels)
+  live gifts = levels.sum(level => level.gifts).with_noun("gift", "gifts")
+  live names = levels.sum(level => level.names()).with_noun("name", "names")
+
+  <p
+    class="alert verdict"
+    class.warning={@total < goal}
+    class.success={@total >= goal}
+    role="status"
+  >
+    "{@gifts} from {@names} would raise {dollars(@total)}, "
+    if @total < goal {
+      "which is {dollars(goal - @total)} short of the goal."
+    } else if @total > goal {
+      "which is {dollars(@total - goal)} over the goal."
+    } else {
+      "which is just the goal."
+    }
+  </p>
+}

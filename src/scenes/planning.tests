@@ -1,0 +1,74 @@
+// A chair starts a campaign and plans it, through the page.
+import test_tabs { css }
+import server/scenarios
+import /src/account { as_chair }
+import /src/campaigns { start_roof }
+import /src/main { play }
+import /src/people { invited }
+
+with scenarios
+
+test "a new campaign comes with a suggested table, which can follow a new goal" with test_tabs {
+  play(() => {
+    tab = as_chair().open_tab("/")
+    tab.click("Start a campaign")
+    tab.type("Campaign name", "New roof")
+    tab.type("Goal", "500,000")
+    tab.click("Start")
+    expect tab.texts(css(".raises"))
+      == ["$100,000", "$100,000", "$75,000", "$80,000", "$75,000", "$70,000"]
+    expect tab.texts(css(".names")) == ["5", "8", "12", "24", "45", "84"]
+    expect tab.is_visible("57 gifts from 178 names would raise $500,000, which is just the goal.")
+
+    tab.type("Goal", "1000000")
+    expect tab.has_text(css(".verdict"), "$500,000 short of the goal")
+    tab.click("Suggest levels for this goal")
+    expect tab.is_visible("52 gifts from 163 names would raise $1,000,000, which is just the goal.")
+  })
+}
+
+test "a chair changes the levels, and is told of one that's there twice" with test_tabs {
+  play(() => {
+    chair = as_chair()
+    roof = start_roof(chair)
+    tab = chair.open_tab("/campaigns/{roof}/plan")
+    tab.click("Remove level 3")
+    tab.click("Add a level")
+    tab.type("Level 3: gift of at least", "10000")
+    tab.type("Level 3: gifts needed", "2")
+    tab.click("Save the plan")
+    expect tab.is_visible("There's already a level at $10,000.")
+
+    tab.type("Level 3: gift of at least", "25000")
+    expect tab.has_text(css(".verdict"), "$130,000, which is $30,000 over the goal")
+    tab.click("Save the plan")
+    saved = chair.send(Server.campaigns.plan(roof)).levels
+    expect saved.map(level => "{level.gifts} x {level.amount}")
+      == ["1 x 50000", "2 x 25000", "3 x 10000"]
+  })
+}
+
+test "one chair's save doesn't undo another's" with test_tabs {
+  play(() => {
+    (chair, co_chair) = (as_chair(), invited("Ann", :chair))
+    roof = start_roof(chair)
+    (first, second) =
+      (chair.open_tab("/campaigns/{roof}/plan"), co_chair.open_tab("/campaigns/{roof}/plan"))
+    first.type("Goal", "120000")
+    second.type("Goal", "90000")
+    first.click("Save the plan")
+    second.click("Save the plan")
+    expect second.has_text(css("main"), "while you were editing")
+    expect chair.send(Server.campaigns.plan(roof)).goal == 120_000
+  })
+}
+
+test "a board member isn't offered the chair's screens" with test_tabs {
+  play(() => {
+    tab = invited("Ann").open_tab("/")
+    expect tab.is_visible("Your chair hasn't started a campaign yet.")
+    expect not tab.is_visible("Start a campaign")
+    tab.visit("/campaigns/{start_roof(as_chair())}/plan")
+    expect tab.texts(css("h1")) == ["You don't have permission to do that."]
+  })
+}
