@@ -1,23 +1,67 @@
-// What the server saves, and the rules that it follows. Rows are held in memory, and each change is
-// synced to a log on disk before the reply is sent.
+// What the server saves, and the rules that every change has to follow. Rows are held in memory,
+// and each change is synced to a log on disk before the reply is sent.
 import time
+import unicode
 import server/members
 import server/saved_state
 import server/store
 import ../share/gift_table { GiftTable }
 import ../share/money { Amount }
+import ../share/stage { Stage }
 import ./roles { Role }
+import ./rules { Actor }
 
 // A form shows the message that follows each `where`.
 pub type Name = Text
   where not it.is_blank() and it.char_count() <= 100, "Enter a name of up to 100 characters."
 
+pub type Connection = Text where it.char_count() <= 300, "Keep this to 300 characters."
+
 pub data Campaign { name: Name, goal: Amount, ends_on: time.Date?, levels: GiftTable }
+
+// The part of a prospect that a form edits.
+pub data Details {
+  name: Name,
+  hoped: Amount,
+  connection: Connection = "",
+  due_on: time.Date? = none,
+}
+
+// A prospect has no level of its own. That's worked out from its amounts whenever it's needed.
+pub data Prospect {
+  campaign_id: Text,
+  added_by: Text,
+  details: Details,
+  asker_id: Text? = none,
+  stage: Stage = :to_ask,
+}
+
+pub data ProspectIndexes {
+  campaign: store.Index<Text>,
+  asker: store.Index<Text>,
+  name: store.Index<(Text, Text)>,
+}
+
+pub ProspectIndexes is store.Indexes<Text, Prospect> {
+  fn add_keys(edit self, _id: Text, prospect: Prospect) {
+    @campaign.add(prospect.campaign_id)
+    if prospect.asker_id is some(asker_id) { @asker.add(asker_id) }
+
+    // Someone who was listed twice could be asked by two people.
+    @name.add_unique((prospect.campaign_id, name_key(prospect.details.name)))
+  }
+}
+
+// Names are the same if they differ only in capitals or spacing.
+pub fn name_key(name: Str) -> Text {
+  unicode.name_key(name).replace("\u{a0}", " ").words().list().join(" ")
+}
 
 pub type State {
   // By user id. Show these to others, and not email addresses.
   pub names: store.Table<Text, Name> = store.Table(),
-  pub campaigns: store.Table<Text, Campaign> = store.Table(),  // by id
+  pub campaigns: store.Table<Text, Campaign> = store.Table(),
+  pub prospects: store.Table<Text, Prospect, store.InMemory, ProspectIndexes> = store.Table(),
 }
 
 pub State is store.Tables
@@ -39,22 +83,51 @@ pub State is saved_state.Stored {
   keeps_jobs = true
   staff_role = Role.chair.rank  // The lowest rank for an export that takes `Staff`.
 
-  // This runs after every change, whichever mutation, job or sign-up made it. If a rule is broken,
-  // nothing is saved. To add a rule, copy one of these, and test it in state.tests.
+  // These run after every change, and are proved for every mutation, including any that's added
+  // later.
   fn rules(before: State, after: State, edit tx: saved_state.Tx) {
-    // A new table won't compile until it's listed here. Give it a rule, or write `name: _`.
-    State { names, campaigns } = after
+    State { names, campaigns, prospects } = after
+    actor = Actor { id: tx.user_id, is_chair: tx.role >= Role.chair.rank }
 
-    only_own_name = names.all_changes(before.names, (member_id, _, _) => member_id == tx.user_id)
-    tx.guard_rule(
-      "only a chair can set someone else's name",
-      only_own_name or tx.role >= Role.chair.rank,
-    )
+    own_name = actor.is_chair or names.all_changes(before.names, (id, _, _) => id == actor.id)
+    kept_names = tx.keeps_rule("only a chair can set someone else's name", own_name)
+    proved require kept_names
 
-    no_campaign_changed = campaigns.all_changes(before.campaigns, (_, _, _) => false)
-    tx.guard_rule(
-      "only a chair changes a campaign",
-      no_campaign_changed or tx.role >= Role.chair.rank,
+    chair_plans = campaigns.all_changes(before.campaigns, (_, _, _) => actor.is_chair)
+    kept_plans = tx.keeps_rule("only a chair changes a campaign", chair_plans)
+    proved require kept_plans
+
+    own_asks = prospects.all_changes(
+      before.prospects,
+      (_, was, now) => rules.may_change_asker(actor, was, now),
     )
+    kept_askers = tx.keeps_rule("only a chair changes whom someone else is asking", own_asks)
+    proved require kept_askers
+
+    own_answers = prospects.all_changes(
+      before.prospects,
+      (_, was, now) => rules.may_change_stage(actor, was, now),
+    )
+    kept_answers = tx.keeps_rule("only the asker or a chair records the answer", own_answers)
+    proved require kept_answers
+
+    answered_stay =
+      prospects.all_changes(before.prospects, (_, was, now) => rules.keeps_answered(was, now))
+    kept_answered =
+      tx.keeps_rule("a prospect who has answered stays, with their asker", answered_stay)
+    proved require kept_answered
+
+    own_edits = prospects.all_changes(
+      before.prospects,
+      (_, was, now) => rules.may_change_details(actor, was, now),
+    )
+    kept_edits = tx.keeps_rule("only a chair edits or removes someone else's prospect", own_edits)
+    proved require kept_edits
+
+    true_origins =
+      prospects.all_changes(before.prospects, (_, was, now) => rules.keeps_origin(actor, was, now))
+    kept_origins =
+      tx.keeps_rule("a prospect keeps their campaign, and who really added them", true_origins)
+    proved require kept_origins
   }
 }

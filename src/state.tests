@@ -1,29 +1,108 @@
-// These tests break each rule in `State.rules` on purpose. The mutations never do, so nothing else
-// would notice if a rule were weakened or removed. The same works for a rule that you add.
+// These tests break each rule on purpose. The mutations never do, so nothing else would notice if
+// one were weakened.
 
-// Returns whether the rules let `user_id` make this edit.
-fn is_allowed(user_id: Str, role: Int = 0, make_edit: fn(edit State)) -> Bool {
-  before = State {}
-  var after = copy before, tx = saved_state.fake_tx(user_id, Moment.epoch(), role)
-  make_edit(edit after)
-  saved_state.run_rules(before, after, edit tx)
-  tx.broken_rule is none  // It's an Error, whose text() is the rule's message, or else its name.
-}
-
-test "only a chair can set someone else's name" {
-  expect is_allowed("ann", current => current.names.put("ann", "Ann"))
-  expect not is_allowed("bo", current => current.names.put("ann", "Ann"))
-  expect is_allowed("bo", Role.chair.rank, current => current.names.put("ann", "Ann"))
-}
-
-test "only a chair changes a campaign" {
-  roof = Campaign {
+// Bo has added three prospects. Nobody is asking "free", Ann is asking "taken", and "donor" has
+// pledged to her.
+fn sample_state() -> State {
+  var sample = State {}
+  sample.campaigns.insert("roof", Campaign {
     name: "New roof",
     goal: 100_000,
     ends_on: none,
     levels: gift_table.roof_levels(),
-  }
+  })
 
-  expect not is_allowed("ann", current => current.campaigns.put("roof", roof))
-  expect is_allowed("bo", Role.chair.rank, current => current.campaigns.put("roof", roof))
+  sample.prospects.insert("free", bos("free"))
+  sample.prospects.insert("taken", Prospect { ..bos("taken"), asker_id: "ann" })
+  sample.prospects.insert("donor", Prospect {
+    ..bos("donor"),
+    asker_id: "ann",
+    stage: :pledged(5_000),
+  })
+
+  sample
 }
+
+fn bos(name: Name) -> Prospect {
+  Prospect { campaign_id: "roof", added_by: "bo", details: Details { name, hoped: 10_000 } }
+}
+
+// Returns the name of the first rule that an edit breaks, or "" if it's allowed.
+fn broken_by(user_id: Str, make_edit: fn(edit State)) -> Text {
+  role = if user_id == "chair" { Role.chair } else { Role.member }
+  before = sample_state()
+  var after = copy before, tx = saved_state.fake_tx(user_id, Moment.epoch(), role.rank)
+  make_edit(edit after)
+  saved_state.run_rules(before, after, edit tx)
+  tx.broken_rule.map(rule => "{rule.text()}") else ""
+}
+
+// The same for an edit of one prospect.
+fn broken_on(id: Str, user_id: Str, make_edit: fn(edit Prospect)) -> Text {
+  broken_by(user_id, current => {
+    var prospect = current.prospects.get(id) else bos(id)
+    make_edit(edit prospect)
+    current.prospects.put(id, prospect)
+  })
+}
+
+fn broken_by_removing(id: Str, user_id: Str) -> Text {
+  broken_by(user_id, current => { current.prospects.remove(id) })
+}
+
+test "only a chair can set someone else's name" {
+  expect broken_by(each("ann", "chair"), current => current.names.put("ann", "Ann")) == ""
+  expect broken_by("bo", current => current.names.put("ann", "Ann")).contains("else's name")
+}
+
+test "only a chair changes a campaign" {
+  smaller = Campaign { ..(sample_state().campaigns.get("roof") else never), goal: 5 }
+  expect broken_by("chair", current => current.campaigns.put("roof", smaller)) == ""
+  expect broken_by("ann", current => current.campaigns.put(each("roof", "new"), smaller))
+    .contains("changes a campaign")
+}
+
+test "only a chair changes whom someone else is asking" {
+  expect broken_on("free", "cy", it => { it.asker_id = "cy" }) == ""
+  expect broken_on("taken", "ann", it => { it.asker_id = none }) == ""
+  expect broken_on("taken", "chair", it => { it.asker_id = "cy" }) == ""
+
+  rule = "only a chair changes whom someone else is asking"
+  expect broken_on("taken", each("ann", "cy"), it => { it.asker_id = "cy" }) == rule
+  expect broken_on("taken", "bo", it => { it.asker_id = none }) == rule
+  expect broken_on(each("free", "new"), "bo", it => { it.asker_id = "cy" }) == rule
+}
+
+test "only the asker or a chair records the answer" {
+  expect broken_on(each("taken", "donor"), each("ann", "chair"), it => { it.stage = :pledged(1) })
+    == ""
+  expect broken_on(each("free", "taken", "donor", "new"), "bo", it => { it.stage = :pledged(1) })
+    .contains("records the answer")
+}
+
+test "a prospect who has answered stays, with their asker" {
+  expect broken_on("donor", each("ann", "chair"), it => { it.asker_id = none })
+    .contains("has answered")
+  expect broken_by_removing("donor", "chair").contains("has answered")
+}
+
+test "only a chair edits or removes someone else's prospect" {
+  expect broken_on("free", each("bo", "chair"), it => { it.details.hoped = 1 }) == ""
+  expect broken_on("taken", "ann", it => { it.details.hoped = 1 }) == ""
+  expect broken_by_removing("taken", "chair") == ""
+
+  rule = "only a chair edits or removes someone else's prospect"
+  expect broken_on("free", "ann", it => { it.details.hoped = 1 }) == rule
+  expect broken_on("taken", "bo", it => { it.details.hoped = 1 }) == rule
+  expect broken_by_removing("free", "ann") == rule
+}
+
+test "a prospect keeps their campaign, and who really added them" {
+  expect broken_on("new", "bo", _ => {}) == ""
+  expect broken_on("new", "ann", _ => {}).contains("really added")
+  expect broken_on("free", "ann", it => { it.added_by = "ann" }).contains("really added")
+  expect broken_on("donor", "chair", it => { it.campaign_id = "other" })
+    .contains("keeps their campaign")
+}
+
+expect name_key("  The  OKAFOR\u{a0}Trust ") == name_key("the okafor trust")

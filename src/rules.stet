@@ -1,0 +1,41 @@
+// What each of the rules in `State.rules` means for one changed row. `was` is none for a row that's
+// being added, and `now` for one that's being removed.
+//
+// access.stet gives the refusals that people see. These are written apart from it on purpose, so
+// that a slip in either is caught by the other.
+import ./state { Prospect }
+
+// Whoever is making a change.
+pub data Actor { id: Text, is_chair: Bool }
+
+pub fn may_change_asker(actor: Actor, was: Prospect?, now: Prospect?) -> Bool {
+  (old_asker, new_asker) = (was?.asker_id, now?.asker_id)
+  old_asker == new_asker
+    or actor.is_chair
+    or (old_asker is none and new_asker == actor.id)
+    or (old_asker == actor.id and new_asker is none)
+}
+
+pub fn may_change_stage(actor: Actor, was: Prospect?, now: Prospect?) -> Bool {
+  (was?.stage else :to_ask) == (now?.stage else :to_ask)
+    or actor.is_chair
+    or was?.asker_id == actor.id
+}
+
+pub fn keeps_answered(was: Prospect?, now: Prospect?) -> Bool {
+  previous = was else return true
+  not previous.stage.is_answered() or (now is some(kept) and kept.asker_id == previous.asker_id)
+}
+
+pub fn may_change_details(actor: Actor, was: Prospect?, now: Prospect?) -> Bool {
+  previous = was else return true
+  now?.details == previous.details
+    or actor.is_chair
+    or (previous.asker_id else previous.added_by) == actor.id
+}
+
+pub fn keeps_origin(actor: Actor, was: Prospect?, now: Prospect?) -> Bool {
+  current = now else return true
+  previous = was else return current.added_by == actor.id
+  current.added_by == previous.added_by and current.campaign_id == previous.campaign_id
+}
