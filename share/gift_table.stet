@@ -38,6 +38,11 @@ pub fn level_reached(levels: GiftTable, amount: Int) -> Size? {
   levels.find_where(level => level.amount <= amount)
 }
 
+// The same level, by its amount.
+pub fn amount_reached(levels: GiftTable, amount: Int) -> Amount? {
+  level_reached(levels, amount).map(at => levels[at].amount)
+}
+
 pub fn planned_total(levels: [Level]) -> Int { levels.sum(level => level.total()) }
 
 // The sizes that people are used to seeing on a gift table.

@@ -3,8 +3,10 @@
 // takes to read most rows, and a `Staff` is a chair.
 import calls
 import server/backend { Staff, User }
+import ./account
+import ./permissions { Action, Refusal }
 import ./roles
-import ./state { Campaign, State }
+import ./state { Campaign, Prospect, State }
 
 pub fn is_chair(user: User) -> Bool { roles.with_rank(user.role) is :chair }
 
@@ -21,4 +23,47 @@ pub fn campaign(db: State, _: User, id: Str) -> Campaign {
 
 pub fn campaign_to_plan(db: State, chair: Staff, id: Str) -> Campaign {
   campaign(db, User.of_staff(chair), id)
+}
+
+// ## Prospects
+
+pub fn prospects(db: State, _: User, campaign_id: Text) -> List<(Text, Prospect)> {
+  db.prospects.all_with_key(it => it.campaign, campaign_id).to_list()
+}
+
+pub fn prospect(db: State, _: User, id: Str) -> Prospect {
+  db.prospects.get(id) else fail calls.not_found("That prospect is no longer on the list.")
+}
+
+pub fn prospect_named(db: State, _: User, campaign_id: Text, name: Str) -> (Text, Prospect)? {
+  db.prospects.find(it => it.name, (campaign_id, state.name_key(name)))
+}
+
+pub fn allowed(user: User, saved: Prospect) -> List<Action> {
+  Action.all.filter(action => permissions.refusal(action, user.id, is_chair(user), saved) is none)
+}
+
+// Returns the prospect if `user` may do `action` to them, and otherwise tells them why not.
+pub fn prospect_to(action: Action, db: State, user: User, id: Str) -> Prospect {
+  saved = prospect(db, user, id)
+  if permissions.refusal(action, user.id, is_chair(user), saved) is some(refusal) {
+    fail explain(
+      refusal,
+      saved.details.name,
+      asker: saved.asker_id.map(it => account.name_of(db, it)) else "Nobody",
+    )
+  }
+
+  saved
+}
+
+fn explain(refusal: Refusal, name: Str, asker: Str) -> calls.CallError {
+  match refusal {
+    :answered => calls.forbidden("{name} has already answered.")
+    :not_taken => calls.forbidden("You aren't asking {name}. Take them on first.")
+    :already_yours => calls.forbidden("You're already asking {name}.")
+    :anothers => calls.forbidden("{asker} is the one asking {name}.")
+    :only_chair => calls.forbidden("Only a chair can choose someone else to ask.")
+    :not_your_addition => calls.forbidden("Only a chair, or whoever added {name}, can remove them.")
+  }
 }

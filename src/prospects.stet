@@ -1,0 +1,107 @@
+// A campaign's list of names.
+import calls { Edit, Seen }
+import server/backend { Tx, User }
+import ../share/gift_table
+import ../share/money { Amount }
+import ../share/stage { Stage }
+import ./access
+import ./account { name_of }
+import ./permissions { Action }
+import ./state { Campaign, Prospect, State }
+
+pub type Details = state.Details
+
+// All that a decision about a prospect depends on. The page sends this back in place of an id, so
+// nobody acts on a screen that's out of date.
+pub data Ask { key id: Text, name: Text, hoped: Amount, asker_id: Text?, stage: Stage }
+
+pub fn Ask.new(id: Str, saved: Prospect) -> Ask {
+  Ask {
+    id,
+    name: saved.details.name,
+    hoped: saved.details.hoped,
+    asker_id: saved.asker_id,
+    stage: saved.stage,
+  }
+}
+
+// `level` is the one that their pledge reaches, or until they pledge, the one that's hoped for.
+pub data Listed {
+  ask: Ask,
+  details: Details,
+  level: Amount?,
+  asker: Text?,
+  added_by: Text,
+  allowed: List<Action>,
+}
+
+fn listed(db: State, user: User, campaign: Campaign, id: Str, saved: Prospect) -> Listed {
+  Listed {
+    ask: Ask(id, saved),
+    details: saved.details,
+    level: gift_table.amount_reached(
+      campaign.levels,
+      saved.stage.pledge() else saved.details.hoped,
+    ),
+    asker: saved.asker_id.map(asker_id => name_of(db, asker_id)),
+    added_by: name_of(db, saved.added_by),
+    allowed: access.allowed(user, saved),
+  }
+}
+
+export query list(user: User, db: State, campaign_id: Text) -> List<Listed> {
+  campaign = access.campaign(db, user, campaign_id)
+  access.prospects(db, user, campaign_id)
+    .map(((id, saved)) => listed(db, user, campaign, id, saved))
+}
+
+export query one(user: User, db: State, id: Text) -> Listed {
+  saved = access.prospect(db, user, id)
+  listed(db, user, access.campaign(db, user, saved.campaign_id), id, saved)
+}
+
+export mutation add(
+  user: User,
+  edit db: State,
+  edit tx: Tx,
+  campaign_id: Text,
+  details: Details,
+  will_ask: Bool,
+) -> Text {
+  _ = access.campaign(db, user, campaign_id)
+  id = tx.new_id()
+  check_not_listed(db, user, campaign_id, id, details.name)
+  asker_id: Text? = if will_ask { user.id } else { none }
+  db.prospects.insert(id, Prospect { campaign_id, added_by: user.id, details, asker_id })
+  id
+}
+
+export mutation update(user: User, edit db: State, id: Text, change: Edit<Details>) -> Details {
+  saved = access.prospect_to(:update, db, user, id)
+  details = change.over(saved.details)
+  check_not_listed(db, user, saved.campaign_id, id, details.name)
+  db.prospects.put(id, Prospect { ..saved, details })
+  details
+}
+
+export mutation remove(user: User, edit db: State, seen: Seen<Ask>) {
+  _ = decide(:remove, db, user, seen)
+  db.prospects.remove(seen.value.id)
+}
+
+// Returns the prospect, if the user may do `action` to them and has seen them as they are now.
+pub fn decide(action: Action, db: State, user: User, seen: Seen<Ask>) -> Prospect {
+  saved = access.prospect_to(action, db, user, seen.value.id)
+  seen.check_unchanged(Ask(seen.value.id, saved))
+  saved
+}
+
+fn check_not_listed(db: State, user: User, campaign_id: Text, own_id: Str, name: Str) {
+  (id, other) = access.prospect_named(db, user, campaign_id, name) else return
+  if id != own_id {
+    fail calls.invalid(
+      "{name_of(db, other.added_by)} has already added {other.details.name}.",
+      field: "name",
+    )
+  }
+}

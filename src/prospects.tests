@@ -1,0 +1,71 @@
+import server/scenarios { TestClient, anonymous }
+import ./account { as_chair }
+import ./campaigns { start_roof }
+import ./main { play }
+import ./people { invited }
+
+// Where most scenes begin: a chair, two board members, and a campaign that has no names yet.
+pub data Cast { chair: TestClient, ann: TestClient, bo: TestClient, roof: Text }
+
+pub fn Cast.new() -> Cast {
+  chair = as_chair()
+  Cast { roof: start_roof(chair), chair, ann: invited("Ann"), bo: invited("Bo") }
+}
+
+// Adds a prospect, and returns their id.
+pub fn add_name(
+  adder: TestClient,
+  campaign_id: Str,
+  name: Str,
+  hoped: Int,
+  will_ask: Bool = false,
+) -> Text {
+  adder.send(Server.prospects.add(campaign_id, Details { name, hoped }, will_ask))
+}
+
+pub fn seen_by(person: TestClient, id: Str) -> Seen<Ask> {
+  Seen.of(person.send(Server.prospects.one(id)).ask)
+}
+
+pub fn rename(person: TestClient, id: Str, name: Str) {
+  details = person.send(Server.prospects.one(id)).details
+  _ = person.send(Server.prospects.update(id, Edit.of(details, Details { ..details, name })))
+}
+
+test "nobody is on one campaign's list twice, though they may be on another's" with scenarios {
+  play(() => {
+    Cast { chair, ann, bo, roof } = Cast()
+    vera = add_name(ann, roof, "Vera Lind", 10_000)
+    refusal = "Ann has already added Vera Lind."
+    expect add_name(bo, roof, " vera  LIND", 5_000) fails e and e.message == refusal
+    expect rename(bo, add_name(bo, roof, "Walt", 5_000), "vera lind") fails e
+      and e.message == refusal
+    rename(ann, vera, "VERA LIND")
+    _ = add_name(bo, start_roof(chair), "Vera Lind", 5_000)
+    expect bo.send(Server.prospects.list(roof)).map(it => it.ask.name) == ["VERA LIND", "Walt"]
+  })
+}
+
+test "a name is removed only by whoever added it or a chair, and can then be added again"
+    with scenarios {
+  play(() => {
+    Cast { chair, ann, bo, roof } = Cast()
+    for remover in [copy ann, chair] {
+      seen = seen_by(bo, add_name(ann, roof, "Vera", 10_000))
+      expect bo.send(Server.prospects.remove(seen)) fails e
+        and e.message == "Only a chair, or whoever added Vera, can remove them."
+      remover.send(Server.prospects.remove(seen))
+      expect remover.send(Server.prospects.remove(seen)) fails e
+        and e.message == "That prospect is no longer on the list."
+    }
+  })
+}
+
+test "a visitor gets no names, and a made-up campaign takes none" with scenarios {
+  play(() => {
+    Cast { ann, roof, .. } = Cast()
+    expect anonymous().send(Server.prospects.list(roof)) fails e and e.kind is :signed_out
+    expect add_name(anonymous(), roof, "Vera", 5) fails e and e.kind is :signed_out
+    expect add_name(ann, "made-up", "Vera", 5) fails e and e.message == "There's no such campaign."
+  })
+}
