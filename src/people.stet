@@ -10,7 +10,7 @@ import server/password_reset
 import ./account
 import ./account { Name }
 import ./account_mail
-import ./roles
+import ./asking
 import ./roles { Role }
 import ./state { database, State }
 
@@ -70,8 +70,9 @@ Invitation is backend.Change {
 
 // Removes someone who hasn't accepted, which ends their link and frees their address. Their name
 // is kept, since other rows may mention them.
-export mutation withdraw(staff: Staff, edit _db: State, edit tx: Tx, id: Text) {
+export mutation withdraw(staff: Staff, edit db: State, edit tx: Tx, id: Text) {
   members.withdraw_invitation(edit tx, id, members.as_staff(staff), database)
+  asking.release_all(edit db, id)
 }
 
 export mutation set_role(staff: Staff, edit _db: State, edit tx: Tx, id: Text, role: Role) {
@@ -81,13 +82,14 @@ export mutation set_role(staff: Staff, edit _db: State, edit tx: Tx, id: Text, r
 // For someone who has left. They're signed out and can't sign in, and their rows stay.
 export mutation set_disabled(
   staff: Staff,
-  edit _db: State,
+  edit db: State,
   edit tx: Tx,
   id: Text,
   is_disabled: Bool,
 ) {
   if is_disabled {
     members.disable(edit tx, id, members.as_staff(staff), database)
+    asking.release_all(edit db, id)
   } else {
     members.enable(edit tx, id, members.as_staff(staff), database)
   }
