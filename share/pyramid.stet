@@ -1,0 +1,127 @@
+// Sets a campaign's prospects and pledges against its gift table.
+import ./gift_table { GiftTable, Level }
+import ./money { Amount }
+import ./stage { Stage }
+
+// What the counting needs to know about a prospect.
+pub data Entry { hoped: Amount, stage: Stage }
+
+// `prospects` are those who haven't answered.
+pub data Tally { prospects: Size = 0, pledges: Size = 0, raised: Int = 0 }
+
+pub data Tier { level: Level, tally: Tally }
+
+// `below` has the amounts that reach no level.
+pub data Pyramid { tiers: List<Tier>, below: Tally }
+
+pub fn build(levels: GiftTable, entries: [Entry]) -> Pyramid {
+  claim result.tiers.size == levels.size
+  claim every i in 0..levels.size {
+    result.tiers[i].level == levels[i] and is_tally_of(result.tiers[i].tally, levels, i, entries)
+  }
+
+  claim is_tally_of(result.below, levels, levels.size, entries)
+
+  tallies = count_by_band(levels, entries)
+  Pyramid {
+    tiers: List.filled_by(levels.size, i => Tier { level: levels[i], tally: tallies[i] }),
+    below: tallies[levels.size],
+  }
+}
+
+// A band is the amounts from one level up to the next. The last band is under every level.
+fn count_by_band(levels: GiftTable, entries: [Entry]) -> List<Tally> {
+  claim result.size == levels.size + 1
+  claim every band in 0..result.size { is_tally_of(result[band], levels, band, entries) }
+
+  // Whatever the levels are, no pledge, dollar or prospect is lost or counted twice.
+  claim result.sum(it => it.pledges) == entries.count(it => it.stage is :pledged(_))
+  claim result.sum(it => it.raised)
+    == entries.sum(it => if it.stage is :pledged(amount) { amount } else { 0 })
+  claim result.sum(it => it.prospects) == entries.count(it => it.stage is :to_ask | :asked)
+
+  var tallies = List.filled(levels.size + 1, Tally {})
+  for entry in entries {
+    match entry.stage {
+      :to_ask | :asked => tallies[band_of(levels, entry.hoped)].prospects += 1
+      :pledged(amount) => {
+        edit tally = tallies[band_of(levels, amount)]
+        tally.pledges += 1
+        tally.raised += amount
+      }
+      :declined => {}
+    }
+  }
+
+  tallies
+}
+
+fn band_of(levels: GiftTable, amount: Amount) -> Size {
+  claim result <= levels.size
+  claim every band in 0..=levels.size { is_in_band(levels, band, amount) == (band == result) }
+
+  gift_table.level_reached(levels, amount) else levels.size
+}
+
+spec fn is_in_band(levels: [Level], band: Int, amount: Int) -> Bool {
+  (levels.get(band) is not some(own) or amount >= own.amount)
+    and (levels.get(band - 1) is not some(above) or amount < above.amount)
+}
+
+spec fn is_tally_of(tally: Tally, levels: [Level], band: Int, entries: [Entry]) -> Bool {
+  tally.pledges
+      == entries.count(it => it.stage is :pledged(amount) and is_in_band(levels, band, amount))
+    and tally.prospects
+      == entries.count(it => it.stage is :to_ask | :asked and is_in_band(levels, band, it.hoped))
+}
+
+// ## One level
+
+pub fn Tier.open_places(self) -> Int {
+  claim result == if @tally.pledges >= @level.gifts { 0 } else { @level.gifts - @tally.pledges }
+
+  max(0, @level.gifts - @tally.pledges)
+}
+
+// Whether, at the usual odds, this many prospects would complete the level.
+spec fn would_fill(tier: Tier, prospects: Int) -> Bool {
+  tier.tally.pledges + prospects / tier.level.prospects_per_gift >= tier.level.gifts
+}
+
+pub fn Tier.names_needed(self) -> Int {
+  // The board is never told to stop looking too soon, or sent after a name that it doesn't need.
+  claim result >= 0 and would_fill(self, @tally.prospects + result)
+  claim result == 0 or not would_fill(self, @tally.prospects + result - 1)
+
+  max(0, @open_places() * @level.prospects_per_gift - @tally.prospects)
+}
+
+// The open places that the prospects should fill, at the usual odds.
+pub fn Tier.covered_places(self) -> Int {
+  claim (result == @open_places()) == (@names_needed() == 0)
+
+  min(@open_places(), @tally.prospects / @level.prospects_per_gift)
+}
+
+// The places that will still be open when the level runs out of people to ask.
+pub fn Tier.uncovered_places(self) -> Int { @open_places() - @covered_places() }
+
+// ## The whole campaign
+
+pub fn Pyramid.raised(self) -> Int { @below.raised + @tiers.sum(tier => tier.tally.raised) }
+pub fn Pyramid.pledges(self) -> Int { @below.pledges + @tiers.sum(tier => tier.tally.pledges) }
+
+pub fn Pyramid.prospects(self) -> Int {
+  @below.prospects + @tiers.sum(tier => tier.tally.prospects)
+}
+
+// Spare names at one level don't make up for a lack of them at another.
+pub fn Pyramid.names_needed(self) -> Int { @tiers.sum(tier => tier.names_needed()) }
+
+// What will have been raised when the names run out, if each covered place brings its level's
+// amount.
+pub fn Pyramid.within_reach(self) -> Int {
+  @raised() + @tiers.sum(tier => tier.covered_places() * tier.level.amount)
+}
+
+pub fn Pyramid.levels(self) -> GiftTable { @tiers.map(tier => tier.level) }
