@@ -39,3 +39,5 @@ The brief leaves these open. Each says what the app does until the owner decides
 - Two names are the same if they differ only in capitals or spacing. To list two people who share a name, add something that tells them apart.
 - When someone is disabled, or their invitation is withdrawn, their unanswered prospects lose their asker. Their pledges stay theirs.
 - A gift table has 1 to 15 levels, and needn't add up to the goal. Changing it moves every prospect and pledge to the level that it now reaches.
+- "Likely from our names" counts a level's amount for each open place that has a full set of prospects. A part of a set counts for nothing, and spare names don't help another level.
+- A campaign's end date is only a reminder, and may be in the past. Pledges are still taken after it.

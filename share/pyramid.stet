@@ -83,6 +83,9 @@ pub fn Tier.open_places(self) -> Int {
   max(0, @level.gifts - @tally.pledges)
 }
 
+// How many prospects it takes to fill the open places.
+pub fn Tier.names_wanted(self) -> Int { @open_places() * @level.prospects_per_gift }
+
 // Whether, at the usual odds, this many prospects would complete the level.
 spec fn would_fill(tier: Tier, prospects: Int) -> Bool {
   tier.tally.pledges + prospects / tier.level.prospects_per_gift >= tier.level.gifts
@@ -93,7 +96,7 @@ pub fn Tier.names_needed(self) -> Int {
   claim result >= 0 and would_fill(self, @tally.prospects + result)
   claim result == 0 or not would_fill(self, @tally.prospects + result - 1)
 
-  max(0, @open_places() * @level.prospects_per_gift - @tally.prospects)
+  max(0, @names_wanted() - @tally.prospects)
 }
 
 // The open places that the prospects should fill, at the usual odds.
@@ -122,6 +125,13 @@ pub fn Pyramid.names_needed(self) -> Int { @tiers.sum(tier => tier.names_needed(
 // amount.
 pub fn Pyramid.within_reach(self) -> Int {
   @raised() + @tiers.sum(tier => tier.covered_places() * tier.level.amount)
+}
+
+// The level where the most money has nobody to be asked for it.
+pub fn Pyramid.widest_gap(self) -> Tier? {
+  @tiers
+    .filter(tier => tier.uncovered_places() > 0)
+    .max_by(tier => (tier.uncovered_places() * tier.level.amount, tier.level.amount))
 }
 
 pub fn Pyramid.levels(self) -> GiftTable { @tiers.map(tier => tier.level) }

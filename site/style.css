@@ -10,11 +10,12 @@
   --pledged: light-dark(#1f6b54, #5cc4a0);
   --named: light-dark(#ecc15f, #c79a35);
   --missing: light-dark(#b4432b, #f0917a);
+  --missing-fill: color-mix(in srgb, var(--missing) 22%, var(--card));
   --missing-soft: color-mix(in srgb, var(--missing) 7%, var(--card));
 }
 
 h1 { font-size: 2rem; overflow-wrap: anywhere }
-h2 { font-size: 1.3rem }
+h2 { font-family: var(--font-heading); font-size: 1.35rem }
 
 .brand { display: inline-flex; align-items: center; gap: .6rem; font: 700 1.2rem var(--font-heading); color: inherit; text-decoration: none }
 .logo { width: 1.75rem; height: auto }

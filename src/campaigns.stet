@@ -4,19 +4,22 @@ import time
 import server/backend { Staff, Tx, User }
 import ../share/gift_table { GiftTable, Level, max_levels }
 import ../share/money { Amount, dollars }
+import ../share/pyramid { Entry, Pyramid }
 import ./access
 import ./state { Campaign, State }
 
 pub type Name = state.Name
 
-pub data Overview { key id: Text, name: Name, goal: Amount, ends_on: time.Date?, levels: GiftTable }
+pub data Overview { key id: Text, name: Name, goal: Amount, ends_on: time.Date?, pyramid: Pyramid }
 
 // What the chair's form edits. Its levels may be in any order.
 pub data Plan { name: Name, goal: Amount, ends_on: time.Date?, levels: List<Level> }
 
-fn Overview.new(id: Str, campaign: Campaign) -> Overview {
+fn Overview.new(db: State, user: User, id: Text, campaign: Campaign) -> Overview {
   Campaign { name, goal, ends_on, levels } = campaign
-  Overview { id, name, goal, ends_on, levels }
+  entries = access.prospects(db, user, id)
+    .map(((_, it)) => Entry { hoped: it.details.hoped, stage: it.stage })
+  Overview { id, name, goal, ends_on, pyramid: pyramid.build(levels, entries) }
 }
 
 fn Plan.new(campaign: Campaign) -> Plan {
@@ -25,11 +28,11 @@ fn Plan.new(campaign: Campaign) -> Plan {
 }
 
 export query list(user: User, db: State) -> List<Overview> {
-  access.campaigns(db, user).map(((id, campaign)) => Overview(id, campaign))
+  access.campaigns(db, user).map(((id, campaign)) => Overview(db, user, id, campaign))
 }
 
 export query overview(user: User, db: State, id: Text) -> Overview {
-  Overview(id, access.campaign(db, user, id))
+  Overview(db, user, id, access.campaign(db, user, id))
 }
 
 export query plan(chair: Staff, db: State, id: Text) -> Plan {

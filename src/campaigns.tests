@@ -21,7 +21,7 @@ test "levels are saved largest first, whatever order they're sent in" with scena
     chair = as_chair()
     roof = start_roof(chair)
     set_levels(chair, roof, roof_levels().reversed())
-    expect invited("Ann").send(Server.campaigns.overview(roof)).levels == roof_levels()
+    expect invited("Ann").send(Server.campaigns.overview(roof)).pyramid.levels() == roof_levels()
   })
 }
 

@@ -7,6 +7,9 @@ import ../../src/account
 import ../../src/campaigns { Overview }
 import ./frame { BoardLayout }
 import ./layout { Field, MoneyField }
+import ./progress { ProgressBar }
+import ./pyramid_drawing { PyramidSketch }
+import ./pyramid_screen { GoalLine }
 
 view CampaignsScreen() at "/" in BoardLayout {
   live me = await Server.account.me()
@@ -36,7 +39,23 @@ view CampaignsScreen() at "/" in BoardLayout {
 }
 
 view CampaignCard(campaign: Overview) {
-  <div class="card"><h2>{campaign.name}</h2> <p>{dollars(campaign.goal)}</p></div>
+  live needed = campaign.pyramid.names_needed()
+
+  <a class="card campaign" href="/campaigns/{campaign.id}" aria-label={campaign.name}>
+    <PyramidSketch pyramid={campaign.pyramid}/>
+    <div class="stack">
+      <hgroup><h2>{campaign.name}</h2> <GoalLine campaign={campaign}/></hgroup>
+      <ProgressBar campaign={campaign}/>
+      <div class="row">
+        <strong>"{dollars(campaign.pyramid.raised())} pledged"</strong>
+        if @needed > 0 {
+          <span class="badge danger end">
+            "{@needed.with_noun("more name", "more names")} needed"
+          </span>
+        }
+      </div>
+    </div>
+  </a>
 }
 
 view StartDialog(on.close) {

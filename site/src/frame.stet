@@ -22,6 +22,9 @@ pub view CampaignLayout(
   <Frame me={@me}>
     view navigation() {
       <nav aria-label="Campaign">
+        <a href="/campaigns/{campaign_id}" aria-current={if @section == "" { "page" }}>
+          <Icon name={icons.pyramid}/> "Pyramid"
+        </a>
         if @me.is_chair {
           <a href="/campaigns/{campaign_id}/plan" aria-current={if @section == "plan" { "page" }}>
             <Icon name={icons.sliders_horizontal}/> "Plan"

@@ -1,3 +1,4 @@
+form { max-width: 52rem }
 .levels { display: grid; gap: .6rem }
 .level { display: grid; grid-template-columns: 3fr 2fr 2fr 1fr 2fr 2.25rem; gap: .75rem; align-items: baseline }
 .level > * { min-width: 0 }

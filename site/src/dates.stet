@@ -1,0 +1,27 @@
+// Dates, by the reader's own calendar.
+import locale
+import time
+
+var today = local_today()
+
+// A page may be left open overnight.
+task follow_calendar {
+  loop {
+    await sleep(1m)
+    @today = local_today()
+  }
+}
+
+fn local_today() -> time.Date { locale.local_date(Clock.now()) else time.date(Clock.now()) }
+
+pub view EndDate(day: time.Date) {
+  live days_left = time.days_between(@today, day)
+
+  if @days_left < 0 {
+    "Was due to end on {locale.date(day)}"
+  } else if @days_left == 0 {
+    "Ends today"
+  } else {
+    "{@days_left.with_noun("day", "days")} left, until {locale.date(day)}"
+  }
+}

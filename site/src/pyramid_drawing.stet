@@ -1,0 +1,110 @@
+// The campaign as a pyramid, with a course of stones for each level and a stone for each gift.
+import icons { Icon }
+import ../../share/pyramid { Pyramid, Tier }
+import ../../share/stones { Kind, Stone }
+
+// `beside` draws any buttons at the end of a level.
+pub view PyramidDrawing(pyramid: Pyramid, amount: view(Tier), beside: view(Tier)) {
+  <ol class="pyramid" aria-label="Gift levels">
+    for i, tier in pyramid.tiers key tier.level.amount {
+      <li class="tier">
+        <div class="size">
+          <strong>amount(tier)</strong>
+          <small>
+            "{tier.tally.pledges.with_commas()} of {tier.level.gifts.with_commas()} pledged"
+          </small>
+        </div>
+        <Course tier={tier} width={course_width(i, pyramid.tiers.size)}/>
+        <Need tier={tier}/>
+        <div class="beside">beside(tier)</div>
+      </li>
+    }
+  </ol>
+  <Legend laid={pyramid.tiers.flat_map(tier => stones.lay_out(tier))}/>
+}
+
+// The stones alone.
+pub view PyramidSketch(pyramid: Pyramid) {
+  <div class="sketch">
+    for i, tier in pyramid.tiers key i {
+      <Course tier={tier} width={course_width(i, pyramid.tiers.size)}/>
+    }
+  </div>
+}
+
+// As a percentage of the base.
+fn course_width(position: Int, count: Int) -> Int { 10 + 90 * (position + 1) / count }
+
+view Need(tier: Tier) {
+  live needed = tier.names_needed()
+  live prospects = tier.tally.prospects
+
+  <div class="need">
+    if tier.open_places() == 0 {
+      <strong class="filled">"Filled"</strong>
+      if @prospects > 0 {
+        <small>"{@prospects.with_noun("name", "names")} to spare"</small>
+      }
+    } else {
+      <strong class.lacking={@needed > 0}>
+        if @needed > 0 { {@needed.with_noun("more name", "more names")} } else { "Enough names" }
+      </strong>
+      <small>
+        "Has {@prospects.with_commas()}, takes {tier.names_wanted().with_commas()} ({tier.level.prospects_per_gift} per gift)"
+      </small>
+    }
+  </div>
+}
+
+const max_stones_in_row = 20
+
+view Course(tier: Tier, width: Int) {
+  live laid = stones.lay_out(tier)
+  live per_row = @laid.size.ceil_div(@laid.size.ceil_div(max_stones_in_row))
+  live odds = tier.level.prospects_per_gift
+
+  // Each of a stone's figures takes 2.5% of the base.
+  live is_roomy =
+    @laid.sum(stone => stone.places) * @odds * 5 <= width * 2 and @laid.size == @per_row
+
+  <div class="course" style.width="{width}%" aria-hidden="true">
+    for i, stone in @laid key i {
+      <span
+        class="stone {stone.kind.name}"
+        style.flex-grow="{stone.places}"
+        style.flex-basis="{if @laid.all(it => it.places == 1) { 99.9 / F64(@per_row) } else { 0.0 }}%"
+        style.background-size="{100 * stone.names / @odds}% 100%"
+      >
+        if @is_roomy { <Carving stone={stone} odds={@odds}/> }
+      </span>
+    }
+  </div>
+}
+
+// A tick for a pledge, or a figure for each name that the place takes.
+view Carving(stone: Stone, odds: Int) {
+  match stone.kind {
+    :pledged => <Icon name={icons.check}/>
+    :extra => <Icon name={icons.plus}/>
+    else => for i in 0..odds {
+      <span class="figure" class.present={i < stone.names}><Icon name={icons.user_round}/></span>
+    }
+  }
+}
+
+table meaning(kind: Kind) -> Str {
+  :pledged => "Pledged"
+  :extra   => "Pledged beyond the plan"
+  :covered => "Enough names for a gift"
+  :short   => "Too few names"
+  :bare    => "Nobody to ask"
+}
+
+view Legend(laid: List<Stone>) {
+  <ul class="legend" aria-hidden="true">
+    if laid.all(stone => stone.places == 1) { <li>"Each block is one gift."</li> }
+    for kind in Kind.all if kind is not :extra or laid.any(stone => stone.kind is :extra) {
+      <li><span class="stone {kind.name}"></span> {meaning(kind)}</li>
+    }
+  </ul>
+}

@@ -1,0 +1,45 @@
+// A campaign's main screen, which shows where it will run out of people to ask.
+import ../../share/money { dollars }
+import ../../share/pyramid { Tally }
+import ../../src/campaigns { Overview }
+import ./dates { EndDate }
+import ./frame { CampaignLayout }
+import ./progress { Figures, ProgressBar }
+import ./pyramid_drawing { PyramidDrawing }
+
+view PyramidScreen(campaign_id: Text) at "/campaigns/{campaign_id}" in CampaignLayout {
+  live campaign = await Server.campaigns.overview(campaign_id)
+
+  <title>{@campaign.name}</title>
+  <header>
+    <hgroup><h1>{@campaign.name}</h1> <GoalLine campaign={@campaign}/></hgroup>
+  </header>
+  <div class="stack"><Figures campaign={@campaign}/> <ProgressBar campaign={@campaign}/></div>
+  <div class="card stack">
+    <h2 class="outlook">{progress.outlook(@campaign)}</h2>
+    <PyramidDrawing pyramid={@campaign.pyramid}>
+      view amount(tier) { "{dollars(tier.level.amount)}" }
+    </PyramidDrawing>
+    <BelowTheTable below={@campaign.pyramid.below}/>
+  </div>
+}
+
+pub view GoalLine(campaign: Overview) {
+  <p class="muted goal-line">
+    "Goal of {dollars(campaign.goal)}"
+    if campaign.ends_on is some(day) { " · " <EndDate day={day}/> }
+  </p>
+}
+
+view BelowTheTable(below: Tally) {
+  if below.pledges > 0 {
+    <small class="muted below">
+      "Under the lowest level: {below.pledges.with_noun("pledge", "pledges")} worth {dollars(below.raised)}, counted toward the goal."
+    </small>
+  }
+  if below.prospects > 0 {
+    <small class="muted below">
+      "Under the lowest level: {below.prospects.with_noun("prospect", "prospects")}, not counted above."
+    </small>
+  }
+}
