@@ -8,3 +8,18 @@ pub fn Stage.is_answered(self) -> Bool { self is :pledged(_) | :declined }
 pub fn Stage.pledge(self) -> Amount? {
   if self is :pledged(amount) { amount } else { none }
 }
+
+// A stage without its amount.
+pub table Status | label: Str {
+  to_ask         | "To ask"
+  asked          | "Asked"
+  pledged        | "Pledged"
+  declined       | "Declined"
+}
+
+pub table Stage.status(self) -> Status {
+  :to_ask     => :to_ask
+  :asked      => :asked
+  :pledged(_) => :pledged
+  :declined   => :declined
+}

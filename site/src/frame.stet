@@ -17,23 +17,39 @@ pub view CampaignLayout(
   children: view(),
 ) at "/campaigns/{campaign_id}" in Layout {
   live me = await Server.account.me()
-  live section = router.segments().get(2) else ""
 
   <Frame me={@me}>
     view navigation() {
       <nav aria-label="Campaign">
-        <a href="/campaigns/{campaign_id}" aria-current={if @section == "" { "page" }}>
+        <SectionLink campaign_id={campaign_id} section="">
           <Icon name={icons.pyramid}/> "Pyramid"
-        </a>
+        </SectionLink>
+        <SectionLink campaign_id={campaign_id} section="prospects">
+          <Icon name={icons.book_user}/> "Prospects"
+        </SectionLink>
         if @me.is_chair {
-          <a href="/campaigns/{campaign_id}/plan" aria-current={if @section == "plan" { "page" }}>
+          <SectionLink campaign_id={campaign_id} section="plan">
             <Icon name={icons.sliders_horizontal}/> "Plan"
-          </a>
+          </SectionLink>
         }
       </nav>
     }
     children()
   </Frame>
+}
+
+view SectionLink(campaign_id: Str, section: Str, children: view()) {
+  live address: Href = if section == "" {
+    "/campaigns/{campaign_id}"
+  } else {
+    "/campaigns/{campaign_id}/{section}"
+  }
+
+  live is_current = (router.segments().get(2) else "") == section
+
+  <a href={@address} aria-current={if @is_current { "page" }}>
+    children()
+  </a>
 }
 
 view Frame(me: Me, navigation: view(), children: view()) {

@@ -1,6 +1,7 @@
 // What every screen shares, whether or not anyone is signed in.
 import widgets/dialog
 import widgets/toasts
+import widgets/tooltips
 import ./sign_in { SignInAgain }
 
 pub view Layout(children: view()) {
@@ -12,6 +13,7 @@ pub view Layout(children: view()) {
     children()
     <dialog.ConfirmDialog/>
     <toasts.ToastList/>
+    <tooltips.Tooltips/>
   </div>
 
   // The last title wins, and the screen's may be private.

@@ -2,7 +2,7 @@
 
 .tier {
   display: grid;
-  grid-template: "size course need beside" / 9rem 1fr 12.5rem auto;
+  grid-template: "size course need add" / 9rem 1fr 12.5rem auto;
   column-gap: 1rem;
   align-items: center;
   margin: 0;
@@ -11,8 +11,10 @@
 .tier + .tier { border-top: 1px solid color-mix(in srgb, var(--border) 60%, transparent) }
 .size { grid-area: size }
 .need { grid-area: need }
-.beside { grid-area: beside }
+.add { grid-area: add }
 .size, .need { display: grid; line-height: 1.3 }
+.size a { color: inherit; text-decoration-color: var(--border) }
+.size a:hover { text-decoration-color: currentColor }
 .size strong { font: 700 1.3rem/1.2 var(--font-heading) }
 .tier small { color: var(--muted-foreground) }
 .lacking { color: var(--missing) }
@@ -56,7 +58,7 @@
 .sketch .stone > :global(*) { display: none }
 
 @media (max-width: 60rem) {
-  .tier { grid-template: "size need beside" "course course course" / auto 1fr auto; gap: .3rem .5rem; padding-block: .5rem }
+  .tier { grid-template: "size need add" "course course course" / auto 1fr auto; gap: .3rem .5rem; padding-block: .5rem }
   .need { text-align: end }
   .tier .course { height: 2.5rem }
   .tier .stone { --mortar: 1px }

@@ -1,22 +1,36 @@
 // The campaign as a pyramid, with a course of stones for each level and a stone for each gift.
 import icons { Icon }
+import ../../share/money { Amount, dollars }
 import ../../share/pyramid { Pyramid, Tier }
 import ../../share/stones { Kind, Stone }
 
-// `beside` draws any buttons at the end of a level.
-pub view PyramidDrawing(pyramid: Pyramid, amount: view(Tier), beside: view(Tier)) {
+// `on.add` is given the amount of the level that someone wants to add a name to.
+pub view PyramidDrawing(campaign_id: Str, pyramid: Pyramid, on.add: Amount) {
   <ol class="pyramid" aria-label="Gift levels">
     for i, tier in pyramid.tiers key tier.level.amount {
+      amount = tier.level.amount
       <li class="tier">
         <div class="size">
-          <strong>amount(tier)</strong>
+          <a
+            href="/campaigns/{campaign_id}/prospects?filter=level:{amount}"
+            aria-label="See the {dollars(amount)} level"
+          >
+            <strong>{dollars(amount)}</strong>
+          </a>
           <small>
             "{tier.tally.pledges.with_commas()} of {tier.level.gifts.with_commas()} pledged"
           </small>
         </div>
         <Course tier={tier} width={course_width(i, pyramid.tiers.size)}/>
         <Need tier={tier}/>
-        <div class="beside">beside(tier)</div>
+        <button
+          class="icon add"
+          aria-label="Add a prospect at {dollars(amount)}"
+          data-tip="Add a name here"
+          on.click={on.add(amount)}
+        >
+          <Icon name={icons.user_round_plus}/>
+        </button>
       </li>
     }
   </ol>

@@ -1,27 +1,48 @@
 // A campaign's main screen, which shows where it will run out of people to ask.
-import ../../share/money { dollars }
+import icons { Icon }
+import ../../share/money { Amount, dollars }
 import ../../share/pyramid { Tally }
 import ../../src/campaigns { Overview }
 import ./dates { EndDate }
 import ./frame { CampaignLayout }
 import ./progress { Figures, ProgressBar }
+import ./prospect_forms { AddProspectDialog }
 import ./pyramid_drawing { PyramidDrawing }
 
 view PyramidScreen(campaign_id: Text) at "/campaigns/{campaign_id}" in CampaignLayout {
   live campaign = await Server.campaigns.overview(campaign_id)
+  var is_adding = false
+  var suggested_amount: Amount? = none
+
+  fn begin_adding(amount: Amount?) {
+    @suggested_amount = amount
+    @is_adding = true
+  }
 
   <title>{@campaign.name}</title>
   <header>
     <hgroup><h1>{@campaign.name}</h1> <GoalLine campaign={@campaign}/></hgroup>
+    <button class="primary" on.click={begin_adding(none)}>
+      <Icon name={icons.plus}/> "Add a prospect"
+    </button>
   </header>
   <div class="stack"><Figures campaign={@campaign}/> <ProgressBar campaign={@campaign}/></div>
   <div class="card stack">
     <h2 class="outlook">{progress.outlook(@campaign)}</h2>
-    <PyramidDrawing pyramid={@campaign.pyramid}>
-      view amount(tier) { "{dollars(tier.level.amount)}" }
-    </PyramidDrawing>
+    <PyramidDrawing
+      campaign_id={campaign_id}
+      pyramid={@campaign.pyramid}
+      on.add={begin_adding(value)}
+    />
     <BelowTheTable below={@campaign.pyramid.below}/>
   </div>
+  if @is_adding {
+    <AddProspectDialog
+      campaign={@campaign}
+      hoped={@suggested_amount}
+      on.close={@is_adding = false}
+    />
+  }
 }
 
 pub view GoalLine(campaign: Overview) {

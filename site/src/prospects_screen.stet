@@ -1,0 +1,128 @@
+// Every name on a campaign's list, to search, filter and sort.
+import fields
+import icons { Icon }
+import extra/data_table { Column, FilterOption, Query }
+import ../../share/gift_table { Level }
+import ../../share/money { dollars }
+import ../../share/stage { Status }
+import ../../src/campaigns
+import ../../src/prospects { Listed }
+import ./frame { CampaignLayout }
+import ./prospect_forms { AddProspectDialog }
+import ./prospect_parts { StatusBadge, TakeOnButton }
+
+// A prospect, flattened into the values that the table goes by. `level` is 0 under the lowest one.
+data Row {
+  id: Text,
+  name: Text,
+  connection: Text,
+  level: Int,
+  hoped: Int,
+  pledged: Int?,
+  status: Status,
+  asker: Text,
+}
+
+Row is fields.Fields
+
+fn Row.new(prospect: Listed) -> Row {
+  Listed { ask, details, level, asker, .. } = prospect
+  Row {
+    id: ask.id,
+    name: ask.name,
+    connection: details.connection,
+    level: level else 0,
+    hoped: ask.hoped,
+    pledged: ask.stage.pledge(),
+    status: ask.stage.status(),
+    asker: asker else "Nobody",
+  }
+}
+
+fn level_label(amount: Int) -> Text {
+  if amount == 0 { "No level" } else { dollars(amount) }
+}
+
+fn columns_for(levels: [Level]) -> List<Column> {
+  amounts: List<Int> = levels.map(level => Int(level.amount)) + [0]
+  level_options = amounts.map(it => FilterOption { value: "{it}", label: level_label(it) })
+  status_options = Status.all.map(it => FilterOption { value: it.name, label: it.label })
+  [
+    data_table.column("name", "Name", cell_class: "wrap", also_shows: ["connection"]),
+    data_table.column("level", "Level", options: level_options),
+    data_table.column("hoped", "Hoped for"),
+    data_table.column("pledged", "Pledge"),
+    data_table.column("status", "Status", options: status_options, cell_class: "card-top"),
+    data_table.column("asker", "Asker", filter: true),
+  ]
+}
+
+view ProspectsScreen(
+  campaign_id: Text,
+  edit search: Text = "",
+  edit filter: Text = "",
+  edit sort: Text = "",
+  edit page: Int = 1,
+  edit page_size: Int = 25,
+) at "/campaigns/{campaign_id}/prospects" in CampaignLayout {
+  live campaign = await Server.campaigns.overview(campaign_id)
+  live listed = await Server.prospects.list(campaign_id)
+  live by_id = Map.of(@listed, prospect => (prospect.ask.id, prospect))
+  live rows = @listed.map(prospect => Row(prospect))
+  live columns = columns_for(@campaign.pyramid.levels())
+  live query = Query {
+    search: @search,
+    filter: @filter,
+    sort: @sort,
+    page: @page,
+    page_size: @page_size,
+  }
+
+  live table = data_table.table(
+    @rows,
+    row => row.id,
+    @columns,
+    @query,
+    default_sort: "-level,name",
+    on.query: (@search, @filter, @sort, @page, @page_size) = value.parts(),
+  )
+  var is_adding = false
+
+  <title>"Prospects"</title>
+  <header>
+    <hgroup><h1>"Prospects"</h1> <p>{@campaign.name}</p></hgroup>
+    <button class="primary" on.click={@is_adding = true}>
+      <Icon name={icons.plus}/> "Add a prospect"
+    </button>
+  </header>
+  <data_table.DataTable
+    table={@table}
+    label="All prospects"
+    empty="There are no names yet. Who do you know?"
+  >
+    view cell(row, field) {
+      match field {
+        "name" => <NameCell campaign_id={campaign_id} row={row}/>
+        "level" => <span class="muted">{level_label(row.level)}</span>
+        "hoped" => "{dollars(row.hoped)}"
+        "pledged" => if row.pledged is some(amount) { <strong>{dollars(amount)}</strong> }
+        "status" => <StatusBadge status={row.status}/>
+        else => if @by_id.get(row.id) is some(prospect) and prospect.allowed.has(:take_on) {
+          <TakeOnButton prospect={prospect} class="small"/>
+        } else {
+          "{row.asker}"
+        }
+      }
+    }
+  </data_table.DataTable>
+  if @is_adding {
+    <AddProspectDialog campaign={@campaign} on.close={@is_adding = false}/>
+  }
+}
+
+view NameCell(campaign_id: Str, row: Row) {
+  <div class="titled">
+    <a href="/campaigns/{campaign_id}/prospects/{row.id}">{row.name}</a>
+    if not row.connection.is_blank() { <small>{row.connection}</small> }
+  </div>
+}
