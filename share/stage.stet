@@ -23,3 +23,13 @@ pub table Stage.status(self) -> Status {
   :pledged(_) => :pledged
   :declined   => :declined
 }
+
+// This is none for a pledge that has no amount.
+pub fn Status.stage(self, amount: Amount?) -> Stage? {
+  match self {
+    :to_ask => :to_ask
+    :asked => :asked
+    :pledged => :pledged(try amount)
+    :declined => :declined
+  }
+}

@@ -35,6 +35,11 @@ export query overview(user: User, db: State, id: Text) -> Overview {
   Overview(db, user, id, access.campaign(db, user, id))
 }
 
+export query of_prospect(user: User, db: State, id: Text) -> Overview {
+  campaign_id = access.prospect(db, user, id).campaign_id
+  Overview(db, user, campaign_id, access.campaign(db, user, campaign_id))
+}
+
 export query plan(chair: Staff, db: State, id: Text) -> Plan {
   Plan(access.campaign(db, User.of_staff(chair), id))
 }

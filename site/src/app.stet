@@ -7,6 +7,7 @@ import ./account_screen
 import ./campaigns_screen
 import ./people_screen
 import ./plan_screen
+import ./prospect_screen
 import ./prospects_screen
 import ./pyramid_screen
 import ./reset_screens

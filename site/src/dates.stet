@@ -25,3 +25,13 @@ pub view EndDate(day: time.Date) {
     "{@days_left.with_noun("day", "days")} left, until {locale.date(day)}"
   }
 }
+
+pub view DueDate(day: time.Date) {
+  if day < @today {
+    <span class="due danger">"Overdue since {locale.date(day)}"</span>
+  } else if day == @today {
+    <span class="due warning">"Follow up today"</span>
+  } else {
+    <span class="due">"Follow up by {locale.date(day)}"</span>
+  }
+}

@@ -5,7 +5,7 @@ import widgets/toasts
 import ../../share/gift_table
 import ../../share/money { Amount, dollars }
 import ../../src/campaigns { Overview }
-import ../../src/prospects { Details }
+import ../../src/prospects { Details, Listed }
 import ./layout { Field, MoneyField }
 
 pub view AddProspectDialog(campaign: Overview, hoped: Amount? = none, on.close) {
@@ -28,6 +28,28 @@ pub view AddProspectDialog(campaign: Overview, hoped: Amount? = none, on.close) 
       <footer>
         <button type="button" on.click={on.close()}>"Cancel"</button>
         <button class="primary">"Add"</button>
+      </footer>
+    </form>
+  </dialog.Dialog>
+}
+
+pub view EditProspectDialog(campaign: Overview, prospect: Listed, on.close) {
+  var draft = Draft.of(prospect.details)
+
+  <dialog.Dialog aria-label="Edit prospect" on.close={on.close()}>
+    <form
+      edits={edit @draft}
+      key={prospect.ask.id}
+      on.submit={
+        await Server.prospects.update(prospect.ask.id, form)
+        on.close()
+      }
+    >
+      <h2>"Edit prospect"</h2>
+      <DetailsFields campaign={campaign} details={edit @draft}/>
+      <footer>
+        <button type="button" on.click={on.close()}>"Cancel"</button>
+        <button class="primary">"Save"</button>
       </footer>
     </form>
   </dialog.Dialog>

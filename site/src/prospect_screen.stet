@@ -1,0 +1,158 @@
+// One prospect: who is asking them, and what they've said.
+import calls
+import icons { Icon }
+import router
+import widgets/dialog
+import widgets/menus
+import ../../share/gift_table { GiftTable }
+import ../../share/money { dollars }
+import ../../src/asking
+import ../../src/campaigns
+import ../../src/people
+import ../../src/prospects { Listed }
+import ./answer_form { AnswerButton }
+import ./dates { DueDate }
+import ./frame { CampaignLayout }
+import ./prospect_forms { EditProspectDialog }
+import ./prospect_parts { StatusBadge, TakeOnButton }
+
+view ProspectScreen(
+  campaign_id: Text,
+  id: Text,
+) at "/campaigns/{campaign_id}/prospects/{id}" in CampaignLayout {
+  live campaign = await Server.campaigns.of_prospect(id)
+  live prospect = await Server.prospects.one(id)
+  var is_editing = false
+
+  <title>{@prospect.ask.name}</title>
+  <header>
+    <hgroup>
+      <h1>{@prospect.ask.name}</h1>
+      <p>
+        "Added to "
+        <a href="/campaigns/{@campaign.id}">{@campaign.name}</a>
+        " by {@prospect.added_by}"
+      </p>
+    </hgroup>
+    if @prospect.allowed.has(:update) {
+      <button class="ghost" on.click={@is_editing = true}>
+        <Icon name={icons.pencil}/> "Edit"
+      </button>
+    }
+    if @prospect.allowed.has(:remove) {
+      <RemoveButton campaign_id={campaign_id} prospect={@prospect}/>
+    }
+  </header>
+  <div class="columns facts">
+    <HopeCard prospect={@prospect}/>
+    <AskerCard prospect={@prospect}/>
+    <AnswerCard prospect={@prospect} levels={@campaign.pyramid.levels()}/>
+  </div>
+  if @is_editing {
+    <EditProspectDialog campaign={@campaign} prospect={@prospect} on.close={@is_editing = false}/>
+  }
+}
+
+view HopeCard(prospect: Listed) {
+  <div class="card">
+    <h2>"Hoped for"</h2>
+    <strong>{dollars(prospect.ask.hoped)}</strong>
+    <p>{prospect.details.connection}</p>
+  </div>
+}
+
+view AskerCard(prospect: Listed) {
+  live decision = calls.deciding_on(prospect.ask)
+
+  <div class="card">
+    <h2>"Asker"</h2>
+    <strong>{prospect.asker else "Nobody"}</strong>
+    if prospect.details.due_on is some(day) and not prospect.ask.stage.is_answered() {
+      <p><DueDate day={day}/></p>
+    }
+    <div class="row">
+      <TakeOnButton prospect={prospect} class.primary={not prospect.allowed.has(:record)}/>
+      if prospect.allowed.has(:hand_back) {
+        <button on.click={await Server.asking.hand_back(@decision.seen)}>"Hand back"</button>
+      }
+      if prospect.allowed.has(:assign) {
+        <AskerMenu
+          asker_id={prospect.ask.asker_id}
+          on.choose={await Server.asking.assign(@decision.seen, value)}
+        />
+      }
+    </div>
+  </div>
+}
+
+view AskerMenu(asker_id: Text?, on.choose: Text?) {
+  live everyone = Server.people.list()
+  live on_board =
+    (@everyone else []).filter(it => it.standing is not :disabled).sorted_by(it => it.name)
+
+  <menus.Menu>
+    view label() { "Choose asker" <Icon name={icons.chevron_down}/> }
+    for person in @on_board {
+      <menus.RadioItem checked={asker_id == person.id} on.click={await on.choose(person.id)}>
+        {person.name}
+      </menus.RadioItem>
+    }
+    <menus.RadioItem checked={asker_id is none} on.click={await on.choose(none)}>
+      "Nobody"
+    </menus.RadioItem>
+  </menus.Menu>
+}
+
+view AnswerCard(prospect: Listed, levels: GiftTable) {
+  live stage = prospect.ask.stage
+
+  <div class="card">
+    <h2>"Answer" <StatusBadge status={@stage.status()}/></h2>
+    match @stage {
+      :pledged(amount) => {
+        <strong>{dollars(amount)}</strong>
+        <p>
+          {
+            prospect.level.map(it => "Fills a place at the {dollars(it)} level.")
+              else "Too small to fill a place."
+          }
+        </p>
+      }
+      :declined => {
+        <strong>"Not this time"</strong>
+        <p>"No longer counts as a prospect."</p>
+      }
+      else => {
+        <strong>"None yet"</strong>
+        <p>
+          {
+            prospect.level.map(it => "Counts as a name at the {dollars(it)} level.")
+              else "Under the lowest level."
+          }
+        </p>
+      }
+    }
+    <div class="row">
+      <AnswerButton prospect={prospect} levels={levels} class.primary={not @stage.is_answered()}/>
+    </div>
+  </div>
+}
+
+view RemoveButton(campaign_id: Text, prospect: Listed) {
+  live decision = calls.deciding_on(prospect.ask)
+
+  fn remove() {
+    detail = "This is for a name that was added by mistake. If they said no, record that instead."
+    if await dialog.confirm(
+      "Remove {prospect.ask.name}?",
+      detail,
+      accept: "Remove them",
+      is_destructive: true,
+    ) {
+      await Server.prospects.remove(@decision.seen)
+      router.replace("/campaigns/{campaign_id}/prospects")
+    }
+  }
+
+  <button class="ghost" on.click={await remove()}><Icon name={icons.trash_2}/> "Remove"</button>
+}
