@@ -6,7 +6,7 @@ import server/backend { Staff, User }
 import ./account
 import ./permissions { Action, Refusal }
 import ./roles
-import ./state { Campaign, Prospect, State }
+import ./state { Campaign, Event, Prospect, State }
 
 pub fn is_chair(user: User) -> Bool { roles.with_rank(user.role) is :chair }
 
@@ -66,4 +66,20 @@ fn explain(refusal: Refusal, name: Str, asker: Str) -> calls.CallError {
     :only_chair => calls.forbidden("Only a chair can choose someone else to ask.")
     :not_your_addition => calls.forbidden("Only a chair, or whoever added {name}, can remove them.")
   }
+}
+
+// ## History
+// The newest comes first.
+
+pub fn events_of_prospect(db: State, _: User, id: Text) -> List<((Text, Text), Event)> {
+  db.events.all().under(id).reversed().to_list()
+}
+
+pub fn latest_events(
+  db: State,
+  _: User,
+  campaign_id: Text,
+  count: Size,
+) -> List<((Text, Text), Event)> {
+  db.events.all_by(it => it.campaign).under(campaign_id).reversed().limit(count).to_list()
 }

@@ -2,17 +2,17 @@
 import calls { Seen }
 import server/backend { Tx, User }
 import ../share/stage { Stage }
-import ./prospects { Ask, decide }
-import ./state { Prospect, State }
+import ./prospects { Ask, decide, save }
+import ./state { Happening, Prospect, State }
 
-export mutation take_on(user: User, edit db: State, seen: Seen<Ask>) {
+export mutation take_on(user: User, edit db: State, edit tx: Tx, seen: Seen<Ask>) {
   saved = decide(:take_on, db, user, seen)
-  db.prospects.put(seen.value.id, Prospect { ..saved, asker_id: user.id })
+  set_asker(edit db, edit tx, seen.value.id, saved, user.id)
 }
 
-export mutation hand_back(user: User, edit db: State, seen: Seen<Ask>) {
+export mutation hand_back(user: User, edit db: State, edit tx: Tx, seen: Seen<Ask>) {
   saved = decide(:hand_back, db, user, seen)
-  db.prospects.put(seen.value.id, Prospect { ..saved, asker_id: none })
+  set_asker(edit db, edit tx, seen.value.id, saved, none)
 }
 
 export mutation assign(user: User, edit db: State, edit tx: Tx, seen: Seen<Ask>, asker_id: Text?) {
@@ -21,20 +21,25 @@ export mutation assign(user: User, edit db: State, edit tx: Tx, seen: Seen<Ask>,
     fail calls.invalid("That person is no longer on the board.")
   }
 
-  db.prospects.put(seen.value.id, Prospect { ..saved, asker_id })
+  set_asker(edit db, edit tx, seen.value.id, saved, asker_id)
 }
 
 // This also corrects an answer, or takes it back.
-export mutation record(user: User, edit db: State, seen: Seen<Ask>, stage: Stage) {
+export mutation record(user: User, edit db: State, edit tx: Tx, seen: Seen<Ask>, stage: Stage) {
   saved = decide(:record, db, user, seen)
-  db.prospects.put(seen.value.id, Prospect { ..saved, stage })
+  save(edit db, edit tx, seen.value.id, Prospect { ..saved, stage }, :recorded(stage))
 }
 
 // When someone leaves the board, whoever they were still asking is free for others to take on.
-pub fn release_all(edit db: State, asker_id: Text) {
+pub fn release_all(edit db: State, edit tx: Tx, asker_id: Text) {
   for id in db.prospects.all_with_key(it => it.asker, asker_id).keys() {
     if db.prospects.get(id) is some(saved) and not saved.stage.is_answered() {
-      db.prospects.put(id, Prospect { ..saved, asker_id: none })
+      set_asker(edit db, edit tx, id, saved, none)
     }
   }
+}
+
+fn set_asker(edit db: State, edit tx: Tx, id: Text, saved: Prospect, asker_id: Text?) {
+  happening: Happening = if asker_id is some(chosen) { :given_to(chosen) } else { :freed }
+  save(edit db, edit tx, id, Prospect { ..saved, asker_id }, happening)
 }

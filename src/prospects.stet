@@ -6,8 +6,9 @@ import ../share/money { Amount }
 import ../share/stage { Stage }
 import ./access
 import ./account { name_of }
+import ./history
 import ./permissions { Action }
-import ./state { Campaign, Prospect, State }
+import ./state { Campaign, Happening, Prospect, State }
 
 pub type Details = state.Details
 
@@ -71,22 +72,40 @@ export mutation add(
   _ = access.campaign(db, user, campaign_id)
   id = tx.new_id()
   check_not_listed(db, user, campaign_id, id, details.name)
-  asker_id: Text? = if will_ask { user.id } else { none }
-  db.prospects.insert(id, Prospect { campaign_id, added_by: user.id, details, asker_id })
+  prospect = Prospect { campaign_id, added_by: user.id, details }
+  save(edit db, edit tx, id, prospect, :added(details.hoped))
+  if will_ask {
+    save(edit db, edit tx, id, Prospect { ..prospect, asker_id: user.id }, :given_to(user.id))
+  }
+
   id
 }
 
-export mutation update(user: User, edit db: State, id: Text, change: Edit<Details>) -> Details {
+export mutation update(
+  user: User,
+  edit db: State,
+  edit tx: Tx,
+  id: Text,
+  change: Edit<Details>,
+) -> Details {
   saved = access.prospect_to(:update, db, user, id)
   details = change.over(saved.details)
   check_not_listed(db, user, saved.campaign_id, id, details.name)
-  db.prospects.put(id, Prospect { ..saved, details })
+  save(edit db, edit tx, id, Prospect { ..saved, details }, :edited)
   details
 }
 
-export mutation remove(user: User, edit db: State, seen: Seen<Ask>) {
-  _ = decide(:remove, db, user, seen)
+export mutation remove(user: User, edit db: State, edit tx: Tx, seen: Seen<Ask>) {
+  saved = decide(:remove, db, user, seen)
   db.prospects.remove(seen.value.id)
+  history.log(edit db, edit tx, seen.value.id, saved, :removed)
+}
+
+// Saves a prospect with a line of history, unless nothing has changed.
+pub fn save(edit db: State, edit tx: Tx, id: Text, prospect: Prospect, happening: Happening) {
+  if db.prospects.get(id) == prospect { return }
+  db.prospects.put(id, prospect)
+  history.log(edit db, edit tx, id, prospect, happening)
 }
 
 // Returns the prospect, if the user may do `action` to them and has seen them as they are now.

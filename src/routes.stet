@@ -5,6 +5,7 @@ import ./account
 import ./account_mail
 import ./asking
 import ./campaigns
+import ./history
 import ./people
 import ./prospects
 import ./reset
@@ -22,6 +23,7 @@ pub fn add(edit router: backend.Router) {
   account.add_routes(edit router)
   asking.add_routes(edit router)
   campaigns.add_routes(edit router)
+  history.add_routes(edit router)
   people.add_routes(edit router)
   prospects.add_routes(edit router)
   reset.add_routes(edit router)

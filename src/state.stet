@@ -57,11 +57,33 @@ pub fn name_key(name: Str) -> Text {
   unicode.name_key(name).replace("\u{a0}", " ").words().list().join(" ")
 }
 
+pub type Happening =
+  | added(hoped: Amount)
+  | edited
+  | removed
+  | given_to(asker_id: Text)
+  | freed
+  | recorded(stage: Stage)
+
+// This keeps the prospect's name as it was, so it still makes sense if they're renamed or removed.
+pub data Event { campaign_id: Text, name: Text, actor_id: Text, at: Moment, happening: Happening }
+
+pub data EventIndexes { campaign: store.Index<(Text, Text)> }
+
+pub EventIndexes is store.Indexes<(Text, Text), Event> {
+  fn add_keys(edit self, key: (Text, Text), event: Event) {
+    @campaign.add((event.campaign_id, key.1))
+  }
+}
+
 pub type State {
   // By user id. Show these to others, and not email addresses.
   pub names: store.Table<Text, Name> = store.Table(),
   pub campaigns: store.Table<Text, Campaign> = store.Table(),
   pub prospects: store.Table<Text, Prospect, store.InMemory, ProspectIndexes> = store.Table(),
+
+  // By the prospect's id, and then their own.
+  pub events: store.Table<(Text, Text), Event, store.InMemory, EventIndexes> = store.Table(),
 }
 
 pub State is store.Tables
@@ -86,7 +108,7 @@ pub State is saved_state.Stored {
   // These run after every change, and are proved for every mutation, including any that's added
   // later.
   fn rules(before: State, after: State, edit tx: saved_state.Tx) {
-    State { names, campaigns, prospects } = after
+    State { names, campaigns, prospects, events } = after
     actor = Actor { id: tx.user_id, is_chair: tx.role >= Role.chair.rank }
 
     own_name = actor.is_chair or names.all_changes(before.names, (id, _, _) => id == actor.id)
@@ -129,5 +151,17 @@ pub State is saved_state.Stored {
     kept_origins =
       tx.keeps_rule("a prospect keeps their campaign, and who really added them", true_origins)
     proved require kept_origins
+
+    all_logged = prospects.all_changes(
+      before.prospects,
+      (id, _, _) => events.count_under(id) > before.events.count_under(id),
+    )
+    kept_logged = tx.keeps_rule("every change to a prospect goes in the history", all_logged)
+    proved require kept_logged
+
+    true_history =
+      events.all_changes(before.events, (_, was, now) => was is none and now?.actor_id == actor.id)
+    kept_history = tx.keeps_rule("the history is only added to, in one's own name", true_history)
+    proved require kept_history
   }
 }

@@ -20,7 +20,12 @@ fn sample_state() -> State {
     stage: :pledged(5_000),
   })
 
+  sample.events.insert(("free", "1"), edit_by("bo"))
   sample
+}
+
+fn edit_by(actor_id: Str) -> Event {
+  Event { campaign_id: "roof", name: "Someone", actor_id, at: Moment.epoch(), happening: :edited }
 }
 
 fn bos(name: Name) -> Prospect {
@@ -43,11 +48,15 @@ fn broken_on(id: Str, user_id: Str, make_edit: fn(edit Prospect)) -> Text {
     var prospect = current.prospects.get(id) else bos(id)
     make_edit(edit prospect)
     current.prospects.put(id, prospect)
+    current.events.put((id, "2"), edit_by(user_id))
   })
 }
 
 fn broken_by_removing(id: Str, user_id: Str) -> Text {
-  broken_by(user_id, current => { current.prospects.remove(id) })
+  broken_by(user_id, current => {
+    current.prospects.remove(id)
+    current.events.put((id, "2"), edit_by(user_id))
+  })
 }
 
 test "only a chair can set someone else's name" {
@@ -103,6 +112,18 @@ test "a prospect keeps their campaign, and who really added them" {
   expect broken_on("free", "ann", it => { it.added_by = "ann" }).contains("really added")
   expect broken_on("donor", "chair", it => { it.campaign_id = "other" })
     .contains("keeps their campaign")
+}
+
+test "every change to a prospect goes in the history" {
+  expect broken_by("chair", current => current.prospects.remove("free"))
+    .contains("goes in the history")
+}
+
+test "the history is only added to, in one's own name" {
+  rule = "the history is only added to, in one's own name"
+  expect broken_by("chair", current => current.events.remove(("free", "1"))) == rule
+  expect broken_by("chair", current => current.events.put(("free", "1"), edit_by("chair"))) == rule
+  expect broken_by("chair", current => current.events.put(("free", "2"), edit_by("bo"))) == rule
 }
 
 expect name_key("  The  OKAFOR\u{a0}Trust ") == name_key("the okafor trust")

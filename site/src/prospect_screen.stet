@@ -13,8 +13,10 @@ import ../../src/prospects { Listed }
 import ./answer_form { AnswerButton }
 import ./dates { DueDate }
 import ./frame { CampaignLayout }
+import ./news { NewsList }
 import ./prospect_forms { EditProspectDialog }
 import ./prospect_parts { StatusBadge, TakeOnButton }
+import ../../src/history
 
 view ProspectScreen(
   campaign_id: Text,
@@ -22,6 +24,7 @@ view ProspectScreen(
 ) at "/campaigns/{campaign_id}/prospects/{id}" in CampaignLayout {
   live campaign = await Server.campaigns.of_prospect(id)
   live prospect = await Server.prospects.one(id)
+  live news = await Server.history.of_prospect(id)
   var is_editing = false
 
   <title>{@prospect.ask.name}</title>
@@ -48,6 +51,7 @@ view ProspectScreen(
     <AskerCard prospect={@prospect}/>
     <AnswerCard prospect={@prospect} levels={@campaign.pyramid.levels()}/>
   </div>
+  <NewsList title="History" news={@news}/>
   if @is_editing {
     <EditProspectDialog campaign={@campaign} prospect={@prospect} on.close={@is_editing = false}/>
   }

@@ -5,12 +5,15 @@ import ../../share/pyramid { Tally }
 import ../../src/campaigns { Overview }
 import ./dates { EndDate }
 import ./frame { CampaignLayout }
+import ./news { NewsList }
 import ./progress { Figures, ProgressBar }
 import ./prospect_forms { AddProspectDialog }
 import ./pyramid_drawing { PyramidDrawing }
+import ../../src/history
 
 view PyramidScreen(campaign_id: Text) at "/campaigns/{campaign_id}" in CampaignLayout {
   live campaign = await Server.campaigns.overview(campaign_id)
+  live news = await Server.history.latest(campaign_id)
   var is_adding = false
   var suggested_amount: Amount? = none
 
@@ -36,6 +39,7 @@ view PyramidScreen(campaign_id: Text) at "/campaigns/{campaign_id}" in CampaignL
     />
     <BelowTheTable below={@campaign.pyramid.below}/>
   </div>
+  <NewsList title="Lately" news={@news}/>
   if @is_adding {
     <AddProspectDialog
       campaign={@campaign}

@@ -1,0 +1,51 @@
+import test_tabs { css }
+import server/scenarios
+import ./asking { answer }
+import ./campaigns { start_roof }
+import ./main { play }
+import ./people { id_of }
+import ./prospects { Cast, add_name, rename, seen_by }
+
+with scenarios
+
+test "a prospect's history has each change, by whoever made it, and no save that changed nothing"
+    with test_tabs {
+  play(() => {
+    Cast { chair, ann, bo, roof } = Cast()
+    vera = add_name(ann, roof, "Vera", 50_000, will_ask: true)
+    _ = add_name(ann, roof, "Walt", 5_000)
+    for _ in 0..2 { answer(ann, vera, :asked) }
+    ann.send(Server.asking.hand_back(seen_by(ann, vera)))
+    chair.send(Server.asking.assign(seen_by(chair, vera), id_of(bo)))
+    for _ in 0..2 { rename(bo, vera, "Vera Lind") }
+    answer(bo, vera, :declined)
+    answer(chair, vera, :pledged(9_000))
+    expect ann.open_tab("/campaigns/{roof}/prospects/{vera}").texts(css(".news p")) == [
+      "Chair recorded a pledge of $9,000 from Vera Lind.",
+      "Bo recorded that Vera Lind declined.",
+      "Bo edited the details of Vera Lind.",
+      "Chair chose Bo to ask Vera.",
+      "Ann freed Vera for someone else to ask.",
+      "Ann recorded that Vera is thinking it over.",
+      "Ann took on Vera.",
+      "Ann added Vera, hoping for $50,000.",
+    ]
+  })
+}
+
+test "a campaign shows its own latest news, even of a name that's been removed" with test_tabs {
+  play(() => {
+    Cast { chair, ann, roof: earlier, .. } = Cast()
+    (roof, later) = (start_roof(chair), start_roof(chair))
+    ann.send(Server.prospects.remove(seen_by(ann, add_name(ann, roof, "Vera", 500))))
+    for i in 0..10 {
+      _ = add_name(ann, if i == 0 { earlier } else { later }, "Other {i}", 5)
+    }
+
+    expect ann.open_tab("/campaigns/{roof}").texts(css(".news p"))
+      == ["Ann removed Vera.", "Ann added Vera, hoping for $500."]
+
+    latest = ann.send(Server.history.latest(later))
+    expect latest.size == 8 and latest[0].text.contains("Other 9")
+  })
+}
