@@ -3,10 +3,11 @@
 // takes to read most rows, and a `Staff` is a chair.
 import calls
 import server/backend { Staff, User }
+import server/private_rows
 import ./account
 import ./permissions { Action, Refusal }
 import ./roles
-import ./state { Campaign, Event, Prospect, State }
+import ./state { Campaign, Event, Note, Prospect, State }
 
 pub fn is_chair(user: User) -> Bool { roles.with_rank(user.role) is :chair }
 
@@ -82,4 +83,38 @@ pub fn latest_events(
   count: Size,
 ) -> List<((Text, Text), Event)> {
   db.events.all_by(it => it.campaign).under(campaign_id).reversed().limit(count).to_list()
+}
+
+// ## Notes
+
+fn keeps_notes(user: User, saved: Prospect) -> Bool { is_chair(user) or saved.asker_id == user.id }
+
+pub fn check_keeps_notes(db: State, user: User, prospect_id: Str) {
+  if not keeps_notes(user, prospect(db, user, prospect_id)) {
+    fail calls.forbidden("Only a prospect's asker or a chair can keep notes on them.")
+  }
+}
+
+pub fn may_delete_note(user: User, author_id: Str) -> Bool {
+  is_chair(user) or author_id == user.id
+}
+
+pub data OpenedNote { id: Text, author_id: Text, note: Note }
+
+// This is the only function that can look inside a note, as main.stet claims.
+pub fn notes(db: State, user: User, prospect_id: Text) -> List<OpenedNote>? {
+  claim if succeeds {
+    (result is not none)
+      == (user.role >= roles.Role.chair.rank or db.prospects.row(prospect_id)?.asker_id == user.id)
+  }
+
+  if not keeps_notes(user, prospect(db, user, prospect_id)) { return none }
+  var opened = List<OpenedNote>()
+  for row in db.notes.all().under(prospect_id).reversed() {
+    stored = row.value()
+    note = stored.read(private_rows.read_as(stored.owner)) else never
+    opened.push(OpenedNote { id: row.key().1, author_id: stored.owner, note })
+  }
+
+  opened
 }

@@ -96,9 +96,10 @@ export mutation update(
 }
 
 export mutation remove(user: User, edit db: State, edit tx: Tx, seen: Seen<Ask>) {
-  saved = decide(:remove, db, user, seen)
-  db.prospects.remove(seen.value.id)
-  history.log(edit db, edit tx, seen.value.id, saved, :removed)
+  (id, saved) = (seen.value.id, decide(:remove, db, user, seen))
+  db.prospects.remove(id)
+  _ = db.notes.remove_range(:under(id))
+  history.log(edit db, edit tx, id, saved, :removed)
 }
 
 // Saves a prospect with a line of history, unless nothing has changed.

@@ -6,6 +6,7 @@ import ./account_mail
 import ./asking
 import ./campaigns
 import ./history
+import ./notes
 import ./people
 import ./prospects
 import ./reset
@@ -24,6 +25,7 @@ pub fn add(edit router: backend.Router) {
   asking.add_routes(edit router)
   campaigns.add_routes(edit router)
   history.add_routes(edit router)
+  notes.add_routes(edit router)
   people.add_routes(edit router)
   prospects.add_routes(edit router)
   reset.add_routes(edit router)

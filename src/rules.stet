@@ -39,3 +39,16 @@ pub fn keeps_origin(actor: Actor, was: Prospect?, now: Prospect?) -> Bool {
   previous = was else return current.added_by == actor.id
   current.added_by == previous.added_by and current.campaign_id == previous.campaign_id
 }
+
+pub fn may_change_note(
+  actor: Actor,
+  subject: Prospect?,
+  old_author: Text?,
+  new_author: Text?,
+) -> Bool {
+  prospect = subject else return new_author is none
+  is_keeper = actor.is_chair or prospect.asker_id == actor.id
+  is_keeper
+    and (new_author else actor.id) == actor.id
+    and (actor.is_chair or (old_author else actor.id) == actor.id)
+}

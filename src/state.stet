@@ -3,6 +3,7 @@
 import time
 import unicode
 import server/members
+import server/private_rows { Private }
 import server/saved_state
 import server/store
 import ../share/gift_table { GiftTable }
@@ -16,6 +17,9 @@ pub type Name = Text
   where not it.is_blank() and it.char_count() <= 100, "Enter a name of up to 100 characters."
 
 pub type Connection = Text where it.char_count() <= 300, "Keep this to 300 characters."
+
+pub type NoteText = Text
+  where not it.is_blank() and it.char_count() <= 2_000, "Write a note of up to 2,000 characters."
 
 pub data Campaign { name: Name, goal: Amount, ends_on: time.Date?, levels: GiftTable }
 
@@ -76,14 +80,17 @@ pub EventIndexes is store.Indexes<(Text, Text), Event> {
   }
 }
 
+pub data Note { text: NoteText, at: Moment }
+
 pub type State {
   // By user id. Show these to others, and not email addresses.
   pub names: store.Table<Text, Name> = store.Table(),
   pub campaigns: store.Table<Text, Campaign> = store.Table(),
   pub prospects: store.Table<Text, Prospect, store.InMemory, ProspectIndexes> = store.Table(),
 
-  // By the prospect's id, and then their own.
+  // These two go by the prospect's id, and then their own. A note's owner is its author.
   pub events: store.Table<(Text, Text), Event, store.InMemory, EventIndexes> = store.Table(),
+  pub notes: store.Table<(Text, Text), Private<Note>> = store.Table(),
 }
 
 pub State is store.Tables
@@ -108,7 +115,7 @@ pub State is saved_state.Stored {
   // These run after every change, and are proved for every mutation, including any that's added
   // later.
   fn rules(before: State, after: State, edit tx: saved_state.Tx) {
-    State { names, campaigns, prospects, events } = after
+    State { names, campaigns, prospects, events, notes } = after
     actor = Actor { id: tx.user_id, is_chair: tx.role >= Role.chair.rank }
 
     own_name = actor.is_chair or names.all_changes(before.names, (id, _, _) => id == actor.id)
@@ -163,5 +170,20 @@ pub State is saved_state.Stored {
       events.all_changes(before.events, (_, was, now) => was is none and now?.actor_id == actor.id)
     kept_history = tx.keeps_rule("the history is only added to, in one's own name", true_history)
     proved require kept_history
+
+    own_notes = notes.all_changes(before.notes, (key, was, now) => {
+      rules.may_change_note(actor, prospects.get(key.0), was?.owner, now?.owner)
+    })
+
+    kept_notes =
+      tx.keeps_rule("only the asker or a chair keeps notes, in their own name", own_notes)
+    proved require kept_notes
+
+    no_notes_left = prospects.all_changes(
+      before.prospects,
+      (id, _, now) => now is not none or notes.count_under(id) == 0,
+    )
+    kept_tidy = tx.keeps_rule("a prospect's notes are removed with them", no_notes_left)
+    proved require kept_tidy
   }
 }

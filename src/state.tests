@@ -21,7 +21,12 @@ fn sample_state() -> State {
   })
 
   sample.events.insert(("free", "1"), edit_by("bo"))
+  for id in ["free", "donor"] { sample.notes.insert((id, "1"), note_by("bo")) }
   sample
+}
+
+fn note_by(author_id: Str) -> Private<Note> {
+  Private(author_id, Note { text: "Call after six", at: Moment.epoch() })
 }
 
 fn edit_by(actor_id: Str) -> Event {
@@ -124,6 +129,21 @@ test "the history is only added to, in one's own name" {
   expect broken_by("chair", current => current.events.remove(("free", "1"))) == rule
   expect broken_by("chair", current => current.events.put(("free", "1"), edit_by("chair"))) == rule
   expect broken_by("chair", current => current.events.put(("free", "2"), edit_by("bo"))) == rule
+}
+
+test "only the asker or a chair keeps notes, in their own name" {
+  expect broken_by("ann", it => it.notes.put(("donor", "2"), note_by("ann"))) == ""
+  expect broken_by("chair", it => it.notes.remove(("donor", "1"))) == ""
+
+  rule = "only the asker or a chair keeps notes, in their own name"
+  expect broken_by("bo", it => it.notes.put((each("donor", "free", "gone"), "2"), note_by("bo")))
+    == rule
+  expect broken_by("ann", it => it.notes.put(("donor", "2"), note_by("bo"))) == rule
+  expect broken_by("ann", it => it.notes.remove(("donor", "1"))) == rule
+}
+
+test "a prospect's notes are removed with them" {
+  expect broken_by_removing("free", "chair") == "a prospect's notes are removed with them"
 }
 
 expect name_key("  The  OKAFOR\u{a0}Trust ") == name_key("the okafor trust")

@@ -14,9 +14,11 @@ import ./answer_form { AnswerButton }
 import ./dates { DueDate }
 import ./frame { CampaignLayout }
 import ./news { NewsList }
+import ./notes_section { NotesSection }
 import ./prospect_forms { EditProspectDialog }
 import ./prospect_parts { StatusBadge, TakeOnButton }
 import ../../src/history
+import ../../src/notes
 
 view ProspectScreen(
   campaign_id: Text,
@@ -25,6 +27,7 @@ view ProspectScreen(
   live campaign = await Server.campaigns.of_prospect(id)
   live prospect = await Server.prospects.one(id)
   live news = await Server.history.of_prospect(id)
+  live readable_notes = await Server.notes.list(id)
   var is_editing = false
 
   <title>{@prospect.ask.name}</title>
@@ -51,7 +54,12 @@ view ProspectScreen(
     <AskerCard prospect={@prospect}/>
     <AnswerCard prospect={@prospect} levels={@campaign.pyramid.levels()}/>
   </div>
-  <NewsList title="History" news={@news}/>
+  <div class="columns">
+    <NotesSection prospect_id={id} readable={@readable_notes}/> <NewsList
+      title="History"
+      news={@news}
+    />
+  </div>
   if @is_editing {
     <EditProspectDialog campaign={@campaign} prospect={@prospect} on.close={@is_editing = false}/>
   }

@@ -1,0 +1,2 @@
+form { max-width: none; gap: .5rem }
+.notes p { white-space: pre-wrap; overflow-wrap: anywhere }

@@ -1,0 +1,65 @@
+import test_tabs { css }
+import server/scenarios { anonymous }
+import server/two_worlds
+import ./main { play }
+import ./people { id_of }
+import ./prospects { Cast, add_name, seen_by }
+import ./asking
+
+with scenarios
+
+test "an asker keeps notes that a chair can read, and the rest of the board can't" with test_tabs {
+  play(() => {
+    Cast { chair, ann, bo, roof } = Cast()
+    vera = add_name(ann, roof, "Vera", 50_000, will_ask: true)
+    bo.send(Server.notes.add(add_name(bo, roof, "Walt", 500, will_ask: true), "About Walt"))
+    address = "/campaigns/{roof}/prospects/{vera}"
+    tab = ann.open_tab(address)
+    for text in ["Selling her firm", "Call after six"] {
+      tab.type("New note", text)
+      tab.click("Add note")
+    }
+
+    expect chair.open_tab(address).texts(css(".notes p")) == ["Call after six", "Selling her firm"]
+    outsider = bo.open_tab(address)
+    expect not outsider.is_visible("Add note") and not outsider.received_text().contains("Selling")
+
+    tab.click(test_tabs.in_row("Call after six", "Delete note"))
+    tab.click("Delete")
+    expect tab.texts(css(".notes p")) == ["Selling her firm"]
+  })
+}
+
+test "notes pass to the next asker, who can't delete them" {
+  play(() => {
+    Cast { chair, ann, bo, roof } = Cast()
+    vera = add_name(ann, roof, "Vera", 50_000, will_ask: true)
+    ann.send(Server.notes.add(vera, "Selling her firm"))
+    chair.send(Server.asking.assign(seen_by(chair, vera), id_of(bo)))
+
+    note = copy (bo.send(Server.notes.list(vera)) else never)[0]
+    expect note.text == "Selling her firm" and note.author == "Ann" and not note.may_delete
+    expect bo.send(Server.notes.delete(vera, note.id)) fails e and e.kind is :forbidden
+
+    expect ann.send(Server.notes.list(vera)) is none
+    expect ann.send(Server.notes.add(vera, "More")) fails e and e.kind is :forbidden
+    expect ann.send(Server.notes.delete(vera, note.id)) fails e and e.kind is :forbidden
+
+    // The rules would refuse this if it left the note behind.
+    chair.send(Server.prospects.remove(seen_by(chair, vera)))
+  })
+}
+
+test "nothing that Bo reads or does tells him what Ann's note says" {
+  set_time_limit(5m)
+  two_worlds.run(play, worlds => {
+    Cast { ann, bo, roof, .. } = Cast()
+    vera = add_name(ann, roof, "Vera", 50_000, will_ask: true)
+    _ = worlds.secretly_either(
+      owner: ann,
+      outsiders: [bo, anonymous()],
+      () => ann.post_call(Server.notes.add(vera, "Selling her firm")),
+      () => ann.post_call(Server.notes.add(vera, "Unwell")),
+    )
+  })
+}
