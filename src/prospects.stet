@@ -73,7 +73,8 @@ export mutation add(
   id = tx.new_id()
   check_not_listed(db, user, campaign_id, id, details.name)
   prospect = Prospect { campaign_id, added_by: user.id, details }
-  save(edit db, edit tx, id, prospect, :added(details.hoped))
+  db.prospects.insert(id, prospect)
+  history.log(edit db, edit tx, id, prospect, :added(details.hoped))
   if will_ask {
     save(edit db, edit tx, id, Prospect { ..prospect, asker_id: user.id }, :given_to(user.id))
   }
