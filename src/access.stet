@@ -22,8 +22,13 @@ pub fn campaign(db: State, _: User, id: Str) -> Campaign {
   db.campaigns.get(id) else fail calls.not_found("There's no such campaign.")
 }
 
-pub fn campaign_to_plan(db: State, chair: Staff, id: Str) -> Campaign {
-  campaign(db, User.of_staff(chair), id)
+pub fn open_campaign(db: State, user: User, id: Str) -> Campaign {
+  saved = campaign(db, user, id)
+  if saved.is_closed {
+    fail calls.forbidden("This campaign is closed. A chair can reopen it.")
+  }
+
+  saved
 }
 
 // ## Prospects
@@ -40,13 +45,15 @@ pub fn prospect_named(db: State, _: User, campaign_id: Text, name: Str) -> (Text
   db.prospects.find(it => it.name, (campaign_id, state.name_key(name)))
 }
 
-pub fn allowed(user: User, saved: Prospect) -> List<Action> {
+pub fn allowed(user: User, of_campaign: Campaign, saved: Prospect) -> List<Action> {
+  if of_campaign.is_closed { return [] }
   Action.all.filter(action => permissions.refusal(action, user.id, is_chair(user), saved) is none)
 }
 
 // Returns the prospect if `user` may do `action` to them, and otherwise tells them why not.
 pub fn prospect_to(action: Action, db: State, user: User, id: Str) -> Prospect {
   saved = prospect(db, user, id)
+  _ = open_campaign(db, user, saved.campaign_id)
   if permissions.refusal(action, user.id, is_chair(user), saved) is some(refusal) {
     fail explain(
       refusal,

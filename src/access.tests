@@ -39,7 +39,7 @@ fn set_up_users(name: Str) -> Customer {
     staff: [chair],
     staff_only: [
       "/_calls/people/*", "/_calls/campaigns/start", "/_calls/campaigns/plan",
-      "/_calls/campaigns/replan",
+      "/_calls/campaigns/replan", "/_calls/campaigns/set_closed",
     ],
     refused: [(leaver, all_but_signing_in)],
   }

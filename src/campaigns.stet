@@ -10,16 +10,23 @@ import ./state { Campaign, State }
 
 pub type Name = state.Name
 
-pub data Overview { key id: Text, name: Name, goal: Amount, ends_on: time.Date?, pyramid: Pyramid }
+pub data Overview {
+  key id: Text,
+  name: Name,
+  goal: Amount,
+  ends_on: time.Date?,
+  is_closed: Bool,
+  pyramid: Pyramid,
+}
 
 // What the chair's form edits. Its levels may be in any order.
 pub data Plan { name: Name, goal: Amount, ends_on: time.Date?, levels: List<Level> }
 
 fn Overview.new(db: State, user: User, id: Text, campaign: Campaign) -> Overview {
-  Campaign { name, goal, ends_on, levels } = campaign
+  Campaign { name, goal, ends_on, levels, is_closed } = campaign
   entries = access.prospects(db, user, id)
     .map(((_, it)) => Entry { hoped: it.details.hoped, stage: it.stage })
-  Overview { id, name, goal, ends_on, pyramid: pyramid.build(levels, entries) }
+  Overview { id, name, goal, ends_on, is_closed, pyramid: pyramid.build(levels, entries) }
 }
 
 fn Plan.new(campaign: Campaign) -> Plan {
@@ -60,11 +67,16 @@ export mutation start(
 
 // No prospect or pledge is tied to a level, so they all find their places in the new table.
 export mutation replan(chair: Staff, edit db: State, id: Text, change: Edit<Plan>) -> Plan {
-  saved = access.campaign_to_plan(db, chair, id)
+  saved = access.open_campaign(db, User.of_staff(chair), id)
   Plan { name, goal, ends_on, levels } = change.over(Plan(saved))
   campaign = Campaign { name, goal, ends_on, levels: as_table(levels) }
   db.campaigns.put(id, campaign)
   Plan(campaign)
+}
+
+export mutation set_closed(chair: Staff, edit db: State, id: Text, is_closed: Bool) {
+  saved = access.campaign(db, User.of_staff(chair), id)
+  db.campaigns.put(id, Campaign { ..saved, is_closed })
 }
 
 fn as_table(levels: [Level]) -> GiftTable {

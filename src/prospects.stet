@@ -46,7 +46,7 @@ fn listed(db: State, user: User, campaign: Campaign, id: Str, saved: Prospect) -
     ),
     asker: saved.asker_id.map(asker_id => name_of(db, asker_id)),
     added_by: name_of(db, saved.added_by),
-    allowed: access.allowed(user, saved),
+    allowed: access.allowed(user, campaign, saved),
   }
 }
 
@@ -69,7 +69,7 @@ export mutation add(
   details: Details,
   will_ask: Bool,
 ) -> Text {
-  _ = access.campaign(db, user, campaign_id)
+  _ = access.open_campaign(db, user, campaign_id)
   id = tx.new_id()
   check_not_listed(db, user, campaign_id, id, details.name)
   prospect = Prospect { campaign_id, added_by: user.id, details }

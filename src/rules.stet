@@ -3,10 +3,22 @@
 //
 // access.stet gives the refusals that people see. These are written apart from it on purpose, so
 // that a slip in either is caught by the other.
-import ./state { Prospect }
+import ./state { Campaign, Prospect, State }
 
 // Whoever is making a change.
 pub data Actor { id: Text, is_chair: Bool }
+
+pub fn keeps_closed_plan(was: Campaign?, now: Campaign?) -> Bool {
+  previous = was else return true
+  not previous.is_closed or (now is some(kept) and Campaign { ..kept, is_closed: true } == previous)
+}
+
+// A prospect may still lose their asker, since people go on leaving the board.
+pub fn keeps_closed_list(before: State, was: Prospect?, now: Prospect?) -> Bool {
+  prospect = was else now else return true
+  before.campaigns.get(prospect.campaign_id)?.is_closed != true
+    or (was is some(previous) and now == Prospect { ..previous, asker_id: none })
+}
 
 pub fn may_change_asker(actor: Actor, was: Prospect?, now: Prospect?) -> Bool {
   (old_asker, new_asker) = (was?.asker_id, now?.asker_id)

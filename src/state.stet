@@ -21,7 +21,13 @@ pub type Connection = Text where it.char_count() <= 300, "Keep this to 300 chara
 pub type NoteText = Text
   where not it.is_blank() and it.char_count() <= 2_000, "Write a note of up to 2,000 characters."
 
-pub data Campaign { name: Name, goal: Amount, ends_on: time.Date?, levels: GiftTable }
+pub data Campaign {
+  name: Name,
+  goal: Amount,
+  ends_on: time.Date?,
+  levels: GiftTable,
+  is_closed: Bool = false,
+}
 
 // The part of a prospect that a form edits.
 pub data Details {
@@ -125,6 +131,17 @@ pub State is saved_state.Stored {
     chair_plans = campaigns.all_changes(before.campaigns, (_, _, _) => actor.is_chair)
     kept_plans = tx.keeps_rule("only a chair changes a campaign", chair_plans)
     proved require kept_plans
+
+    closed_stay = campaigns.all_changes(
+      before.campaigns,
+      (_, was, now) => rules.keeps_closed_plan(was, now),
+    )
+      and prospects.all_changes(
+        before.prospects,
+        (_, was, now) => rules.keeps_closed_list(before, was, now),
+      )
+    kept_closed = tx.keeps_rule("a closed campaign doesn't change", closed_stay)
+    proved require kept_closed
 
     own_asks = prospects.all_changes(
       before.prospects,

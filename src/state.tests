@@ -1,15 +1,23 @@
 // These tests break each rule on purpose. The mutations never do, so nothing else would notice if
 // one were weakened.
 
-// Bo has added three prospects. Nobody is asking "free", Ann is asking "taken", and "donor" has
-// pledged to her.
+// Bo has added four prospects. Nobody is asking "free", Ann is asking "taken", and "donor" has
+// pledged to her. "past" is in a campaign that's closed.
 fn sample_state() -> State {
   var sample = State {}
-  sample.campaigns.insert("roof", Campaign {
+  roof = Campaign {
     name: "New roof",
     goal: 100_000,
     ends_on: none,
     levels: gift_table.roof_levels(),
+  }
+
+  sample.campaigns.insert("roof", roof)
+  sample.campaigns.insert("closed", Campaign { ..roof, is_closed: true })
+  sample.prospects.insert("past", Prospect {
+    ..bos("past"),
+    campaign_id: "closed",
+    asker_id: "ann",
   })
 
   sample.prospects.insert("free", bos("free"))
@@ -74,6 +82,23 @@ test "only a chair changes a campaign" {
   expect broken_by("chair", current => current.campaigns.put("roof", smaller)) == ""
   expect broken_by("ann", current => current.campaigns.put(each("roof", "new"), smaller))
     .contains("changes a campaign")
+}
+
+test "a closed campaign doesn't change" {
+  closed = sample_state().campaigns.get("closed") else never
+  expect broken_by("chair", it => it.campaigns.put("closed", Campaign {
+    ..closed,
+    is_closed: false,
+  })) == ""
+
+  expect broken_on("past", "chair", it => { it.asker_id = none }) == ""
+
+  rule = "a closed campaign doesn't change"
+  expect broken_by("chair", it => it.campaigns.put("closed", Campaign { ..closed, goal: 5 }))
+    == rule
+  expect broken_on("past", "chair", it => { it.stage = :declined }) == rule
+  expect broken_on("new", "bo", it => { it.campaign_id = "closed" }) == rule
+  expect broken_by_removing("past", "chair") == rule
 }
 
 test "only a chair changes whom someone else is asking" {

@@ -34,7 +34,7 @@ view CampaignsScreen() at "/" in BoardLayout {
       }
     </p>
   }
-  for campaign in @overviews { <CampaignCard campaign={campaign}/> }
+  for campaign in @overviews.sorted_by(it => it.is_closed) { <CampaignCard campaign={campaign}/> }
   if @is_starting { <StartDialog on.close={@is_starting = false}/> }
 }
 
@@ -48,7 +48,7 @@ view CampaignCard(campaign: Overview) {
       <ProgressBar campaign={campaign}/>
       <div class="row">
         <strong>"{dollars(campaign.pyramid.raised())} pledged"</strong>
-        if @needed > 0 {
+        if @needed > 0 and not campaign.is_closed {
           <span class="badge danger end">
             "{@needed.with_noun("more name", "more names")} needed"
           </span>

@@ -1,14 +1,16 @@
 // Where a chair sets the goal, and the gifts that are needed at each size.
 import editing { Draft }
 import icons { Icon }
+import widgets/dialog
 import widgets/toasts
 import ../../share/gift_table { Level, max_levels }
 import ../../share/money { dollars }
-import ../../src/campaigns { Plan }
+import ../../src/campaigns { Overview, Plan }
 import ./frame { CampaignLayout }
 import ./layout { Field, MoneyField, MoneyInput }
 
 view PlanScreen(campaign_id: Text) at "/campaigns/{campaign_id}/plan" in CampaignLayout {
+  live campaign = await Server.campaigns.overview(campaign_id)
   live plan = await Server.campaigns.plan(campaign_id)
 
   <title>"Plan"</title>
@@ -17,8 +19,35 @@ view PlanScreen(campaign_id: Text) at "/campaigns/{campaign_id}/plan" in Campaig
       <h1>"Plan"</h1>
       <p>"How many gifts you need at each size, and how many prospects it takes to get one."</p>
     </hgroup>
+    <ClosingButton campaign={@campaign}/>
   </header>
-  <PlanForm campaign_id={campaign_id} plan={@plan}/>
+  if @campaign.is_closed {
+    <p class="empty">
+      "{@campaign.name} is closed. Reopen it to change its plan, names or answers."
+    </p>
+  } else {
+    <PlanForm campaign_id={campaign_id} plan={@plan}/>
+  }
+}
+
+view ClosingButton(campaign: Overview) {
+  fn close() {
+    detail =
+      "The board can still read it, but can't add names or record answers until it's reopened."
+    if await dialog.confirm("Close {campaign.name}?", detail, accept: "Close it") {
+      await Server.campaigns.set_closed(campaign.id, true)
+    }
+  }
+
+  if campaign.is_closed {
+    <button on.click={await Server.campaigns.set_closed(campaign.id, false)}>
+      "Reopen the campaign"
+    </button>
+  } else {
+    <button class="ghost" on.click={await close()}>
+      <Icon name={icons.archive}/> "Close the campaign"
+    </button>
+  }
 }
 
 view PlanForm(campaign_id: Text, plan: Plan) {

@@ -48,6 +48,10 @@ fn percent(part: Int, whole: Int) -> Int { 100 * part / whole }
 // The one sentence to take to a board meeting.
 pub fn outlook(campaign: Overview) -> Text {
   Overview { pyramid, goal, .. } = campaign
+  if campaign.is_closed {
+    return "This campaign closed with {dollars(pyramid.raised())} pledged."
+  }
+
   if pyramid.raised() >= goal { return "The goal has been reached." }
   if pyramid.within_reach() >= goal { return "There are enough names to reach the goal." }
 

@@ -91,9 +91,11 @@ view ProspectsScreen(
   <title>"Prospects"</title>
   <header>
     <hgroup><h1>"Prospects"</h1> <p>{@campaign.name}</p></hgroup>
-    <button class="primary" on.click={@is_adding = true}>
-      <Icon name={icons.plus}/> "Add a prospect"
-    </button>
+    if not @campaign.is_closed {
+      <button class="primary" on.click={@is_adding = true}>
+        <Icon name={icons.plus}/> "Add a prospect"
+      </button>
+    }
   </header>
   <data_table.DataTable
     table={@table}

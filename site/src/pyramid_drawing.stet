@@ -5,7 +5,7 @@ import ../../share/pyramid { Pyramid, Tier }
 import ../../share/stones { Kind, Stone }
 
 // `on.add` is given the amount of the level that someone wants to add a name to.
-pub view PyramidDrawing(campaign_id: Str, pyramid: Pyramid, on.add: Amount) {
+pub view PyramidDrawing(campaign_id: Str, pyramid: Pyramid, may_add: Bool, on.add: Amount) {
   <ol class="pyramid" aria-label="Gift levels">
     for i, tier in pyramid.tiers key tier.level.amount {
       amount = tier.level.amount
@@ -23,14 +23,16 @@ pub view PyramidDrawing(campaign_id: Str, pyramid: Pyramid, on.add: Amount) {
         </div>
         <Course tier={tier} width={course_width(i, pyramid.tiers.size)}/>
         <Need tier={tier}/>
-        <button
-          class="icon add"
-          aria-label="Add a prospect at {dollars(amount)}"
-          data-tip="Add a name here"
-          on.click={on.add(amount)}
-        >
-          <Icon name={icons.user_round_plus}/>
-        </button>
+        if may_add {
+          <button
+            class="icon add"
+            aria-label="Add a prospect at {dollars(amount)}"
+            data-tip="Add a name here"
+            on.click={on.add(amount)}
+          >
+            <Icon name={icons.user_round_plus}/>
+          </button>
+        }
       </li>
     }
   </ol>

@@ -25,9 +25,11 @@ view PyramidScreen(campaign_id: Text) at "/campaigns/{campaign_id}" in CampaignL
   <title>{@campaign.name}</title>
   <header>
     <hgroup><h1>{@campaign.name}</h1> <GoalLine campaign={@campaign}/></hgroup>
-    <button class="primary" on.click={begin_adding(none)}>
-      <Icon name={icons.plus}/> "Add a prospect"
-    </button>
+    if not @campaign.is_closed {
+      <button class="primary" on.click={begin_adding(none)}>
+        <Icon name={icons.plus}/> "Add a prospect"
+      </button>
+    }
   </header>
   <div class="stack"><Figures campaign={@campaign}/> <ProgressBar campaign={@campaign}/></div>
   <div class="card stack">
@@ -35,6 +37,7 @@ view PyramidScreen(campaign_id: Text) at "/campaigns/{campaign_id}" in CampaignL
     <PyramidDrawing
       campaign_id={campaign_id}
       pyramid={@campaign.pyramid}
+      may_add={not @campaign.is_closed}
       on.add={begin_adding(value)}
     />
     <BelowTheTable below={@campaign.pyramid.below}/>
@@ -52,7 +55,11 @@ view PyramidScreen(campaign_id: Text) at "/campaigns/{campaign_id}" in CampaignL
 pub view GoalLine(campaign: Overview) {
   <p class="muted goal-line">
     "Goal of {dollars(campaign.goal)}"
-    if campaign.ends_on is some(day) { " · " <EndDate day={day}/> }
+    if campaign.is_closed {
+      " · Closed"
+    } else if campaign.ends_on is some(day) {
+      " · " <EndDate day={day}/>
+    }
   </p>
 }
 
