@@ -9,6 +9,10 @@ pub fn Stage.pledge(self) -> Amount? {
   if self is :pledged(amount) { amount } else { none }
 }
 
+pub fn Stage.raised(self) -> Int {
+  if self is :pledged(amount) { amount } else { 0 }
+}
+
 // A stage without its amount.
 pub table Status | label: Str {
   to_ask         | "To ask"

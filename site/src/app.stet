@@ -5,6 +5,7 @@ import site
 import ./layout { Layout, Logo }
 import ./account_screen
 import ./campaigns_screen
+import ./my_asks_screen
 import ./people_screen
 import ./plan_screen
 import ./prospect_screen

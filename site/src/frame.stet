@@ -27,6 +27,9 @@ pub view CampaignLayout(
         <SectionLink campaign_id={campaign_id} section="prospects">
           <Icon name={icons.book_user}/> "Prospects"
         </SectionLink>
+        <SectionLink campaign_id={campaign_id} section="my-asks">
+          <Icon name={icons.handshake}/> "My asks"
+        </SectionLink>
         if @me.is_chair {
           <SectionLink campaign_id={campaign_id} section="plan">
             <Icon name={icons.sliders_horizontal}/> "Plan"

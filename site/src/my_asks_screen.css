@@ -1,0 +1,1 @@
+.own { --gap: 2rem }
