@@ -4,6 +4,7 @@ import server/http
 import ./account
 import ./account_mail
 import ./asking
+import ./board
 import ./campaigns
 import ./history
 import ./notes
@@ -23,6 +24,7 @@ pub fn config() -> http.Config {
 pub fn add(edit router: backend.Router) {
   account.add_routes(edit router)
   asking.add_routes(edit router)
+  board.add_routes(edit router)
   campaigns.add_routes(edit router)
   history.add_routes(edit router)
   notes.add_routes(edit router)

@@ -4,6 +4,7 @@ import calls { CallError }
 import site
 import ./layout { Layout, Logo }
 import ./account_screen
+import ./board_screen
 import ./campaigns_screen
 import ./my_asks_screen
 import ./people_screen

@@ -30,6 +30,9 @@ pub view CampaignLayout(
         <SectionLink campaign_id={campaign_id} section="my-asks">
           <Icon name={icons.handshake}/> "My asks"
         </SectionLink>
+        <SectionLink campaign_id={campaign_id} section="board">
+          <Icon name={icons.users_round}/> "Board"
+        </SectionLink>
         if @me.is_chair {
           <SectionLink campaign_id={campaign_id} section="plan">
             <Icon name={icons.sliders_horizontal}/> "Plan"

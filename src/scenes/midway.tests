@@ -1,5 +1,4 @@
 // A campaign that's under way, which the page's scenes start from.
-import ../../share/stage { Stage }
 import /src/asking { answer }
 import /src/prospects { Cast, add_name }
 
