@@ -27,13 +27,13 @@ h2 { font-family: var(--font-heading); font-size: 1.35rem }
 .fields { display: grid; grid-template-columns: repeat(auto-fit, minmax(11rem, 1fr)); gap: 1rem; align-items: start }
 
 /* A hint keeps its line while it's blank, so that the form doesn't jump. */
-.hint { display: block; min-height: 1lh; margin-top: .25rem }
+.hint { display: block; min-height: 1lh; margin-top: .25rem; white-space: normal }
 
 /* A name, with a line about it underneath. */
 .titled { display: grid; justify-items: start; min-width: 0; overflow-wrap: anywhere }
 .titled > a { color: inherit; font-weight: 600; text-decoration: none }
 .titled > a:hover { text-decoration: underline }
-.titled > small { color: var(--muted-foreground); font-weight: 400 }
+.titled > small { color: var(--muted-foreground); font-weight: 400; white-space: normal }
 
 .refusal { padding: 4rem 1.5rem; place-items: center; text-align: center }
 .refusal .logo { width: 4rem }

@@ -3,7 +3,7 @@ import server/scenarios
 import ./main { play }
 import ./people { id_of, invited }
 import ./prospects { Cast }
-import ./scenes/listing { column }
+import ./scenes/listing { column, names_listed }
 import ./scenes/midway { midway }
 
 test "the board's table adds up, and keeps only those leavers who took part"
@@ -28,5 +28,7 @@ test "the board's table adds up, and keeps only those leavers who took part"
 
     _ = prospects.add_name(chair, roof, "Abe", 500)
     expect scenarios.becomes_true(15s, () => column(tab, 2) == "3 | 4 | 3 | 0 | 0")
+    tab.click(css(".member", text: "Ann"))
+    expect names_listed(tab) == ["Walt", "Xena"]
   })
 }

@@ -31,6 +31,7 @@ test "a chair invites a co-chair, makes them a board member, and disables them"
     expect ann.send(Server.people.list()) fails e and e.kind is :forbidden
     tab.click("Change ann@example.com")
     tab.click("Disable")
+    tab.click("Disable them")
     expect ann.send(Server.people.list()) fails e and e.kind is :signed_out
     expect tab.texts(css("td .status")) == ["Disabled", "Active"]
   })

@@ -33,7 +33,12 @@ view BoardScreen(campaign_id: Text) at "/campaigns/{campaign_id}/board" in Campa
       match field {
         "name" if share.id == "" => <span class="muted">{share.name}</span>
         "name" => <span class="row">
-          <Avatar name={share.name}/> <span class="member">{share.name}</span>
+          <Avatar name={share.name}/> <a
+            class="member"
+            href="/campaigns/{campaign_id}/prospects?filter={asked_by(share.name)}"
+          >
+            {share.name}
+          </a>
         </span>
         "raised" => <strong>{dollars(share.raised)}</strong>
         else => "{@table.cell_text(share, field)}"
@@ -41,3 +46,5 @@ view BoardScreen(campaign_id: Text) at "/campaigns/{campaign_id}/board" in Campa
     }
   </data_table.Table>
 }
+
+fn asked_by(name: Str) -> Text { data_table.Query {}.with_filter("asker", name, true).filter }

@@ -8,8 +8,23 @@ import ./layout { Brand, Layout }
 
 pub view BoardLayout(children: view()) in Layout {
   live me = await Server.account.me()
+  live section = router.segments().first() else ""
 
-  <Frame me={@me}>children()</Frame>
+  <Frame me={@me}>
+    view navigation() {
+      <nav aria-label="Main">
+        <a href="/" aria-current={if @section == "" { "page" }}>
+          <Icon name={icons.flag}/> "Campaigns"
+        </a>
+        if @me.is_chair {
+          <a href="/people" aria-current={if @section == "people" { "page" }}>
+            <Icon name={icons.users_round}/> "People"
+          </a>
+        }
+      </nav>
+    }
+    children()
+  </Frame>
 }
 
 pub view CampaignLayout(

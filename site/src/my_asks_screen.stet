@@ -29,8 +29,8 @@ view MyAsksScreen(campaign_id: Text) at "/campaigns/{campaign_id}/my-asks" in Ca
       <h1>"My asks"</h1> <p>"You've raised {dollars(@raised)} for {@campaign.name}."</p>
     </hgroup>
   </header>
-  <div class="columns">
-    <div class="stack wide own">
+  <div class="lists">
+    <div class="stack own">
       <AskList
         class="waiting"
         title="Yet to answer"
@@ -46,7 +46,7 @@ view MyAsksScreen(campaign_id: Text) at "/campaigns/{campaign_id}/my-asks" in Ca
         empty="The answers that you get will be listed here."
       />
     </div>
-    <div class="stack">
+    <div class="card stack">
       <AskList
         class="free"
         title="Looking for an asker"

@@ -1,6 +1,7 @@
 // The chair's list of accounts. For anyone else the query is refused, and they get the error page.
 import icons { Icon }
 import extra/data_table
+import widgets/dialog
 import widgets/menus
 import widgets/toasts
 import ../../src/people { Person, Standing }
@@ -56,6 +57,19 @@ view StandingStatus(standing: Standing) {
 view PersonMenu(person: Person) {
   live is_disabled = person.standing is :disabled
 
+  fn set_disabled(will_disable: Bool) {
+    detail = "They'll be signed out, and anyone they're still asking will need a new asker."
+    if not will_disable
+        or await dialog.confirm(
+          "Disable {person.name}?",
+          detail,
+          accept: "Disable them",
+          is_destructive: true,
+        ) {
+      await Server.people.set_disabled(person.id, will_disable)
+    }
+  }
+
   <menus.Menu class="ghost icon small" aria-label="Change {person.email}">
     view label() { <Icon name={icons.ellipsis}/> }
     for role in Role.all.filter(it => it != person.role) key role {
@@ -63,7 +77,7 @@ view PersonMenu(person: Person) {
         "Make {role.label.lower_ascii()}"
       </menus.MenuItem>
     }
-    <menus.MenuItem on.click={await Server.people.set_disabled(person.id, not @is_disabled)}>
+    <menus.MenuItem on.click={await set_disabled(not @is_disabled)}>
       if @is_disabled { "Enable" } else { "Disable" }
     </menus.MenuItem>
     if person.standing is :invited {

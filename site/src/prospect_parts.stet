@@ -25,7 +25,12 @@ pub view TakeOnButton(prospect: Listed, ...button) {
   }
 
   if prospect.allowed.has(:take_on) {
-    <button aria-label="I'll ask {prospect.ask.name}" on.click={await take_on()} ...>
+    <button
+      class="take-on"
+      aria-label="I'll ask {prospect.ask.name}"
+      on.click={await take_on()}
+      ...
+    >
       "I'll ask"
     </button>
   }
