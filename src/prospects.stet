@@ -73,8 +73,7 @@ export mutation add(
   id = tx.new_id()
   check_not_listed(db, user, campaign_id, id, details.name)
   prospect = Prospect { campaign_id, added_by: user.id, details }
-  db.prospects.insert(id, prospect)
-  history.log(edit db, edit tx, id, prospect, :added(details.hoped))
+  insert(edit db, edit tx, id, prospect)
   if will_ask {
     save(edit db, edit tx, id, Prospect { ..prospect, asker_id: user.id }, :given_to(user.id))
   }
@@ -101,6 +100,11 @@ export mutation remove(user: User, edit db: State, edit tx: Tx, seen: Seen<Ask>)
   db.prospects.remove(id)
   _ = db.notes.remove_range(:under(id))
   history.log(edit db, edit tx, id, saved, :removed)
+}
+
+pub fn insert(edit db: State, edit tx: Tx, id: Text, prospect: Prospect) {
+  db.prospects.insert(id, prospect)
+  history.log(edit db, edit tx, id, prospect, :added(prospect.details.hoped))
 }
 
 // Saves a prospect with a line of history, unless nothing has changed.

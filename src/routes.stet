@@ -8,6 +8,7 @@ import ./board
 import ./campaigns
 import ./history
 import ./notes
+import ./pasting
 import ./people
 import ./prospects
 import ./reset
@@ -28,6 +29,7 @@ pub fn add(edit router: backend.Router) {
   campaigns.add_routes(edit router)
   history.add_routes(edit router)
   notes.add_routes(edit router)
+  pasting.add_routes(edit router)
   people.add_routes(edit router)
   prospects.add_routes(edit router)
   reset.add_routes(edit router)

@@ -8,6 +8,7 @@ import ../../share/stage { Status }
 import ../../src/campaigns
 import ../../src/prospects { Listed }
 import ./frame { CampaignLayout }
+import ./paste_form { PasteDialog }
 import ./prospect_forms { AddProspectDialog }
 import ./prospect_parts { StatusBadge, TakeOnButton }
 
@@ -87,11 +88,15 @@ view ProspectsScreen(
     on.query: (@search, @filter, @sort, @page, @page_size) = value.parts(),
   )
   var is_adding = false
+  var is_pasting = false
 
   <title>"Prospects"</title>
   <header>
     <hgroup><h1>"Prospects"</h1> <p>{@campaign.name}</p></hgroup>
     if not @campaign.is_closed {
+      <button class="ghost" on.click={@is_pasting = true}>
+        <Icon name={icons.list_plus}/> "Add many"
+      </button>
       <button class="primary" on.click={@is_adding = true}>
         <Icon name={icons.plus}/> "Add a prospect"
       </button>
@@ -117,6 +122,9 @@ view ProspectsScreen(
       }
     }
   </data_table.DataTable>
+  if @is_pasting {
+    <PasteDialog campaign_id={campaign_id} on.close={@is_pasting = false}/>
+  }
   if @is_adding {
     <AddProspectDialog campaign={@campaign} on.close={@is_adding = false}/>
   }

@@ -1,0 +1,72 @@
+// Adding many prospects at once, from a list that's typed or pasted from a spreadsheet.
+import calls
+import extra/data_table/clipboard_text
+import server/backend { Tx, User }
+import ../share/money
+import ./access
+import ./prospects
+import ./state { Connection, Details, Name, Prospect, State }
+
+pub type Lines = Text where it.lines().size <= 500, "Paste up to 500 lines at a time."
+
+// `skipped` has the names that were already on the list.
+pub data Outcome { added: Int = 0, skipped: List<Text> = [] }
+
+// If any line can't be read, nothing is added.
+export mutation add_all(
+  user: User,
+  edit db: State,
+  edit tx: Tx,
+  campaign_id: Text,
+  lines: Lines,
+) -> Outcome {
+  _ = access.open_campaign(db, user, campaign_id)
+  var outcome = Outcome {}
+  for details in read_lines(lines) {
+    if access.prospect_named(db, user, campaign_id, details.name) is none {
+      prospects.insert(edit db, edit tx, tx.new_id(), Prospect {
+        campaign_id,
+        added_by: user.id,
+        details,
+      })
+
+      outcome.added += 1
+    } else {
+      outcome.skipped.push(details.name)
+    }
+  }
+
+  outcome
+}
+
+fn read_lines(lines: Str) -> List<Details> {
+  var found = List<Details>()
+  for i, cells in clipboard_text.read(lines) {
+    if cells.any(cell => not cell.is_blank()) { found.push(read_row(split_typed(cells), i + 1)) }
+  }
+
+  found
+}
+
+// A line that was typed has no tabs, so its dollar sign shows where the name ends.
+fn split_typed(cells: [Text]) -> List<Text> {
+  [line] = cells else return cells
+  (before, amount) = line.cut_last('$')
+  name = before.trim()
+  [name.strip_suffix(",") else name, amount else ""]
+}
+
+fn read_row(cells: [Text], number: Int) -> Details {
+  Details {
+    name: Name.of(cells[0].trim())
+      else fail unreadable(number, "needs a name of up to 100 characters"),
+    hoped: money.read_amount(cells[1])
+      else fail unreadable(number, "needs whole dollars after the name, as in $2,500"),
+    connection: Connection.of(cells[2..].join(" ").trim())
+      else fail unreadable(number, "has over 300 characters after its amount"),
+  }
+}
+
+fn unreadable(number: Int, problem: Str) -> calls.CallError {
+  calls.invalid("Line {number} {problem}.", field: "lines")
+}

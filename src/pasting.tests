@@ -1,0 +1,46 @@
+import test_tabs
+import server/scenarios
+import ./main { play }
+import ./prospects { Cast, add_name }
+import ./scenes/listing { column }
+import ./campaigns
+
+test "typed lines and a spreadsheet's rows are both read" {
+  expect read_lines("Lind, Vera, $25,000\r\n\r\nKe$ha $5\nClass of 1990\t1,000.00\tReunion\n") == [
+    Details { name: "Lind, Vera", hoped: 25_000 },
+    Details { name: "Ke$ha", hoped: 5 },
+    Details { name: "Class of 1990", hoped: 1_000, connection: "Reunion" },
+  ]
+}
+
+test "a line that lacks its name or its amount is pointed out" {
+  bad_line =
+    each("Class of 1990", "$500", "\t500", "Vera\t", "Vera $5k", "Vera\t5\t{"x".repeat(301)}")
+  expect read_lines("Walt $5\n\n{bad_line}") fails e and e.message.starts_with("Line 3 ")
+}
+
+test "any text is read or refused" (lines: Text) {
+  _ = read_lines(lines) catch _ {}
+}
+
+test "a pasted list is added whole or not at all, and leaves listed names as they were"
+    with scenarios, test_tabs {
+  play(() => {
+    Cast { chair, ann, bo, roof } = Cast()
+    _ = add_name(bo, roof, "Vera", 50_000)
+    tab = ann.open_tab("/campaigns/{roof}/prospects")
+    tab.click("Add many")
+    tab.type("Names and amounts", "Abe $100\nWalt")
+    tab.click("Add them")
+    expect tab.is_visible("Line 2 needs whole dollars after the name, as in $2,500.")
+
+    tab.type("Names and amounts", "vera $5\nWalt $10,000\nWALT $7")
+    tab.click("Add them")
+    expect tab.is_visible("Added 1 prospect.")
+      and tab.is_visible("Already on the list: vera, WALT.")
+    expect column(tab, 1) == "Vera | Walt" and column(tab, 3) == "$50,000 | $10,000"
+
+    chair.send(Server.campaigns.set_closed(roof, true))
+    expect ann.send(Server.pasting.add_all(roof, "Abe $100")) fails e and e.kind is :forbidden
+  })
+}
