@@ -13,7 +13,7 @@ The brief leaves these open. Each says what the app does until the owner decides
 ### Who may see and do what
 - A visitor sees nothing but the sign-in form. Nobody joins without an invitation from a chair.
 - A board member sees every campaign, prospect, asker and answer. They add prospects, and take on those that nobody is asking.
-- Only a chair starts, plans, closes or reopens a campaign, invites or disables people, sees their email addresses, or downloads the list.
+- Only a chair starts, plans, closes or reopens a campaign, invites or disables people, or sees their email addresses.
 - Only a prospect's asker or a chair reads or writes the notes on them.
 
 ### Asking
@@ -43,3 +43,4 @@ The brief leaves these open. Each says what the app does until the owner decides
 - A campaign's end date is only a reminder, and may be in the past. Pledges are still taken after it.
 - "Add many" takes up to 500 lines. It adds none if one can't be read, and skips names that are already listed.
 - Notes pass to whoever asks next, so anyone who takes on a free prospect can read them. A note is deleted only by a chair, by its author while they're the asker, or along with its prospect. Notes can still be kept in a closed campaign.
+- Anyone on the board can download the list that they see. It has no notes in it.

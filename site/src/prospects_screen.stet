@@ -1,4 +1,6 @@
 // Every name on a campaign's list, to search, filter and sort.
+import browser
+import csv
 import fields
 import icons { Icon }
 import extra/data_table { Column, FilterOption, Query }
@@ -107,6 +109,12 @@ view ProspectsScreen(
     label="All prospects"
     empty="There are no names yet. Who do you know?"
   >
+    view buttons() {
+      <button on.click={download(@table.matching_rows())}>
+        <Icon name={icons.download}/> "Download"
+      </button>
+    }
+
     view cell(row, field) {
       match field {
         "name" => <NameCell campaign_id={campaign_id} row={row}/>
@@ -135,4 +143,25 @@ view NameCell(campaign_id: Str, row: Row) {
     <a href="/campaigns/{campaign_id}/prospects/{row.id}">{row.name}</a>
     if not row.connection.is_blank() { <small>{row.connection}</small> }
   </div>
+}
+
+fn download(rows: [Row]) {
+  var sheet = csv.Writer.for_people(',', [:words])
+  sheet.write_row(["Name", "Hoped for", "How we know them", "Status", "Pledge", "Level", "Asker"])
+  for row in rows {
+    pledge = row.pledged.map(amount => "{amount}") else ""
+    level = if row.level == 0 { "" } else { "{row.level}" }
+    sheet.write_row([
+      row.name,
+      "{row.hoped}",
+      row.connection,
+      row.status.label,
+      pledge,
+      level,
+      row.asker,
+    ])
+  }
+
+  // Without the byte-order mark, Excel shows accented letters wrongly.
+  Files.download(File(["\u{feff}{sheet.take_text()}"], "prospects.csv"))
 }

@@ -90,3 +90,13 @@ test "of two people who both see a prospect as free, the second is told who is a
     expect not slow.is_visible("You're asking Pia.")
   })
 }
+
+test "the rows that match a filter can be downloaded" with test_tabs {
+  play(() => {
+    Cast { bo, roof, .. } = midway()
+    tab = bo.open_tab("/campaigns/{roof}/prospects?filter=status:pledged")
+    tab.click("Download")
+    expect tab.downloads()[0].text().lines()[1..]
+      == ["Walt,10000,,Pledged,12000,10000,Ann", "Xena,5000,,Pledged,750,,Ann"]
+  })
+}
