@@ -1,9 +1,14 @@
 import server/access_test { Customer }
-import server/scenarios { anonymous }
+import server/request_search
+import server/scenarios { TestClient, anonymous }
 import server/two_worlds
 import ./account { as_chair }
+import ./asking { answer }
+import ./campaigns { start_roof }
 import ./main { play }
+import ./notes
 import ./people { id_of, invited }
+import ./prospects { add_name }
 
 // The whole board works on the same campaigns, so this is about roles. It finds each export by
 // itself, and fails if a visitor, a board member or someone who has left can use one that isn't
@@ -11,6 +16,11 @@ import ./people { id_of, invited }
 test "each route refuses those it isn't for" with scenarios {
   set_time_limit(5m)
   access_test.run(play, set_up_users, [:shared("/*")])
+}
+
+test "no made-up request breaks a rule or gets a 500" (seed: request_search.Seed) with scenarios {
+  set_time_limit(10m)
+  request_search.run(play, seed, set_up_users)
 }
 
 // This plays a scene twice, changing only a secret, and fails if any route then sends an outsider
@@ -34,6 +44,7 @@ fn set_up_users(name: Str) -> Customer {
   chair.send(Server.people.invite("typo-{name}", "typo-{name}@example.com", :member))
   mistaken = chair.send(Server.people.list()).first_where(it => it.standing is :invited) else never
   chair.send(Server.people.withdraw(mistaken.id))
+  pass_through_a_campaign(chair, member, name)
   Customer {
     people: [member],
     staff: [chair],
@@ -43,6 +54,15 @@ fn set_up_users(name: Str) -> Customer {
     ],
     refused: [(leaver, all_but_signing_in)],
   }
+}
+
+// This gives the search some working calls to start from.
+fn pass_through_a_campaign(chair: TestClient, member: TestClient, name: Str) {
+  roof = start_roof(chair)
+  donor = add_name(member, roof, "Donor of {name}", 50_000, will_ask: true)
+  member.send(Server.notes.add(donor, "Note of {name}"))
+  answer(member, donor, :pledged(12_000))
+  answer(chair, add_name(member, roof, "Friend of {name}", 5_000), :asked)
 }
 
 const all_but_signing_in =
