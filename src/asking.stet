@@ -2,6 +2,7 @@
 import calls { Seen }
 import server/backend { Tx, User }
 import ../share/stage { Stage }
+import ./history
 import ./prospects { Ask, decide, save }
 import ./state { Happening, Prospect, State }
 
@@ -26,6 +27,8 @@ export mutation assign(user: User, edit db: State, edit tx: Tx, seen: Seen<Ask>,
 
 // This also corrects an answer, or takes it back.
 export mutation record(user: User, edit db: State, edit tx: Tx, seen: Seen<Ask>, stage: Stage) {
+  claim if succeeds { db.prospects.row(seen.value.id)?.stage == stage }
+
   saved = decide(:record, db, user, seen)
   save(edit db, edit tx, seen.value.id, Prospect { ..saved, stage }, :recorded(stage))
 }
@@ -33,6 +36,13 @@ export mutation record(user: User, edit db: State, edit tx: Tx, seen: Seen<Ask>,
 // When someone leaves the board, whoever they were still asking is free for others to take on.
 pub fn release_all(edit db: State, edit tx: Tx, asker_id: Text) {
   for id in db.prospects.all_with_key(it => it.asker, asker_id).keys() {
+    invariant history.has_kept_up(old db, db)
+    invariant every other: Text {
+      if (old db).prospects.row(other) is some(was) and was.stage.is_answered() {
+        identical(db.prospects.row(other), some(was))
+      }
+    }
+
     if db.prospects.get(id) is some(saved) and not saved.stage.is_answered() {
       set_asker(edit db, edit tx, id, saved, none)
     }

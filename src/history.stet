@@ -20,6 +20,15 @@ pub fn log(edit db: State, edit tx: Tx, id: Text, prospect: Prospect, happening:
   db.events.insert((id, tx.new_id()), event)
 }
 
+// A loop that changes many prospects keeps this true as it goes.
+pub spec fn has_kept_up(before: State, after: State) -> Bool {
+  every id: Text {
+    after.events.count_in(:under(id)) >= before.events.count_in(:under(id))
+      and (identical(after.prospects.row(id), before.prospects.row(id))
+        or after.events.count_in(:under(id)) > before.events.count_in(:under(id)))
+  }
+}
+
 export query of_prospect(user: User, db: State, id: Text) -> List<News> {
   as_news(db, access.events_of_prospect(db, user, id))
 }

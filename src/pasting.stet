@@ -4,6 +4,7 @@ import extra/data_table/clipboard_text
 import server/backend { Tx, User }
 import ../share/money
 import ./access
+import ./history
 import ./prospects
 import ./state { Connection, Details, Name, Prospect, State }
 
@@ -23,6 +24,8 @@ export mutation add_all(
   _ = access.open_campaign(db, user, campaign_id)
   var outcome = Outcome {}
   for details in read_lines(lines) {
+    invariant history.has_kept_up(old db, db)
+
     if access.prospect_named(db, user, campaign_id, details.name) is none {
       prospects.insert(edit db, edit tx, tx.new_id(), Prospect {
         campaign_id,
