@@ -7,8 +7,9 @@ import ./asking { answer }
 import ./campaigns { start_roof }
 import ./main { play }
 import ./notes
+import ./pasting
 import ./people { id_of, invited }
-import ./prospects { add_name }
+import ./prospects { add_name, rename, seen_by }
 
 // The whole board works on the same campaigns, so this is about roles. It finds each export by
 // itself, and fails if a visitor, a board member or someone who has left can use one that isn't
@@ -62,7 +63,16 @@ fn pass_through_a_campaign(chair: TestClient, member: TestClient, name: Str) {
   donor = add_name(member, roof, "Donor of {name}", 50_000, will_ask: true)
   member.send(Server.notes.add(donor, "Note of {name}"))
   answer(member, donor, :pledged(12_000))
-  answer(chair, add_name(member, roof, "Friend of {name}", 5_000), :asked)
+  answer(chair, add_name(member, roof, "Rival of {name}", 5_000), :declined)
+  _ = member.send(Server.pasting.add_all(roof, "Neighbor of {name} $500"))
+
+  friend = add_name(member, roof, "Friend of {name}", 5_000)
+  member.send(Server.asking.take_on(seen_by(member, friend)))
+  rename(member, friend, "Old friend of {name}")
+  answer(member, friend, :asked)
+  member.send(Server.asking.hand_back(seen_by(member, friend)))
+  chair.send(Server.asking.assign(seen_by(chair, friend), id_of(member)))
+  member.send(Server.prospects.remove(seen_by(member, friend)))
 }
 
 const all_but_signing_in =
