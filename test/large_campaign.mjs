@@ -1,0 +1,59 @@
+#!/usr/bin/env node
+// Gives the built server a campaign of 5,000 names, in the largest pastes that it takes. It then kills
+// the server, and checks that the pyramid and the list have them all after a restart.
+import assert from "node:assert/strict"
+import { spawn } from "node:child_process"
+import { once } from "node:events"
+import { setTimeout as sleep } from "node:timers/promises"
+
+const { PROGRAM, URL: site } = process.env
+const chair = { email: "chair@example.com", password: "a-long-enough-password" }
+let server
+let cookie = ""
+
+process.on("exit", () => server?.kill("SIGKILL"))
+setTimeout(() => assert.fail("the test took over a minute"), 60_000).unref()
+
+async function start() {
+  const env = { ...process.env, ADMIN_EMAIL: chair.email, ADMIN_PASSWORD: chair.password }
+  server = spawn(PROGRAM, { env, stdio: "inherit" })
+  while (!(await fetch(`${site}/healthz`).then(reply => reply.ok, () => false))) await sleep(50)
+}
+
+async function kill() {
+  server.kill("SIGKILL")
+  await once(server, "exit")
+}
+
+async function call(name, args) {
+  const reply = await fetch(`${site}/_calls/${name}`, {
+    method: "POST",
+    headers: { "content-type": "application/json", origin: site, cookie },
+    body: JSON.stringify(args),
+  })
+  const body = await reply.text()
+  assert.ok(reply.ok, `${name} gave ${reply.status}: ${body}`)
+  cookie ||= reply.headers.getSetCookie().map(line => line.split(";")[0]).join("; ")
+  return body && JSON.parse(body)
+}
+
+await start()
+await call("account/sign_in", chair)
+const id = await call("campaigns/start", { name: "New wing", goal: 500_000, ends_on: null })
+for (let paste = 0; paste < 10; paste++) {
+  const line = (_, i) => `${`${paste}-${i}`.padEnd(100, "é")}\t2,500\t${"é".repeat(300)}`
+  const lines = Array.from({ length: 500 }, line).join("\n")
+  assert.equal((await call("pasting/add_all", { campaign_id: id, lines })).added, 500)
+}
+
+await kill()
+await start()
+console.time("the pyramid")
+const { pyramid } = await call("campaigns/overview", { id })
+console.timeEnd("the pyramid")
+assert.deepEqual(pyramid.tiers.map(tier => tier.tally.prospects), [0, 0, 0, 0, 0, 5000])
+
+console.time("the list")
+assert.equal((await call("prospects/list", { campaign_id: id })).length, 5000)
+console.timeEnd("the list")
+await kill()
