@@ -44,3 +44,4 @@ The brief leaves these open. Each says what the app does until the owner decides
 - "Add many" takes up to 500 lines. It adds none if one can't be read, and skips names that are already listed.
 - Notes pass to whoever asks next, so anyone who takes on a free prospect can read them. A note is deleted only by a chair, by its author while they're the asker, or along with its prospect. Notes can still be kept in a closed campaign.
 - Anyone on the board can download the list that they see. It has no notes in it.
+- People can change their own name, but not to someone else's.

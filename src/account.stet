@@ -17,7 +17,16 @@ export query me(user: User, db: State) -> Me {
 }
 
 export mutation rename(user: User, edit db: State, change: Edit<Name>) -> Name {
-  name = change.over(name_of(db, user.id))
+  old_name = name_of(db, user.id)
+  name = change.over(old_name)
+
+  // The history shows people by name, so nobody may pass as someone else.
+  key = state.name_key(name)
+  if key != state.name_key(old_name)
+      and db.names.all().values().any(it => state.name_key(it) == key) {
+    fail calls.invalid("Someone else has that name. Add an initial to tell you apart.")
+  }
+
   db.names.put(user.id, name)
   name
 }
