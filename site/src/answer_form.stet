@@ -60,7 +60,7 @@ view AnswerDialog(ask: Ask, levels: GiftTable, on.save: Stage, on.close) {
   <dialog.Dialog aria-label="Answer" on.close={on.close()}>
     <form on.submit={if @status.stage(@amount) is some(stage) { await on.save(stage) }}>
       <hgroup>
-        <h2>"What did {ask.name} say?"</h2> <p>"We hoped for {dollars(ask.hoped)}."</p>
+        <h2>"What did {ask.name} say?"</h2> <p>"We hoped for {dollars(ask.hoped)}. {on_record(ask.stage)}"</p>
       </hgroup>
       <fieldset aria-label="Their answer">
         for choice in choices key choice {
@@ -89,6 +89,15 @@ view AnswerDialog(ask: Ask, levels: GiftTable, on.save: Stage, on.close) {
       </footer>
     </form>
   </dialog.Dialog>
+}
+
+// Someone else may record an answer while the dialog hides the screen.
+fn on_record(stage: Stage) -> Text {
+  match stage {
+    :pledged(amount) => "A pledge of {dollars(amount)} is on record."
+    :declined => "A refusal is on record."
+    :to_ask | :asked => ""
+  }
 }
 
 fn effect_of(pledge: Amount, ask: Ask, levels: GiftTable) -> Text {

@@ -80,6 +80,7 @@ test "a dialog that was left open can't overwrite a pledge unseen, or outlast it
     wait(5s)
     tab.click("Save")
     expect tab.has_text(css("body"), "has changed since")
+    expect tab.is_visible("We hoped for $50,000. A pledge of $60,000 is on record.")
     expect seen_by(ann, vera).value.stage == :pledged(60_000)
 
     answer(chair, vera, :asked)
