@@ -98,9 +98,7 @@ view PlanForm(campaign_id: Text, plan: Plan) {
           <Icon name={icons.plus}/> "Add a level"
         </button>
         <button
-          type="button"
-          class="ghost"
-          disabled={@draft.goal.value() is none}
+          type="button" disabled={@draft.goal.value() is none}
           on.click={suggest()}
         >
           "Suggest levels for this goal"

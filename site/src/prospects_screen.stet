@@ -110,7 +110,7 @@ view ProspectsScreen(
     empty="There are no names yet. Who do you know?"
   >
     view buttons() {
-      <button on.click={download(@table.matching_rows())}>
+      <button class="wide-only" on.click={download(@table.matching_rows())}>
         <Icon name={icons.download}/> "Download"
       </button>
     }

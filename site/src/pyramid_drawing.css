@@ -29,7 +29,7 @@
   display: flex;
   align-items: center;
   justify-content: center;
-  min-width: 0;
+  min-width: calc(2 * var(--mortar) + 2px);
   overflow: hidden;
   border: var(--mortar) solid transparent;
   border-radius: calc(3 * var(--mortar));
@@ -44,7 +44,8 @@
 .short { background-image: linear-gradient(var(--named), var(--named)); background-size: 50% 100% }
 .short, .bare { outline: 1px dashed color-mix(in srgb, var(--missing) 70%, transparent); outline-offset: calc(-1px - var(--mortar)) }
 
-.figure { display: grid; flex: 1; min-width: 0; place-content: center; color: color-mix(in srgb, var(--missing) 55%, transparent) }
+.figure { display: flex; flex: 1; min-width: 0; justify-content: center; color: color-mix(in srgb, var(--missing) 55%, transparent) }
+.figure :global(svg) { max-width: 85% }
 .figure.present { color: #54400f }
 .figure.present :global(svg) { fill: currentColor }
 

@@ -104,6 +104,17 @@ test "a new plan moves every name and pledge to the level that it now reaches" w
   })
 }
 
+test "a very wide level is drawn in runs, each as wide as its places" with test_tabs {
+  play(() => {
+    Cast { chair, roof, .. } = midway()
+    set_levels(chair, roof, [Level { id: 1, amount: 100, gifts: 1_000, prospects_per_gift: 4 }])
+    tab = chair.open_tab("/campaigns/{roof}")
+    expect needs(tab) == ["3,986 more names"] and stones_on(tab, 1) == "pledged covered short bare"
+    expect (tab.attribute(css(".tier .bare"), "style") else "").contains("996")
+    expect not tab.is_visible("Each block is one gift.")
+  })
+}
+
 test "the end date counts down and passes, and the campaign goes on" with test_tabs {
   play(() => {
     chair = as_chair()

@@ -1,0 +1,1 @@
+.due { display: inline-block }
