@@ -60,7 +60,9 @@ view AnswerDialog(ask: Ask, levels: GiftTable, on.save: Stage, on.close) {
   <dialog.Dialog aria-label="Answer" on.close={on.close()}>
     <form on.submit={if @status.stage(@amount) is some(stage) { await on.save(stage) }}>
       <hgroup>
-        <h2>"What did {ask.name} say?"</h2> <p>"We hoped for {dollars(ask.hoped)}. {on_record(ask.stage)}"</p>
+        <h2>"What did {ask.name} say?"</h2> <p>
+          "We hoped for {dollars(ask.hoped)}. {on_record(ask.stage)}"
+        </p>
       </hgroup>
       <fieldset aria-label="Their answer">
         for choice in choices key choice {

@@ -97,10 +97,7 @@ view PlanForm(campaign_id: Text, plan: Plan) {
         >
           <Icon name={icons.plus}/> "Add a level"
         </button>
-        <button
-          type="button" disabled={@draft.goal.value() is none}
-          on.click={suggest()}
-        >
+        <button type="button" disabled={@draft.goal.value() is none} on.click={suggest()}>
           "Suggest levels for this goal"
         </button>
       </div>

@@ -52,6 +52,24 @@ test "a smaller pledge fills a lower level and reopens the gap above, until it's
   })
 }
 
+test "an asker records a refusal, and takes it back" with test_tabs {
+  play(() => {
+    Cast { ann, roof, .. } = Cast()
+    tab = open_prospect(ann, roof, add_name(ann, roof, "Vera", 50_000, will_ask: true))
+    tab.click("Record answer from Vera")
+    tab.type("Amount pledged", "55000")
+    expect tab.is_visible("$55,000 fills a place at $50,000.")
+    tab.click("They declined")
+    tab.click("Save")
+    expect facts(tab)[2] == "Not this time" and tab.texts(css(".facts .badge")) == ["Declined"]
+
+    tab.click("Correct answer from Vera")
+    tab.click("They haven't been asked yet")
+    tab.click("Save")
+    expect tab.texts(css(".facts .badge")) == ["To ask"]
+  })
+}
+
 test "a chair chooses the asker, who can hand the prospect back" with test_tabs {
   play(() => {
     Cast { chair, ann, bo, roof } = Cast()

@@ -35,6 +35,16 @@ test "a closed campaign can be read but not changed, until it's reopened" with t
   })
 }
 
+test "the newest campaigns are listed first, and closed ones last" with test_tabs {
+  play(() => {
+    chair = Cast().chair
+    gala = chair.send(Server.campaigns.start("Gala", 5_000, none))
+    _ = chair.send(Server.campaigns.start("Organ", 5_000, none))
+    chair.send(Server.campaigns.set_closed(gala, true))
+    expect chair.open_tab("/").texts(css(".campaign h2")) == ["Organ", "New roof", "Gala"]
+  })
+}
+
 test "someone can leave the board while they have asks in a closed campaign" {
   play(() => {
     Cast { chair, ann, roof, .. } = Cast()

@@ -23,6 +23,10 @@ fn stones_on(tab: BrowserTab, level: Int) -> Text {
   kinds.map(classes => Text(classes.words().list()[1])).join(" ")
 }
 
+fn style_of(tab: BrowserTab, selector: Str) -> Text {
+  tab.attribute(css(selector), "style") else ""
+}
+
 pub fn needs(tab: BrowserTab) -> List<Text> { tab.texts(css(".need strong")) }
 
 test "a campaign with no names needs them all" with test_tabs {
@@ -52,6 +56,10 @@ test "a campaign that's under way shows each level's gap, and where the names ru
     expect [1, 2, 3].map(level => stones_on(tab, level))
       == ["short", "pledged covered short", "short bare bare bare"]
     expect tab.count(css(".figure.present")) == 6 and tab.count(css(".figure")) == 18
+    expect style_of(tab, ".tier:first-child .short").contains("25%")
+    expect style_of(tab, ".tier .covered").contains("100% 100%")
+    expect style_of(tab, ".tier:first-child .course").contains("40%")
+    expect style_of(tab, ".tier:last-child .course").contains("100%")
 
     expect tab.texts(css(".stats dt + dd")) == ["$12,750", "$10,000", "$77,250", "12"]
     expect tab.texts(css(".stats dd + dd")) == [
@@ -60,8 +68,8 @@ test "a campaign that's under way shows each level's gap, and where the names ru
       "of the $100,000 goal",
       "at 3 of 3 levels",
     ]
-    expect (tab.attribute(css(".raised"), "style") else "").contains("12%")
-    expect (tab.attribute(css(".within-reach"), "style") else "").contains("22%")
+    expect style_of(tab, ".raised").contains("12%")
+    expect style_of(tab, ".within-reach").contains("22%")
     expect tab.is_visible(
       "At the usual odds, the names run out at $22,750. The widest gap is at the $50,000 level."
     )
@@ -110,7 +118,7 @@ test "a very wide level is drawn in runs, each as wide as its places" with test_
     set_levels(chair, roof, [Level { id: 1, amount: 100, gifts: 1_000, prospects_per_gift: 4 }])
     tab = chair.open_tab("/campaigns/{roof}")
     expect needs(tab) == ["3,986 more names"] and stones_on(tab, 1) == "pledged covered short bare"
-    expect (tab.attribute(css(".tier .bare"), "style") else "").contains("996")
+    expect style_of(tab, ".tier .bare").contains("996")
     expect not tab.is_visible("Each block is one gift.")
   })
 }
