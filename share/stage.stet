@@ -3,7 +3,12 @@ import ./money { Amount }
 
 pub type Stage = to_ask | asked | pledged(amount: Amount) | declined
 
-pub fn Stage.is_answered(self) -> Bool { self is :pledged(_) | :declined }
+pub fn Stage.is_answered(self) -> Bool {
+  // The rules and the code both call this, so only this claim would notice a mistake in it.
+  claim result == (self is not :to_ask | :asked)
+
+  self is :pledged(_) | :declined
+}
 
 pub fn Stage.pledge(self) -> Amount? {
   if self is :pledged(amount) { amount } else { none }
