@@ -21,7 +21,7 @@ test "each route refuses those it isn't for" with scenarios {
 
 test "no made-up request breaks a rule or gets a 500" (seed: request_search.Seed) with scenarios {
   set_time_limit(10m)
-  request_search.run(play, seed, set_up_users)
+  request_search.run(play, seed, set_up_users, requests: 250)
 }
 
 // This plays a scene twice, changing only a secret, and fails if any route then sends an outsider
