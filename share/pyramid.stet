@@ -22,6 +22,12 @@ pub fn build(levels: GiftTable, entries: [Entry]) -> Pyramid {
 
   claim is_tally_of(result.below, levels, levels.size, entries)
 
+  // Whatever the levels are, the campaign's figures lose no dollar, pledge or prospect, and count
+  // none twice.
+  claim result.raised() == entries.sum(it => if it.stage is :pledged(amount) { amount } else { 0 })
+  claim result.pledges() == entries.count(it => it.stage is :pledged(_))
+  claim result.prospects() == entries.count(it => it.stage is :to_ask | :asked)
+
   tallies = count_by_band(levels, entries)
   Pyramid {
     tiers: List.filled_by(levels.size, i => Tier { level: levels[i], tally: tallies[i] }),
@@ -33,8 +39,6 @@ pub fn build(levels: GiftTable, entries: [Entry]) -> Pyramid {
 fn count_by_band(levels: GiftTable, entries: [Entry]) -> List<Tally> {
   claim result.size == levels.size + 1
   claim every band in 0..result.size { is_tally_of(result[band], levels, band, entries) }
-
-  // Whatever the levels are, no pledge, dollar or prospect is lost or counted twice.
   claim result.sum(it => it.pledges) == entries.count(it => it.stage is :pledged(_))
   claim result.sum(it => it.raised)
     == entries.sum(it => if it.stage is :pledged(amount) { amount } else { 0 })
@@ -71,6 +75,12 @@ spec fn is_in_band(levels: [Level], band: Int, amount: Int) -> Bool {
 spec fn is_tally_of(tally: Tally, levels: [Level], band: Int, entries: [Entry]) -> Bool {
   tally.pledges
       == entries.count(it => it.stage is :pledged(amount) and is_in_band(levels, band, amount))
+    and tally.raised
+      == entries.sum(it => if it.stage is :pledged(amount) and is_in_band(levels, band, amount) {
+        amount
+      } else {
+        0
+      })
     and tally.prospects
       == entries.count(it => it.stage is :to_ask | :asked and is_in_band(levels, band, it.hoped))
 }
