@@ -94,7 +94,12 @@ pub fn Tier.open_places(self) -> Int {
 }
 
 // How many prospects it takes to fill the open places.
-pub fn Tier.names_wanted(self) -> Int { @open_places() * @level.prospects_per_gift }
+pub fn Tier.names_wanted(self) -> Int {
+  claim result >= 0 and would_fill(self, result)
+  claim result == 0 or not would_fill(self, result - 1)
+
+  @open_places() * @level.prospects_per_gift
+}
 
 // Whether, at the usual odds, this many prospects would complete the level.
 spec fn would_fill(tier: Tier, prospects: Int) -> Bool {
@@ -113,11 +118,28 @@ pub fn Tier.names_needed(self) -> Int {
 pub fn Tier.covered_places(self) -> Int {
   claim (result == @open_places()) == (@names_needed() == 0)
 
+  // Each place that's counted on is open, and has a full set of names to itself.
+  claim 0 <= result <= @open_places() and result * @level.prospects_per_gift <= @tally.prospects
+
+  // One more wouldn't.
+  claim result == @open_places() or (result + 1) * @level.prospects_per_gift > @tally.prospects
+
   min(@open_places(), @tally.prospects / @level.prospects_per_gift)
 }
 
 // The places that will still be open when the level runs out of people to ask.
-pub fn Tier.uncovered_places(self) -> Int { @open_places() - @covered_places() }
+pub fn Tier.uncovered_places(self) -> Int {
+  // They're the places that the missing names are for.
+  claim result == @names_needed().ceil_div(@level.prospects_per_gift)
+
+  @open_places() - @covered_places()
+}
+
+// The dollars that are planned at this level, and that neither a pledge nor the names should bring.
+spec fn Tier.gap(self) -> Int {
+  max(0, @level.gifts - @tally.pledges - @tally.prospects / @level.prospects_per_gift)
+    * @level.amount
+}
 
 // ## The whole campaign
 
@@ -129,16 +151,40 @@ pub fn Pyramid.prospects(self) -> Int {
 }
 
 // Spare names at one level don't make up for a lack of them at another.
-pub fn Pyramid.names_needed(self) -> Int { @tiers.sum(tier => tier.names_needed()) }
+pub fn Pyramid.names_needed(self) -> Int {
+  claim every tier in @tiers { result >= tier.names_needed() }
+  claim result == @tiers.sum(tier => max(0, tier.names_wanted() - tier.tally.prospects))
+
+  @tiers.sum(tier => tier.names_needed())
+}
 
 // What will have been raised when the names run out, if each covered place brings its level's
 // amount.
 pub fn Pyramid.within_reach(self) -> Int {
+  claim result
+    == @raised() + @tiers.sum(tier => tier.open_places() * tier.level.amount - tier.gap())
+
+  // It never counts on more than the open places would bring, or on money with nobody to ask for
+  // it.
+  claim 0 <= result - @raised() <= @tiers.sum(tier => tier.open_places() * tier.level.amount)
+  claim if @tiers.all(tier => tier.tally.prospects == 0) { result == @raised() }
+
   @raised() + @tiers.sum(tier => tier.covered_places() * tier.level.amount)
 }
 
-// The level where the most money has nobody to be asked for it.
+// The level where the most money has nobody to be asked for it. Of two that tie, it's the higher.
 pub fn Pyramid.widest_gap(self) -> Tier? {
+  claim (result is none) == every tier in @tiers { tier.names_needed() == 0 }
+  claim if result is some(widest) {
+    every tier in @tiers {
+      tier.gap() < widest.gap()
+        or (tier.gap() == widest.gap() and tier.level.amount <= widest.level.amount)
+    }
+  }
+
+  // The board is never sent to a level that has its names, or that isn't in the plan.
+  claim if result is some(widest) { @tiers.has(widest) and widest.names_needed() > 0 }
+
   @tiers
     .filter(tier => tier.uncovered_places() > 0)
     .max_by(tier => (tier.uncovered_places() * tier.level.amount, tier.level.amount))

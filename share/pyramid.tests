@@ -41,3 +41,13 @@ test "only a full set of names brings a place within reach" {
   expect build(roof_levels(), List.filled(5, hoping(12_000))).within_reach() == 10_000
   expect build(roof_levels(), List.filled(6, hoping(12_000))).within_reach() == 20_000
 }
+
+fn widest(entries: [Entry]) -> Amount? { build(roof_levels(), entries).widest_gap()?.level.amount }
+
+test "the widest gap goes by dollars, and a tie goes to the higher level" {
+  (lead, second) = (hoping(50_000, :pledged(50_000)), hoping(10_000, :pledged(10_000)))
+  expect widest([]) == 50_000
+  expect widest([lead, second]) == 10_000  // Both lower levels lack $20,000.
+  expect widest([lead, second, second]) == 5_000
+  expect widest([lead, second, second, second] + List.filled(8, hoping(5_000))) is none
+}
