@@ -1,5 +1,6 @@
 // How far a campaign has got toward its goal, and how far its names can take it.
 import ../../share/money { dollars }
+import ../../share/outlook { Outlook, percent }
 import ../../src/campaigns { Overview }
 
 pub view ProgressBar(campaign: Overview) {
@@ -42,21 +43,16 @@ pub view Figures(campaign: Overview) {
   </dl>
 }
 
-// This rounds down, so that it never says 100% too soon.
-fn percent(part: Int, whole: Int) -> Int { 100 * part / whole }
-
 // The one sentence to take to a board meeting.
-pub fn outlook(campaign: Overview) -> Text {
-  Overview { pyramid, goal, .. } = campaign
+pub fn headline(campaign: Overview) -> Text {
   if campaign.is_closed {
-    return "This campaign closed with {dollars(pyramid.raised())} pledged."
+    return "This campaign closed with {dollars(campaign.pyramid.raised())} pledged."
   }
 
-  if pyramid.raised() >= goal { return "The goal has been reached." }
-  if pyramid.within_reach() >= goal { return "There are enough names to reach the goal." }
-
-  reach = dollars(pyramid.within_reach())
-  worst = pyramid.widest_gap()
-    else return "Every level has its names, but the plan only comes to {reach}. It needs more gifts."
-  "At the usual odds, the names run out at {reach}. The widest gap is at the {dollars(worst.level.amount)} level."
+  match Outlook(campaign.pyramid, campaign.goal) {
+    :goal_reached => "The goal has been reached."
+    :enough_names => "There are enough names to reach the goal."
+    :plan_too_small(reach) => "Every level has its names, but the plan only comes to {dollars(reach)}. It needs more gifts."
+    :names_run_out(reach, level) => "At the usual odds, the names run out at {dollars(reach)}. The widest gap is at the {dollars(level)} level."
+  }
 }

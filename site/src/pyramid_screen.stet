@@ -33,7 +33,7 @@ view PyramidScreen(campaign_id: Text) at "/campaigns/{campaign_id}" in CampaignL
   </header>
   <div class="stack"><Figures campaign={@campaign}/> <ProgressBar campaign={@campaign}/></div>
   <div class="card stack">
-    <h2 class="outlook">{progress.outlook(@campaign)}</h2>
+    <h2 class="outlook">{progress.headline(@campaign)}</h2>
     <PyramidDrawing
       campaign_id={campaign_id}
       pyramid={@campaign.pyramid}
