@@ -1,7 +1,8 @@
 // Who may do what to a prospect. The page is sent these answers too, so it offers only what the
 // server would allow.
 import ../share/stage { Stage }
-import ./state { Prospect }
+import ./rules { Actor }
+import ./state { Details, Prospect }
 
 pub type Action = take_on | hand_back | assign | record | update | remove
 
@@ -49,4 +50,30 @@ table refusal_for(
   _                  | _                        | _    | :mine     | _     => none
   _                  | _                        | _    | :nobodys  | _     => :not_taken
   _                  | _                        | _    | :anothers | _     => :anothers
+}
+
+// The table refuses a change exactly when rules.stet does. That every mutation keeps the rules
+// wouldn't show a rule that allows too much, or a row here that allows too little.
+pub proof fn agrees_with_rules(actor: Actor, saved: Prospect, asker_id: Text?, stage: Stage, details: Details) {
+  spec change_of_asker = if saved.asker_id is none and asker_id == actor.id {
+    Action.take_on
+  } else if saved.asker_id == actor.id and asker_id is none {
+    Action.hand_back
+  } else {
+    Action.assign
+  }
+
+  claim if asker_id != saved.asker_id { agree(change_of_asker, actor, saved, Prospect { ..saved, asker_id }) }
+  claim if stage != saved.stage { agree(:record, actor, saved, Prospect { ..saved, stage }) }
+  claim if details != saved.details { agree(:update, actor, saved, Prospect { ..saved, details }) }
+  claim agree(:remove, actor, saved, none)
+}
+
+spec fn agree(action: Action, actor: Actor, was: Prospect, now: Prospect?) -> Bool {
+  keeps_rules = rules.may_change_asker(actor, was, now)
+    and rules.may_change_details(actor, was, now)
+    and rules.may_change_stage(actor, was, now)
+    and rules.may_remove(actor, was, now)
+    and rules.keeps_answered(was, now)
+  keeps_rules == (refusal(action, actor.id, actor.is_chair, was) is none)
 }

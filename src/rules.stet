@@ -41,9 +41,19 @@ pub fn keeps_answered(was: Prospect?, now: Prospect?) -> Bool {
 
 pub fn may_change_details(actor: Actor, was: Prospect?, now: Prospect?) -> Bool {
   previous = was else return true
-  now?.details == previous.details
-    or actor.is_chair
-    or (previous.asker_id else previous.added_by) == actor.id
+  current = now else return true
+  current.details == previous.details or may_edit(actor, previous)
+}
+
+pub fn may_remove(actor: Actor, was: Prospect?, now: Prospect?) -> Bool {
+  previous = was else return true
+  now is not none or actor.is_chair or (previous.added_by == actor.id and may_edit(actor, previous))
+}
+
+fn may_edit(actor: Actor, prospect: Prospect) -> Bool {
+  actor.is_chair
+    or prospect.asker_id == actor.id
+    or (prospect.added_by == actor.id and prospect.asker_id is none and prospect.stage is :to_ask)
 }
 
 pub fn keeps_origin(actor: Actor, was: Prospect?, now: Prospect?) -> Bool {

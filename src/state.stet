@@ -143,6 +143,14 @@ pub State is saved_state.Stored {
     kept_closed = tx.keeps_rule("a closed campaign doesn't change", closed_stay)
     proved require kept_closed
 
+    own_removals =
+      prospects.all_changes(before.prospects, (_, was, now) => rules.may_remove(actor, was, now))
+    kept_removals = tx.keeps_rule(
+      "a prospect is removed by a chair, or by their adder who may still edit them",
+      own_removals,
+    )
+    proved require kept_removals
+
     own_asks = prospects.all_changes(
       before.prospects,
       (_, was, now) => rules.may_change_asker(actor, was, now),
@@ -167,7 +175,10 @@ pub State is saved_state.Stored {
       before.prospects,
       (_, was, now) => rules.may_change_details(actor, was, now),
     )
-    kept_edits = tx.keeps_rule("only a chair edits or removes someone else's prospect", own_edits)
+    kept_edits = tx.keeps_rule(
+      "a prospect is edited by their asker, a chair or, until they're asked, their adder",
+      own_edits,
+    )
     proved require kept_edits
 
     true_origins =

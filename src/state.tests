@@ -1,8 +1,9 @@
 // These tests break each rule on purpose. The mutations never do, so nothing else would notice if
 // one were weakened.
 
-// Bo has added four prospects. Nobody is asking "free", Ann is asking "taken", and "donor" has
-// pledged to her. "past" is in a campaign that's closed.
+// Bo has added every prospect. Nobody is asking "free", Ann is asking "taken", and "donor" has
+// pledged to her. Bo has asked "own" himself, and "dropped" was asked and then handed back. "past"
+// is in a campaign that's closed.
 fn sample_state() -> State {
   var sample = State {}
   roof = Campaign {
@@ -22,6 +23,8 @@ fn sample_state() -> State {
 
   sample.prospects.insert("free", bos("free"))
   sample.prospects.insert("taken", Prospect { ..bos("taken"), asker_id: "ann" })
+  sample.prospects.insert("own", Prospect { ..bos("own"), asker_id: "bo", stage: :asked })
+  sample.prospects.insert("dropped", Prospect { ..bos("dropped"), stage: :asked })
   sample.prospects.insert("donor", Prospect {
     ..bos("donor"),
     asker_id: "ann",
@@ -125,15 +128,23 @@ test "a prospect who has answered stays, with their asker" {
   expect broken_by_removing("donor", "chair").contains("has answered")
 }
 
-test "only a chair edits or removes someone else's prospect" {
+test "a prospect is edited by their asker, a chair or, until they're asked, their adder" {
   expect broken_on("free", each("bo", "chair"), it => { it.details.hoped = 1 }) == ""
   expect broken_on("taken", "ann", it => { it.details.hoped = 1 }) == ""
-  expect broken_by_removing("taken", "chair") == ""
+  expect broken_on("dropped", "chair", it => { it.details.hoped = 1 }) == ""
 
-  rule = "only a chair edits or removes someone else's prospect"
+  rule = "a prospect is edited by their asker, a chair or, until they're asked, their adder"
   expect broken_on("free", "ann", it => { it.details.hoped = 1 }) == rule
-  expect broken_on("taken", "bo", it => { it.details.hoped = 1 }) == rule
-  expect broken_by_removing("free", "ann") == rule
+  expect broken_on(each("taken", "dropped"), "bo", it => { it.details.hoped = 1 }) == rule
+}
+
+test "a prospect is removed by a chair, or by their adder who may still edit them" {
+  expect broken_by_removing(each("taken", "dropped"), "chair") == ""
+  expect broken_by_removing("own", "bo") == ""
+
+  rule = "a prospect is removed by a chair, or by their adder who may still edit them"
+  expect broken_by_removing(each("free", "taken"), "ann") == rule
+  expect broken_by_removing(each("taken", "dropped"), "bo") == rule
 }
 
 test "a prospect keeps their campaign, and who really added them" {
