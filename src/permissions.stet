@@ -54,7 +54,13 @@ table refusal_for(
 
 // The table refuses a change exactly when rules.stet does. That every mutation keeps the rules
 // wouldn't show a rule that allows too much, or a row here that allows too little.
-pub proof fn agrees_with_rules(actor: Actor, saved: Prospect, asker_id: Text?, stage: Stage, details: Details) {
+pub proof fn agrees_with_rules(
+  actor: Actor,
+  saved: Prospect,
+  asker_id: Text?,
+  stage: Stage,
+  details: Details,
+) {
   spec change_of_asker = if saved.asker_id is none and asker_id == actor.id {
     Action.take_on
   } else if saved.asker_id == actor.id and asker_id is none {
@@ -63,7 +69,10 @@ pub proof fn agrees_with_rules(actor: Actor, saved: Prospect, asker_id: Text?, s
     Action.assign
   }
 
-  claim if asker_id != saved.asker_id { agree(change_of_asker, actor, saved, Prospect { ..saved, asker_id }) }
+  claim if asker_id != saved.asker_id {
+    agree(change_of_asker, actor, saved, Prospect { ..saved, asker_id })
+  }
+
   claim if stage != saved.stage { agree(:record, actor, saved, Prospect { ..saved, stage }) }
   claim if details != saved.details { agree(:update, actor, saved, Prospect { ..saved, details }) }
   claim agree(:remove, actor, saved, none)

@@ -52,7 +52,8 @@ pub fn headline(campaign: Overview) -> Text {
   match Outlook(campaign.pyramid, campaign.goal) {
     :goal_reached => "The goal has been reached."
     :enough_names => "There are enough names to reach the goal."
-    :plan_too_small(reach) => "Every level has its names, but the plan only comes to {dollars(reach)}. It needs more gifts."
+    :plan_too_small(reach) =>
+      "Every level has its names, but the plan only comes to {dollars(reach)}. It needs more gifts."
     :names_run_out(reach, level) => "At the usual odds, the names run out at {dollars(reach)}. The widest gap is at the {dollars(level)} level."
   }
 }
