@@ -25,6 +25,7 @@ export mutation add_all(
   var outcome = Outcome {}
   for details in read_lines(lines) {
     invariant history.has_kept_up(old db, db)
+    invariant has_only_added(old db, db, campaign_id, user.id)
 
     if access.prospect_named(db, user, campaign_id, details.name) is none {
       prospects.insert(edit db, edit tx, tx.new_id(), Prospect {
@@ -40,6 +41,20 @@ export mutation add_all(
   }
 
   outcome
+}
+
+// Every prospect is as they were, or else is new to this campaign, with no asker and no answer.
+spec fn has_only_added(before: State, after: State, campaign_id: Str, adder_id: Str) -> Bool {
+  every id: Text {
+    if before.prospects.row(id) is none and after.prospects.row(id) is some(added) {
+      added.campaign_id == campaign_id
+        and added.added_by == adder_id
+        and added.asker_id is none
+        and added.stage is :to_ask
+    } else {
+      identical(after.prospects.row(id), before.prospects.row(id))
+    }
+  }
 }
 
 fn read_lines(lines: Str) -> List<Details> {

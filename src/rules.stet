@@ -3,7 +3,7 @@
 //
 // access.stet gives the refusals that people see. These are written apart from it on purpose, so
 // that a slip in either is caught by the other.
-import ./state { Campaign, Prospect, State }
+import ./state { Campaign, Event, Prospect, State }
 
 // Whoever is making a change.
 pub data Actor { id: Text, is_chair: Bool }
@@ -60,6 +60,30 @@ pub fn keeps_origin(actor: Actor, was: Prospect?, now: Prospect?) -> Bool {
   current = now else return true
   previous = was else return current.added_by == actor.id
   current.added_by == previous.added_by and current.campaign_id == previous.campaign_id
+}
+
+// A change takes a line of history for each of the details, the asker and the answer that it sets.
+pub fn lines_owed(was: Prospect?, now: Prospect?) -> Int {
+  current = now else return 1
+  for_details = if current.details == was?.details { 0 } else { 1 }
+  for_asker = if current.asker_id == was?.asker_id { 0 } else { 1 }
+  for_answer = if current.stage == (was?.stage else :to_ask) { 0 } else { 1 }
+  max(1, for_details + for_asker + for_answer)
+}
+
+// Whether a new line of history says what has just happened to its prospect.
+pub fn is_true_line(event: Event, was: Prospect?, now: Prospect?) -> Bool {
+  prospect = now else was else return false
+  has_happened = match event.happening {
+    :added(hoped) => was is none and prospect.details.hoped == hoped
+    :edited => was is some(previous) and prospect.details != previous.details
+    :removed => now is none
+    :given_to(asker_id) => was?.asker_id != asker_id and prospect.asker_id == asker_id
+    :freed => was?.asker_id is not none and prospect.asker_id is none
+    :recorded(stage) => (was?.stage else :to_ask) != stage and prospect.stage == stage
+  }
+
+  has_happened and event.campaign_id == prospect.campaign_id and event.name == prospect.details.name
 }
 
 pub fn may_change_note(

@@ -189,7 +189,8 @@ pub State is saved_state.Stored {
 
     all_logged = prospects.all_changes(
       before.prospects,
-      (id, _, _) => events.count_under(id) > before.events.count_under(id),
+      (id, was, now) => events.count_under(id) - before.events.count_under(id)
+        >= rules.lines_owed(was, now),
     )
     kept_logged = tx.keeps_rule("every change to a prospect goes in the history", all_logged)
     proved require kept_logged
@@ -198,6 +199,14 @@ pub State is saved_state.Stored {
       events.all_changes(before.events, (_, was, now) => was is none and now?.actor_id == actor.id)
     kept_history = tx.keeps_rule("the history is only added to, in one's own name", true_history)
     proved require kept_history
+
+    true_lines = events.all_changes(before.events, (key, _, now) => {
+      now is not some(event)
+        or rules.is_true_line(event, before.prospects.get(key.0), prospects.get(key.0))
+    })
+
+    kept_lines = tx.keeps_rule("the history says what really happened", true_lines)
+    proved require kept_lines
 
     own_notes = notes.all_changes(before.notes, (key, was, now) => {
       rules.may_change_note(actor, prospects.get(key.0), was?.owner, now?.owner)

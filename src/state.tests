@@ -58,21 +58,35 @@ fn broken_by(user_id: Str, make_edit: fn(edit State)) -> Text {
   tx.broken_rule.map(rule => "{rule.text()}") else ""
 }
 
-// The same for an edit of one prospect.
+// The same for an edit of one prospect, which is given its line of history.
 fn broken_on(id: Str, user_id: Str, make_edit: fn(edit Prospect)) -> Text {
   broken_by(user_id, current => {
-    var prospect = current.prospects.get(id) else bos(id)
+    was = current.prospects.get(id)
+    var prospect = was else bos(id)
     make_edit(edit prospect)
     current.prospects.put(id, prospect)
-    current.events.put((id, "2"), edit_by(user_id))
+    add_line(edit current, id, user_id, prospect, what_happened(was, prospect))
   })
 }
 
 fn broken_by_removing(id: Str, user_id: Str) -> Text {
   broken_by(user_id, current => {
+    add_line(edit current, id, user_id, current.prospects.get(id) else never, :removed)
     current.prospects.remove(id)
-    current.events.put((id, "2"), edit_by(user_id))
   })
+}
+
+fn add_line(edit current: State, id: Str, actor_id: Str, prospect: Prospect, happening: Happening) {
+  Prospect { campaign_id, details, .. } = prospect
+  line = Event { campaign_id, name: details.name, actor_id, at: Moment.epoch(), happening }
+  current.events.insert((id, "{current.events.size() + 1}"), line)
+}
+
+fn what_happened(was: Prospect?, now: Prospect) -> Happening {
+  previous = was else return :added(now.details.hoped)
+  if now.stage != previous.stage { return :recorded(now.stage) }
+  if now.asker_id == previous.asker_id { return :edited }
+  if now.asker_id is some(asker_id) { :given_to(asker_id) } else { :freed }
 }
 
 test "only a chair can set someone else's name" {
@@ -158,6 +172,41 @@ test "a prospect keeps their campaign, and who really added them" {
 test "every change to a prospect goes in the history" {
   expect broken_by("chair", current => current.prospects.remove("free"))
     .contains("goes in the history")
+
+  // Each of these makes two changes, and has a line for only one.
+  expect broken_on("new", "bo", it => { it.asker_id = "bo" }).contains("goes in the history")
+  expect broken_on("taken", "ann", it => { (it.stage, it.details.hoped) = (:asked, 1) })
+    .contains("goes in the history")
+}
+
+test "the history says what really happened" {
+  rule = "the history says what really happened"
+  untrue: List<Happening> = [
+    :added(10_000), :edited, :removed, :given_to("ann"), :given_to("bo"), :freed,
+    :recorded(:to_ask), :recorded(:pledged(10_000)),
+  ]
+
+  for id in ["free", "taken"] {
+    expect broken_by_pledge(id, bos(id), :recorded(:pledged(500))) == ""
+    for happening in untrue { expect broken_by_pledge(id, bos(id), happening) == rule }
+    for other in [bos("Someone else"), Prospect { ..bos(id), campaign_id: "closed" }] {
+      expect broken_by_pledge(id, other, :recorded(:pledged(500))) == rule
+    }
+  }
+
+  // Nothing has happened to these at all.
+  for id in ["free", "gone"] {
+    expect broken_by("chair", it => add_line(edit it, id, "chair", bos(id), :recorded(:to_ask)))
+      == rule
+  }
+}
+
+// A chair saves a pledge of $500, with a line that says `happening` of `subject`.
+fn broken_by_pledge(id: Str, subject: Prospect, happening: Happening) -> Text {
+  broken_by("chair", current => {
+    _ = current.prospects.update(id, it => { it.stage = :pledged(500) })
+    add_line(edit current, id, "chair", subject, happening)
+  })
 }
 
 test "the history is only added to, in one's own name" {
