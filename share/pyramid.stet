@@ -15,12 +15,7 @@ pub data Tier { level: Level, tally: Tally }
 pub data Pyramid { tiers: List<Tier>, below: Tally }
 
 pub fn build(levels: GiftTable, entries: [Entry]) -> Pyramid {
-  claim result.tiers.size == levels.size
-  claim every i in 0..levels.size {
-    result.tiers[i].level == levels[i] and is_tally_of(result.tiers[i].tally, levels, i, entries)
-  }
-
-  claim is_tally_of(result.below, levels, levels.size, entries)
+  claim is_count_of(result, levels, entries)
 
   // Whatever the levels are, the campaign's figures lose no dollar, pledge or prospect, and count
   // none twice.
@@ -70,6 +65,16 @@ fn band_of(levels: GiftTable, amount: Amount) -> Size {
 spec fn is_in_band(levels: [Level], band: Int, amount: Int) -> Bool {
   (levels.get(band) is not some(own) or amount >= own.amount)
     and (levels.get(band - 1) is not some(above) or amount < above.amount)
+}
+
+// Each level has just the pledges, dollars and unanswered prospects that are in its band.
+pub spec fn is_count_of(counted: Pyramid, levels: [Level], entries: [Entry]) -> Bool {
+  counted.tiers.size == levels.size
+    and is_tally_of(counted.below, levels, levels.size, entries)
+    and every i in 0..levels.size {
+      counted.tiers[i].level == levels[i]
+        and is_tally_of(counted.tiers[i].tally, levels, i, entries)
+    }
 }
 
 spec fn is_tally_of(tally: Tally, levels: [Level], band: Int, entries: [Entry]) -> Bool {

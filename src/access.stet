@@ -34,6 +34,19 @@ pub fn open_campaign(db: State, user: User, id: Str) -> Campaign {
 // ## Prospects
 
 pub fn prospects(db: State, _: User, campaign_id: Text) -> List<(Text, Prospect)> {
+  // Every figure is counted from this. It has each of the campaign's prospects once, and no others.
+  claim every found in result {
+    db.prospects.row(found.0) == found.1 and found.1.campaign_id == campaign_id
+  }
+
+  claim every id: Text {
+    if db.prospects.row(id)?.campaign_id == campaign_id { result.any(found => found.0 == id) }
+  }
+
+  claim every i in 0..result.size {
+    every j in 0..i { result[i].0 != result[j].0 }
+  }
+
   db.prospects.all_with_key(it => it.campaign, campaign_id).to_list()
 }
 

@@ -29,20 +29,41 @@ fn Overview.new(db: State, user: User, id: Text, campaign: Campaign) -> Overview
   Overview { id, name, goal, ends_on, is_closed, pyramid: pyramid.build(levels, entries) }
 }
 
+// Whether `shown` is counted from its own campaign's saved plan and prospects.
+spec fn is_as_saved(shown: Overview, db: State, user: User) -> Bool {
+  campaign = db.campaigns.row(shown.id) else return false
+  entries = access.prospects(db, user, shown.id)
+    .map(((_, it)) => Entry { hoped: it.details.hoped, stage: it.stage })
+  shown.goal == campaign.goal
+    and shown.is_closed == campaign.is_closed
+    and pyramid.is_count_of(shown.pyramid, campaign.levels, entries)
+    and shown.pyramid.raised()
+      == entries.sum(it => if it.stage is :pledged(amount) { amount } else { 0 })
+}
+
 fn Plan.new(campaign: Campaign) -> Plan {
   Campaign { name, goal, ends_on, levels, .. } = campaign
   Plan { name, goal, ends_on, levels }
 }
 
 export query list(user: User, db: State) -> List<Overview> {
+  claim succeeds and every shown in result { is_as_saved(shown, db, user) }
+
   access.campaigns(db, user).map(((id, campaign)) => Overview(db, user, id, campaign))
 }
 
 export query overview(user: User, db: State, id: Text) -> Overview {
+  claim succeeds == (db.campaigns.row(id) is not none)
+  claim if succeeds { result.id == id and is_as_saved(result, db, user) }
+
   Overview(db, user, id, access.campaign(db, user, id))
 }
 
 export query of_prospect(user: User, db: State, id: Text) -> Overview {
+  claim if succeeds {
+    db.prospects.row(id)?.campaign_id == result.id and is_as_saved(result, db, user)
+  }
+
   campaign_id = access.prospect(db, user, id).campaign_id
   Overview(db, user, campaign_id, access.campaign(db, user, campaign_id))
 }
