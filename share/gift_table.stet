@@ -19,6 +19,10 @@ pub fn Level.names(self) -> Int { @gifts * @prospects_per_gift }
 pub type GiftTable = List<Level> where 1 <= it.size <= max_levels and is_descending(it)
 
 pub fn is_descending(levels: [Level]) -> Bool {
+  claim result == every i in 0..levels.size {
+    every j in 0..i { levels[j].amount > levels[i].amount }
+  }
+
   for i in 1..levels.size {
     if levels[i - 1].amount <= levels[i].amount { return false }
   }

@@ -3,20 +3,49 @@ import calls { Seen }
 import server/backend { Tx, User }
 import ../share/stage { Stage }
 import ./history
+import ./permissions { Action }
 import ./prospects { Ask, decide, save }
+import ./roles { Role }
 import ./state { Happening, Prospect, State }
 
+// A server that refused everything would keep every rule, so the claims below say when a request is
+// accepted. It has to come from someone who may make it, and whose screen is up to date.
+spec fn is_valid(action: Action, db: State, user: User, seen: Seen<Ask>) -> Bool {
+  saved = db.prospects.row(seen.value.id) else return false
+  db.campaigns.row(saved.campaign_id)?.is_closed == false
+    and permissions.refusal(action, user.id, user.role >= Role.chair.rank, saved) is none
+    and seen.value == Ask(seen.value.id, saved)
+}
+
 export mutation take_on(user: User, edit db: State, edit tx: Tx, seen: Seen<Ask>) {
+  claim succeeds == is_valid(:take_on, old db, user, seen)
+  claim if succeeds { db.prospects.row(seen.value.id)?.asker_id == user.id }
+  claim db.prospects.differs_only_at(old db.prospects, seen.value.id)
+
   saved = decide(:take_on, db, user, seen)
   set_asker(edit db, edit tx, seen.value.id, saved, user.id)
 }
 
 export mutation hand_back(user: User, edit db: State, edit tx: Tx, seen: Seen<Ask>) {
+  claim succeeds == is_valid(:hand_back, old db, user, seen)
+  claim if succeeds {
+    db.prospects.row(seen.value.id) is some(now) and now.asker_id is none
+  }
+
+  claim db.prospects.differs_only_at(old db.prospects, seen.value.id)
+
   saved = decide(:hand_back, db, user, seen)
   set_asker(edit db, edit tx, seen.value.id, saved, none)
 }
 
 export mutation assign(user: User, edit db: State, edit tx: Tx, seen: Seen<Ask>, asker_id: Text?) {
+  claim if succeeds { is_valid(:assign, old db, user, seen) }
+  claim if succeeds {
+    db.prospects.row(seen.value.id) is some(now) and now.asker_id == asker_id
+  }
+
+  claim db.prospects.differs_only_at(old db.prospects, seen.value.id)
+
   saved = decide(:assign, db, user, seen)
   if asker_id is some(id) and tx.members.get(id)?.disabled != false {
     fail calls.invalid("That person is no longer on the board.")
@@ -27,7 +56,9 @@ export mutation assign(user: User, edit db: State, edit tx: Tx, seen: Seen<Ask>,
 
 // This also corrects an answer, or takes it back.
 export mutation record(user: User, edit db: State, edit tx: Tx, seen: Seen<Ask>, stage: Stage) {
+  claim succeeds == is_valid(:record, old db, user, seen)
   claim if succeeds { db.prospects.row(seen.value.id)?.stage == stage }
+  claim db.prospects.differs_only_at(old db.prospects, seen.value.id)
 
   saved = decide(:record, db, user, seen)
   save(edit db, edit tx, seen.value.id, Prospect { ..saved, stage }, :recorded(stage))

@@ -101,6 +101,8 @@ export mutation set_closed(chair: Staff, edit db: State, id: Text, is_closed: Bo
 }
 
 fn as_table(levels: [Level]) -> GiftTable {
+  claim if succeeds { is_permutation(result, levels) }
+
   if not 1 <= levels.size <= max_levels {
     fail calls.invalid("A gift table has from 1 to {max_levels} levels.")
   }
