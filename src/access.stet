@@ -128,6 +128,14 @@ pub fn notes(db: State, user: User, prospect_id: Text) -> List<OpenedNote>? {
       == (user.role >= roles.Role.chair.rank or db.prospects.row(prospect_id)?.asker_id == user.id)
   }
 
+  // An asker is never given a note on someone else.
+  claim if succeeds and result is some(given) {
+    every it in given {
+      db.notes.row((prospect_id, it.id)) is some(stored)
+        and stored.read(private_rows.read_as(it.author_id)) == it.note
+    }
+  }
+
   if not keeps_notes(user, prospect(db, user, prospect_id)) { return none }
   var opened = List<OpenedNote>()
   for row in db.notes.all().under(prospect_id).reversed() {

@@ -28,7 +28,7 @@ export query shares(user: User, request: Request, campaign_id: Text) -> List<Sha
 
 // Someone who has left is listed only if they had a part in this campaign. The prospects who have
 // no asker get a row too, so that the columns add up.
-fn shares_of(db: State, user: User, campaign_id: Text, board: [Member]) -> List<Share> {
+pub fn shares_of(db: State, user: User, campaign_id: Text, board: [Member]) -> List<Share> {
   prospects = access.prospects(db, user, campaign_id).map(((_, prospect)) => prospect)
   var listed = List<Share>()
   for member in board {

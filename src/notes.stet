@@ -12,6 +12,10 @@ pub data Note { key id: Text, author: Text, at: Moment, text: Text, may_delete: 
 
 // The newest comes first. Anyone else gets none, whether or not there are any.
 export query list(user: User, db: State, prospect_id: Text) -> List<Note>? {
+  claim if succeeds and result is some(given) {
+    every note in given { db.notes.row((prospect_id, note.id)) is not none }
+  }
+
   readable = try access.notes(db, user, prospect_id)
   readable.map(it => Note {
     id: it.id,

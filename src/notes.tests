@@ -63,3 +63,18 @@ test "nothing that Bo reads or does tells him what Ann's note says" {
     )
   })
 }
+
+test "Bo can't tell that there's a note, though he added its subject, and once asked her" {
+  set_time_limit(5m)
+  two_worlds.run(play, worlds => {
+    Cast { chair, ann, bo, roof } = Cast()
+    ids = ["Una", "Vera", "Walt"].map(name => add_name(bo, roof, name, 50_000, will_ask: true))
+    for id in ids { bo.send(Server.notes.add(id, "An old friend")) }
+    chair.send(Server.asking.assign(seen_by(chair, ids[1]), id_of(ann)))
+    _ = worlds.secretly(
+      owner: ann,
+      outsiders: [bo, anonymous()],
+      () => ann.post_call(Server.notes.add(ids[1], "Selling her firm")),
+    )
+  })
+}
