@@ -36,7 +36,7 @@ The brief leaves these open. Each says what the app does until the owner decides
 - Amounts are whole US dollars.
 - A prospect's details are edited by their asker or a chair. Whoever added them may too, while nobody is asking them and they haven't been asked.
 - A prospect is removed by a chair, or by whoever added them while that person may still edit them.
-- Two names are the same if they differ only in capitals or spacing. To list two people who share a name, add something that tells them apart.
+- Two names are the same if they differ only in capitals, or in the kind or number of spaces around their words. To list two people who share a name, add something that tells them apart.
 - When someone is disabled, or their invitation is withdrawn, their unanswered prospects lose their asker. Their pledges stay theirs.
 - A gift table has 1 to 15 levels, and needn't add up to the goal. Changing it moves every prospect and pledge to the level that it now reaches.
 - "Likely from our names" counts a level's amount for each open place that has a full set of prospects. A part of a set counts for nothing, and spare names don't help another level.

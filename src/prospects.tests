@@ -69,3 +69,16 @@ test "a visitor gets no names, and a made-up campaign takes none" with scenarios
     expect add_name(ann, "made-up", "Vera", 5) fails e and e.message == "There's no such campaign."
   })
 }
+
+test "another kind of space doesn't make another name" with scenarios {
+  play(() => {
+    Cast { ann, bo, roof, .. } = Cast()
+    _ = add_name(ann, roof, "Yamada Taro", 10_000)
+
+    // A Japanese keyboard types the first of these, and the others come from typeset text.
+    for space in ["\u{3000}", "\u{a0}", "\u{2003}", "\u{2009}", " \u{202f}"] {
+      expect add_name(bo, roof, "Yamada{space}Taro", 5_000) fails e
+        and e.message == "Ann has already added Yamada Taro."
+    }
+  })
+}

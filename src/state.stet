@@ -64,7 +64,12 @@ pub ProspectIndexes is store.Indexes<Text, Prospect> {
 
 // Names are the same if they differ only in capitals or spacing.
 pub fn name_key(name: Str) -> Text {
-  unicode.name_key(name).replace("\u{a0}", " ").words().list().join(" ")
+  var spaced = ""
+  for char in unicode.name_key(name).chars {
+    spaced.push_char(if char.is_space() { ' ' } else { char })
+  }
+
+  spaced.words().list().join(" ")
 }
 
 pub type Happening =

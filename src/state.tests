@@ -232,3 +232,4 @@ test "a prospect's notes are removed with them" {
 }
 
 expect name_key("  The  OKAFOR\u{a0}Trust ") == name_key("the okafor trust")
+expect name_key("Jo Anne") != name_key("Joan Ne")
