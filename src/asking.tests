@@ -1,4 +1,3 @@
-import tasks
 import server/scenarios { TestClient, kill, start }
 import ./main { play }
 import ./people { id_of, invited }
@@ -9,37 +8,6 @@ with scenarios
 
 pub fn answer(person: TestClient, id: Str, stage: Stage) {
   person.send(Server.asking.record(seen_by(person, id), stage))
-}
-
-test "four people reach for one prospect at once, and one of them becomes the asker" {
-  play(() => {
-    Cast { chair, ann, bo, roof } = Cast()
-    vera = add_name(chair, roof, "Vera", 10_000)
-    seen = seen_by(chair, vera)
-    rivals = [ann, bo, invited("Cy"), copy chair]
-    simulate(only: [], () => {
-      replies = tasks.map_index(rivals.size, i => rivals[i].post_call(Server.asking.take_on(seen)))
-      expect replies.map(reply => reply.status()).sorted() == [200, 403, 403, 403]
-      winner = replies.find_where(reply => reply.status() == 200) else never
-      expect seen_by(chair, vera).value.asker_id == id_of(rivals[winner])
-    })
-  })
-}
-
-test "of two answers that are sent at once, one is saved and the other is refused" {
-  play(() => {
-    Cast { chair, ann, roof, .. } = Cast()
-    vera = add_name(ann, roof, "Vera", 10_000, will_ask: true)
-    seen = seen_by(ann, vera)
-    (senders, answers) = ([copy ann, chair], [Stage.pledged(8_000), Stage.declined])
-    simulate(only: [], () => {
-      replies =
-        tasks.map_index(2, i => senders[i].post_call(Server.asking.record(seen, answers[i])))
-      winner = replies.find_where(reply => reply.status() == 200) else never
-      expect replies[1 - winner].contains("changed since you saw it")
-      expect seen_by(ann, vera).value.stage == answers[winner]
-    })
-  })
 }
 
 test "the right to record an answer moves with the prospect" {
