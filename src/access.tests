@@ -1,15 +1,18 @@
+import calls { Edit }
+import time
 import server/access_test { Customer }
 import server/request_search
-import server/scenarios { TestClient, anonymous }
+import server/scenarios { TestClient, anonymous, checkpoint }
 import server/two_worlds
-import ./account { as_chair }
+import ./account { as_chair, mailed_code }
 import ./asking { answer }
-import ./campaigns { start_roof }
+import ./campaigns { Plan, start_roof }
 import ./main { play }
 import ./notes
 import ./pasting
 import ./people { id_of, invited }
 import ./prospects { add_name, rename, seen_by }
+import ./reset
 
 // The whole board works on the same campaigns, so this is about roles. It finds each export by
 // itself, and fails if a visitor, a board member or someone who has left can use one that isn't
@@ -46,6 +49,7 @@ fn set_up_users(name: Str) -> Customer {
   mistaken = chair.send(Server.people.list()).first_where(it => it.standing is :invited) else never
   chair.send(Server.people.withdraw(mistaken.id))
   pass_through_a_campaign(chair, member, name)
+  leave_a_link_unused(chair, member, "new-{name}")
   Customer {
     people: [member],
     staff: [chair],
@@ -57,11 +61,32 @@ fn set_up_users(name: Str) -> Customer {
   }
 }
 
+// A link works once, and the search can't read mail. So this shows it a code that still works, in a
+// request that's refused only for its password.
+fn leave_a_link_unused(chair: TestClient, sender: TestClient, name: Str) {
+  since = checkpoint()
+  chair.send(Server.people.invite(name, account.email_of(name), :member))
+  expect sender.send(Server.reset.set_password(mailed_code(name, since), "short")) fails e
+    and e.message.starts_with("The password is too short.")
+}
+
 // This gives the search some working calls to start from.
 fn pass_through_a_campaign(chair: TestClient, member: TestClient, name: Str) {
   roof = start_roof(chair)
+  plan = chair.send(Server.campaigns.plan(roof))
+  dated = Plan { ..plan, ends_on: time.Date.of(2027, 12, 31) }
+  _ = chair.send(Server.campaigns.replan(roof, Edit.of(plan, dated)))
+
+  // The access test makes up a pledge for the first prospect, and leaves the asker out of what it
+  // has seen. So that one has no asker, or the pledge would be refused as out of date.
+  cousin = add_name(member, roof, "Cousin of {name}", 500)
+  answer(chair, cousin, :pledged(500))
+  answer(chair, cousin, :to_ask)
+
   donor = add_name(member, roof, "Donor of {name}", 50_000, will_ask: true)
-  member.send(Server.notes.add(donor, "Note of {name}"))
+  for text in ["Note", "Slip"] { member.send(Server.notes.add(donor, "{text} of {name}")) }
+  kept = member.send(Server.notes.list(donor)) else never
+  member.send(Server.notes.delete(donor, kept[0].id))
   answer(member, donor, :pledged(12_000))
   answer(chair, add_name(member, roof, "Rival of {name}", 5_000), :declined)
   _ = member.send(Server.pasting.add_all(roof, "Neighbor of {name} $500"))
