@@ -66,16 +66,37 @@ export mutation record(user: User, edit db: State, edit tx: Tx, seen: Seen<Ask>,
 
 // When someone leaves the board, whoever they were still asking is free for others to take on.
 pub fn release_all(edit db: State, edit tx: Tx, asker_id: Text) {
-  for id in db.prospects.all_with_key(it => it.asker, asker_id).keys() {
+  claim has_released(old db, db, asker_id)
+
+  ids = db.prospects.all_with_key(it => it.asker, asker_id).keys()
+  for done, id in ids {
     invariant history.has_kept_up(old db, db)
     invariant every other: Text {
-      if (old db).prospects.row(other) is some(was) and was.stage.is_answered() {
-        identical(db.prospects.row(other), some(was))
+      if ids[..done].has(other)
+          and (old db).prospects.row(other) is some(was)
+          and not was.stage.is_answered() {
+        identical(db.prospects.row(other), some(Prospect { ..was, asker_id: none }))
+      } else {
+        identical(db.prospects.row(other), (old db).prospects.row(other))
       }
     }
 
     if db.prospects.get(id) is some(saved) and not saved.stage.is_answered() {
       set_asker(edit db, edit tx, id, saved, none)
+    }
+  }
+}
+
+// All of their unanswered prospects have lost their asker, and nothing else about anyone has
+// changed.
+pub spec fn has_released(before: State, after: State, asker_id: Str) -> Bool {
+  every id: Text {
+    if before.prospects.row(id) is some(was)
+        and was.asker_id == asker_id
+        and was.stage is :to_ask | :asked {
+      after.prospects.row(id) == Prospect { ..was, asker_id: none }
+    } else {
+      after.prospects.row(id) == before.prospects.row(id)
     }
   }
 }

@@ -71,6 +71,8 @@ Invitation is backend.Change {
 // Removes someone who hasn't accepted, which ends their link and frees their address. Their name
 // is kept, since other rows may mention them.
 export mutation withdraw(staff: Staff, edit db: State, edit tx: Tx, id: Text) {
+  claim if succeeds { asking.has_released(old db, db, id) }
+
   members.withdraw_invitation(edit tx, id, members.as_staff(staff), database)
   asking.release_all(edit db, edit tx, id)
 }
@@ -87,6 +89,8 @@ export mutation set_disabled(
   id: Text,
   is_disabled: Bool,
 ) {
+  claim if succeeds and is_disabled { asking.has_released(old db, db, id) }
+
   if is_disabled {
     members.disable(edit tx, id, members.as_staff(staff), database)
     asking.release_all(edit db, edit tx, id)
