@@ -1,0 +1,241 @@
+// Plays generated steps on the server and on a plain model, and compares them after each one. The
+// model is written from NOTES.md, and calls none of the app's rules or arithmetic.
+import calls { Edit }
+import server/scenarios { TestClient, kill, start }
+import /share/gift_table { Level, roof_levels }
+import /share/stage { Stage }
+import /src/account { signed_in }
+import /src/asking
+import /src/board
+import /src/campaigns { set_levels, start_roof }
+import /src/main { play }
+import /src/people { id_of }
+import /src/prospects { Cast, Details, add_name, seen_by }
+
+// There are few of each thing, so that steps often meet.
+type Person = chair | ann | bo
+type Appeal = roof | organ
+type Donor = vera | walt
+
+table Gift | dollars: Int {
+  tiny     | 4_999
+  small    | 5_000
+  middling | 49_999
+  large    | 50_000
+}
+
+type Answer = to_ask | asked | pledged(Gift) | declined
+
+type Act =
+  | add(hoped: Gift, will_ask: Bool)
+  | take_on
+  | hand_back
+  | assign(Person?)
+  | record(Answer)
+  | hope_for(Gift)
+  | remove
+
+type Step =
+  | act(Person, Appeal, Donor, Act)
+  | set_closed(Appeal, Bool)
+  | replan(Appeal, Gift)
+  | bo_leaves_and_returns
+  | crash
+
+type Steps = List<Step> where it.size <= 24
+
+fn Answer.stage(self) -> Stage {
+  match self {
+    :to_ask => :to_ask
+    :asked => :asked
+    :pledged(gift) => :pledged(gift.dollars)
+    :declined => :declined
+  }
+}
+
+// ## The model of one campaign
+
+data Row { donor: Donor, adder: Person, hoped: Int, asker: Person?, answer: Answer = :to_ask }
+data Model { levels: List<Level>, is_closed: Bool = false, rows: List<Row> = [] }
+
+fn Row.is_waiting(self) -> Bool { @answer is :to_ask | :asked }
+
+fn Row.given(self) -> Int {
+  if @answer is :pledged(gift) { gift.dollars } else { 0 }
+}
+
+fn Row.allows(self, person: Person, act: Act) -> Bool {
+  (is_chair, is_asker, is_adder) = (person is :chair, @asker == person, @adder == person)
+  may_edit = is_chair or is_asker or (is_adder and @asker is none and @answer is :to_ask)
+  match act {
+    :add(_, _) => false
+    :take_on => @is_waiting() and @asker is none
+    :hand_back => @is_waiting() and is_asker
+    :assign(_) => @is_waiting() and is_chair
+    :record(_) => is_chair or is_asker
+    :hope_for(_) => may_edit
+    :remove => @is_waiting() and (is_chair or (is_adder and may_edit))
+  }
+}
+
+// Returns false if the act is refused.
+fn Model.apply(edit self, person: Person, donor: Donor, act: Act) -> Bool {
+  if @is_closed { return false }
+  at = @rows.find_where(row => row.donor == donor) else {
+    :add(hoped, will_ask) = act else return false
+    asker = if will_ask { some(person) } else { none }
+    @rows.push(Row { donor, adder: person, hoped: hoped.dollars, asker })
+    return true
+  }
+
+  if not @rows[at].allows(person, act) { return false }
+  match act {
+    :add(_, _) => panic("nobody is listed twice")
+    :take_on => @rows[at].asker = person
+    :hand_back => @rows[at].asker = none
+    :assign(asker) => @rows[at].asker = asker
+    :record(answer) => @rows[at].answer = answer
+    :hope_for(gift) => @rows[at].hoped = gift.dollars
+    :remove => _ = @rows.remove(at)
+  }
+
+  true
+}
+
+// This is 0 under the lowest level.
+fn Model.level_of(self, dollars: Int) -> Int {
+  @levels.map(level => Int(level.amount)).filter(amount => amount <= dollars).max() else 0
+}
+
+// ## The server
+
+fn send_act(board: [TestClient], person: Person, campaign_id: Str, donor: Donor, act: Act) {
+  client = board[Int(person)]
+  if act is :add(hoped, will_ask) {
+    _ = add_name(client, campaign_id, donor.name, hoped.dollars, will_ask: will_ask)
+    return
+  }
+
+  listed = client.send(Server.prospects.list(campaign_id))
+  id = listed.first_where(it => it.ask.name == donor.name)?.ask.id else "missing"
+  seen = seen_by(client, id)
+  match act {
+    :add(_, _) => panic("that was sent above")
+    :take_on => client.send(Server.asking.take_on(seen))
+    :hand_back => client.send(Server.asking.hand_back(seen))
+    :assign(asker) =>
+      client.send(Server.asking.assign(seen, asker.map(it => id_of(board[Int(it)]))))
+    :record(answer) => client.send(Server.asking.record(seen, answer.stage()))
+    :hope_for(gift) => {
+      details = Details { name: donor.name, hoped: seen.value.hoped }
+      _ = client.send(Server.prospects.update(id, Edit.of(details, Details {
+        ..details,
+        hoped: gift.dollars,
+      })))
+    }
+    :remove => client.send(Server.prospects.remove(seen))
+  }
+}
+
+// ## Comparing them
+
+fn Model.check_list(self, viewer: TestClient, campaign_id: Str) {
+  listed = viewer.send(Server.prospects.list(campaign_id))
+  expect listed.size == @rows.size
+  for i, row in @rows {
+    shown = listed[i]
+    expect shown.ask.name == row.donor.name and shown.added_by.lower_ascii() == row.adder.name
+    expect (shown.asker else "nobody").lower_ascii() == (row.asker?.name else "nobody")
+    expect shown.ask.hoped == row.hoped and shown.ask.stage == row.answer.stage()
+    expect (shown.level else 0) == @level_of(if row.given() > 0 { row.given() } else { row.hoped })
+  }
+}
+
+fn Model.check_pyramid(self, viewer: TestClient, campaign_id: Str) {
+  shown = viewer.send(Server.campaigns.overview(campaign_id))
+  expect shown.is_closed == @is_closed and shown.pyramid.levels() == @levels
+  expect shown.pyramid.raised() == @rows.sum(row => row.given())
+  for i, level in @levels {
+    pledges = @rows.count(row => @level_of(row.given()) == level.amount)
+    names = @rows.count(row => row.is_waiting() and @level_of(row.hoped) == level.amount)
+    expect shown.pyramid.tiers[i].names_needed()
+      == max(0, (level.gifts - pledges) * level.prospects_per_gift - names)
+  }
+}
+
+fn Model.check_board(self, viewer: TestClient, campaign_id: Str) {
+  shares = viewer.send(Server.board.shares(campaign_id))
+  expect shares.size == if @rows.any(row => row.asker is none) { 4 } else { 3 }
+  for share in shares {
+    person = Person.from_name(share.name.lower_ascii())
+    own = @rows.filter(row => row.asker == person)
+    expect share.added == @rows.count(row => person == row.adder)
+    expect share.to_ask == own.count(row => row.answer is :to_ask)
+    expect share.asked == own.count(row => row.answer is :asked)
+    expect share.declined == own.count(row => row.answer is :declined)
+    expect share.pledges == own.count(row => row.given() > 0)
+    expect share.raised == own.sum(row => row.given())
+  }
+}
+
+// Most acts need a prospect, so every run begins with some, at different stages.
+const opening: List<Step> = [
+  :act(:ann, :roof, :vera, :add(:large, false)),
+  :act(:bo, :roof, :walt, :add(:small, true)),
+  :act(:bo, :organ, :vera, :add(:middling, true)),
+  :act(:bo, :organ, :vera, :record(:pledged(:small))),
+  :act(:bo, :organ, :walt, :add(:large, false)),
+  :act(:chair, :organ, :walt, :record(:asked)),
+]
+
+test "the server accepts, refuses and shows just what the model does" (steps: Steps)
+    with scenarios {
+  set_time_limit(5m)
+  play(() => {
+    Cast { chair, ann, bo, roof } = Cast()
+    var board = [copy chair, copy ann, bo]
+    ids = [roof, start_roof(chair)]
+    var models = List.filled(2, Model { levels: roof_levels() })
+    for step in opening + steps {
+      match step {
+        :act(person, appeal, donor, act) => if models[Int(appeal)].apply(person, donor, act) {
+          send_act(board, person, ids[Int(appeal)], donor, act)
+        } else {
+          expect send_act(board, person, ids[Int(appeal)], donor, act) fails e
+            and e.kind is :forbidden | :invalid | :not_found
+        }
+        :set_closed(appeal, is_closed) => {
+          chair.send(Server.campaigns.set_closed(ids[Int(appeal)], is_closed))
+          models[Int(appeal)].is_closed = is_closed
+        }
+        :replan(appeal, gift) => if not models[Int(appeal)].is_closed {
+          models[Int(appeal)].levels = [Level { id: 1, amount: gift.dollars, gifts: 2 }]
+          set_levels(chair, ids[Int(appeal)], models[Int(appeal)].levels)
+        }
+        :bo_leaves_and_returns => {
+          bo_id = id_of(board[Int(Person.bo)])
+          for is_disabled in [true, false] {
+            chair.send(Server.people.set_disabled(bo_id, is_disabled))
+          }
+
+          board[Int(Person.bo)] = signed_in("Bo")
+          for edit model in models {
+            for edit row in model.rows {
+              if row.asker == Person.bo and row.is_waiting() { row.asker = none }
+            }
+          }
+        }
+        :crash => {
+          kill()
+          start([])
+        }
+      }
+
+      for i, model in models {
+        model.check_list(ann, ids[i])
+        model.check_pyramid(ann, ids[i])
+        model.check_board(ann, ids[i])
+      }
+    }
+  })
+}
