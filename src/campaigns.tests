@@ -25,6 +25,17 @@ test "levels are saved largest first, whatever order they're sent in" with scena
   })
 }
 
+test "a new plan replaces every part of the old one, even by having no end date" with scenarios {
+  play(() => {
+    chair = as_chair()
+    id = chair.send(Server.campaigns.start("Organ", 5_000, time.Date.of(2027, 12, 31)))
+    wanted = Plan { name: "New roof", goal: 100_000, ends_on: none, levels: roof_levels() }
+    seen = chair.send(Server.campaigns.plan(id))
+    expect chair.send(Server.campaigns.replan(id, Edit.of(seen, wanted))) == wanted
+    expect chair.send(Server.campaigns.plan(id)) == wanted
+  })
+}
+
 test "a table that's empty, too long or has a level twice is refused" with scenarios {
   play(() => {
     chair = as_chair()

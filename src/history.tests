@@ -1,4 +1,5 @@
 import test_tabs { css }
+import time
 import server/scenarios
 import ./asking { answer }
 import ./campaigns { start_roof }
@@ -47,5 +48,21 @@ test "a campaign shows its own latest news, even of a name that's been removed" 
 
     latest = ann.send(Server.history.latest(later))
     expect latest.size == 8 and latest[0].text.contains("Other 9")
+  })
+}
+
+test "taking a pledge back adds a line at that time, and leaves the pledge's line" {
+  play(() => {
+    Cast { ann, roof, .. } = Cast()
+    vera = add_name(ann, roof, "Vera", 50_000, will_ask: true)
+    answer(ann, vera, :pledged(9_000))
+    scenarios.move_clock(48h)
+    answer(ann, vera, :to_ask)
+    expect ann.send(Server.history.of_prospect(vera))[..2]
+        .map(it => "{time.date(it.at)}: {it.text}")
+      == [
+        "2027-03-03: Ann recorded that Vera hasn't been asked yet.",
+        "2027-03-01: Ann recorded a pledge of $9,000 from Vera.",
+      ]
   })
 }

@@ -5,6 +5,7 @@ import ./main { play }
 import ./people { id_of }
 import ./prospects { Cast, add_name, seen_by }
 import ./asking
+import ./campaigns
 
 with scenarios
 
@@ -47,6 +48,20 @@ test "notes pass to the next asker, who can't delete them" {
 
     // The rules would refuse this if it left the note behind.
     chair.send(Server.prospects.remove(seen_by(chair, vera)))
+  })
+}
+
+test "notes are still kept in a closed campaign, and a chair can delete anyone's" {
+  play(() => {
+    Cast { chair, ann, roof, .. } = Cast()
+    vera = add_name(ann, roof, "Vera", 50_000, will_ask: true)
+    chair.send(Server.campaigns.set_closed(roof, true))
+    for text in ["Send thanks", "Unwell"] { ann.send(Server.notes.add(vera, text)) }
+
+    newest = copy (chair.send(Server.notes.list(vera)) else never)[0]
+    expect newest.may_delete
+    chair.send(Server.notes.delete(vera, newest.id))
+    expect (ann.send(Server.notes.list(vera)) else never).map(it => it.text) == ["Send thanks"]
   })
 }
 

@@ -19,6 +19,11 @@ test "a line that lacks its name or its amount is pointed out" {
   expect read_lines("Walt $5\n\n{bad_line}") fails e and e.message.starts_with("Line 3 ")
 }
 
+test "a paste has up to 500 lines" {
+  expect Lines.of("Vera $5\n".repeat(500)) is not none
+  expect Lines.of("Vera $5\n".repeat(501)) is none
+}
+
 test "any text is read or refused" (lines: Text) {
   _ = read_lines(lines) catch _ {}
 }
