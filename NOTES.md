@@ -7,6 +7,7 @@ The brief leaves these open. Each says what the app does until the owner decides
 - **What if a pledge is below the lowest level?** Its money counts toward the goal, and it fills no place. A prospect who is hoped for that little counts at no level. The pyramid says how many there are of each.
 - **Who may see what someone pledged?** The whole board. Only the notes on a prospect are kept from it.
 - **Does each campaign have a chair of its own?** No. A server is for one board, and a chair is in charge of all of its campaigns.
+- **May two people on the board have the same name?** A chair can invite someone under a name that's in use, and the history then shows the two alike until one changes theirs.
 
 ## Rules that always hold
 
@@ -21,6 +22,8 @@ The brief leaves these open. Each says what the app does until the owner decides
 - Nobody but a chair takes a prospect away from their asker, or gives one to someone else.
 - Only a prospect's asker or a chair records, corrects or takes back the answer.
 - A prospect who has answered keeps their asker, and can't be removed.
+- A prospect's details are edited by their asker or a chair. Whoever added them may too, while nobody is asking them and they haven't been asked.
+- A prospect is removed by a chair, or by whoever added them while that person may still edit them.
 - Nobody is on a campaign's list twice.
 - Every change of asker or answer goes in the history, under the name of whoever made it. The history is never rewritten.
 - A closed campaign's plan, names and answers don't change.
@@ -34,8 +37,6 @@ The brief leaves these open. Each says what the app does until the owner decides
 
 ## Other rules that a user would notice
 - Amounts are whole US dollars.
-- A prospect's details are edited by their asker or a chair. Whoever added them may too, while nobody is asking them and they haven't been asked.
-- A prospect is removed by a chair, or by whoever added them while that person may still edit them.
 - Two names are the same if they differ only in capitals, or in the kind or number of spaces around their words. To list two people who share a name, add something that tells them apart.
 - When someone is disabled, or their invitation is withdrawn, their unanswered prospects lose their asker. Their pledges stay theirs.
 - A gift table has 1 to 15 levels, and needn't add up to the goal. Changing it moves every prospect and pledge to the level that it now reaches.

@@ -7,32 +7,58 @@ A gift table for a fundraising board. The chair plans how many gifts are needed 
 Open http://127.0.0.1:8081 and sign in with those, as the first chair. Start a campaign, and invite the board from People. Until mail is set up, each invitation's link is printed in the terminal. The server starts without those settings too, but then nobody can sign in. It takes Node 22.15 or later to run this way, or to test.
 
 ## What's proved
-`stet prove --thorough` proves these of every mutation, and the server also checks them as it saves:
+`stet prove --thorough` proves what follows. The proofs trust Stet's store and sign-in, and say nothing of a call that panics.
+
+### Every change
+These hold for every mutation, and the server also checks them as it saves. They don't cover rows that an earlier build saved.
 - Nobody but a chair takes a prospect from their asker, or gives one to someone else. A prospect's record has room for only one asker.
 - Only the asker or a chair records or changes an answer.
 - While an answer stands, the prospect keeps their asker and can't be removed.
+- A prospect is edited only by their asker, a chair, or whoever added them while they have no asker and haven't been asked. They're removed only by a chair, or by an adder who may still edit them.
 - Only a chair changes a campaign. A closed one's plan, names and answers don't change.
-- Every change to a prospect adds a line to their history, in the name of whoever made it, and no line is ever changed. That the line says the right thing is only tested.
-- Only the asker or a chair writes notes on a prospect.
+- Every change to a prospect adds a line to their history, in the name of whoever made it. Each line is true of its change, and is never altered. A line's wording and its time are only tested.
+- Only the asker or a chair writes notes on a prospect, and the notes go when the prospect does.
 
-And these of the counting, for any gift table and any prospects:
-- Each pledge is counted once, at the highest level that its amount reaches, or else under them all.
+### What's accepted
+- Taking a prospect on, handing one back and recording an answer are accepted exactly when the campaign is open, the person may do it, and their screen is up to date. Each saves what was asked, and changes no other prospect. So does a chair's choice of asker, if it's accepted.
+- The table of who may do what to a prospect allows just what the rules above do.
+- Disabling someone, or withdrawing their invitation, frees all of their unanswered prospects and changes no others.
+
+That the other mutations accept a valid request is only tested.
+
+### The counting
+Each pyramid that the server sends is counted from its campaign's saved plan, and from all of that campaign's prospects and no others.
+- Each pledge is counted once, at the highest level that its amount reaches, or else under them all. The pledged total is the sum of the pledges.
 - Each unanswered prospect is counted once in the same way, by the amount that's hoped for. Nobody who has answered is counted as a prospect.
-- The names that a level needs are the fewest that would fill it at its odds.
+- The names that a level needs are the fewest that would fill it at its odds, and the campaign needs the sum of those.
+- The forecast is the pledged total, plus a level's amount for each open place that has a full set of names.
+- The widest gap is at the level where the most planned dollars have neither a pledge nor a full set of names. There's none exactly when no level needs a name.
+- The outlook is that the goal is reached exactly when the pledges come to it. Short of that, it's that there are enough names exactly when the forecast does. Otherwise it has the forecast, and any widest gap.
+- A share of the goal is rounded down, so it's never 100% too soon.
 
-Only one function can open a note, and it gives notes only to a chair or the asker of the prospect that it's asked about.
+These proofs stop at the numbers, and the choice of outlook. Wording them and putting them on the page is only tested.
+
+### Private notes
+- Only one function can open a note. It answers only a chair or the prospect's asker, and only with notes on that prospect.
+- For anyone else, asking for those notes gets the same answer whatever they say, and whether or not there are any. So does each other query that a board member can call, whether it replies or refuses.
+
+That covers the queries that src/privacy.stet lists, and the board's table only from `shares_of` down. That a mutation's reply gives away no note is only tested, and nothing checks how long a reply takes.
+
+## What's checked at run time
+- Nobody is listed twice, which a unique index checks on every save. Which names count as the same is only tested.
+- A gift table has 1 to 15 levels, of different amounts, which its type checks.
 
 ## What's only tested
 `stet test --thorough --scripts` runs the rest:
-- That the counting is given the right prospects, and that function the right notes.
-- The campaign's totals and forecast, the suggested gift table, the board's table, and pasted lists.
+- The list of prospects and the board's table. src/scenes/model.tests compares them, the pyramid and each refusal with a plain model, over generated steps.
+- The suggested gift table, the pyramid's stones, and reading a pasted list.
 - All that the page shows, against answers worked out by hand. Nothing about the screens is proved.
-- That visitors and people who have left get nothing, and that no reply gives away a note or an email address.
-- That nobody is listed twice, which a unique index checks on every save.
-- Races, screens that are out of date, lost replies, crashes, and a campaign of 5,000 names on the built server.
+- That visitors and people who have left get nothing, and that only a chair manages people or sees their email addresses.
+- Races, in a sample of their possible orders.
+- Screens that are out of date, lost replies, crashes, and a campaign of 5,000 names on the built server.
 
 ## Reading the code
-- share/ has the arithmetic, in gift_table.stet and pyramid.stet.
+- share/ has the arithmetic, in gift_table.stet, pyramid.stet and outlook.stet.
 - src/ is the server. state.stet and rules.stet have the data and its rules, and access.stet and permissions.stet say who may do what. src/scenes/ tests the page as several people.
 - site/ is the page, which starts in site/src/app.stet.
 
