@@ -1,8 +1,9 @@
 import test_tabs { css }
 import server/scenarios
+import ./asking { answer }
 import ./main { play }
-import ./people { id_of, invited }
-import ./prospects { Cast }
+import ./people { id_of, invited, yet_to_accept }
+import ./prospects { Cast, add_name, seen_by }
 import ./scenes/listing { column, names_listed }
 import ./scenes/midway { midway }
 
@@ -26,9 +27,21 @@ test "the board's table adds up, and keeps only those leavers who took part"
       "$12,750 | $0 | $0 | $0 | $0",
     ]
 
-    _ = prospects.add_name(chair, roof, "Abe", 500)
+    _ = add_name(chair, roof, "Abe", 500)
     expect scenarios.becomes_true(15s, () => column(tab, 2) == "3 | 4 | 3 | 0 | 0")
     tab.click(css(".member", text: "Ann"))
     expect names_listed(tab) == ["Walt", "Xena"]
+  })
+}
+
+test "a pledge stays in the board's table when its asker's invitation is withdrawn" with scenarios {
+  play(() => {
+    Cast { chair, roof, .. } = Cast()
+    (vera, cy_id) = (add_name(chair, roof, "Vera", 10_000), yet_to_accept(chair, "Cy"))
+    chair.send(Server.asking.assign(seen_by(chair, vera), cy_id))
+    answer(chair, vera, :pledged(9_000))
+    chair.send(Server.people.withdraw(cy_id))
+    expect chair.send(Server.board.shares(roof)).map(it => "{it.name} {it.raised}")
+      == ["Chair 0", "Ann 0", "Bo 0", "Cy 9000"]
   })
 }

@@ -12,6 +12,12 @@ pub fn invited(name: Str, role: Role = :member) -> TestClient {
   signed_in(name)
 }
 
+// Invites someone who doesn't use their link, and returns their id.
+pub fn yet_to_accept(chair: TestClient, name: Str) -> Text {
+  chair.send(Server.people.invite(name, account.email_of(name), :member))
+  chair.send(Server.people.list()).first_where(it => it.name == name)?.id else never
+}
+
 pub fn id_of(person: TestClient) -> Text { person.send(Server.account.me()).id }
 
 test "a chair invites a co-chair, makes them a board member, and disables them"
