@@ -29,6 +29,8 @@ export query shares(user: User, request: Request, campaign_id: Text) -> List<Sha
 // Someone who has left is listed only if they had a part in this campaign. The prospects who have
 // no asker get a row too, so that the columns add up.
 pub fn shares_of(db: State, user: User, campaign_id: Text, board: [Member]) -> List<Share> {
+  claim adds_up(result, access.prospects(db, user, campaign_id).map(((_, prospect)) => prospect))
+
   prospects = access.prospects(db, user, campaign_id).map(((_, prospect)) => prospect)
   var listed = List<Share>()
   for member in board {
@@ -39,6 +41,17 @@ pub fn shares_of(db: State, user: User, campaign_id: Text, board: [Member]) -> L
   unclaimed = share_of(none, "No asker", prospects)
   if unclaimed.has_any() { listed.push(unclaimed) }
   listed
+}
+
+// Whoever has come or gone, each column comes to the campaign's own figure.
+spec fn adds_up(shares: [Share], prospects: [Prospect]) -> Bool {
+  shares.sum(it => it.added) == prospects.size
+    and shares.sum(it => it.to_ask) == prospects.count(it => it.stage is :to_ask)
+    and shares.sum(it => it.asked) == prospects.count(it => it.stage is :asked)
+    and shares.sum(it => it.declined) == prospects.count(it => it.stage is :declined)
+    and shares.sum(it => it.pledges) == prospects.count(it => it.stage is :pledged(_))
+    and shares.sum(it => it.raised)
+      == prospects.sum(it => if it.stage is :pledged(amount) { amount } else { 0 })
 }
 
 fn share_of(id: Text?, name: Str, prospects: [Prospect]) -> Share {
