@@ -36,6 +36,8 @@ Each pyramid that the server sends is counted from its campaign's saved plan, an
 - The outlook is that the goal is reached exactly when the pledges come to it. Short of that, it's that there are enough names exactly when the forecast does. Otherwise it has the forecast, and any widest gap.
 - A share of the goal is rounded down, so it's never 100% too soon.
 
+Each column of the board's table comes to the campaign's own figure, whoever has left. That each name and pledge is in the right person's row is only tested.
+
 These proofs stop at the numbers, and the choice of outlook. Wording them and putting them on the page is only tested.
 
 ### Private notes
@@ -50,7 +52,7 @@ That covers the queries that src/privacy.stet lists, and the board's table only 
 
 ## What's only tested
 `stet test --thorough --scripts` runs the rest:
-- The list of prospects and the board's table. src/scenes/model.tests compares them, the pyramid and each refusal with a plain model, over generated steps.
+- The list of prospects and the rows of the board's table. src/scenes/model.tests compares them, the pyramid and each refusal with a plain model, over generated steps.
 - The suggested gift table, the pyramid's stones, and reading a pasted list.
 - All that the page shows, against answers worked out by hand. Nothing about the screens is proved.
 - That visitors and people who have left get nothing, and that only a chair manages people or sees their email addresses.

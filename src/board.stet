@@ -3,6 +3,7 @@ import fields
 import server/backend { User }
 import server/http { Request }
 import server/members { Member }
+import ../share/stage { Stage }
 import ./access
 import ./account { name_of }
 import ./state { database, Prospect, State }
@@ -11,12 +12,12 @@ import ./state { database, Prospect, State }
 pub data Share {
   key id: Text,
   name: Text,
-  added: Int,
-  to_ask: Int,
-  asked: Int,
-  declined: Int,
-  pledges: Int,
-  raised: Int,
+  added: Int = 0,
+  to_ask: Int = 0,
+  asked: Int = 0,
+  declined: Int = 0,
+  pledges: Int = 0,
+  raised: Int = 0,
 }
 
 pub Share is fields.Fields
@@ -32,15 +33,32 @@ pub fn shares_of(db: State, user: User, campaign_id: Text, board: [Member]) -> L
   claim adds_up(result, access.prospects(db, user, campaign_id).map(((_, prospect)) => prospect))
 
   prospects = access.prospects(db, user, campaign_id).map(((_, prospect)) => prospect)
-  var listed = List<Share>()
+  var rows = Map<Text?, Share>()
   for member in board {
-    share = share_of(member.id, name_of(db, member.id), prospects)
-    if not member.disabled or share.has_any() { listed.push(share) }
+    invariant adds_up(rows.values(), [])
+
+    if not member.disabled { _ = rows.get_or_insert(member.id, Share(db, member.id)) }
   }
 
-  unclaimed = share_of(none, "No asker", prospects)
-  if unclaimed.has_any() { listed.push(unclaimed) }
-  listed
+  for done, prospect in prospects {
+    // The prover has to take `adds_up` a column at a time.
+    invariant rows.values().sum(it => it.added) == done
+    invariant rows.values().sum(it => it.to_ask)
+      == prospects[..done].count(it => it.stage is :to_ask)
+    invariant rows.values().sum(it => it.asked) == prospects[..done].count(it => it.stage is :asked)
+    invariant rows.values().sum(it => it.declined)
+      == prospects[..done].count(it => it.stage is :declined)
+    invariant rows.values().sum(it => it.pledges)
+      == prospects[..done].count(it => it.stage is :pledged(_))
+    invariant rows.values().sum(it => it.raised)
+      == prospects[..done].sum(it => if it.stage is :pledged(amount) { amount } else { 0 })
+
+    Prospect { added_by, asker_id, stage, .. } = prospect
+    rows.get_or_insert(added_by, Share(db, added_by)).added += 1
+    rows.get_or_insert(asker_id, Share(db, asker_id)).count(stage)
+  }
+
+  rows.values()
 }
 
 // Whoever has come or gone, each column comes to the campaign's own figure.
@@ -54,18 +72,18 @@ spec fn adds_up(shares: [Share], prospects: [Prospect]) -> Bool {
       == prospects.sum(it => if it.stage is :pledged(amount) { amount } else { 0 })
 }
 
-fn share_of(id: Text?, name: Str, prospects: [Prospect]) -> Share {
-  stages = prospects.filter(it => it.asker_id == id).map(it => it.stage)
-  Share {
-    id: id else "",
-    name,
-    added: prospects.count(it => id == it.added_by),
-    to_ask: stages.count(it => it is :to_ask),
-    asked: stages.count(it => it is :asked),
-    declined: stages.count(it => it is :declined),
-    pledges: stages.count(it => it is :pledged(_)),
-    raised: stages.sum(it => it.raised()),
-  }
+fn Share.new(db: State, id: Text?) -> Share {
+  Share { id: id else "", name: id.map(it => Text(name_of(db, it))) else "No asker" }
 }
 
-fn Share.has_any(self) -> Bool { @added + @to_ask + @asked + @declined + @pledges > 0 }
+fn Share.count(edit self, stage: Stage) {
+  match stage {
+    :to_ask => @to_ask += 1
+    :asked => @asked += 1
+    :declined => @declined += 1
+    :pledged(amount) => {
+      @pledges += 1
+      @raised += amount
+    }
+  }
+}
