@@ -1,5 +1,6 @@
+import calls { Edit }
 import test_tabs { css }
-import server/scenarios { TestClient, anonymous, checkpoint }
+import server/scenarios { TestClient, anonymous, checkpoint, start }
 import ./account { as_chair, mailed_code, signed_in }
 import ./main { play }
 import ./reset
@@ -59,5 +60,44 @@ test "a chair can disable another, even the first, but not themselves" with scen
     ann.send(Server.people.set_disabled(id_of(first), true))
     expect first.send(Server.people.list()) fails e and e.kind is :signed_out
     expect ann.send(Server.people.set_disabled(id_of(ann), true)) fails e and e.kind is :forbidden
+  })
+}
+
+test "nobody is invited under a name that's in use" with scenarios {
+  play(() => {
+    (chair, _) = (as_chair(), invited("Ann Lee"))
+    expect chair.send(Server.people.invite("ann lee", "other@example.com", :member)) fails e
+      and e.message.starts_with("Someone else has that name.")
+    expect chair.send(Server.people.list()).size == 2
+  })
+}
+
+test "a chair whom a new ADMIN_EMAIL adds gets a name of their own" with scenarios {
+  play(() => {
+    for name in ["ruth", "sam"] { start(["ADMIN_EMAIL={name}@example.com"]) }
+    expect as_chair().send(Server.people.list()).map(it => it.name)
+      == ["Chair", "Chair 2", "Chair 3"]
+  })
+}
+
+test "nobody can be called what the page calls having no asker" with scenarios {
+  play(() => {
+    ann = invited("Ann")
+    for name in ["Nobody", "no asker"] {
+      expect ann.send(Server.account.rename(Edit.of("Ann", name))) fails e and e.kind is :invalid
+    }
+  })
+}
+
+test "an invitation can be sent again, and withdrawing it frees its name" with scenarios {
+  play(() => {
+    (chair, bo) = (as_chair(), invited("Bo"))
+    for _ in 0..2 {
+      id = yet_to_accept(chair, "Robert Lee")
+      expect yet_to_accept(chair, "Robert Lee") == id
+      chair.send(Server.people.withdraw(id))
+    }
+
+    expect bo.send(Server.account.rename(Edit.of("Bo", "Robert Lee"))) == "Robert Lee"
   })
 }
