@@ -3,10 +3,16 @@
 //
 // access.stet gives the refusals that people see. These are written apart from it on purpose, so
 // that a slip in either is caught by the other.
-import ./state { Campaign, Event, Prospect, State }
+import ./state { Campaign, Event, Name, Prospect, State, name_key }
 
 // Whoever is making a change.
 pub data Actor { id: Text, is_chair: Bool }
+
+// Two people whom an earlier build gave one name may keep it.
+pub fn keeps_names_apart(was: Name?, now: Name?, others: [Name]) -> Bool {
+  key = name_key(now else return true)
+  was.map(it => name_key(it)) == key or others.all(other => name_key(other) != key)
+}
 
 pub fn keeps_closed_plan(was: Campaign?, now: Campaign?) -> Bool {
   previous = was else return true

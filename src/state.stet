@@ -123,8 +123,8 @@ pub State is saved_state.Stored {
   keeps_jobs = true
   staff_role = Role.chair.rank  // The lowest rank for an export that takes `Staff`.
 
-  // These run after every change, and are proved for every mutation, including any that's added
-  // later.
+  // These run after every change, including any that's added later. Each `keeps_rule` is also
+  // proved.
   fn rules(before: State, after: State, edit tx: saved_state.Tx) {
     State { names, campaigns, prospects, events, notes } = after
     actor = Actor { id: tx.user_id, is_chair: tx.role >= Role.chair.rank }
@@ -132,6 +132,13 @@ pub State is saved_state.Stored {
     own_name = actor.is_chair or names.all_changes(before.names, (id, _, _) => id == actor.id)
     kept_names = tx.keeps_rule("only a chair can set someone else's name", own_name)
     proved require kept_names
+
+    names_differ = names.all_changes(before.names, (id, was, now) => {
+      others = tx.members.list().items.filter(it => it.id != id).filter_map(it => names.get(it.id))
+      rules.keeps_names_apart(was, now, others)
+    })
+
+    tx.guard_rule("nobody is given a name that another account has", names_differ)
 
     chair_plans = campaigns.all_changes(before.campaigns, (_, _, _) => actor.is_chair)
     kept_plans = tx.keeps_rule("only a chair changes a campaign", chair_plans)

@@ -94,6 +94,27 @@ test "only a chair can set someone else's name" {
   expect broken_by("bo", current => current.names.put("ann", "Ann")).contains("else's name")
 }
 
+// Ann and Bo have accounts, and "Cy" is the name of an invitation that was withdrawn.
+fn broken_by_naming_bo(old_name: Name, new_name: Name) -> Text {
+  var before = State {}, tx = saved_state.fake_tx("chair", Moment.epoch(), Role.chair.rank)
+  ann = members.add_account(edit tx, "ann", members.no_password(), database)
+  bo = members.add_account(edit tx, "bob", members.no_password(), database)
+  before.names.put(ann.id, "Ann")
+  before.names.put(bo.id, old_name)
+  before.names.put("cy", "Cy")
+
+  var after = copy before
+  after.names.put(bo.id, new_name)
+  saved_state.run_rules(before, after, edit tx)
+  tx.broken_rule.map(rule => "{rule.text()}") else ""
+}
+
+test "nobody is given a name that another account has" {
+  expect broken_by_naming_bo("Bo", each("BO", "Cy")) == ""
+  expect broken_by_naming_bo("Ann", "ANN") == ""
+  expect broken_by_naming_bo("Bo", "ann ") == "nobody is given a name that another account has"
+}
+
 test "only a chair changes a campaign" {
   smaller = Campaign { ..(sample_state().campaigns.get("roof") else never), goal: 5 }
   expect broken_by("chair", current => current.campaigns.put("roof", smaller)) == ""
