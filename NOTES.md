@@ -7,7 +7,6 @@ The brief leaves these open. Each says what the app does until the owner decides
 - **What if a pledge is below the lowest level?** Its money counts toward the goal, and it fills no place. A prospect who is hoped for that little counts at no level. The pyramid says how many there are of each.
 - **Who may see what someone pledged?** The whole board. Only the notes on a prospect are kept from it.
 - **Does each campaign have a chair of its own?** No. A server is for one board, and a chair is in charge of all of its campaigns.
-- **May two people on the board have the same name?** A chair can invite someone under a name that's in use, and the history then shows the two alike until one changes theirs.
 
 ## Rules that always hold
 
@@ -15,6 +14,7 @@ The brief leaves these open. Each says what the app does until the owner decides
 - A visitor sees nothing but the sign-in form. Nobody joins without an invitation from a chair.
 - A board member sees every campaign, prospect, asker and answer. They add prospects, and take on those that nobody is asking.
 - Only a chair starts, plans, closes or reopens a campaign, invites or disables people, or sees their email addresses.
+- Nobody takes, or is invited under, a name that another account has, even a disabled one. Two people whom an earlier build gave one name keep it until one of them changes it.
 - Only a prospect's asker or a chair reads or writes the notes on them.
 
 ### Asking
@@ -46,4 +46,4 @@ The brief leaves these open. Each says what the app does until the owner decides
 - "Add many" takes up to 500 lines. It adds none if one can't be read, and skips names that are already listed.
 - Notes pass to whoever asks next, so anyone who takes on a free prospect can read them. A note is deleted only by a chair, by its author while they're the asker, or along with its prospect. Notes can still be kept in a closed campaign.
 - Anyone on the board can download the list that they see. It has no notes in it.
-- People can change their own name, but not to someone else's.
+- People can change their own name, and the history then shows the new one on all of their lines. Nobody can be called "Nobody" or "No asker". A withdrawn invitation frees its name.

@@ -1,8 +1,9 @@
 // Signing in, and a user's own account. Nobody joins by themselves: a chair invites them.
 import calls { Edit }
-import server/backend { Password, Session, User }
+import server/backend { Password, Session, Tx, User }
+import ../share/no_asker
 import ./access
-import ./state { database, State }
+import ./state { database, State, name_key }
 
 pub type Name = state.Name
 
@@ -16,19 +17,27 @@ export query me(user: User, db: State) -> Me {
   Me { id: user.id, name: name_of(db, user.id), is_chair: access.is_chair(user) }
 }
 
-export mutation rename(user: User, edit db: State, change: Edit<Name>) -> Name {
-  old_name = name_of(db, user.id)
-  name = change.over(old_name)
+export mutation rename(user: User, edit db: State, edit tx: Tx, change: Edit<Name>) -> Name {
+  name = change.over(name_of(db, user.id))
+  set_name(edit db, tx, user.id, name)
+  name
+}
 
-  // The history shows people by name, so nobody may pass as someone else.
-  key = state.name_key(name)
-  if key != state.name_key(old_name)
-      and db.names.all().values().any(it => state.name_key(it) == key) {
-    fail calls.invalid("Someone else has that name. Add an initial to tell you apart.")
+// The board knows people by their names alone, so nobody may pass as someone else.
+pub fn set_name(edit db: State, tx: Tx, user_id: Text, name: Name) {
+  is_own = db.names.get(user_id).map(it => name_key(it)) == name_key(name)
+  if not is_own and is_name_taken(db, tx, name) {
+    fail calls.invalid("Someone else has that name. Add an initial to tell the two apart.")
   }
 
-  db.names.put(user.id, name)
-  name
+  db.names.put(user_id, name)
+}
+
+// Someone who is disabled keeps their name, since the history has what they did.
+pub fn is_name_taken(db: State, tx: Tx, name: Str) -> Bool {
+  key = name_key(name)
+  [no_asker.nobody, no_asker.row_name].any(it => name_key(it) == key)
+    or tx.members.list().items.any(it => db.names.get(it.id).map(other => name_key(other)) == key)
 }
 
 export mutation sign_in(edit session: Session, email: Text, password: Password) by anyone {

@@ -3,6 +3,7 @@ import fields
 import server/backend { User }
 import server/http { Request }
 import server/members { Member }
+import ../share/no_asker
 import ../share/stage { Stage }
 import ./access
 import ./account { name_of }
@@ -73,7 +74,7 @@ spec fn adds_up(shares: [Share], prospects: [Prospect]) -> Bool {
 }
 
 fn Share.new(db: State, id: Text?) -> Share {
-  Share { id: id else "", name: id.map(it => Text(name_of(db, it))) else "No asker" }
+  Share { id: id else "", name: id.map(it => Text(name_of(db, it))) else no_asker.row_name }
 }
 
 fn Share.count(edit self, stage: Stage) {

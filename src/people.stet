@@ -22,8 +22,20 @@ pub fn add_first_chair() {
     "ADMIN_PASSWORD",
     database,
     Role.chair.rank,
-    (draft, chair) => { draft.state.names.insert(chair.id, "Chair") },
+    (draft, chair) => {
+      draft.state.names.insert(chair.id, unused_name(draft.state, draft.tx))
+    },
   )
+}
+
+fn unused_name(db: State, tx: Tx) -> Name {
+  var name: Text = "Chair", number = 1
+  while account.is_name_taken(db, tx, name) {
+    number += 1
+    name = "Chair {number}"
+  }
+
+  name
 }
 
 pub type Standing = active | invited | disabled
@@ -64,7 +76,7 @@ Invitation is backend.Change {
   fn save(self, staff: Staff, edit db: State, edit tx: Tx) {
     member = password_reset.invite(edit tx, @email, members.as_staff(staff), database)
     members.set_role(edit tx, member.id, @role.rank, members.as_staff(staff), database)
-    db.names.put(member.id, @name)
+    account.set_name(edit db, tx, member.id, @name)
   }
 }
 

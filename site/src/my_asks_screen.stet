@@ -2,6 +2,7 @@
 import time
 import ../../share/gift_table { GiftTable }
 import ../../share/money { dollars }
+import ../../share/no_asker { nobody }
 import ../../src/account
 import ../../src/campaigns { Overview }
 import ../../src/prospects { Listed }
@@ -55,7 +56,7 @@ view MyAsksScreen(campaign_id: Text) at "/campaigns/{campaign_id}/my-asks" in Ca
         empty="Nobody is waiting for an asker."
       />
       if @free.size > free_shown {
-        <a href="/campaigns/{campaign_id}/prospects?filter=asker:Nobody,status:to_ask,status:asked">
+        <a href="/campaigns/{campaign_id}/prospects?filter=asker:{nobody},status:to_ask,status:asked">
           "See all {@free.size}"
         </a>
       }

@@ -6,6 +6,7 @@ import widgets/dialog
 import widgets/menus
 import ../../share/gift_table { GiftTable }
 import ../../share/money { dollars }
+import ../../share/no_asker { nobody }
 import ../../src/asking
 import ../../src/campaigns
 import ../../src/people
@@ -78,7 +79,7 @@ view AskerCard(prospect: Listed) {
 
   <div class="card">
     <h2>"Asker"</h2>
-    <strong>{prospect.asker else "Nobody"}</strong>
+    <strong>{prospect.asker else nobody}</strong>
     if prospect.details.due_on is some(day) and not prospect.ask.stage.is_answered() {
       <p><DueDate day={day}/></p>
     }
@@ -110,7 +111,7 @@ view AskerMenu(asker_id: Text?, on.choose: Text?) {
       </menus.RadioItem>
     }
     <menus.RadioItem checked={asker_id is none} on.click={await on.choose(none)}>
-      "Nobody"
+      {nobody}
     </menus.RadioItem>
   </menus.Menu>
 }

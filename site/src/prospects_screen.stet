@@ -6,6 +6,7 @@ import icons { Icon }
 import extra/data_table { Column, FilterOption, Query }
 import ../../share/gift_table { Level }
 import ../../share/money { dollars }
+import ../../share/no_asker { nobody }
 import ../../share/stage { Status }
 import ../../src/campaigns
 import ../../src/prospects { Listed }
@@ -38,7 +39,7 @@ fn Row.new(prospect: Listed) -> Row {
     hoped: ask.hoped,
     pledged: ask.stage.pledge(),
     status: ask.stage.status(),
-    asker: asker else "Nobody",
+    asker: asker else nobody,
   }
 }
 
