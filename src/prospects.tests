@@ -1,3 +1,5 @@
+import server/backend
+import server/saved_state
 import server/scenarios { TestClient, anonymous }
 import ./account { as_chair }
 import ./campaigns { start_roof }
@@ -81,4 +83,46 @@ test "another kind of space doesn't make another name" with scenarios {
         and e.message == "Ann has already added Yamada Taro."
     }
   })
+}
+
+// An earlier build took the two Veras for different names.
+fn with_two_veras() -> State {
+  var db = State {}
+  for name in ["Vera Lind", "Vera\u{3000}Lind", "Walt"] {
+    details = Details { name, hoped: 500 }
+    db.prospects.insert(name, Prospect { campaign_id: "roof", added_by: "ann", details })
+  }
+
+  db.names.put("ann", "Ann")
+  db.campaigns.put("roof", Campaign {
+    name: "Roof",
+    goal: 5,
+    ends_on: none,
+    levels: gift_table.roof_levels(),
+  })
+
+  db
+}
+
+fn save_details(edit db: State, id: Text, details: Details) {
+  before = copy db
+  var tx = saved_state.fake_tx("ann", Moment.epoch())
+  change = Edit.of(db.prospects.get(id)?.details else never, details)
+  _ = update(backend.fake_user("ann"), edit db, edit tx, id, change)
+  saved_state.run_rules(before, db, edit tx)
+  expect tx.broken_rule is none
+}
+
+test "a pair that an earlier build let in can be worked on and renamed, but not added to" {
+  var db = with_two_veras()
+  for name in ["Vera Lind", "Vera\u{3000}Lind"] {
+    save_details(edit db, name, Details { name, hoped: 7 })
+  }
+
+  expect save_details(edit db, "Walt", Details {
+    name: "vera lind",
+    hoped: 7,
+  }) fails calls.CallError(e) and e.kind is :invalid
+
+  save_details(edit db, "Vera Lind", Details { name: "Vera Lind Jr", hoped: 7 })
 }
