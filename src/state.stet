@@ -155,6 +155,13 @@ pub State is saved_state.Stored {
     kept_closed = tx.keeps_rule("a closed campaign doesn't change", closed_stay)
     proved require kept_closed
 
+    listed_once = prospects.all_new_values(
+      before.prospects,
+      it => (it.campaign_id, name_key(it.details.name)),
+      key => prospects.count_by(it => it.name, key) == 1,
+    )
+    tx.guard_rule("nobody is put on a campaign's list twice", listed_once)
+
     own_removals =
       prospects.all_changes(before.prospects, (_, was, now) => rules.may_remove(actor, was, now))
     kept_removals = tx.keeps_rule(

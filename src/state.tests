@@ -139,6 +139,12 @@ test "a closed campaign doesn't change" {
   expect broken_by_removing("past", "chair") == rule
 }
 
+test "nobody is put on a campaign's list twice" {
+  expect broken_on("free", "bo", it => { it.details.name = each("FREE", "past") }) == ""
+  expect broken_on(each("free", "new"), "bo", it => { it.details.name = "Taken" })
+    == "nobody is put on a campaign's list twice"
+}
+
 test "only a chair changes whom someone else is asking" {
   expect broken_on("free", "cy", it => { it.asker_id = "cy" }) == ""
   expect broken_on("taken", "ann", it => { it.asker_id = none }) == ""
