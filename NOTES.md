@@ -24,7 +24,7 @@ The brief leaves these open. Each says what the app does until the owner decides
 - A prospect who has answered keeps their asker, and can't be removed.
 - A prospect's details are edited by their asker or a chair. Whoever added them may too, while nobody is asking them and they haven't been asked.
 - A prospect is removed by a chair, or by whoever added them while that person may still edit them.
-- Nobody is on a campaign's list twice.
+- Nobody is put on a campaign's list twice. A pair that an earlier build let in stays until one is renamed or removed.
 - Every change of asker or answer goes in the history, under the name of whoever made it. The history is never rewritten.
 - A closed campaign's plan, names and answers don't change.
 

@@ -47,7 +47,7 @@ These proofs stop at the numbers, and the choice of outlook. Wording them and pu
 That covers the queries that src/privacy.stet lists, and the board's table only from `shares_of` down. That a mutation's reply gives away no note is only tested, and nothing checks how long a reply takes.
 
 ## What's checked at run time
-- Nobody is listed twice, which a unique index checks on every save. Which names count as the same is only tested.
+- Nobody is listed twice, which a rule checks on every save. Which names count as the same is only tested.
 - Nobody is given a name that another account has, which a rule checks on every save.
 - A gift table has 1 to 15 levels, of different amounts, which its type checks.
 

@@ -54,8 +54,8 @@ pub fn prospect(db: State, _: User, id: Str) -> Prospect {
   db.prospects.get(id) else fail calls.not_found("That prospect is no longer on the list.")
 }
 
-pub fn prospect_named(db: State, _: User, campaign_id: Text, name: Str) -> (Text, Prospect)? {
-  db.prospects.find(it => it.name, (campaign_id, state.name_key(name)))
+pub fn prospect_named(db: State, _: User, campaign_id: Text, name: Str) -> Prospect? {
+  db.prospects.all_with_key(it => it.name, (campaign_id, state.name_key(name))).values().first()
 }
 
 pub fn allowed(user: User, of_campaign: Campaign, saved: Prospect) -> List<Action> {

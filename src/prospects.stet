@@ -8,7 +8,7 @@ import ./access
 import ./account { name_of }
 import ./history
 import ./permissions { Action }
-import ./state { Campaign, Happening, Prospect, State }
+import ./state { Campaign, Happening, Prospect, State, name_key }
 
 pub type Details = state.Details
 
@@ -70,8 +70,8 @@ export mutation add(
   will_ask: Bool,
 ) -> Text {
   _ = access.open_campaign(db, user, campaign_id)
+  check_not_listed(db, user, campaign_id, details.name)
   id = tx.new_id()
-  check_not_listed(db, user, campaign_id, id, details.name)
   prospect = Prospect { campaign_id, added_by: user.id, details }
   insert(edit db, edit tx, id, prospect)
   if will_ask {
@@ -90,7 +90,10 @@ export mutation update(
 ) -> Details {
   saved = access.prospect_to(:update, db, user, id)
   details = change.over(saved.details)
-  check_not_listed(db, user, saved.campaign_id, id, details.name)
+  if name_key(details.name) != name_key(saved.details.name) {
+    check_not_listed(db, user, saved.campaign_id, details.name)
+  }
+
   save(edit db, edit tx, id, Prospect { ..saved, details }, :edited)
   details
 }
@@ -121,12 +124,10 @@ pub fn decide(action: Action, db: State, user: User, seen: Seen<Ask>) -> Prospec
   saved
 }
 
-fn check_not_listed(db: State, user: User, campaign_id: Text, own_id: Str, name: Str) {
-  (id, other) = access.prospect_named(db, user, campaign_id, name) else return
-  if id != own_id {
-    fail calls.invalid(
-      "{name_of(db, other.added_by)} has already added {other.details.name}.",
-      field: "name",
-    )
-  }
+fn check_not_listed(db: State, user: User, campaign_id: Text, name: Str) {
+  other = access.prospect_named(db, user, campaign_id, name) else return
+  fail calls.invalid(
+    "{name_of(db, other.added_by)} has already added {other.details.name}.",
+    field: "name",
+  )
 }

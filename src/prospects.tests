@@ -106,7 +106,8 @@ fn with_two_veras() -> State {
 
 fn save_details(edit db: State, id: Text, details: Details) {
   before = copy db
-  var tx = saved_state.fake_tx("ann", Moment.epoch())
+  later = Moment.epoch() + 1s * db.events.size()  // so that its line of history has a new id
+  var tx = saved_state.fake_tx("ann", later)
   change = Edit.of(db.prospects.get(id)?.details else never, details)
   _ = update(backend.fake_user("ann"), edit db, edit tx, id, change)
   saved_state.run_rules(before, db, edit tx)

@@ -57,8 +57,9 @@ pub ProspectIndexes is store.Indexes<Text, Prospect> {
     @campaign.add(prospect.campaign_id)
     if prospect.asker_id is some(asker_id) { @asker.add(asker_id) }
 
-    // Someone who was listed twice could be asked by two people.
-    @name.add_unique((prospect.campaign_id, name_key(prospect.details.name)))
+    // A rule keeps these apart. With a unique index, a better `name_key` could stop the server from
+    // starting on the rows that it has.
+    @name.add((prospect.campaign_id, name_key(prospect.details.name)))
   }
 }
 
@@ -155,6 +156,7 @@ pub State is saved_state.Stored {
     kept_closed = tx.keeps_rule("a closed campaign doesn't change", closed_stay)
     proved require kept_closed
 
+    // Someone who was listed twice could be asked by two people.
     listed_once = prospects.all_new_values(
       before.prospects,
       it => (it.campaign_id, name_key(it.details.name)),
