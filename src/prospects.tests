@@ -127,3 +127,19 @@ test "a pair that an earlier build let in can be worked on and renamed, but not 
 
   save_details(edit db, "Vera Lind", Details { name: "Vera Lind Jr", hoped: 7 })
 }
+
+test "a name that looks the same is the same, however it was typed or copied" with scenarios {
+  play(() => {
+    Cast { ann, bo, roof, .. } = Cast()
+    _ = add_name(ann, roof, "Sofia O'Brien-Lee", 10_000)
+    for name in [
+      "Sofia O\u{2019}Brien-Lee",           // from an iPhone's keyboard
+      "\u{202a}Sofia O'Brien-Lee\u{202c}",  // from an address book
+      "Sofia\u{200b} O'Brien\u{2011}Lee",   // from a web page
+      "So\u{fb01}a O'Brien-Lee",            // from a PDF
+    ] {
+      expect add_name(bo, roof, name, 5_000) fails e
+        and e.message == "Ann has already added Sofia O'Brien-Lee."
+    }
+  })
+}
