@@ -1,5 +1,6 @@
 // These tests break each rule on purpose. The mutations never do, so nothing else would notice if
 // one were weakened.
+import random
 
 // Bo has added every prospect. Nobody is asking "free", Ann is asking "taken", and "donor" has
 // pledged to her. Bo has asked "own" himself, and "dropped" was asked and then handed back. "past"
@@ -260,3 +261,38 @@ test "a prospect's notes are removed with them" {
 
 expect name_key("  The  OKAFOR\u{a0}Trust ") == name_key("the okafor trust")
 expect name_key("Jo Anne") != name_key("Joan Ne")
+
+// Each list has the ways to type what a reader takes for one thing, and no two lists read alike.
+const look_alikes: List<List<Text>> = [
+  ["o", "O", "\u{ff4f}"],
+  ["e", "E"],
+  ["é", "É", "e\u{301}", "e\u{200d}\u{301}"],
+  ["fi", "FI", "\u{fb01}"],
+  ["'", "\u{2018}", "\u{2019}", "\u{2bc}"],
+  ["\"", "\u{201c}", "\u{201d}"],
+  ["-", "\u{2010}", "\u{2011}", "\u{2013}", "\u{2014}"],
+  ["x y", "x  y", "x\u{a0}y", "x\u{3000}y", "x \u{200b} y"],
+  ["xy", "x\u{ad}y"],
+]
+
+const unseen: List<Text> = ["", "\u{200b}", "\u{200e}", "\u{202c}", "\u{2060}", "\u{feff}"]
+
+fn typed_as(parts: [u8], seed: u32) -> Text {
+  var name = "", keyboard = random.new(seed)
+  for part in parts {
+    ways = look_alikes[part % look_alikes.size]
+    name.add(unseen[keyboard.below(unseen.size)] + ways[keyboard.below(ways.size)])
+  }
+
+  name
+}
+
+test "two names have one key just when they read alike" (parts: List<u8>, first: u32, second: u32) {
+  key = name_key(typed_as(parts, first))
+  expect name_key(typed_as(parts, second)) == key
+  for i, part in parts {
+    var other = copy parts
+    other[i] = part ^ 1
+    expect name_key(typed_as(other, second)) != key
+  }
+}
