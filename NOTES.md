@@ -37,7 +37,7 @@ The brief leaves these open. Each says what the app does until the owner decides
 
 ## Other rules that a user would notice
 - Amounts are whole US dollars.
-- Two names are the same if they differ only in capitals, or in the kind or number of spaces around their words. To list two people who share a name, add something that tells them apart.
+- Two names are the same if they differ only in capitals, in the kind or number of spaces around their words, in the style of a quotation mark or a dash, in a letter's form, as with a ligature, or in characters that can't be seen. Accents, periods and the order of words count. To list two people who share a name, add something that tells them apart.
 - When someone is disabled, or their invitation is withdrawn, their unanswered prospects lose their asker. Their pledges stay theirs.
 - A gift table has 1 to 15 levels, and needn't add up to the goal. Changing it moves every prospect and pledge to the level that it now reaches.
 - "Likely from our names" counts a level's amount for each open place that has a full set of prospects. A part of a set counts for nothing, and spare names don't help another level.

@@ -143,3 +143,13 @@ test "a name that looks the same is the same, however it was typed or copied" wi
     }
   })
 }
+
+test "the name that has the longest key is saved, and read back at a start" with scenarios {
+  play(() => {
+    Cast { ann, roof, .. } = Cast()
+    name = "\u{fdfa}".repeat(100)  // This one ligature stands for 18 characters.
+    _ = add_name(ann, roof, name, 500)
+    scenarios.start([])
+    expect add_name(ann, roof, name, 500) fails e and e.kind is :invalid
+  })
+}

@@ -63,14 +63,23 @@ pub ProspectIndexes is store.Indexes<Text, Prospect> {
   }
 }
 
-// Names are the same if they differ only in capitals or spacing.
+// Names are the same if they read alike, whatever keyboard or document they came from.
 pub fn name_key(name: Str) -> Text {
-  var spaced = ""
-  for char in unicode.name_key(name).chars {
-    spaced.push_char(if char.is_space() { ' ' } else { char })
+  var plain = ""
+  for char in name.chars {
+    if not unicode.is_default_ignorable(char) { plain.push_char(as_typed(char)) }
   }
 
-  spaced.words().list().join(" ")
+  unicode.words(unicode.name_key(unicode.nfkc(plain))).join(" ")
+}
+
+fn as_typed(char: Char) -> Char {
+  match char {
+    '‘' | '’' | 'ʼ' => '\''
+    '“' | '”' => '"'
+    '\u{2010}'..='\u{2015}' => '-'  // hyphens and dashes
+    else => char
+  }
 }
 
 pub type Happening =
