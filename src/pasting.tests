@@ -19,6 +19,20 @@ test "a line that lacks its name or its amount is pointed out" {
   expect read_lines("Walt $5\n\n{bad_line}") fails e and e.message.starts_with("Line 3 ")
 }
 
+test "a line that would swallow another prospect is pointed out" {
+  bad_line = each(
+    "Vera $5,000, Abe $10,000",
+    "Vera $5,000\u{2028}Abe $10,000",
+    "Vera\t500\t\"old friend\nAbe\t700\tof Ruth's\"",
+  )
+  expect read_lines("Walt $5\n\n{bad_line}") fails e and e.message.starts_with("Line 3 ")
+}
+
+test "what's typed between a name and its amount isn't part of the name" {
+  expect read_lines("Vera{each(" - ", ": ", ",\u{a0}")}$500")
+    == [Details { name: "Vera", hoped: 500 }]
+}
+
 test "a paste has up to 500 lines" {
   expect Lines.of("Vera $5\n".repeat(500)) is not none
   expect Lines.of("Vera $5\n".repeat(501)) is none
