@@ -42,6 +42,42 @@ test "any text is read or refused" (lines: Text) {
   _ = read_lines(lines) catch _ {}
 }
 
+// One person's part of a list. Its numbers pick from the ways to write it.
+data Written { hoped: money.Amount, gap: u8, ending: u8, remark: u8 }
+
+type ShortList = List<Written> where it.size <= 4
+
+const gaps: List<Text> = [" ", ", ", " - ", " — ", ": ", "; ", "\u{a0}"]
+const endings: List<Text> = ["\n", "\r\n", "\u{a0}\n\n", ", ", " ", "\u{b}", "\u{2028}"]
+const remarks: List<Text> = ["", "Rotary", "\"an old", "friend\""]
+
+test "a list gives just the people on it, or else is refused for a slip" (
+  people: ShortList,
+  is_typed: Bool,
+) {
+  var text = "", has_slip = false
+  for i, person in people {
+    (name, amount) = ("Class of {i}", money.dollars(person.hoped))
+    if is_typed {
+      ending = endings[person.ending % endings.size]
+      text.add("{name}{gaps[person.gap % gaps.size]}{amount}{ending}")
+      has_slip = has_slip or not ending.has('\n')
+    } else {
+      remark = remarks[person.remark % remarks.size]
+      text.add("{name}\t{amount}\t{remark}\n")
+      has_slip = has_slip or remark.starts_with("\"")
+    }
+  }
+
+  found = read_lines(text) catch _ {
+    expect has_slip
+    return
+  }
+
+  expect found.map(it => "{it.name} {it.hoped}")
+    == List.filled_by(people.size, i => "Class of {i} {people[i].hoped}")
+}
+
 test "a pasted list is added whole or not at all, and leaves listed names as they were"
     with scenarios, test_tabs {
   play(() => {
