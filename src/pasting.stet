@@ -1,5 +1,6 @@
 // Adding many prospects at once, from a list that's typed or pasted from a spreadsheet.
 import calls
+import unicode
 import extra/data_table/clipboard_text
 import server/backend { Tx, User }
 import ../share/money
@@ -60,25 +61,41 @@ spec fn has_only_added(before: State, after: State, campaign_id: Str, adder_id: 
 fn read_lines(lines: Str) -> List<Details> {
   var found = List<Details>()
   for i, cells in clipboard_text.read(lines) {
-    if cells.any(cell => not cell.is_blank()) { found.push(read_row(split_typed(cells), i + 1)) }
+    number = i + 1
+    if cells.all(cell => cell.is_blank()) { continue }
+    if cells.any(cell => cell.has('\t')) {
+      fail unreadable(number, "opens a quotation mark that runs on into other cells")
+    }
+
+    found.push(read_row(split_typed(cells, number), number))
   }
 
   found
 }
 
 // A line that was typed has no tabs, so its dollar sign shows where the name ends.
-fn split_typed(cells: [Text]) -> List<Text> {
+fn split_typed(cells: [Text], number: Int) -> List<Text> {
   [line] = cells else return cells
   (before, amount) = line.cut_last('$')
-  name = before.trim()
-  [name.strip_suffix(",") else name, amount else ""]
+  if has_amount(before) { fail unreadable(number, "has more than one amount") }
+
+  (name, _) = unicode.split_suffix_where(
+    before,
+    it => it.is_space() or it is ',' | ':' | ';' | '-' | '–' | '—',
+  )
+  [name, amount else ""]
+}
+
+// A dollar sign alone may be part of a name.
+fn has_amount(text: Str) -> Bool {
+  text.split('$').list()[1..].any(rest => unicode.trim(rest).bytes.first() is some('0'..='9'))
 }
 
 fn read_row(cells: [Text], number: Int) -> Details {
   Details {
-    name: Name.of(cells[0].trim())
+    name: Name.of(unicode.trim(cells[0]))
       else fail unreadable(number, "needs a name of up to 100 characters"),
-    hoped: money.read_amount(cells[1])
+    hoped: money.read_amount(unicode.trim(cells[1]))
       else fail unreadable(number, "needs whole dollars after the name, as in $2,500"),
     connection: Connection.of(cells[2..].join(" ").trim())
       else fail unreadable(number, "has over 300 characters after its amount"),
