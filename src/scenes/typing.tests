@@ -1,0 +1,36 @@
+// What someone has typed isn't lost to a slip of the hand.
+import test_tabs { css }
+import server/scenarios
+import /src/main { play }
+import /src/prospects { Cast, add_name }
+import ./answering { open_prospect }
+
+with scenarios
+
+test "a list that's half typed outlives a press of Escape" with test_tabs {
+  play(() => {
+    Cast { ann, roof, .. } = Cast()
+    tab = ann.open_tab("/campaigns/{roof}/prospects")
+    tab.click("Add many")
+    tab.type("Names and amounts", "Vera $500\nWalt $700")
+    tab.press("escape")
+    expect tab.is_visible("Discard what you've entered?")
+    tab.click("Keep editing")
+    tab.click("Add them")
+    expect tab.is_visible("Added 2 prospects.")
+  })
+}
+
+test "a note that's half typed holds up a reload, and one that's saved doesn't" with test_tabs {
+  play(() => {
+    Cast { ann, roof, .. } = Cast()
+    tab = open_prospect(ann, roof, add_name(ann, roof, "Vera", 500, will_ask: true))
+    tab.type("New note", "Selling her firm")
+    tab.reload()  // A test's tab says no when it's asked whether to leave.
+    expect tab.value("New note") == "Selling her firm"
+
+    tab.click("Add note")
+    tab.click("Pyramid")
+    expect tab.address() == "/campaigns/{roof}"
+  })
+}
