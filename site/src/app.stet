@@ -2,6 +2,7 @@
 // import that file here.
 import calls { CallError }
 import site
+import widgets/dialog
 import ./layout { Layout, Logo }
 import ./account_screen
 import ./board_screen
@@ -14,6 +15,9 @@ import ./prospects_screen
 import ./pyramid_screen
 import ./reset_screens
 import ./sign_in { Welcome }
+
+// A plain Dialog closes at Escape or a click outside, whatever has been typed in it.
+claim never uses dialog.Dialog
 
 // The page's settings, which an ordinary app leaves as they are.
 const config = site.Config {}

@@ -34,3 +34,34 @@ test "a note that's half typed holds up a reload, and one that's saved doesn't" 
     expect tab.address() == "/campaigns/{roof}"
   })
 }
+
+test "each dialog asks before it drops an entry, and just closes if there's none" with test_tabs {
+  play(() => {
+    Cast { chair, roof, .. } = Cast()
+    vera = add_name(chair, roof, "Vera", 500)
+    dialogs: List<(Text, Text, Text)> = [
+      ("/", "Start a campaign", "Campaign name"),
+      ("/campaigns/{roof}", "Add a prospect at $5,000", "Name"),
+      ("/campaigns/{roof}/prospects", "Add many", "Names and amounts"),
+      ("/campaigns/{roof}/prospects/{vera}", "Edit", "How we know them (optional)"),
+      ("/campaigns/{roof}/prospects/{vera}", "Record answer from Vera", "Amount pledged"),
+    ]
+
+    for (address, button, field) in dialogs {
+      tab = chair.open_tab(address)
+      tab.click(button)
+      tab.press("escape")
+      expect tab.count(css("dialog")) == 0
+
+      tab.click(button)
+      tab.type(field, "700")
+      tab.press("escape")
+      tab.click("Keep editing")
+      expect tab.value(field) == "700"
+      tab.press("escape")
+      tab.click("Discard")
+      expect tab.count(css("dialog")) == 0
+      tab.close()
+    }
+  })
+}
