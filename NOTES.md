@@ -45,5 +45,6 @@ The brief leaves these open. Each says what the app does until the owner decides
 - A campaign's end date is only a reminder, and may be in the past. Pledges are still taken after it.
 - "Add many" takes up to 500 lines. It adds none if one can't be read, and skips names that are already listed. A typed line can have only one amount, and a comma, colon, semicolon or dash before it isn't part of the name.
 - Notes pass to whoever asks next, so anyone who takes on a free prospect can read them. A note is deleted only by a chair, by its author while they're the asker, or along with its prospect. Notes can still be kept in a closed campaign.
+- Escape, or a click outside a dialog, asks before it drops what was entered. Cancel doesn't. Leaving a half-written note asks too.
 - Anyone on the board can download the list that they see. It has no notes in it.
 - People can change their own name, and the history then shows the new one on all of their lines. Nobody can be called "Nobody" or "No asker". A withdrawn invitation frees its name.

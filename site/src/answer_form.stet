@@ -1,12 +1,12 @@
 // Recording what a prospect said.
 import calls
-import widgets/dialog
 import widgets/toasts
 import ../../share/gift_table { GiftTable, amount_reached }
 import ../../share/money { Amount, dollars }
 import ../../share/stage { Stage, Status }
 import ../../src/asking
 import ../../src/prospects { Ask, Listed }
+import ./form_dialog { FormDialog }
 import ./layout { MoneyField }
 
 // This draws nothing for someone who may not record the answer.
@@ -57,7 +57,7 @@ view AnswerDialog(ask: Ask, levels: GiftTable, on.save: Stage, on.close) {
   var status = if ask.stage is :declined { Status.declined } else { Status.pledged }
   var amount: Amount? = ask.stage.pledge()
 
-  <dialog.Dialog aria-label="Answer" on.close={on.close()}>
+  <FormDialog has_entry={@amount != ask.stage.pledge()} aria-label="Answer" on.close={on.close()}>
     <form on.submit={if @status.stage(@amount) is some(stage) { await on.save(stage) }}>
       <hgroup>
         <h2>"What did {ask.name} say?"</h2> <p>
@@ -90,7 +90,7 @@ view AnswerDialog(ask: Ask, levels: GiftTable, on.save: Stage, on.close) {
         <button class="primary">"Save"</button>
       </footer>
     </form>
-  </dialog.Dialog>
+  </FormDialog>
 }
 
 // Someone else may record an answer while the dialog hides the screen.

@@ -3,6 +3,7 @@
 import calls { CallError }
 import site
 import widgets/dialog
+import ./form_dialog
 import ./layout { Layout, Logo }
 import ./account_screen
 import ./board_screen
@@ -17,7 +18,7 @@ import ./reset_screens
 import ./sign_in { Welcome }
 
 // A plain Dialog closes at Escape or a click outside, whatever has been typed in it.
-claim never uses dialog.Dialog
+claim never uses dialog.Dialog except [form_dialog.FormDialog]
 
 // The page's settings, which an ordinary app leaves as they are.
 const config = site.Config {}

@@ -1,10 +1,11 @@
 // The first screen, which lists the board's campaigns.
+import form_state
 import icons { Icon }
 import router
-import widgets/dialog
 import ../../share/money { dollars }
 import ../../src/account
 import ../../src/campaigns { Overview }
+import ./form_dialog { FormDialog }
 import ./frame { BoardLayout }
 import ./layout { Field, MoneyField }
 import ./progress { ProgressBar }
@@ -59,8 +60,13 @@ view CampaignCard(campaign: Overview) {
 }
 
 view StartDialog(on.close) {
-  <dialog.Dialog aria-label="New campaign" on.close={on.close()}>
+  <FormDialog
+    has_entry={form_state.is_dirty("new-campaign")}
+    aria-label="New campaign"
+    on.close={on.close()}
+  >
     <form
+      id="new-campaign"
       on.submit={
         id = await Server.campaigns.start(form)
         router.push("/campaigns/{id}/plan")
@@ -78,5 +84,5 @@ view StartDialog(on.close) {
         <button class="primary">"Start"</button>
       </footer>
     </form>
-  </dialog.Dialog>
+  </FormDialog>
 }

@@ -1,11 +1,20 @@
 // The confidential notes on one prospect.
+import form_state
 import icons { Icon }
+import router
 import widgets/dialog
 import widgets/relative_time { RelativeTime }
 import ../../src/notes { Note }
 
 // `readable` is none for someone who may not see them.
 pub view NotesSection(prospect_id: Text, readable: List<Note>?) {
+  // A note is kept off the device, so a reload wouldn't bring it back.
+  task guard_typing {
+    run while form_state.is_dirty("new-note")
+
+    await router.ask_before_leaving("Leave without adding your note?")
+  }
+
   <section>
     <h2>"Notes"</h2>
     <p class="muted">
@@ -13,6 +22,7 @@ pub view NotesSection(prospect_id: Text, readable: List<Note>?) {
     </p>
     if readable is some(shown) {
       <form
+        id="new-note"
         data-never-store=""
         on.submit={
           await Server.notes.add(prospect_id, form)

@@ -1,11 +1,17 @@
 // The dialog that adds many prospects at once.
-import widgets/dialog
+import form_state
 import widgets/toasts
 import ../../src/pasting { Outcome }
+import ./form_dialog { FormDialog }
 
 pub view PasteDialog(campaign_id: Text, on.close) {
-  <dialog.Dialog aria-label="Many prospects" on.close={on.close()}>
+  <FormDialog
+    has_entry={form_state.is_dirty("many-prospects")}
+    aria-label="Many prospects"
+    on.close={on.close()}
+  >
     <form
+      id="many-prospects"
       on.submit={
         outcome = await Server.pasting.add_all(campaign_id, form)
         report(outcome)
@@ -31,7 +37,7 @@ pub view PasteDialog(campaign_id: Text, on.close) {
         <button class="primary">"Add them"</button>
       </footer>
     </form>
-  </dialog.Dialog>
+  </FormDialog>
 }
 
 const max_names_quoted = 10

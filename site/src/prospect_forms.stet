@@ -1,19 +1,25 @@
 // The dialogs that add a prospect and edit one.
 import editing { Draft }
-import widgets/dialog
+import form_state
 import widgets/toasts
 import ../../share/gift_table
 import ../../share/money { Amount, dollars }
 import ../../src/campaigns { Overview }
 import ../../src/prospects { Details, Listed }
+import ./form_dialog { FormDialog }
 import ./layout { Field, MoneyField }
 
 pub view AddProspectDialog(campaign: Overview, hoped: Amount? = none, on.close) {
   var draft =
     Draft<Details>.blank().preset((edit new) => if hoped is some(amount) { new.hoped.set(amount) })
 
-  <dialog.Dialog aria-label="New prospect" on.close={on.close()}>
+  <FormDialog
+    has_entry={form_state.is_dirty("new-prospect")}
+    aria-label="New prospect"
+    on.close={on.close()}
+  >
     <form
+      id="new-prospect"
       edits={edit @draft}
       key={campaign.id}
       on.submit={
@@ -30,14 +36,19 @@ pub view AddProspectDialog(campaign: Overview, hoped: Amount? = none, on.close) 
         <button class="primary">"Add"</button>
       </footer>
     </form>
-  </dialog.Dialog>
+  </FormDialog>
 }
 
 pub view EditProspectDialog(campaign: Overview, prospect: Listed, on.close) {
   var draft = Draft.of(prospect.details)
 
-  <dialog.Dialog aria-label="Edit prospect" on.close={on.close()}>
+  <FormDialog
+    has_entry={form_state.is_dirty("edit-prospect")}
+    aria-label="Edit prospect"
+    on.close={on.close()}
+  >
     <form
+      id="edit-prospect"
       edits={edit @draft}
       key={prospect.ask.id}
       on.submit={
@@ -52,7 +63,7 @@ pub view EditProspectDialog(campaign: Overview, prospect: Listed, on.close) {
         <button class="primary">"Save"</button>
       </footer>
     </form>
-  </dialog.Dialog>
+  </FormDialog>
 }
 
 view DetailsFields(campaign: Overview, edit details: Draft<Details>) {

@@ -21,12 +21,16 @@ test "a list that's half typed outlives a press of Escape" with test_tabs {
   })
 }
 
-test "a note that's half typed holds up a reload, and one that's saved doesn't" with test_tabs {
+test "a note that's half typed isn't left without asking, and one that's saved is" with test_tabs {
   play(() => {
     Cast { ann, roof, .. } = Cast()
     tab = open_prospect(ann, roof, add_name(ann, roof, "Vera", 500, will_ask: true))
     tab.type("New note", "Selling her firm")
-    tab.reload()  // A test's tab says no when it's asked whether to leave.
+    tab.reload()
+    expect tab.browser_messages() == ["Leave site?"]
+
+    tab.type("New note", "Selling her firm")
+    tab.click("Pyramid")  // A test's tab says no when it's asked whether to follow a link.
     expect tab.value("New note") == "Selling her firm"
 
     tab.click("Add note")
