@@ -20,14 +20,14 @@ These hold for every mutation, and the server also checks them as it saves. They
 - Only the asker or a chair writes notes on a prospect, and the notes go when the prospect does.
 
 ### What's accepted
-- Taking a prospect on, handing one back and recording an answer are accepted exactly when the campaign is open, the person may do it, and their screen is up to date. Each saves what was asked, and changes no other prospect. So does a chair's choice of asker, if it's accepted.
+- Taking a prospect on, handing one back and recording an answer are accepted exactly when the campaign is open, the person may do it, and their screen is up to date. So is a chair's choice of asker, which also has to be someone who is still on the board, or nobody. Each saves what was asked, and changes nothing else about that prospect or any other.
 - The table of who may do what to a prospect allows just what the rules above do.
 - Disabling someone, or withdrawing their invitation, frees all of their unanswered prospects and changes no others.
 
 That the other mutations accept a valid request is only tested.
 
 ### The counting
-Each pyramid that the server sends is counted from its campaign's saved plan, and from all of that campaign's prospects and no others.
+Each pyramid that the server sends is counted from its campaign's saved plan, and from all of that campaign's prospects and no others. The list of campaigns leaves none out.
 - Each pledge is counted once, at the highest level that its amount reaches, or else under them all. The pledged total is the sum of the pledges.
 - Each unanswered prospect is counted once in the same way, by the amount that's hoped for. Nobody who has answered is counted as a prospect.
 - The names that a level needs are the fewest that would fill it at its odds, and the campaign needs the sum of those.

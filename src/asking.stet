@@ -17,9 +17,19 @@ spec fn is_valid(action: Action, db: State, user: User, seen: Seen<Ask>) -> Bool
     and seen.value == Ask(seen.value.id, saved)
 }
 
+// Each of these says that the rest of the prospect is as it was. So a new asker never resets the
+// answer, and an answer never moves the asker or changes what was hoped for.
+spec fn has_set_asker(before: State, after: State, id: Text, asker_id: Text?) -> Bool {
+  before.prospects.row(id) is some(was) and after.prospects.row(id) == Prospect { ..was, asker_id }
+}
+
+spec fn has_set_stage(before: State, after: State, id: Text, stage: Stage) -> Bool {
+  before.prospects.row(id) is some(was) and after.prospects.row(id) == Prospect { ..was, stage }
+}
+
 export mutation take_on(user: User, edit db: State, edit tx: Tx, seen: Seen<Ask>) {
   claim succeeds == is_valid(:take_on, old db, user, seen)
-  claim if succeeds { db.prospects.row(seen.value.id)?.asker_id == user.id }
+  claim if succeeds { has_set_asker(old db, db, seen.value.id, user.id) }
   claim db.prospects.differs_only_at(old db.prospects, seen.value.id)
 
   saved = decide(:take_on, db, user, seen)
@@ -28,10 +38,7 @@ export mutation take_on(user: User, edit db: State, edit tx: Tx, seen: Seen<Ask>
 
 export mutation hand_back(user: User, edit db: State, edit tx: Tx, seen: Seen<Ask>) {
   claim succeeds == is_valid(:hand_back, old db, user, seen)
-  claim if succeeds {
-    db.prospects.row(seen.value.id) is some(now) and now.asker_id is none
-  }
-
+  claim if succeeds { has_set_asker(old db, db, seen.value.id, none) }
   claim db.prospects.differs_only_at(old db.prospects, seen.value.id)
 
   saved = decide(:hand_back, db, user, seen)
@@ -39,11 +46,9 @@ export mutation hand_back(user: User, edit db: State, edit tx: Tx, seen: Seen<As
 }
 
 export mutation assign(user: User, edit db: State, edit tx: Tx, seen: Seen<Ask>, asker_id: Text?) {
-  claim if succeeds { is_valid(:assign, old db, user, seen) }
-  claim if succeeds {
-    db.prospects.row(seen.value.id) is some(now) and now.asker_id == asker_id
-  }
-
+  spec is_on_board = asker_id is not some(chosen) or (old tx).members.get(chosen)?.disabled == false
+  claim succeeds == (is_valid(:assign, old db, user, seen) and is_on_board)
+  claim if succeeds { has_set_asker(old db, db, seen.value.id, asker_id) }
   claim db.prospects.differs_only_at(old db.prospects, seen.value.id)
 
   saved = decide(:assign, db, user, seen)
@@ -57,7 +62,7 @@ export mutation assign(user: User, edit db: State, edit tx: Tx, seen: Seen<Ask>,
 // This also corrects an answer, or takes it back.
 export mutation record(user: User, edit db: State, edit tx: Tx, seen: Seen<Ask>, stage: Stage) {
   claim succeeds == is_valid(:record, old db, user, seen)
-  claim if succeeds { db.prospects.row(seen.value.id)?.stage == stage }
+  claim if succeeds { has_set_stage(old db, db, seen.value.id, stage) }
   claim db.prospects.differs_only_at(old db.prospects, seen.value.id)
 
   saved = decide(:record, db, user, seen)

@@ -48,6 +48,9 @@ fn Plan.new(campaign: Campaign) -> Plan {
 
 export query list(user: User, db: State) -> List<Overview> {
   claim succeeds and every shown in result { is_as_saved(shown, db, user) }
+  claim succeeds and every id: Text {
+    if db.campaigns.row(id) is not none { result.any(shown => shown.id == id) }
+  }
 
   access.campaigns(db, user).map(((id, campaign)) => Overview(db, user, id, campaign))
 }
