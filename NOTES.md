@@ -27,6 +27,7 @@ The brief leaves these open. Each says what the app does until the owner decides
 - Nobody is put on a campaign's list twice. A pair that an earlier build let in stays until one is renamed or removed.
 - Every change of asker or answer goes in the history, under the name of whoever made it. The history is never rewritten.
 - A closed campaign's plan, names and answers don't change.
+- Every prospect is in a campaign, and everyone who was ever on the board keeps a name.
 
 ### Counting
 - Each pledge fills one place, at the highest level that its amount reaches, whatever was hoped for.

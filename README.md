@@ -16,6 +16,7 @@ These hold for every mutation, and the server also checks them as it saves. They
 - While an answer stands, the prospect keeps their asker and can't be removed.
 - A prospect is edited only by their asker, a chair, or whoever added them while they have no asker and haven't been asked. They're removed only by a chair, or by an adder who may still edit them.
 - Only a chair changes a campaign. A closed one's plan, names and answers don't change.
+- No prospect is added to a campaign that doesn't exist, and no campaign is removed while it has any. A person's name is never removed.
 - Every change to a prospect adds a line to their history, in the name of whoever made it. Each line is true of its change, and is never altered. A line's wording and its time are only tested.
 - Only the asker or a chair writes notes on a prospect, and the notes go when the prospect does.
 

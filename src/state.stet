@@ -150,9 +150,21 @@ pub State is saved_state.Stored {
 
     tx.guard_rule("nobody is given a name that another account has", names_differ)
 
+    // Prospects, notes and the history go on showing someone who has left.
+    names_stay = names.all_changes(before.names, (_, _, now) => now is not none)
+    kept_people = tx.keeps_rule("a person's name is never removed", names_stay)
+    proved require kept_people
+
     chair_plans = campaigns.all_changes(before.campaigns, (_, _, _) => actor.is_chair)
     kept_plans = tx.keeps_rule("only a chair changes a campaign", chair_plans)
     proved require kept_plans
+
+    none_stranded = campaigns.all_changes(
+      before.campaigns,
+      (id, _, now) => now is not none or prospects.count_by(it => it.campaign, id) == 0,
+    ) and prospects.all_new_values(before.prospects, it => it.campaign_id, id => campaigns.has(id))
+    kept_campaigns = tx.keeps_rule("every prospect is in a campaign", none_stranded)
+    proved require kept_campaigns
 
     closed_stay = campaigns.all_changes(
       before.campaigns,

@@ -14,7 +14,8 @@ fn sample_state() -> State {
     levels: gift_table.roof_levels(),
   }
 
-  sample.campaigns.insert("roof", roof)
+  sample.names.insert("bo", "Bo")
+  for id in ["roof", "other"] { sample.campaigns.insert(id, roof) }
   sample.campaigns.insert("closed", Campaign { ..roof, is_closed: true })
   sample.prospects.insert("past", Prospect {
     ..bos("past"),
@@ -116,11 +117,23 @@ test "nobody is given a name that another account has" {
   expect broken_by_naming_bo("Bo", "ann ") == "nobody is given a name that another account has"
 }
 
+test "a person's name is never removed" {
+  expect broken_by(each("bo", "chair"), it => it.names.remove("bo")).contains("never removed")
+}
+
 test "only a chair changes a campaign" {
   smaller = Campaign { ..(sample_state().campaigns.get("roof") else never), goal: 5 }
   expect broken_by("chair", current => current.campaigns.put("roof", smaller)) == ""
   expect broken_by("ann", current => current.campaigns.put(each("roof", "new"), smaller))
     .contains("changes a campaign")
+}
+
+test "every prospect is in a campaign" {
+  expect broken_by("chair", it => it.campaigns.remove("other")) == ""
+
+  rule = "every prospect is in a campaign"
+  expect broken_by("chair", it => it.campaigns.remove("roof")) == rule
+  expect broken_on("new", "bo", it => { it.campaign_id = "made-up" }) == rule
 }
 
 test "a closed campaign doesn't change" {
