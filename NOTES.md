@@ -3,10 +3,14 @@
 ## Open questions
 The brief leaves these open. Each says what the app does until the owner decides otherwise.
 
-- **What if a pledge reaches a level that's already full?** It stays there, as an extra place. It doesn't spill down to fill a lower one, since the brief says "the highest level its amount reaches".
+- **What if a pledge reaches a level that's already full?** It stays there, as an extra place. It doesn't spill down to fill a lower one, since the brief says "the highest level its amount reaches". So the lower levels may still ask for names after the goal is reached.
 - **What if a pledge is below the lowest level?** Its money counts toward the goal, and it fills no place. A prospect who is hoped for that little counts at no level. The pyramid says how many there are of each.
 - **Who may see what someone pledged?** The whole board. Only the notes on a prospect are kept from it.
 - **Does each campaign have a chair of its own?** No. A server is for one board, and a chair is in charge of all of its campaigns.
+- **Should a free prospect's notes be open to whoever takes them on?** They are. So any member can take a prospect on, read what a chair wrote, and hand them back, which the history shows. Otherwise a new asker could see only their own notes until a chair passes on the rest.
+- **Should a member be able to remove a prospect who has others' notes, or who once pledged?** Whoever added them can, if they may still edit them and any answer has been taken back. That deletes even a chair's notes. The history is kept, but no screen shows it once eight newer lines have come. Otherwise only a chair could remove such a prospect.
+- **Should a chair's invitations end when they're disabled or demoted?** They don't, so someone whom they invited as a chair can still join within the week. People lists them as Invited, and another chair can withdraw them. Otherwise the app would have to record who invited whom.
+- **Should there be a limit on what one member can add?** There's none on names, notes or history. A script can add 100,000 of the longest names in seconds, after which that campaign's Prospects and My asks screens fail for everyone, and names are only removed one at a time. Otherwise a campaign could stop at, say, 10,000.
 
 ## Rules that always hold
 
@@ -45,7 +49,7 @@ The brief leaves these open. Each says what the app does until the owner decides
 - The widest gap is at the level where the most planned dollars have neither a pledge nor a full set of names. A tie goes to the higher level.
 - A campaign's end date is only a reminder, and may be in the past. Pledges are still taken after it.
 - "Add many" takes up to 500 lines. It adds none if one can't be read, and skips names that are already listed. A typed line can have only one amount, and a comma, colon, semicolon or dash before it isn't part of the name.
-- Notes pass to whoever asks next, so anyone who takes on a free prospect can read them. A note is deleted only by a chair, by its author while they're the asker, or along with its prospect. Notes can still be kept in a closed campaign.
+- Notes pass to whoever asks next. A note is deleted only by a chair, by its author while they're the asker, or along with its prospect. Notes can still be kept in a closed campaign.
 - Escape, or a click outside a dialog, asks before it drops what was entered. Cancel doesn't. Leaving a half-written note asks too.
 - Anyone on the board can download the list that they see. It has no notes in it.
 - People can change their own name, and the history then shows the new one on all of their lines. Nobody can be called "Nobody" or "No asker". A withdrawn invitation frees its name.

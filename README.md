@@ -17,7 +17,7 @@ These hold for every mutation, and the server also checks them as it saves. They
 - A prospect is edited only by their asker, a chair, or whoever added them while they have no asker and haven't been asked. They're removed only by a chair, or by an adder who may still edit them.
 - Only a chair changes a campaign. A closed one's plan, names and answers don't change.
 - No prospect is added to a campaign that doesn't exist, and no campaign is removed while it has any. A person's name is never removed.
-- Every change to a prospect adds a line to their history, in the name of whoever made it. Each line is true of its change, and is never altered. A line's wording and its time are only tested.
+- Every change to a prospect adds a line to their history, in the name of whoever made it. Each line is true of its change, and is never altered. A line's wording and its time are only tested, and so is that a change which sets two things has a line for each, and not two for one.
 - Only the asker or a chair writes notes on a prospect, and the notes go when the prospect does.
 
 ### What's accepted
@@ -45,7 +45,7 @@ These proofs stop at the numbers, and the choice of outlook. Wording them and pu
 - Only one function can open a note. It answers only a chair or the prospect's asker, and only with notes on that prospect.
 - For anyone else, asking for those notes gets the same answer whatever they say, and whether or not there are any. So does each other query that a board member can call, whether it replies or refuses.
 
-That covers the queries that src/privacy.stet lists, and the board's table only from `shares_of` down. That a mutation's reply gives away no note is only tested, and nothing checks how long a reply takes.
+That covers the queries that src/privacy.stet lists, and the board's table only from `shares_of` down. That a mutation's reply gives away no note is only tested, and nothing checks how long a reply takes, or when an open page hears of a change.
 
 ## What's checked at run time
 - Nobody is listed twice, which a rule checks on every save. Which names count as the same is only tested.
@@ -56,7 +56,7 @@ That covers the queries that src/privacy.stet lists, and the board's table only 
 `stet test --thorough --scripts` runs the rest:
 - The list of prospects and the rows of the board's table. src/scenes/model.tests compares them, the pyramid and each refusal with a plain model, over generated steps.
 - The suggested gift table, the pyramid's stones, and reading a pasted list.
-- All that the page shows, against answers worked out by hand. Nothing about the screens is proved.
+- All that the page shows, against answers worked out by hand. Nothing about the screens is proved, though the compiler checks that each of Stet's plain dialogs is drawn through `FormDialog`.
 - That visitors and people who have left get nothing, and that only a chair manages people or sees their email addresses.
 - Races, in a sample of their possible orders.
 - Screens that are out of date, lost replies, crashes, and a campaign of 5,000 names on the built server.
