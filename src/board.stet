@@ -78,13 +78,9 @@ fn Share.new(db: State, id: Text?) -> Share {
 }
 
 fn Share.count(edit self, stage: Stage) {
-  match stage {
-    :to_ask => @to_ask += 1
-    :asked => @asked += 1
-    :declined => @declined += 1
-    :pledged(amount) => {
-      @pledges += 1
-      @raised += amount
-    }
-  }
+  @to_ask += Int(stage is :to_ask)
+  @asked += Int(stage is :asked)
+  @declined += Int(stage is :declined)
+  @pledges += Int(stage is :pledged(_))
+  @raised += stage.raised()
 }
