@@ -3,11 +3,6 @@
 ## Open questions
 The brief leaves these open. Each says what the app does until the owner decides otherwise.
 
-- **What if a pledge reaches a level that's already full?** It stays there, as an extra place. It doesn't spill down to fill a lower one, since the brief says "the highest level its amount reaches". So the lower levels may still ask for names after the goal is reached.
-- **What if a pledge is below the lowest level?** Its money counts toward the goal, and it fills no place. A prospect who is hoped for that little counts at no level. The pyramid says how many there are of each.
-- **Who may see what someone pledged?** The whole board. Only the notes on a prospect are kept from it.
-- **Does each campaign have a chair of its own?** No. A server is for one board, and a chair is in charge of all of its campaigns.
-- **Should a free prospect's notes be open to whoever takes them on?** They are. So any member can take a prospect on, read what a chair wrote, and hand them back, which the history shows. Otherwise a new asker could see only their own notes until a chair passes on the rest.
 - **Should a member be able to remove a prospect who has others' notes, or who once pledged?** Whoever added them can, if they may still edit them and any answer has been taken back. That deletes even a chair's notes. The history is kept, but no screen shows it once eight newer lines have come. Otherwise only a chair could remove such a prospect.
 - **Should a chair's invitations end when they're disabled or demoted?** They don't, so someone whom they invited as a chair can still join within the week. People lists them as Invited, and another chair can withdraw them. Otherwise the app would have to record who invited whom.
 - **Should there be a limit on what one member can add?** There's none on names, notes or history. A script can add 100,000 of the longest names in seconds, after which that campaign's Prospects and My asks screens fail for everyone, and names are only removed one at a time. Otherwise a campaign could stop at, say, 10,000.
@@ -16,10 +11,12 @@ The brief leaves these open. Each says what the app does until the owner decides
 
 ### Who may see and do what
 - A visitor sees nothing but the sign-in form. Nobody joins without an invitation from a chair.
-- A board member sees every campaign, prospect, asker and answer. They add prospects, and take on those that nobody is asking.
+- A board member sees every campaign, prospect, asker and answer, with what was pledged. They add prospects, and take on those that nobody is asking.
 - Only a chair starts, plans, closes or reopens a campaign, invites or disables people, or sees their email addresses.
+- Every chair runs every campaign.
 - Nobody takes, or is invited under, a name that another account has, even a disabled one. Two people whom an earlier build gave one name keep it until one of them changes it.
 - Only a prospect's asker or a chair reads or writes the notes on them.
+- Notes pass to whoever takes a prospect on. So the notes on a prospect who is free to be taken on say "Anyone on the board who takes them on can read these."
 
 ### Asking
 - A prospect has one asker at a time.
@@ -35,6 +32,8 @@ The brief leaves these open. Each says what the app does until the owner decides
 
 ### Counting
 - Each pledge fills one place, at the highest level that its amount reaches, whatever was hoped for.
+- A pledge at a full level stays there, as an extra place. So the lower levels may still ask for names after the goal is reached.
+- A pledge below the lowest level counts as money, and fills no place.
 - A prospect who hasn't answered counts once, at the highest level that the hoped-for amount reaches.
 - A prospect who has pledged or declined no longer counts as a prospect. So one who gives less than hoped fills a lower level, and reopens the gap above.
 - The names that a level still needs are its open places times its prospects per gift, less its prospects, and never fewer than none.
@@ -45,11 +44,12 @@ The brief leaves these open. Each says what the app does until the owner decides
 - Two names are the same if they differ only in capitals, in the kind or number of spaces around their words, in the style of a quotation mark or a dash, in a letter's form, as with a ligature, or in characters that can't be seen. Accents, periods and the order of words count. To list two people who share a name, add something that tells them apart.
 - When someone is disabled, or their invitation is withdrawn, their unanswered prospects lose their asker. Their pledges stay theirs.
 - A gift table has 1 to 15 levels, and needn't add up to the goal. Changing it moves every prospect and pledge to the level that it now reaches.
+- A prospect who is hoped for less than the lowest level counts at no level. The pyramid says how many such prospects and pledges there are.
 - "Likely from our names" counts a level's amount for each open place that has a full set of prospects. A part of a set counts for nothing, and spare names don't help another level.
 - The widest gap is at the level where the most planned dollars have neither a pledge nor a full set of names. A tie goes to the higher level.
 - A campaign's end date is only a reminder, and may be in the past. Pledges are still taken after it.
 - "Add many" takes up to 500 lines. It adds none if one can't be read, and skips names that are already listed. A typed line can have only one amount, and a comma, colon, semicolon or dash before it isn't part of the name.
-- Notes pass to whoever asks next. A note is deleted only by a chair, by its author while they're the asker, or along with its prospect. Notes can still be kept in a closed campaign.
+- A note is deleted only by a chair, by its author while they're the asker, or along with its prospect. Notes can still be kept in a closed campaign.
 - Escape, or a click outside a dialog, asks before it drops what was entered. Cancel doesn't. Leaving a half-written note asks too.
 - Anyone on the board can download the list that they see. It has no notes in it.
 - People can change their own name, and the history then shows the new one on all of their lines. Nobody can be called "Nobody" or "No asker". A withdrawn invitation frees its name.
