@@ -51,6 +51,25 @@ test "notes pass to the next asker, who can't delete them" {
   })
 }
 
+test "the notes say that anyone could read them, just while their prospect is free" with test_tabs {
+  play(() => {
+    Cast { chair, ann, roof, .. } = Cast()
+    vera = add_name(ann, roof, "Vera", 50_000)
+    tab = chair.open_tab("/campaigns/{roof}/prospects/{vera}")
+    warning = "Anyone on the board who takes them on can read these."
+    expect tab.is_visible(warning)
+    tab.click("I'll ask Vera")
+    expect not tab.is_visible(warning)
+    tab.click("Hand back")
+    expect tab.is_visible(warning)
+
+    // She still has no asker, but nobody can take her on.
+    asking.answer(chair, vera, :declined)
+    tab.reload()
+    expect tab.is_visible("Add note") and not tab.is_visible(warning)
+  })
+}
+
 test "notes are still kept in a closed campaign, and a chair can delete anyone's" {
   play(() => {
     Cast { chair, ann, roof, .. } = Cast()

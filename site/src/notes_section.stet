@@ -7,7 +7,7 @@ import widgets/relative_time { RelativeTime }
 import ../../src/notes { Note }
 
 // `readable` is none for someone who may not see them.
-pub view NotesSection(prospect_id: Text, readable: List<Note>?) {
+pub view NotesSection(prospect_id: Text, readable: List<Note>?, is_free: Bool) {
   // A note is kept off the device, so a reload wouldn't bring it back.
   task guard_typing {
     run while form_state.is_dirty("new-note")
@@ -20,6 +20,7 @@ pub view NotesSection(prospect_id: Text, readable: List<Note>?) {
     <p class="muted">
       <Icon name={icons.lock}/> " Only a chair, and whoever is asking at the time, can read these."
     </p>
+    if is_free { <p class="muted">"Anyone on the board who takes them on can read these."</p> }
     if readable is some(shown) {
       <form
         id="new-note"

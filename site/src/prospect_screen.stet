@@ -56,10 +56,8 @@ view ProspectScreen(
     <AnswerCard prospect={@prospect} levels={@campaign.pyramid.levels()}/>
   </div>
   <div class="columns">
-    <NotesSection prospect_id={id} readable={@readable_notes}/> <NewsList
-      title="History"
-      news={@news}
-    />
+    <NotesSection prospect_id={id} readable={@readable_notes} is_free={@prospect.allowed.has(:take_on)}/>
+    <NewsList title="History" news={@news}/>
   </div>
   if @is_editing {
     <EditProspectDialog campaign={@campaign} prospect={@prospect} on.close={@is_editing = false}/>
