@@ -45,6 +45,12 @@ pub fn keeps_answered(was: Prospect?, now: Prospect?) -> Bool {
   not previous.stage.is_answered() or (now is some(kept) and kept.asker_id == previous.asker_id)
 }
 
+// The history has every answer, even one that was taken back.
+pub fn has_never_answered(db: State, prospect_id: Text) -> Bool {
+  db.events.all().under(prospect_id).values()
+    .all(event => event.happening is not :recorded(:pledged(_) | :declined))
+}
+
 pub fn may_change_details(actor: Actor, was: Prospect?, now: Prospect?) -> Bool {
   previous = was else return true
   current = now else return true

@@ -213,6 +213,15 @@ pub State is saved_state.Stored {
       tx.keeps_rule("a prospect who has answered stays, with their asker", answered_stay)
     proved require kept_answered
 
+    answerers_stay = actor.is_chair
+      or prospects.all_changes(
+        before.prospects,
+        (id, _, now) => now is not none or rules.has_never_answered(before, id),
+      )
+    kept_answerers =
+      tx.keeps_rule("only a chair removes a prospect who has ever answered", answerers_stay)
+    proved require kept_answerers
+
     own_edits = prospects.all_changes(
       before.prospects,
       (_, was, now) => rules.may_change_details(actor, was, now),
@@ -257,6 +266,11 @@ pub State is saved_state.Stored {
     kept_notes =
       tx.keeps_rule("only the asker or a chair keeps notes, in their own name", own_notes)
     proved require kept_notes
+
+    others_notes_stay =
+      actor.is_chair or notes.all_old_rows(before.notes, note => note.owner == actor.id)
+    kept_others = tx.keeps_rule("only a chair makes someone else's note go", others_notes_stay)
+    proved require kept_others
 
     no_notes_left = prospects.all_changes(
       before.prospects,

@@ -4,7 +4,8 @@ import random
 
 // Bo has added every prospect. Nobody is asking "free", Ann is asking "taken", and "donor" has
 // pledged to her. Bo has asked "own" himself, and "dropped" was asked and then handed back. "past"
-// is in a campaign that's closed.
+// is in a campaign that's closed. Bo is also asking "noted", on whom the chair has a note, and two
+// whose answers he took back.
 fn sample_state() -> State {
   var sample = State {}
   roof = Campaign {
@@ -33,7 +34,20 @@ fn sample_state() -> State {
     stage: :pledged(5_000),
   })
 
+  for id in ["noted", "once pledged", "once declined"] {
+    sample.prospects.insert(id, Prospect { ..bos(id), asker_id: "bo" })
+  }
+
   sample.events.insert(("free", "1"), edit_by("bo"))
+  for (id, stage) in [
+    ("once pledged", Stage.pledged(500)),
+    ("once declined", Stage.declined),
+    ("own", Stage.asked),
+  ] {
+    add_line(edit sample, id, "bo", bos(id), :recorded(stage))
+  }
+
+  sample.notes.insert(("noted", "1"), note_by("chair"))
   for id in ["free", "donor"] { sample.notes.insert((id, "1"), note_by("bo")) }
   sample
 }
@@ -183,6 +197,12 @@ test "a prospect who has answered stays, with their asker" {
   expect broken_by_removing("donor", "chair").contains("has answered")
 }
 
+test "only a chair removes a prospect who has ever answered" {
+  id = each("once pledged", "once declined")
+  expect broken_by_removing(id, "chair") == ""
+  expect broken_by_removing(id, "bo") == "only a chair removes a prospect who has ever answered"
+}
+
 test "a prospect is edited by their asker, a chair or, until they're asked, their adder" {
   expect broken_on("free", each("bo", "chair"), it => { it.details.hoped = 1 }) == ""
   expect broken_on("taken", "ann", it => { it.details.hoped = 1 }) == ""
@@ -266,6 +286,19 @@ test "only the asker or a chair keeps notes, in their own name" {
     == rule
   expect broken_by("ann", it => it.notes.put(("donor", "2"), note_by("bo"))) == rule
   expect broken_by("ann", it => it.notes.remove(("donor", "1"))) == rule
+}
+
+fn broken_by_removing_with_note(id: Str, user_id: Str) -> Text {
+  broken_by(user_id, current => {
+    add_line(edit current, id, user_id, bos(id), :removed)
+    current.prospects.remove(id)
+    current.notes.remove((id, "1"))
+  })
+}
+
+test "only a chair makes someone else's note go" {
+  expect broken_by_removing_with_note("noted", "chair") == ""
+  expect broken_by_removing_with_note("noted", "bo") == "only a chair makes someone else's note go"
 }
 
 test "a prospect's notes are removed with them" {
