@@ -3,7 +3,6 @@
 ## Open questions
 The brief leaves these open. Each says what the app does until the owner decides otherwise.
 
-- **Should a member be able to remove a prospect who has others' notes, or who once pledged?** Whoever added them can, if they may still edit them and any answer has been taken back. That deletes even a chair's notes. The history is kept, but no screen shows it once eight newer lines have come. Otherwise only a chair could remove such a prospect.
 - **Should a chair's invitations end when they're disabled or demoted?** They don't, so someone whom they invited as a chair can still join within the week. People lists them as Invited, and another chair can withdraw them. Otherwise the app would have to record who invited whom.
 - **Should there be a limit on what one member can add?** There's none on names, notes or history. A script can add 100,000 of the longest names in seconds, after which that campaign's Prospects and My asks screens fail for everyone, and names are only removed one at a time. Otherwise a campaign could stop at, say, 10,000.
 
@@ -15,7 +14,7 @@ The brief leaves these open. Each says what the app does until the owner decides
 - Only a chair starts, plans, closes or reopens a campaign, invites or disables people, or sees their email addresses.
 - Every chair runs every campaign.
 - Nobody takes, or is invited under, a name that another account has, even a disabled one. Two people whom an earlier build gave one name keep it until one of them changes it.
-- Only a prospect's asker or a chair reads or writes the notes on them.
+- Only a prospect's asker or a chair reads or writes the notes on them. Nobody else can tell whether there are any, from a button, a message or a refusal.
 - Notes pass to whoever takes a prospect on. So the notes on a prospect who is free to be taken on say "Anyone on the board who takes them on can read these."
 
 ### Asking
@@ -24,7 +23,8 @@ The brief leaves these open. Each says what the app does until the owner decides
 - Only a prospect's asker or a chair records, corrects or takes back the answer.
 - A prospect who has answered keeps their asker, and can't be removed.
 - A prospect's details are edited by their asker or a chair. Whoever added them may too, while nobody is asking them and they haven't been asked.
-- A prospect is removed by a chair, or by whoever added them while that person may still edit them.
+- A prospect is removed by a chair. A member removes one only if they added them, are their asker now, no pledge or refusal was ever recorded for them, and every note now on them is that member's own.
+- Nobody but a chair can make another person's note disappear, or remove a prospect who has ever answered.
 - Nobody is put on a campaign's list twice. A pair that an earlier build let in stays until one is renamed or removed.
 - Every change of asker or answer goes in the history, under the name of whoever made it. The history is never rewritten.
 - A closed campaign's plan, names and answers don't change.

@@ -14,7 +14,8 @@ These hold for every mutation, and the server also checks them as it saves. They
 - Nobody but a chair takes a prospect from their asker, or gives one to someone else. A prospect's record has room for only one asker.
 - Only the asker or a chair records or changes an answer.
 - While an answer stands, the prospect keeps their asker and can't be removed.
-- A prospect is edited only by their asker, a chair, or whoever added them while they have no asker and haven't been asked. They're removed only by a chair, or by an adder who may still edit them.
+- A prospect is edited only by their asker, a chair, or whoever added them while they have no asker and haven't been asked. They're removed only by a chair, or by an adder who is asking them.
+- Nobody but a chair makes another person's note disappear, or removes a prospect whose history has a pledge or a refusal.
 - Only a chair changes a campaign. A closed one's plan, names and answers don't change.
 - No prospect is added to a campaign that doesn't exist, and no campaign is removed while it has any. A person's name is never removed.
 - Every change to a prospect adds a line to their history, in the name of whoever made it. Each line is true of its change, and is never altered. A line's wording and its time are only tested, and so is that a change which sets two things has a line for each, and not two for one.
@@ -22,7 +23,8 @@ These hold for every mutation, and the server also checks them as it saves. They
 
 ### What's accepted
 - Taking a prospect on, handing one back and recording an answer are accepted exactly when the campaign is open, the person may do it, and their screen is up to date. So is a chair's choice of asker, which also has to be someone who is still on the board, or nobody. Each saves what was asked, and changes nothing else about that prospect or any other.
-- The table of who may do what to a prospect allows just what the rules above do.
+- Removing a prospect is accepted exactly when the campaign is open, no answer stands, the screen is up to date, and the person is a chair or else added them, is asking them, wrote every note on them, and their history has no answer.
+- The table of who may do what to a prospect allows just what the rules on a prospect's own row do.
 - Disabling someone, or withdrawing their invitation, frees all of their unanswered prospects and changes no others.
 
 That the other mutations accept a valid request is only tested.

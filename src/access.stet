@@ -58,18 +58,56 @@ pub fn prospect_named(db: State, _: User, campaign_id: Text, name: Str) -> Prosp
   db.prospects.all_with_key(it => it.name, (campaign_id, state.name_key(name))).values().first()
 }
 
-pub fn allowed(user: User, of_campaign: Campaign, saved: Prospect) -> List<Action> {
+pub fn allowed(
+  db: State,
+  user: User,
+  of_campaign: Campaign,
+  id: Text,
+  saved: Prospect,
+) -> List<Action> {
   if of_campaign.is_closed { return [] }
-  Action.all.filter(action => permissions.refusal(action, user.id, is_chair(user), saved) is none)
+  Action.all.filter(action => refusal(action, db, user, id, saved) is none)
+}
+
+pub fn refusal(action: Action, db: State, user: User, id: Text, saved: Prospect) -> Refusal? {
+  by_row = permissions.refusal(action, user.id, is_chair(user), saved)
+  if by_row is not none or action is not :remove or is_chair(user) { return by_row }
+
+  // Only the asker gets this far, so the answer tells nobody else whether there are notes.
+  if has_ever_answered(db, id) or has_anothers_note(db, user, id) {
+    :chair_must_remove
+  } else {
+    none
+  }
+}
+
+fn has_ever_answered(db: State, id: Text) -> Bool {
+  events = db.events.all().under(id).values()
+  events.any(event => event.happening is :recorded(stage) and stage.is_answered())
+}
+
+fn has_anothers_note(db: State, user: User, id: Text) -> Bool {
+  claim result == any note_id: Text {
+    db.notes.row((id, note_id)) is some(note) and note.owner != user.id
+  }
+
+  for row in db.notes.all().under(id) {
+    if row.value().owner != user.id {
+      prove db.notes.row((id, row.key().1))?.owner == row.value().owner
+      return true
+    }
+  }
+
+  false
 }
 
 // Returns the prospect if `user` may do `action` to them, and otherwise tells them why not.
 pub fn prospect_to(action: Action, db: State, user: User, id: Str) -> Prospect {
   saved = prospect(db, user, id)
   _ = open_campaign(db, user, saved.campaign_id)
-  if permissions.refusal(action, user.id, is_chair(user), saved) is some(refusal) {
+  if refusal(action, db, user, id, saved) is some(reason) {
     fail explain(
-      refusal,
+      reason,
       saved.details.name,
       asker: saved.asker_id.map(it => account.name_of(db, it)) else "Nobody",
     )
@@ -78,14 +116,17 @@ pub fn prospect_to(action: Action, db: State, user: User, id: Str) -> Prospect {
   saved
 }
 
-fn explain(refusal: Refusal, name: Str, asker: Str) -> calls.CallError {
-  match refusal {
+fn explain(reason: Refusal, name: Str, asker: Str) -> calls.CallError {
+  match reason {
     :answered => calls.forbidden("{name} has already answered.")
     :not_taken => calls.forbidden("You aren't asking {name}. Take them on first.")
     :already_yours => calls.forbidden("You're already asking {name}.")
     :anothers => calls.forbidden("{asker} is the one asking {name}.")
     :only_chair => calls.forbidden("Only a chair can choose someone else to ask.")
     :not_your_addition => calls.forbidden("Only a chair, or whoever added {name}, can remove them.")
+    :chair_must_remove => calls.forbidden(
+      "A chair must remove {name}, since they once answered or have someone else's note."
+    )
   }
 }
 

@@ -64,7 +64,7 @@ test "what each person may do before the answer" {
   play(() => {
     cast = Cast()
     bo_id = id_of(cast.bo)
-    expect possible(cast, cast.ann, none, :to_ask) == "take_on update remove"
+    expect possible(cast, cast.ann, none, :to_ask) == "take_on update"
     expect possible(cast, cast.bo, none, :to_ask) == "take_on"
     expect possible(cast, cast.chair, none, :to_ask) == "take_on assign record update remove"
     expect possible(cast, cast.ann, none, :asked) == "take_on"

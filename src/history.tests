@@ -38,13 +38,15 @@ test "a campaign shows its own latest news, even of a name that's been removed" 
   play(() => {
     Cast { chair, ann, roof: earlier, .. } = Cast()
     (roof, later) = (start_roof(chair), start_roof(chair))
-    ann.send(Server.prospects.remove(seen_by(ann, add_name(ann, roof, "Vera", 500))))
+    ann.send(
+      Server.prospects.remove(seen_by(ann, add_name(ann, roof, "Vera", 500, will_ask: true)))
+    )
     for i in 0..10 {
       _ = add_name(ann, if i == 0 { earlier } else { later }, "Other {i}", 5)
     }
 
     expect ann.open_tab("/campaigns/{roof}").texts(css(".news p"))
-      == ["Ann removed Vera.", "Ann added Vera, hoping for $500."]
+      == ["Ann removed Vera.", "Ann took on Vera.", "Ann added Vera, hoping for $500."]
 
     latest = ann.send(Server.history.latest(later))
     expect latest.size == 8 and latest[0].text.contains("Other 9")

@@ -6,8 +6,16 @@ import ./state { Details, Prospect }
 
 pub type Action = take_on | hand_back | assign | record | update | remove
 
-pub type Refusal = answered | not_taken | already_yours | anothers | only_chair | not_your_addition
+pub type Refusal =
+  | answered
+  | not_taken
+  | already_yours
+  | anothers
+  | only_chair
+  | not_your_addition
+  | chair_must_remove
 
+// This goes by the prospect's row alone. `access.refusal` adds what their history and notes decide.
 pub fn refusal(action: Action, user_id: Str, is_chair: Bool, prospect: Prospect) -> Refusal? {
   // The rules in state.stet would all hold if everything were refused, so these say just when the
   // two main things are allowed.
@@ -46,7 +54,7 @@ table refusal_for(
   :assign or :remove | _                        | true | _         | _     => none
   :assign            | _                        | _    | _         | _     => :only_chair
   :remove            | _                        | _    | _         | false => :not_your_addition
-  :update or :remove | :to_ask                  | _    | :nobodys  | true  => none
+  :update            | :to_ask                  | _    | :nobodys  | true  => none
   _                  | _                        | _    | :mine     | _     => none
   _                  | _                        | _    | :nobodys  | _     => :not_taken
   _                  | _                        | _    | :anothers | _     => :anothers

@@ -2,14 +2,16 @@
 import server/backend { User }
 import server/members { Member }
 import server/private_rows { Private }
+import ./access
 import ./account
 import ./board
 import ./campaigns
 import ./history
 import ./notes
+import ./permissions { Action }
 import ./prospects
 import ./roles { Role }
-import ./state { Note, State }
+import ./state { Campaign, Note, State }
 
 // Every query that a board member can call, apart from `notes.list`. Add a case for each new one.
 pub type Query =
@@ -78,6 +80,25 @@ pub fn hidden_note_changes_no_reply(
   if may_read_notes(db, user, change.prospect_id) { return proof_only(true) }
   before = outcome(() => reply_to(query, db, user))
   change.apply(edit db)
+
+  // Whether a member may remove a prospect depends on the notes, but only on those they may read.
+  prove every id: Text {
+    if db.prospects.row(id) is some(saved) {
+      every action: Action { access.refusal(action, db, user, id, saved) == access.refusal(action, old db, user, id, saved) }
+    }
+  }
+
+  prove every id: Text {
+    every campaign: Campaign {
+      if db.prospects.row(id) is some(saved) {
+        identical(
+          access.allowed(db, user, campaign, id, saved),
+          access.allowed(old db, user, campaign, id, saved),
+        )
+      }
+    }
+  }
+
   after = outcome(() => reply_to(query, db, user))
   proof_only(identical(before, after))
 }

@@ -8,6 +8,8 @@ import ./access
 import ./account { name_of }
 import ./history
 import ./permissions { Action }
+import ./roles { Role }
+import ./rules
 import ./state { Campaign, Happening, Prospect, State, name_key }
 
 pub type Details = state.Details
@@ -36,7 +38,7 @@ pub data Listed {
   allowed: List<Action>,
 }
 
-fn listed(db: State, user: User, campaign: Campaign, id: Str, saved: Prospect) -> Listed {
+fn listed(db: State, user: User, campaign: Campaign, id: Text, saved: Prospect) -> Listed {
   Listed {
     ask: Ask(id, saved),
     details: saved.details,
@@ -46,7 +48,7 @@ fn listed(db: State, user: User, campaign: Campaign, id: Str, saved: Prospect) -
     ),
     asker: saved.asker_id.map(asker_id => name_of(db, asker_id)),
     added_by: name_of(db, saved.added_by),
-    allowed: access.allowed(user, campaign, saved),
+    allowed: access.allowed(db, user, campaign, id, saved),
   }
 }
 
@@ -98,7 +100,25 @@ export mutation update(
   details
 }
 
+spec fn may_remove(db: State, user: User, id: Text) -> Bool {
+  saved = db.prospects.row(id) else return false
+  is_all_their_own = saved.added_by == user.id
+    and saved.asker_id == user.id
+    and rules.has_never_answered(db, id)
+    and every note_id: Text {
+      if db.notes.row((id, note_id)) is some(note) { note.owner == user.id }
+    }
+
+  db.campaigns.row(saved.campaign_id)?.is_closed == false
+    and saved.stage is :to_ask | :asked
+    and (user.role >= Role.chair.rank or is_all_their_own)
+}
+
 export mutation remove(user: User, edit db: State, edit tx: Tx, seen: Seen<Ask>) {
+  spec is_up_to_date =
+    (old db).prospects.row(seen.value.id) is some(was) and seen.value == Ask(seen.value.id, was)
+  claim succeeds == (may_remove(old db, user, seen.value.id) and is_up_to_date)
+
   (id, saved) = (seen.value.id, decide(:remove, db, user, seen))
   db.prospects.remove(id)
   _ = db.notes.remove_range(:under(id))

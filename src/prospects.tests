@@ -53,7 +53,7 @@ test "a name is removed only by whoever added it or a chair, and can then be add
   play(() => {
     Cast { chair, ann, bo, roof } = Cast()
     for remover in [copy ann, chair] {
-      seen = seen_by(bo, add_name(ann, roof, "Vera", 10_000))
+      seen = seen_by(bo, add_name(ann, roof, "Vera", 10_000, will_ask: true))
       expect bo.send(Server.prospects.remove(seen)) fails e
         and e.message == "Only a chair, or whoever added Vera, can remove them."
       remover.send(Server.prospects.remove(seen))

@@ -47,7 +47,9 @@ pub fn keeps_answered(was: Prospect?, now: Prospect?) -> Bool {
 
 // The history has every answer, even one that was taken back.
 pub fn has_never_answered(db: State, prospect_id: Text) -> Bool {
-  db.events.all().under(prospect_id).values()
+  db.events.all()
+    .under(prospect_id)
+    .values()
     .all(event => event.happening is not :recorded(:pledged(_) | :declined))
 }
 
@@ -59,7 +61,9 @@ pub fn may_change_details(actor: Actor, was: Prospect?, now: Prospect?) -> Bool 
 
 pub fn may_remove(actor: Actor, was: Prospect?, now: Prospect?) -> Bool {
   previous = was else return true
-  now is not none or actor.is_chair or (previous.added_by == actor.id and may_edit(actor, previous))
+  now is not none
+    or actor.is_chair
+    or (previous.added_by == actor.id and previous.asker_id == actor.id)
 }
 
 fn may_edit(actor: Actor, prospect: Prospect) -> Bool {

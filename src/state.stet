@@ -188,7 +188,7 @@ pub State is saved_state.Stored {
     own_removals =
       prospects.all_changes(before.prospects, (_, was, now) => rules.may_remove(actor, was, now))
     kept_removals = tx.keeps_rule(
-      "a prospect is removed by a chair, or by their adder who may still edit them",
+      "a prospect is removed by a chair, or by their adder who is asking them",
       own_removals,
     )
     proved require kept_removals

@@ -213,13 +213,13 @@ test "a prospect is edited by their asker, a chair or, until they're asked, thei
   expect broken_on(each("taken", "dropped"), "bo", it => { it.details.hoped = 1 }) == rule
 }
 
-test "a prospect is removed by a chair, or by their adder who may still edit them" {
+test "a prospect is removed by a chair, or by their adder who is asking them" {
   expect broken_by_removing(each("taken", "dropped"), "chair") == ""
   expect broken_by_removing("own", "bo") == ""
 
-  rule = "a prospect is removed by a chair, or by their adder who may still edit them"
+  rule = "a prospect is removed by a chair, or by their adder who is asking them"
   expect broken_by_removing(each("free", "taken"), "ann") == rule
-  expect broken_by_removing(each("taken", "dropped"), "bo") == rule
+  expect broken_by_removing(each("free", "taken", "dropped"), "bo") == rule
 }
 
 test "a prospect keeps their campaign, and who really added them" {

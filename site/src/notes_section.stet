@@ -20,7 +20,9 @@ pub view NotesSection(prospect_id: Text, readable: List<Note>?, is_free: Bool) {
     <p class="muted">
       <Icon name={icons.lock}/> " Only a chair, and whoever is asking at the time, can read these."
     </p>
-    if is_free { <p class="muted">"Anyone on the board who takes them on can read these."</p> }
+    if is_free {
+      <p class="muted">"Anyone on the board who takes them on can read these."</p>
+    }
     if readable is some(shown) {
       <form
         id="new-note"

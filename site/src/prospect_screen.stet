@@ -56,7 +56,11 @@ view ProspectScreen(
     <AnswerCard prospect={@prospect} levels={@campaign.pyramid.levels()}/>
   </div>
   <div class="columns">
-    <NotesSection prospect_id={id} readable={@readable_notes} is_free={@prospect.allowed.has(:take_on)}/>
+    <NotesSection
+      prospect_id={id}
+      readable={@readable_notes}
+      is_free={@prospect.allowed.has(:take_on)}
+    />
     <NewsList title="History" news={@news}/>
   </div>
   if @is_editing {

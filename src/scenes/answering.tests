@@ -133,6 +133,7 @@ test "whoever added a prospect corrects them, and then removes them" with test_t
     tab.click("Save")
     expect facts(tab)[0] == "$5,000" and tab.is_visible("Overdue since Feb 27, 2027")
 
+    tab.click("I'll ask Vera")
     tab.click("Remove")
     tab.click("Remove them")
     expect tab.is_visible("There are no names yet. Who do you know?")

@@ -9,6 +9,7 @@ import /src/asking
 import /src/board
 import /src/campaigns { set_levels, start_roof }
 import /src/main { play }
+import /src/notes
 import /src/people { id_of }
 import /src/prospects { Cast, Details, add_name, seen_by }
 
@@ -34,6 +35,8 @@ type Act =
   | record(Answer)
   | hope_for(Gift)
   | remove
+  | write_note
+  | delete_newest_note
 
 type Step =
   | act(Person, Appeal, Donor, Act)
@@ -55,7 +58,16 @@ fn Answer.stage(self) -> Stage {
 
 // ## The model of one campaign
 
-data Row { donor: Donor, adder: Person, hoped: Int, asker: Person?, answer: Answer = :to_ask }
+data Row {
+  donor: Donor,
+  adder: Person,
+  hoped: Int,
+  asker: Person?,
+  answer: Answer = :to_ask,
+  has_ever_answered: Bool = false,
+  note_authors: List<Person> = [],
+}
+
 data Model { levels: List<Level>, is_closed: Bool = false, rows: List<Row> = [] }
 
 fn Row.is_waiting(self) -> Bool { @answer is :to_ask | :asked }
@@ -67,6 +79,8 @@ fn Row.given(self) -> Int {
 fn Row.allows(self, person: Person, act: Act) -> Bool {
   (is_chair, is_asker, is_adder) = (person is :chair, @asker == person, @adder == person)
   may_edit = is_chair or is_asker or (is_adder and @asker is none and @answer is :to_ask)
+  is_all_theirs =
+    is_adder and is_asker and not @has_ever_answered and @note_authors.all(it => it == person)
   match act {
     :add(_, _) => false
     :take_on => @is_waiting() and @asker is none
@@ -74,13 +88,15 @@ fn Row.allows(self, person: Person, act: Act) -> Bool {
     :assign(_) => @is_waiting() and is_chair
     :record(_) => is_chair or is_asker
     :hope_for(_) => may_edit
-    :remove => @is_waiting() and (is_chair or (is_adder and may_edit))
+    :remove => @is_waiting() and (is_chair or is_all_theirs)
+    :write_note => is_chair or is_asker
+    :delete_newest_note => is_chair or (is_asker and (@note_authors.last() else person) == person)
   }
 }
 
 // Returns false if the act is refused.
 fn Model.apply(edit self, person: Person, donor: Donor, act: Act) -> Bool {
-  if @is_closed { return false }
+  if @is_closed and act is not :write_note | :delete_newest_note { return false }
   at = @rows.find_where(row => row.donor == donor) else {
     :add(hoped, will_ask) = act else return false
     asker = if will_ask { some(person) } else { none }
@@ -94,9 +110,14 @@ fn Model.apply(edit self, person: Person, donor: Donor, act: Act) -> Bool {
     :take_on => @rows[at].asker = person
     :hand_back => @rows[at].asker = none
     :assign(asker) => @rows[at].asker = asker
-    :record(answer) => @rows[at].answer = answer
+    :record(answer) => {
+      @rows[at].answer = answer
+      if not @rows[at].is_waiting() { @rows[at].has_ever_answered = true }
+    }
     :hope_for(gift) => @rows[at].hoped = gift.dollars
     :remove => _ = @rows.remove(at)
+    :write_note => @rows[at].note_authors.push(person)
+    :delete_newest_note => _ = @rows[at].note_authors.pop()
   }
 
   true
@@ -134,19 +155,25 @@ fn send_act(board: [TestClient], person: Person, campaign_id: Str, donor: Donor,
       })))
     }
     :remove => client.send(Server.prospects.remove(seen))
+    :write_note => client.send(Server.notes.add(id, "Call after six"))
+    :delete_newest_note => {
+      shown = client.send(Server.notes.list(id)) else []
+      client.send(Server.notes.delete(id, shown.first()?.id else "missing"))
+    }
   }
 }
 
 // ## Comparing them
 
-fn Model.check_list(self, viewer: TestClient, campaign_id: Str) {
-  listed = viewer.send(Server.prospects.list(campaign_id))
+fn Model.check_list(self, ann: TestClient, campaign_id: Str) {
+  listed = ann.send(Server.prospects.list(campaign_id))
   expect listed.size == @rows.size
   for i, row in @rows {
     shown = listed[i]
     expect shown.ask.name == row.donor.name and shown.added_by.lower_ascii() == row.adder.name
     expect (shown.asker else "nobody").lower_ascii() == (row.asker?.name else "nobody")
     expect shown.ask.hoped == row.hoped and shown.ask.stage == row.answer.stage()
+    expect shown.allowed.has(:remove) == (not @is_closed and row.allows(:ann, :remove))
     expect (shown.level else 0) == @level_of(if row.given() > 0 { row.given() } else { row.hoped })
   }
 }
@@ -186,6 +213,8 @@ const opening: List<Step> = [
   :act(:bo, :organ, :vera, :record(:pledged(:small))),
   :act(:bo, :organ, :walt, :add(:large, false)),
   :act(:chair, :organ, :walt, :record(:asked)),
+  :act(:chair, :roof, :vera, :write_note),
+  :act(:bo, :roof, :walt, :write_note),
 ]
 
 test "the server accepts, refuses and shows just what the model does" (steps: Steps)
