@@ -49,6 +49,7 @@ The brief leaves these open. Each says what the app does until the owner decides
 - The widest gap is at the level where the most planned dollars have neither a pledge nor a full set of names. A tie goes to the higher level.
 - A campaign's end date is only a reminder, and may be in the past. Pledges are still taken after it.
 - "Add many" takes up to 500 lines. It adds none if one can't be read, and skips names that are already listed. A typed line can have only one amount, and a comma, colon, semicolon or dash before it isn't part of the name.
+- Where an adder can't remove an unanswered prospect of an open campaign, the page tells them to take the prospect on first if nobody is asking, and that a chair must if they're asking themselves.
 - A note is deleted only by a chair, by its author while they're the asker, or along with its prospect. Notes can still be kept in a closed campaign.
 - Escape, or a click outside a dialog, asks before it drops what was entered. Cancel doesn't. Leaving a half-written note asks too.
 - Anyone on the board can download the list that they see. It has no notes in it.

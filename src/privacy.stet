@@ -8,7 +8,7 @@ import ./board
 import ./campaigns
 import ./history
 import ./notes
-import ./permissions { Action }
+import ./permissions { Action, Refusal }
 import ./prospects
 import ./roles { Role }
 import ./state { Campaign, Note, State }
@@ -22,6 +22,7 @@ pub type Query =
   | campaign_of(prospect_id: Text)
   | all_prospects(campaign_id: Text)
   | prospect(id: Text)
+  | removal_refusal(prospect_id: Text)
   | history_of(prospect_id: Text)
   | latest_history(campaign_id: Text)
 
@@ -30,6 +31,7 @@ type Reply =
   | shares(List<board.Share>)
   | campaigns(List<campaigns.Overview>)
   | prospects(List<prospects.Listed>)
+  | refusal(Refusal?)
   | news(List<history.News>)
 
 fn reply_to(query: Query, db: State, user: User) -> Reply {
@@ -41,6 +43,7 @@ fn reply_to(query: Query, db: State, user: User) -> Reply {
     :campaign_of(id) => :campaigns([campaigns.of_prospect(user, db, id)])
     :all_prospects(id) => :prospects(prospects.list(user, db, id))
     :prospect(id) => :prospects([prospects.one(user, db, id)])
+    :removal_refusal(id) => :refusal(prospects.removal_refusal(user, db, id))
     :history_of(id) => :news(history.of_prospect(user, db, id))
     :latest_history(id) => :news(history.latest(user, db, id))
   }
@@ -84,7 +87,10 @@ pub fn hidden_note_changes_no_reply(
   // Whether a member may remove a prospect depends on the notes, but only on those they may read.
   prove every id: Text {
     if db.prospects.row(id) is some(saved) {
-      every action: Action { access.refusal(action, db, user, id, saved) == access.refusal(action, old db, user, id, saved) }
+      every action: Action {
+        access.refusal(action, db, user, id, saved)
+          == access.refusal(action, old db, user, id, saved)
+      }
     }
   }
 

@@ -7,7 +7,7 @@ import ../share/stage { Stage }
 import ./access
 import ./account { name_of }
 import ./history
-import ./permissions { Action }
+import ./permissions { Action, Refusal }
 import ./roles { Role }
 import ./rules
 import ./state { Campaign, Happening, Prospect, State, name_key }
@@ -98,6 +98,13 @@ export mutation update(
 
   save(edit db, edit tx, id, Prospect { ..saved, details }, :edited)
   details
+}
+
+// Why the user can't remove a prospect. A closed campaign gives no reason, since nobody can.
+export query removal_refusal(user: User, db: State, id: Text) -> Refusal? {
+  saved = access.prospect(db, user, id)
+  if access.campaign(db, user, saved.campaign_id).is_closed { return none }
+  access.refusal(:remove, db, user, id, saved)
 }
 
 spec fn may_remove(db: State, user: User, id: Text) -> Bool {

@@ -29,6 +29,7 @@ view ProspectScreen(
   live prospect = await Server.prospects.one(id)
   live news = await Server.history.of_prospect(id)
   live readable_notes = await Server.notes.list(id)
+  live removal_refusal = await Server.prospects.removal_refusal(id)
   var is_editing = false
 
   <title>{@prospect.ask.name}</title>
@@ -40,6 +41,11 @@ view ProspectScreen(
         <a href="/campaigns/{@campaign.id}">{@campaign.name}</a>
         " by {@prospect.added_by}"
       </p>
+      if @removal_refusal is some(:not_taken) {
+        <p>"To remove them, take them on first."</p>
+      } else if @removal_refusal is some(:chair_must_remove) {
+        <p>"If they don't belong on the list, a chair must remove them."</p>
+      }
     </hgroup>
     if @prospect.allowed.has(:update) {
       <button class="ghost" on.click={@is_editing = true}>

@@ -6,6 +6,7 @@ import /share/stage { Stage }
 import /src/account
 import /src/asking
 import /src/main { play }
+import /src/notes
 import /src/pasting
 import /src/people { id_of, invited }
 import /src/prospects { Cast, Details, add_name, seen_by }
@@ -68,6 +69,20 @@ test "a pledge that's accepted isn't lost to a chair who moves or removes its gi
     listed = bo.send(Server.prospects.list(roof))
       .map(it => "{it.asker else "nobody"} {it.ask.stage.raised()}")
     expect listed.join(", ") == ["Ann 8000", "Bo 0", ""][winner_of(replies)]
+  })
+}
+
+test "a chair's note that's accepted isn't lost to a member who removes its prospect" {
+  play(() => {
+    Cast { chair, ann, roof, .. } = Cast()
+    vera = add_name(ann, roof, "Vera", 10_000, will_ask: true)
+    seen = seen_by(ann, vera)
+    replies = race(2, i => match i {
+      0 => ann.post_call(Server.prospects.remove(seen))
+      else => chair.post_call(Server.notes.add(vera, "Selling her firm"))
+    })
+
+    expect chair.send(Server.prospects.list(roof)).is_empty() == (winner_of(replies) == 0)
   })
 }
 
