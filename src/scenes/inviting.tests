@@ -1,0 +1,58 @@
+// What becomes of a chair's invitations when they stop being one.
+import server/scenarios { TestClient, anonymous, checkpoint }
+import /src/account { email_of, mailed_code, signed_in }
+import /src/asking
+import /src/main { play }
+import /src/people { id_of, invited }
+import /src/prospects { Cast, add_name, seen_by }
+import /src/reset
+import /src/roles { Role }
+
+with scenarios
+
+pub const dead_link = "This link has been used or has expired."
+
+// Returns the code in the link that they're mailed.
+pub fn invite(sender: TestClient, name: Str, role: Role = :member) -> Text {
+  since = checkpoint()
+  sender.send(Server.people.invite(name, email_of(name), role))
+  mailed_code(name, since)
+}
+
+pub fn join(code: Str) {
+  anonymous().send(Server.reset.set_password(code, "a-password"))
+}
+
+pub fn id_named(chair: TestClient, name: Str) -> Text {
+  chair.send(Server.people.list()).first_where(it => it.name == name)?.id else never
+}
+
+test "disabling or demoting a chair withdraws the unused invitations that they sent last" {
+  play(() => {
+    Cast { chair, roof, .. } = Cast()
+    di = invited("Di", :chair)
+    (di_id, vera) = (id_of(di), add_name(di, roof, "Vera", 10_000))
+    ended = [invite(di, "Eve", :chair), invite(di, "Fay"), invite(di, "Hal")]
+    di.send(Server.asking.assign(seen_by(di, vera), id_named(di, "Fay")))
+    join(invite(di, "Gus"))
+    hals_new_code = invite(chair, "Hal")
+
+    if each(true, false) {
+      chair.send(Server.people.set_disabled(di_id, true))
+      chair.send(Server.people.set_disabled(di_id, false))
+    } else {
+      chair.send(Server.people.set_role(di_id, :member))
+      chair.send(Server.people.set_role(di_id, :chair))
+    }
+
+    for code in ended { expect join(code) fails e and e.message == dead_link }
+    expect seen_by(chair, vera).value.asker_id is none
+    join(hals_new_code)
+    for name in ["Gus", "Hal"] {
+      expect signed_in(name).send(Server.account.me()).name == name
+    }
+
+    expect chair.send(Server.people.list()).map(it => it.name).sorted()
+      == ["Ann", "Bo", "Chair", "Di", "Gus", "Hal"]
+  })
+}
