@@ -3,7 +3,6 @@
 ## Open questions
 The brief leaves these open. Each says what the app does until the owner decides otherwise.
 
-- **Should a chair's invitations end when they're disabled or demoted?** They don't, so someone whom they invited as a chair can still join within the week. People lists them as Invited, and another chair can withdraw them. Otherwise the app would have to record who invited whom.
 - **Should there be a limit on what one member can add?** There's none on names, notes or history. A script can add 100,000 of the longest names in seconds, after which that campaign's Prospects and My asks screens fail for everyone, and names are only removed one at a time. Otherwise a campaign could stop at, say, 10,000.
 
 ## Rules that always hold
@@ -13,6 +12,7 @@ The brief leaves these open. Each says what the app does until the owner decides
 - A board member sees every campaign, prospect, asker and answer, with what was pledged. They add prospects, and take on those that nobody is asking.
 - Only a chair starts, plans, closes or reopens a campaign, invites or disables people, or sees their email addresses.
 - Every chair runs every campaign.
+- Disabling or demoting a chair withdraws every unused invitation that they sent, just as withdrawing it by hand does, and whoever did it is told whose they were. An invitation belongs to the chair who sent it last. Enabling or promoting the sender brings none back. People who have joined stay, and so do invitations that have no known sender.
 - Nobody takes, or is invited under, a name that another account has, even a disabled one. Two people whom an earlier build gave one name keep it until one of them changes it.
 - Only a prospect's asker or a chair reads or writes the notes on them. Nobody else can tell whether there are any, from a button, a message or a refusal.
 - Notes pass to whoever takes a prospect on. So the notes on a prospect who is free to be taken on say "Anyone on the board who takes them on can read these."

@@ -6,6 +6,8 @@ A gift table for a fundraising board. The chair plans how many gifts are needed 
 
 Open http://127.0.0.1:8081 and sign in with those, as the first chair. Start a campaign, and invite the board from People. Until mail is set up, each invitation's link is printed in the terminal. The server starts without those settings too, but then nobody can sign in. It takes Node 22.15 or later to run this way, or to test.
 
+Disabling or demoting a chair withdraws the unused invitations that they sent. Invitations from before the app recorded this have no known sender, and stay until they're withdrawn by hand, so look for Invited under People when a chair goes. Sending one again gives it a sender.
+
 ## What's proved
 `stet prove --thorough` proves what follows. The proofs trust Stet's store and sign-in, and say nothing of a call that panics.
 
@@ -25,7 +27,7 @@ These hold for every mutation, and the server also checks them as it saves. They
 - Taking a prospect on, handing one back and recording an answer are accepted exactly when the campaign is open, the person may do it, and their screen is up to date. So is a chair's choice of asker, which also has to be someone who is still on the board, or nobody. Each saves what was asked, and changes nothing else about that prospect or any other.
 - Removing a prospect is accepted exactly when the campaign is open, no answer stands, the screen is up to date, and the person is a chair or else added them, is asking them, wrote every note on them, and their history has no answer.
 - The table of who may do what to a prospect allows just what the rules on a prospect's own row do.
-- Disabling someone, or withdrawing their invitation, frees all of their unanswered prospects and changes no others.
+- Disabling someone, or withdrawing their invitation, frees all of their unanswered prospects. Disabling or demoting a chair does that for each of their waiting invitees that's found. No other prospect changes. Finding those invitees, and ending their links, is only tested.
 
 That the other mutations accept a valid request is only tested.
 
@@ -60,6 +62,7 @@ That covers the queries that src/privacy.stet lists, and the board's table only 
 - The suggested gift table, the pyramid's stones, and reading a pasted list.
 - All that the page shows, against answers worked out by hand. Nothing about the screens is proved, though the compiler checks that each of Stet's plain dialogs is drawn through `FormDialog`.
 - That visitors and people who have left get nothing, and that only a chair manages people or sees their email addresses.
+- Whose invitations go with a chair. src/scenes/people_model.tests compares that with a plain model, over generated steps.
 - Races, in a sample of their possible orders.
 - Screens that are out of date, lost replies, crashes, and a campaign of 5,000 names on the built server.
 

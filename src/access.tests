@@ -44,10 +44,11 @@ test "only a chair can tell what a board member's email address is" with scenari
 
 fn set_up_users(name: Str) -> Customer {
   (chair, member, leaver) = (as_chair(), invited(name), invited("left-{name}", :chair))
-  chair.send(Server.people.set_disabled(id_of(leaver), true))
+  _ = chair.send(Server.people.set_disabled(id_of(leaver), true))
   chair.send(Server.people.invite("typo-{name}", "typo-{name}@example.com", :member))
   mistaken = chair.send(Server.people.list()).first_where(it => it.standing is :invited) else never
   chair.send(Server.people.withdraw(mistaken.id))
+  _ = member.send(Server.account.rename(Edit.of(name, "{name} Lee")))
   pass_through_a_campaign(chair, member, name)
   leave_a_link_unused(chair, member, "new-{name}")
   Customer {

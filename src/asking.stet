@@ -71,7 +71,7 @@ export mutation record(user: User, edit db: State, edit tx: Tx, seen: Seen<Ask>,
 
 // When someone leaves the board, whoever they were still asking is free for others to take on.
 pub fn release_all(edit db: State, edit tx: Tx, asker_id: Text) {
-  claim has_released(old db, db, asker_id)
+  claim has_released(old db, db, [asker_id])
 
   ids = db.prospects.all_with_key(it => it.asker, asker_id).keys()
   for done, id in ids {
@@ -92,12 +92,13 @@ pub fn release_all(edit db: State, edit tx: Tx, asker_id: Text) {
   }
 }
 
-// All of their unanswered prospects have lost their asker, and nothing else about anyone has
+// All of the leavers' unanswered prospects have lost their asker, and nothing else about anyone has
 // changed.
-pub spec fn has_released(before: State, after: State, asker_id: Str) -> Bool {
+pub spec fn has_released(before: State, after: State, leaver_ids: [Text]) -> Bool {
   every id: Text {
     if before.prospects.row(id) is some(was)
-        and was.asker_id == asker_id
+        and was.asker_id is some(asker_id)
+        and leaver_ids.has(asker_id)
         and was.stage is :to_ask | :asked {
       after.prospects.row(id) == Prospect { ..was, asker_id: none }
     } else {

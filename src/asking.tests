@@ -92,7 +92,7 @@ test "someone who leaves gives up their open asks, keeps their pledges, and gets
     (ann_id, vera) = (id_of(ann), add_name(ann, roof, "Vera", 10_000, will_ask: true))
     answer(ann, add_name(ann, roof, "Walt", 5_000, will_ask: true), :pledged(5_000))
     _ = add_name(bo, roof, "Xena", 5_000, will_ask: true)
-    chair.send(Server.people.set_disabled(ann_id, true))
+    _ = chair.send(Server.people.set_disabled(ann_id, true))
     expect bo.send(Server.prospects.list(roof)).map(it => it.asker else "nobody")
       == ["nobody", "Ann", "Bo"]
     expect chair.send(Server.asking.assign(seen_by(chair, vera), each(ann_id, "made-up"))) fails e

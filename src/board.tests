@@ -12,7 +12,7 @@ test "the board's table adds up, and keeps only those leavers who took part"
   play(() => {
     Cast { chair, ann, bo, roof } = midway()
     for leaver in [ann, invited("Cy")] {
-      chair.send(Server.people.set_disabled(id_of(leaver), true))
+      _ = chair.send(Server.people.set_disabled(id_of(leaver), true))
     }
 
     _ = invited("Di")

@@ -11,6 +11,7 @@ import ./account
 import ./account { Name }
 import ./account_mail
 import ./asking
+import ./history
 import ./roles { Role }
 import ./state { database, State }
 
@@ -77,20 +78,36 @@ Invitation is backend.Change {
     member = password_reset.invite(edit tx, @email, members.as_staff(staff), database)
     members.set_role(edit tx, member.id, @role.rank, members.as_staff(staff), database)
     account.set_name(edit db, tx, member.id, @name)
+    db.inviters.put(member.id, staff.id)
   }
 }
 
 // Removes someone who hasn't accepted, which ends their link and frees their address. Their name
 // is kept, since other rows may mention them.
 export mutation withdraw(staff: Staff, edit db: State, edit tx: Tx, id: Text) {
-  claim if succeeds { asking.has_released(old db, db, id) }
+  claim if succeeds { asking.has_released(old db, db, [id]) }
+  claim history.has_kept_up(old db, db)
 
   members.withdraw_invitation(edit tx, id, members.as_staff(staff), database)
+  db.inviters.remove(id)
   asking.release_all(edit db, edit tx, id)
 }
 
-export mutation set_role(staff: Staff, edit _db: State, edit tx: Tx, id: Text, role: Role) {
+// This and `set_disabled` return the names of those whose invitations went as a result.
+export mutation set_role(
+  staff: Staff,
+  edit db: State,
+  edit tx: Tx,
+  id: Text,
+  role: Role,
+) -> List<Name> {
+  claim if succeeds and role is :member {
+    asking.has_released(old db, db, waiting_invitees(old db, old tx, id))
+  }
+
+  withdrawn = if role is :chair { [] } else { withdraw_all_from(staff, edit db, edit tx, id) }
   members.set_role(edit tx, id, role.rank, members.as_staff(staff), database)
+  withdrawn
 }
 
 // For someone who has left. They're signed out and can't sign in, and their rows stay.
@@ -100,13 +117,37 @@ export mutation set_disabled(
   edit tx: Tx,
   id: Text,
   is_disabled: Bool,
-) {
-  claim if succeeds and is_disabled { asking.has_released(old db, db, id) }
-
-  if is_disabled {
-    members.disable(edit tx, id, members.as_staff(staff), database)
-    asking.release_all(edit db, edit tx, id)
-  } else {
-    members.enable(edit tx, id, members.as_staff(staff), database)
+) -> List<Name> {
+  claim if succeeds and is_disabled {
+    asking.has_released(old db, db, waiting_invitees(old db, old tx, id) + [id])
   }
+
+  if not is_disabled {
+    members.enable(edit tx, id, members.as_staff(staff), database)
+    return []
+  }
+
+  withdrawn = withdraw_all_from(staff, edit db, edit tx, id)
+  members.disable(edit tx, id, members.as_staff(staff), database)
+  asking.release_all(edit db, edit tx, id)
+  withdrawn
+}
+
+fn withdraw_all_from(staff: Staff, edit db: State, edit tx: Tx, sender_id: Text) -> List<Name> {
+  ids = waiting_invitees(db, tx, sender_id)
+  for done, id in ids {
+    invariant history.has_kept_up(old db, db)
+    invariant asking.has_released(old db, db, ids[..done])
+
+    withdraw(staff, edit db, edit tx, id)
+  }
+
+  ids.map(id => account.name_of(db, id))
+}
+
+// Those whom this chair invited last, and who haven't joined.
+fn waiting_invitees(db: State, tx: Tx, sender_id: Text) -> List<Text> {
+  db.inviters.all()
+    .keys()
+    .filter(id => db.inviters.get(id) == sender_id and tx.members.get(id)?.invited == true)
 }

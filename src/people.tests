@@ -57,7 +57,7 @@ test "a board member can't invite, promote or disable anyone" with scenarios {
 test "a chair can disable another, even the first, but not themselves" with scenarios {
   play(() => {
     (ann, first) = (invited("Ann", :chair), as_chair())
-    ann.send(Server.people.set_disabled(id_of(first), true))
+    _ = ann.send(Server.people.set_disabled(id_of(first), true))
     expect first.send(Server.people.list()) fails e and e.kind is :signed_out
     expect ann.send(Server.people.set_disabled(id_of(ann), true)) fails e and e.kind is :forbidden
   })

@@ -106,6 +106,10 @@ pub data Note { text: NoteText, at: Moment }
 pub type State {
   // By user id. Show these to others, and not email addresses.
   pub names: store.Table<Text, Name> = store.Table(),
+
+  // Who last sent each person's invitation, both by user id. Earlier builds didn't record this.
+  pub inviters: store.Table<Text, Text> = store.Table(),
+
   pub campaigns: store.Table<Text, Campaign> = store.Table(),
   pub prospects: store.Table<Text, Prospect, store.InMemory, ProspectIndexes> = store.Table(),
 
@@ -136,7 +140,7 @@ pub State is saved_state.Stored {
   // These run after every change, including any that's added later. Each `keeps_rule` is also
   // proved.
   fn rules(before: State, after: State, edit tx: saved_state.Tx) {
-    State { names, campaigns, prospects, events, notes } = after
+    State { names, inviters: _, campaigns, prospects, events, notes } = after
     actor = Actor { id: tx.user_id, is_chair: tx.role >= Role.chair.rank }
 
     own_name = actor.is_chair or names.all_changes(before.names, (id, _, _) => id == actor.id)

@@ -66,14 +66,14 @@ view PersonMenu(person: Person) {
           accept: "Disable them",
           is_destructive: true,
         ) {
-      await Server.people.set_disabled(person.id, will_disable)
+      report_withdrawn(await Server.people.set_disabled(person.id, will_disable))
     }
   }
 
   <menus.Menu class="ghost icon small" aria-label="Change {person.email}">
     view label() { <Icon name={icons.ellipsis}/> }
     for role in Role.all.filter(it => it != person.role) key role {
-      <menus.MenuItem on.click={await Server.people.set_role(person.id, role)}>
+      <menus.MenuItem on.click={report_withdrawn(await Server.people.set_role(person.id, role))}>
         "Make {role.label.lower_ascii()}"
       </menus.MenuItem>
     }
@@ -86,6 +86,13 @@ view PersonMenu(person: Person) {
       </menus.MenuItem>
     }
   </menus.Menu>
+}
+
+// This stays until it's dismissed, since the chair may want to invite them again.
+fn report_withdrawn(names: [Text]) {
+  if names.is_empty() { return }
+  count = names.size.with_noun("unused invitation was", "unused invitations were")
+  toasts.show("{count} withdrawn: {names.join(", ")}.", kind: :warning, duration: 0s)
 }
 
 view InvitationForm() {

@@ -50,7 +50,7 @@ test "someone can leave the board while they have asks in a closed campaign" {
     Cast { chair, ann, roof, .. } = Cast()
     vera = add_name(ann, roof, "Vera", 50_000, will_ask: true)
     chair.send(Server.campaigns.set_closed(roof, true))
-    chair.send(Server.people.set_disabled(id_of(ann), true))
+    _ = chair.send(Server.people.set_disabled(id_of(ann), true))
     expect seen_by(chair, vera).value.asker_id is none
   })
 }

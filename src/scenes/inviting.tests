@@ -1,6 +1,7 @@
 // What becomes of a chair's invitations when they stop being one.
+import test_tabs { css }
 import server/scenarios { TestClient, anonymous, checkpoint }
-import /src/account { email_of, mailed_code, signed_in }
+import /src/account { as_chair, email_of, mailed_code, signed_in }
 import /src/asking
 import /src/main { play }
 import /src/people { id_of, invited }
@@ -38,11 +39,11 @@ test "disabling or demoting a chair withdraws the unused invitations that they s
     hals_new_code = invite(chair, "Hal")
 
     if each(true, false) {
-      chair.send(Server.people.set_disabled(di_id, true))
-      chair.send(Server.people.set_disabled(di_id, false))
+      _ = chair.send(Server.people.set_disabled(di_id, true))
+      _ = chair.send(Server.people.set_disabled(di_id, false))
     } else {
-      chair.send(Server.people.set_role(di_id, :member))
-      chair.send(Server.people.set_role(di_id, :chair))
+      _ = chair.send(Server.people.set_role(di_id, :member))
+      _ = chair.send(Server.people.set_role(di_id, :chair))
     }
 
     for code in ended { expect join(code) fails e and e.message == dead_link }
@@ -54,5 +55,42 @@ test "disabling or demoting a chair withdraws the unused invitations that they s
 
     expect chair.send(Server.people.list()).map(it => it.name).sorted()
       == ["Ann", "Bo", "Chair", "Di", "Gus", "Hal"]
+  })
+}
+
+test "whoever disables or demotes a chair is told whose invitations went" with test_tabs {
+  play(() => {
+    di = invited("Di", :chair)
+    for name in ["Eve", "Fay"] { _ = invite(di, name) }
+    tab = as_chair().open_tab("/people")
+    tab.click("Change di@example.com")
+    if each(true, false) {
+      tab.click("Disable")
+      tab.click("Disable them")
+    } else {
+      tab.click("Make board member")
+    }
+
+    expect tab.is_visible("2 unused invitations were withdrawn: Eve, Fay.")
+    expect tab.count(css("td .status")) == 2
+  })
+}
+
+test "an invitation goes with its sender even while the invitee is disabled" {
+  play(() => {
+    (chair, di) = (as_chair(), invited("Di", :chair))
+    _ = invite(di, "Eve", :chair)
+    expect di.send(Server.people.set_disabled(id_named(di, "Eve"), true)).is_empty()
+    expect chair.send(Server.people.set_disabled(id_of(di), true)) == ["Eve"]
+  })
+}
+
+test "a chair's refused try at stepping down withdraws nothing" {
+  play(() => {
+    di = invited("Di", :chair)
+    code = invite(di, "Eve")
+    expect di.send(Server.people.set_disabled(id_of(di), true)) fails e and e.kind is :forbidden
+    expect di.send(Server.people.set_role(id_of(di), :member)) fails e and e.kind is :forbidden
+    join(code)
   })
 }

@@ -244,7 +244,7 @@ test "the server accepts, refuses and shows just what the model does" (steps: St
         :bo_leaves_and_returns => {
           bo_id = id_of(board[Int(Person.bo)])
           for is_disabled in [true, false] {
-            chair.send(Server.people.set_disabled(bo_id, is_disabled))
+            _ = chair.send(Server.people.set_disabled(bo_id, is_disabled))
           }
 
           board[Int(Person.bo)] = signed_in("Bo")

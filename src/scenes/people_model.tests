@@ -35,8 +35,11 @@ fn Account.standing(self) -> Text {
 // `codes` has the last link that each person was mailed, whether or not it should work.
 data Model { accounts: Map<Person, Account> = Map(), codes: Map<Person, Text> = Map() }
 
-fn Model.end_invitations_from(edit self, sender: Person) {
+// Returns whose they were.
+fn Model.end_invitations_from(edit self, sender: Person) -> List<Text> {
+  everyone = @accounts.keys()
   @accounts.retain((_, it) => it.has_joined or it.sender != sender)
+  everyone.filter(it => not @accounts.has(it)).map(it => Text(it.name)).sorted()
 }
 
 // Takes the step on the server too. One that People wouldn't offer is skipped.
@@ -67,14 +70,16 @@ fn Model.play_step(edit self, chair: TestClient, step: Step) {
     }
     :set_role(person, role) => if edit @accounts.get(person) is some(changed) {
       changed.role = role
-      chair.send(Server.people.set_role(id_named(chair, person.name), role))
-      if role is :member { @end_invitations_from(person) }
+      told = chair.send(Server.people.set_role(id_named(chair, person.name), role))
+      ended = if role is :member { @end_invitations_from(person) } else { [] }
+      expect told.sorted() == ended
     }
     :set_disabled(person, is_disabled) => if edit @accounts.get(person) is some(changed) {
       changed.is_disabled = is_disabled
       if is_disabled { changed.has_link = false }
-      chair.send(Server.people.set_disabled(id_named(chair, person.name), is_disabled))
-      if is_disabled { @end_invitations_from(person) }
+      told = chair.send(Server.people.set_disabled(id_named(chair, person.name), is_disabled))
+      ended = if is_disabled { @end_invitations_from(person) } else { [] }
+      expect told.sorted() == ended
     }
     :crash => {
       kill()

@@ -10,6 +10,8 @@ import /src/notes
 import /src/pasting
 import /src/people { id_of, invited }
 import /src/prospects { Cast, Details, add_name, seen_by }
+import /src/reset
+import ./inviting { invite }
 
 with scenarios
 
@@ -130,5 +132,25 @@ test "two chairs who disable or demote each other leave one in charge" {
     })
 
     expect chairs[winner_of(replies)].send(Server.account.me()).is_chair
+  })
+}
+
+test "a chair who goes just as they invite, or as their invitee joins, leaves no invitation" {
+  play(() => {
+    (chair, di) = (account.as_chair(), invited("Di", :chair))
+    (di_id, eves_code, is_disabling) = (id_of(di), invite(di, "Eve", :chair), each(true, false))
+    replies = race(3, i => match i {
+      0 if is_disabling => chair.post_call(Server.people.set_disabled(di_id, true))
+      0 => chair.post_call(Server.people.set_role(di_id, :member))
+      1 => scenarios.anonymous().post_call(Server.reset.set_password(eves_code, "a-password"))
+      else => di.post_call(Server.people.invite("Fay", "fay@example.com", :chair))
+    })
+
+    expect replies.map(reply => reply.status()) is [200, 200 | 400, 200 | 401 | 403]
+    has_eve_joined = replies[1].status() == 200
+    expect replies[0].contains("Eve") != has_eve_joined
+    expect replies[0].contains("Fay") == (replies[2].status() == 200)
+    expect chair.send(Server.people.list()).map(it => it.name).join(" ")
+      == if has_eve_joined { "Chair Di Eve" } else { "Chair Di" }
   })
 }
