@@ -72,3 +72,24 @@ test "a board member isn't offered the chair's screens" with test_tabs {
     expect tab.texts(css("h1")) == ["You don't have permission to do that."]
   })
 }
+
+test "an unsaved plan isn't left without asking, and a saved one is" with test_tabs {
+  play(() => {
+    chair = as_chair()
+    roof = start_roof(chair)
+    tab = chair.open_tab("/campaigns/{roof}/plan")
+    tab.click("Add a level")
+    tab.type("Level 1: gifts needed", "3")
+    tab.click("Pyramid")  // A test's tab says no when it's asked whether to follow a link.
+    expect tab.address() == "/campaigns/{roof}/plan"
+    expect tab.browser_messages() == ["Leave without saving the plan?"]
+    expect tab.count(css(".raises")) == 4 and tab.value("Level 1: gifts needed") == "3"
+
+    tab.type("Level 4: gift of at least", each("1000", "25,000"))
+    tab.type("Level 4: gifts needed", "2")
+    tab.click("Save the plan")
+    tab.click("Pyramid")
+    expect tab.address() == "/campaigns/{roof}"
+    expect chair.send(Server.campaigns.plan(roof)).levels.size == 4
+  })
+}
