@@ -1,8 +1,9 @@
 // A chair starts a campaign and plans it, through the page.
-import test_tabs { css }
+import test_tabs { BrowserTab, css }
 import server/scenarios
+import /share/gift_table { roof_levels }
 import /src/account { as_chair }
-import /src/campaigns { start_roof }
+import /src/campaigns { set_levels, start_roof }
 import /src/main { play }
 import /src/people { invited }
 
@@ -91,5 +92,96 @@ test "an unsaved plan isn't left without asking, and a saved one is" with test_t
     tab.click("Pyramid")
     expect tab.address() == "/campaigns/{roof}"
     expect chair.send(Server.campaigns.plan(roof)).levels.size == 4
+  })
+}
+
+type Change = name | goal | end | amount | gifts | odds | unreadable | add | remove | suggest
+type Exit = link | menu | back | reload
+
+fn make(tab: BrowserTab, change: Change) {
+  match change {
+    :name => tab.type("Campaign name", "Organ")
+    :goal => tab.type("Goal", "7")
+    :end => tab.type("Ends on (optional)", "2027-12-31")
+    :amount => tab.type("Level 2: gift of at least", "7")
+    :gifts => tab.type("Level 2: gifts needed", "7")
+    :odds => tab.type("Level 2: prospects per gift", "7")
+    :unreadable => tab.type("Level 2: gifts needed", "a few")
+    :add => tab.click("Add a level")
+    :remove => tab.click("Remove level 3")
+    :suggest => tab.click("Suggest levels for this goal")
+  }
+}
+
+fn is_asked_at(tab: BrowserTab, exit: Exit) -> Bool {
+  match exit {
+    :link => tab.click("Pyramid")
+    :menu => {
+      tab.click("Menu")
+      tab.click("All campaigns")
+    }
+    :back => tab.back()
+    :reload => tab.reload()
+  }
+
+  not tab.browser_messages().is_empty()
+}
+
+// This comes from another screen, so that Back has somewhere to go.
+fn open_plan(campaign_id: Str) -> BrowserTab {
+  tab = as_chair().open_tab("/campaigns/{campaign_id}/my-asks")
+  tab.click("Plan")
+  tab
+}
+
+fn entries(tab: BrowserTab) -> List<Text> {
+  var labels: List<Text> = ["Campaign name", "Goal", "Ends on (optional)"]
+  for number in 1..=tab.count(css(".raises")) {
+    for column in ["gift of at least", "gifts needed", "prospects per gift"] {
+      labels.push("Level {number}: {column}")
+    }
+  }
+
+  labels.map(label => tab.value(label))
+}
+
+test "every way out of Plan asks after every kind of change, and staying keeps it" with test_tabs {
+  set_time_limit(5m)
+  play(() => {
+    (tab, exit) = (open_plan(start_roof(as_chair())), Exit.all[each(0..Exit.all.size)])
+    make(tab, Change.all[each(0..Change.all.size)])
+    entered = entries(tab)
+    expect is_asked_at(tab, exit)
+    expect exit is :reload or entries(tab) == entered  // A test's tab always agrees to a reload.
+  })
+}
+
+test "no way out asks if the plan is untouched, just saved, or changed only by someone else"
+    with test_tabs {
+  set_time_limit(5m)
+  play(() => {
+    roof = start_roof(as_chair())
+    tab = open_plan(roof)
+    if each(none, some(Change.goal), some(Change.remove), some(Change.suggest)) is some(change) {
+      make(tab, change)
+      tab.click("Save the plan")
+    } else if each(false, true) {
+      set_levels(invited("Di", :chair), roof, roof_levels()[..2])
+      expect scenarios.becomes_true(15s, () => tab.count(css(".raises")) == 2)
+    }
+
+    expect not is_asked_at(tab, Exit.all[each(0..Exit.all.size)])
+  })
+}
+
+test "closing the campaign warns of an unsaved plan, since that takes the form away"
+    with test_tabs {
+  play(() => {
+    tab = open_plan(start_roof(as_chair()))
+    is_changed = each(false, true)
+    if is_changed { make(tab, :add) }
+    tab.click("Close the campaign")
+    expect tab.has_text(css("dialog"), "Your unsaved changes to the plan will be lost.")
+      == is_changed
   })
 }
