@@ -1,6 +1,8 @@
 // Where a chair sets the goal, and the gifts that are needed at each size.
 import editing { Draft }
+import form_state
 import icons { Icon }
+import router
 import widgets/dialog
 import widgets/toasts
 import ../../share/gift_table { Level, max_levels }
@@ -32,8 +34,9 @@ view PlanScreen(campaign_id: Text) at "/campaigns/{campaign_id}/plan" in Campaig
 
 view ClosingButton(campaign: Overview) {
   fn close() {
-    detail =
+    var detail =
       "The board can still read it, but can't add names or record answers until it's reopened."
+    if form_state.is_dirty("plan") { detail.add(" Your unsaved changes to the plan will be lost.") }
     if await dialog.confirm("Close {campaign.name}?", detail, accept: "Close it") {
       await Server.campaigns.set_closed(campaign.id, true)
     }
@@ -54,6 +57,12 @@ view PlanForm(campaign_id: Text, plan: Plan) {
   var draft = Draft.of(plan)
   live finished_levels = @draft.levels.filter_map(level => level.value())
 
+  task guard_changes {
+    run while form_state.is_dirty("plan")
+
+    await router.ask_before_leaving("Leave without saving the plan?")
+  }
+
   fn suggest() {
     goal = @draft.goal.value() else return
     @draft.levels.set(gift_table.suggested(goal)
@@ -61,6 +70,7 @@ view PlanForm(campaign_id: Text, plan: Plan) {
   }
 
   <form
+    id="plan"
     edits={edit @draft}
     key={campaign_id}
     on.submit={
