@@ -21,6 +21,9 @@ pub type Connection = Text where it.char_count() <= 300, "Keep this to 300 chara
 pub type NoteText = Text
   where not it.is_blank() and it.char_count() <= 2_000, "Write a note of up to 2,000 characters."
 
+// In one campaign, answered or not.
+pub const max_prospects = 10_000
+
 pub data Campaign {
   name: Name,
   goal: Amount,
@@ -188,6 +191,16 @@ pub State is saved_state.Stored {
       key => prospects.count_by(it => it.name, key) == 1,
     )
     tx.guard_rule("nobody is put on a campaign's list twice", listed_once)
+
+    // This tests only additions, so a campaign that's already over the limit can still be worked
+    // on.
+    all_fit = prospects.all_new_values(
+      before.prospects,
+      it => it.campaign_id,
+      id => prospects.count_by(it => it.campaign, id) <= max_prospects,
+    )
+    kept_limit = tx.keeps_rule("no addition takes a campaign past its limit", all_fit)
+    proved require kept_limit
 
     own_removals =
       prospects.all_changes(before.prospects, (_, was, now) => rules.may_remove(actor, was, now))

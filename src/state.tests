@@ -173,6 +173,25 @@ test "nobody is put on a campaign's list twice" {
     == "nobody is put on a campaign's list twice"
 }
 
+fn broken_by_adding_to(count: Size) -> Text {
+  var before = sample_state(), tx = saved_state.fake_tx("bo", Moment.epoch())
+  for i in 0..count {
+    before.prospects.insert("{i}", Prospect { ..bos("{i}"), campaign_id: "other" })
+  }
+
+  var after = copy before
+  newcomer = Prospect { ..bos("new"), campaign_id: "other" }
+  after.prospects.insert("new", newcomer)
+  add_line(edit after, "new", "bo", newcomer, :added(10_000))
+  saved_state.run_rules(before, after, edit tx)
+  tx.broken_rule.map(rule => "{rule.text()}") else ""
+}
+
+test "no addition takes a campaign past its limit" {
+  expect broken_by_adding_to(9_999) == ""
+  expect broken_by_adding_to(10_000) == "no addition takes a campaign past its limit"
+}
+
 test "only a chair changes whom someone else is asking" {
   expect broken_on("free", "cy", it => { it.asker_id = "cy" }) == ""
   expect broken_on("taken", "ann", it => { it.asker_id = none }) == ""
