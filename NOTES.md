@@ -3,7 +3,6 @@
 ## Open questions
 The brief leaves these open. Each says what the app does until the owner decides otherwise.
 
-- **Should there be a limit on what one member can add?** There's none on names, notes or history. A script can add 100,000 of the longest names in seconds, after which that campaign's Prospects and My asks screens fail for everyone, and names are only removed one at a time. Otherwise a campaign could stop at, say, 10,000.
 
 ## Rules that always hold
 
@@ -26,6 +25,7 @@ The brief leaves these open. Each says what the app does until the owner decides
 - A prospect is removed by a chair. A member removes one only if they added them, are their asker now, no pledge or refusal was ever recorded for them, and every note now on them is that member's own.
 - Nobody but a chair can make another person's note disappear, or remove a prospect who has ever answered.
 - Nobody is put on a campaign's list twice. A pair that an earlier build let in stays until one is renamed or removed.
+- A campaign holds at most 10,000 prospects, answered or not. An addition that would pass that is refused, saying how many more fit. Add many then adds none, and the names that it would skip don't count. A campaign that's already over the limit keeps its names and takes no more.
 - Every change of asker or answer goes in the history, under the name of whoever made it. The history is never rewritten.
 - A closed campaign's plan, names and answers don't change.
 - Every prospect is in a campaign, and everyone who was ever on the board keeps a name.

@@ -8,6 +8,8 @@ Open http://127.0.0.1:8081 and sign in with those, as the first chair. Start a c
 
 Disabling or demoting a chair withdraws the unused invitations that they sent. Invitations from before the app recorded this have no known sender, and stay until they're withdrawn by hand, so look for Invited under People when a chair goes. Sending one again gives it a sender.
 
+A campaign holds at most 10,000 prospects. One that already had more keeps them, and takes no more. Notes, history and campaigns are unlimited.
+
 ## What's proved
 `stet prove --thorough` proves what follows. The proofs trust Stet's store and sign-in, and say nothing of a call that panics.
 
@@ -20,6 +22,7 @@ These hold for every mutation, and the server also checks them as it saves. They
 - Nobody but a chair makes another person's note disappear, or removes a prospect whose history has a pledge or a refusal.
 - Only a chair changes a campaign. A closed one's plan, names and answers don't change.
 - No prospect is added to a campaign that doesn't exist, and no campaign is removed while it has any. A person's name is never removed.
+- No addition takes a campaign past 10,000 prospects, or goes into one that's already past that.
 - Every change to a prospect adds a line to their history, in the name of whoever made it. Each line is true of its change, and is never altered. A line's wording and its time are only tested, and so is that a change which sets two things has a line for each, and not two for one.
 - Only the asker or a chair writes notes on a prospect, and the notes go when the prospect does.
 
@@ -64,7 +67,7 @@ That covers the queries that src/privacy.stet lists, and the board's table only 
 - That visitors and people who have left get nothing, and that only a chair manages people or sees their email addresses.
 - Whose invitations go with a chair. src/scenes/people_model.tests compares that with a plain model, over generated steps.
 - Races, in a sample of their possible orders.
-- Screens that are out of date, lost replies, crashes, and a campaign of 5,000 names on the built server.
+- Screens that are out of date, lost replies, crashes, and a campaign of 10,000 names on the built server.
 
 ## Reading the code
 - share/ has the arithmetic, in gift_table.stet, pyramid.stet and outlook.stet.

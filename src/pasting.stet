@@ -7,14 +7,14 @@ import ../share/money
 import ./access
 import ./history
 import ./prospects
-import ./state { Connection, Details, Name, Prospect, State }
+import ./state { Connection, Details, Name, Prospect, State, max_prospects }
 
 pub type Lines = Text where it.lines().size <= 500, "Paste up to 500 lines at a time."
 
 // `skipped` has the names that were already on the list.
 pub data Outcome { added: Int = 0, skipped: List<Text> = [] }
 
-// If any line can't be read, nothing is added.
+// If any line can't be read, or the new names don't all fit, nothing is added.
 export mutation add_all(
   user: User,
   edit db: State,
@@ -27,8 +27,11 @@ export mutation add_all(
   for details in read_lines(lines) {
     invariant history.has_kept_up(old db, db)
     invariant has_only_added(old db, db, campaign_id, user.id)
+    invariant identical(db.prospects, (old db).prospects)
+      or db.prospects.count_by(it => it.campaign, campaign_id) <= max_prospects
 
     if access.prospect_named(db, user, campaign_id, details.name) is none {
+      if prospects.is_full(db, campaign_id) { fail prospects.too_many(room: outcome.added) }
       prospects.insert(edit db, edit tx, tx.new_id(), Prospect {
         campaign_id,
         added_by: user.id,

@@ -10,7 +10,7 @@ import ./history
 import ./permissions { Action, Refusal }
 import ./roles { Role }
 import ./rules
-import ./state { Campaign, Happening, Prospect, State, name_key }
+import ./state { Campaign, Happening, Prospect, State, max_prospects, name_key }
 
 pub type Details = state.Details
 
@@ -73,6 +73,7 @@ export mutation add(
 ) -> Text {
   _ = access.open_campaign(db, user, campaign_id)
   check_not_listed(db, user, campaign_id, details.name)
+  if is_full(db, campaign_id) { fail too_many(room: 0) }
   id = tx.new_id()
   prospect = Prospect { campaign_id, added_by: user.id, details }
   insert(edit db, edit tx, id, prospect)
@@ -149,6 +150,21 @@ pub fn decide(action: Action, db: State, user: User, seen: Seen<Ask>) -> Prospec
   saved = access.prospect_to(action, db, user, seen.value.id)
   seen.check_unchanged(Ask(seen.value.id, saved))
   saved
+}
+
+// An earlier build may have let the campaign go over the limit.
+pub fn is_full(db: State, campaign_id: Text) -> Bool {
+  db.prospects.count_by(it => it.campaign, campaign_id) >= max_prospects
+}
+
+pub fn too_many(room: Int) -> calls.CallError {
+  rest: Text = match room {
+    0 => "no more fit"
+    1 => "only 1 more fits"
+    else => "only {room} more fit"
+  }
+
+  calls.invalid("A campaign holds up to {max_prospects.with_commas()} prospects, and {rest}.")
 }
 
 fn check_not_listed(db: State, user: User, campaign_id: Text, name: Str) {

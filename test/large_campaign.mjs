@@ -1,5 +1,5 @@
 #!/usr/bin/env node
-// Gives the built server a campaign of 5,000 names, in the largest pastes that it takes. It then kills
+// Gives the built server a full campaign of the longest names, in the largest pastes. It then kills
 // the server, and checks that the pyramid and the list have them all after a restart.
 import assert from "node:assert/strict"
 import { spawn } from "node:child_process"
@@ -40,8 +40,8 @@ async function call(name, args) {
 await start()
 await call("account/sign_in", chair)
 const id = await call("campaigns/start", { name: "New wing", goal: 500_000, ends_on: null })
-for (let paste = 0; paste < 10; paste++) {
-  const line = (_, i) => `${`${paste}-${i}`.padEnd(100, "é")}\t2,500\t${"é".repeat(300)}`
+for (let paste = 0; paste < 20; paste++) {
+  const line = (_, i) => `${10_000 + paste * 500 + i}${"𠮷".repeat(95)}\t2,500\t${"𠮷".repeat(300)}`
   const lines = Array.from({ length: 500 }, line).join("\n")
   assert.equal((await call("pasting/add_all", { campaign_id: id, lines })).added, 500)
 }
@@ -51,9 +51,11 @@ await start()
 console.time("the pyramid")
 const { pyramid } = await call("campaigns/overview", { id })
 console.timeEnd("the pyramid")
-assert.deepEqual(pyramid.tiers.map(tier => tier.tally.prospects), [0, 0, 0, 0, 0, 5000])
+assert.deepEqual(pyramid.tiers.map(tier => tier.tally.prospects), [0, 0, 0, 0, 0, 10_000])
 
 console.time("the list")
-assert.equal((await call("prospects/list", { campaign_id: id })).length, 5000)
+assert.equal((await call("prospects/list", { campaign_id: id })).length, 10_000)
 console.timeEnd("the list")
+
+await assert.rejects(call("pasting/add_all", { campaign_id: id, lines: "Vera $5" }), /400.*no more fit/)
 await kill()

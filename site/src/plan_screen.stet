@@ -36,7 +36,10 @@ view ClosingButton(campaign: Overview) {
   fn close() {
     var detail =
       "The board can still read it, but can't add names or record answers until it's reopened."
-    if form_state.is_dirty("plan") { detail.add(" Your unsaved changes to the plan will be lost.") }
+    if form_state.is_dirty("plan") {
+      detail.add(" Your unsaved changes to the plan will be lost.")
+    }
+
     if await dialog.confirm("Close {campaign.name}?", detail, accept: "Close it") {
       await Server.campaigns.set_closed(campaign.id, true)
     }

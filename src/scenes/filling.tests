@@ -1,12 +1,16 @@
 // A campaign's list fills up.
+import tasks
+import test_tabs
 import server/scenarios { TestClient }
 import /src/asking { answer }
 import /src/campaigns { start_roof }
 import /src/main { play }
 import /src/pasting
-import /src/prospects { Cast, add_name, seen_by }
+import /src/prospects { Cast, Details, add_name, seen_by }
 
 with scenarios
+
+const full = "A campaign holds up to 10,000 prospects, and no more fit."
 
 fn add_guests(adder: TestClient, campaign_id: Str, count: Size) {
   for lines in List.filled_by(count, i => "Guest {i} $5,000").chunks(500) {
@@ -28,7 +32,6 @@ test "a campaign takes 10,000 prospects, answered or not, and says how many more
     outcome = ann.send(Server.pasting.add_all(roof, "Abe $5\nCy $5\nVera $5\nABE $7"))
     expect outcome.added == 2 and outcome.skipped == ["Vera", "ABE"]
 
-    full = "A campaign holds up to 10,000 prospects, and no more fit."
     expect add_name(chair, roof, "Dot", 5) fails e and e.message == full
     expect ann.send(Server.pasting.add_all(roof, "Dot $5")) fails e and e.message == full
     expect ann.send(Server.pasting.add_all(roof, "Vera $5")).skipped == ["Vera"]
@@ -38,5 +41,33 @@ test "a campaign takes 10,000 prospects, answered or not, and says how many more
     expect ann.send(Server.pasting.add_all(roof, "Dot $5\nEd $5")) fails e
       and e.message == "A campaign holds up to 10,000 prospects, and only 1 more fits."
     _ = add_name(chair, roof, "Dot", 5)
+  })
+}
+
+test "of three people who reach for the last place at once, one gets it" {
+  set_time_limit(5m)
+  play(() => {
+    Cast { chair, ann, bo, roof } = Cast()
+    add_guests(ann, roof, 9_999)
+    replies = tasks.map_index(3, i => match i {
+      0 => ann.post_call(Server.prospects.add(roof, Details { name: "Vera", hoped: 5 }, true))
+      1 => bo.post_call(Server.pasting.add_all(roof, "Walt $5"))
+      else => chair.post_call(Server.pasting.add_all(roof, "Xena $5"))
+    })
+
+    expect replies.map(reply => reply.status()).sorted() == [200, 400, 400]
+  })
+}
+
+test "the form says that a campaign is full, and keeps what was typed" with test_tabs {
+  set_time_limit(5m)
+  play(() => {
+    Cast { chair, roof, .. } = Cast()
+    add_guests(chair, roof, 10_000)
+    tab = chair.open_tab("/campaigns/{roof}")
+    tab.click("Add a prospect at $10,000")
+    tab.type("Name", "Vera")
+    tab.click("Add")
+    expect tab.is_visible(full) and tab.value("Name") == "Vera"
   })
 }
