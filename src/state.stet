@@ -85,6 +85,19 @@ fn as_typed(char: Char) -> Char {
   }
 }
 
+// `Name` can't ask for this, since earlier builds saved names that don't pass.
+pub fn is_visible(name: Str) -> Bool { not unicode.trim_where(name, is_unseen).is_empty() }
+
+fn is_unseen(char: Char) -> Bool {
+  match char {
+    '\u{2800}' | '\u{16fe4}' | '\u{1d159}' => true  // the blanks of braille, Khitan and music
+    '\u{fff9}'..='\u{fffc}' => true  // where a document had an annotation or a picture
+    '\u{13430}'..='\u{13442}' => true  // the controls and blanks of hieroglyphs
+    else =>
+      char.is_space() or unicode.is_default_ignorable(char) or unicode.category(char) is :control
+  }
+}
+
 pub type Happening =
   | added(hoped: Amount)
   | edited
@@ -156,6 +169,15 @@ pub State is saved_state.Stored {
     })
 
     tx.guard_rule("nobody is given a name that another account has", names_differ)
+
+    names_show = names.all_new_values(before.names, name => name, name => is_visible(name))
+      and campaigns.all_new_values(before.campaigns, it => it.name, name => is_visible(name))
+      and prospects.all_new_values(
+        before.prospects,
+        it => it.details.name,
+        name => is_visible(name),
+      )
+    tx.guard_rule("a new or changed name can be seen", names_show)
 
     // Prospects, notes and the history go on showing someone who has left.
     names_stay = names.all_changes(before.names, (_, _, now) => now is not none)

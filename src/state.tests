@@ -131,6 +131,14 @@ test "nobody is given a name that another account has" {
   expect broken_by_naming_bo("Bo", "ann ") == "nobody is given a name that another account has"
 }
 
+test "a new or changed name can be seen" {
+  (blank, rule) = ("\u{3164}", "a new or changed name can be seen")
+  nameless = Campaign { ..(sample_state().campaigns.get("roof") else never), name: blank }
+  expect broken_by("chair", it => it.names.put(each("bo", "new"), blank)) == rule
+  expect broken_by("chair", it => it.campaigns.put(each("roof", "new"), nameless)) == rule
+  expect broken_on(each("free", "new"), "bo", it => { it.details.name = blank }) == rule
+}
+
 test "a person's name is never removed" {
   expect broken_by(each("bo", "chair"), it => it.names.remove("bo")).contains("never removed")
 }
@@ -359,5 +367,25 @@ test "two names have one key just when they read alike" (parts: List<u8>, first:
     var other = copy parts
     other[i] = part ^ 1
     expect name_key(typed_as(other, second)) != key
+  }
+}
+
+const blanks: List<Text> = unseen + [
+  " ", "\t", "\u{a0}", "\u{3000}", "\u{2028}", "\u{1}", "\u{7f}", "\u{9f}", "\u{ad}", "\u{34f}",
+  "\u{115f}", "\u{1160}", "\u{180e}", "\u{2800}", "\u{3164}", "\u{fe0f}", "\u{ffa0}", "\u{fff9}",
+  "\u{fffc}", "\u{13441}", "\u{16fe4}", "\u{1d159}", "\u{e0041}",
+]
+
+test "a name is visible just when it has something besides blanks" (
+  before: List<u8>,
+  after: List<u8>,
+) {
+  (start, end) = (
+    before.map(i => blanks[i % blanks.size]).join(""),
+    after.map(i => blanks[i % blanks.size]).join(""),
+  )
+  expect not is_visible(start + end)
+  for seen in ["V", "7", "-", "李", "ㄱ", "ع", "⠁", "🌻"] {
+    expect is_visible("{start}{seen}{end}")
   }
 }
