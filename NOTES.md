@@ -28,6 +28,7 @@ The brief leaves these open. Each says what the app does until the owner decides
 - A campaign holds at most 10,000 prospects, answered or not. An addition that would pass that is refused, saying how many more fit. Add many then adds none, and the names that it would skip don't count. A campaign that's already over the limit keeps its names and takes no more.
 - Every change of asker or answer goes in the history, under the name of whoever made it. The history is never rewritten.
 - A closed campaign's plan, names and answers don't change.
+- A new or changed name of a prospect, a campaign or a person is refused, as an empty one is, if it has only spaces and characters that can't be seen. One that's already saved stays until someone changes it.
 - Every prospect is in a campaign, and everyone who was ever on the board keeps a name.
 
 ### Counting

@@ -57,6 +57,7 @@ That covers the queries that src/privacy.stet lists, and the board's table only 
 ## What's checked at run time
 - Nobody is listed twice, which a rule checks on every save. Which names count as the same is only tested.
 - Nobody is given a name that another account has, which a rule checks on every save.
+- No new or changed name is blank, which a rule checks on every save. Which characters can't be seen is only tested.
 - A gift table has 1 to 15 levels, of different amounts, which its type checks.
 
 ## What's only tested

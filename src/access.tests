@@ -49,6 +49,7 @@ fn set_up_users(name: Str) -> Customer {
   mistaken = chair.send(Server.people.list()).first_where(it => it.standing is :invited) else never
   chair.send(Server.people.withdraw(mistaken.id))
   _ = member.send(Server.account.rename(Edit.of(name, "{name} Lee")))
+  _ = member.send(Server.account.rename(Edit.of("{name} Lee", name)))
   pass_through_a_campaign(chair, member, name)
   leave_a_link_unused(chair, member, "new-{name}")
   Customer {

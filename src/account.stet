@@ -3,6 +3,7 @@ import calls { Edit }
 import server/backend { Password, Session, Tx, User }
 import ../share/no_asker
 import ./access
+import ./naming
 import ./state { database, State, name_key }
 
 pub type Name = state.Name
@@ -25,6 +26,7 @@ export mutation rename(user: User, edit db: State, edit tx: Tx, change: Edit<Nam
 
 // The board knows people by their names alone, so nobody may pass as someone else.
 pub fn set_name(edit db: State, tx: Tx, user_id: Text, name: Name) {
+  naming.check_visible(name, was: db.names.get(user_id))
   is_own = db.names.get(user_id).map(it => name_key(it)) == name_key(name)
   if not is_own and is_name_taken(db, tx, name) {
     fail calls.invalid("Someone else has that name. Add an initial to tell the two apart.")

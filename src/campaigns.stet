@@ -6,6 +6,7 @@ import ../share/gift_table { GiftTable, Level, max_levels }
 import ../share/money { Amount, dollars }
 import ../share/pyramid { Entry, Pyramid }
 import ./access
+import ./naming
 import ./state { Campaign, State }
 
 pub type Name = state.Name
@@ -84,6 +85,7 @@ export mutation start(
   goal: Amount,
   ends_on: time.Date?,
 ) -> Text {
+  naming.check_visible(name)
   id = tx.new_id()
   db.campaigns.insert(id, Campaign { name, goal, ends_on, levels: gift_table.suggested(goal) })
   id
@@ -93,6 +95,7 @@ export mutation start(
 export mutation replan(chair: Staff, edit db: State, id: Text, change: Edit<Plan>) -> Plan {
   saved = access.open_campaign(db, User.of_staff(chair), id)
   Plan { name, goal, ends_on, levels } = change.over(Plan(saved))
+  naming.check_visible(name, was: saved.name)
   campaign = Campaign { name, goal, ends_on, levels: as_table(levels) }
   db.campaigns.put(id, campaign)
   Plan(campaign)

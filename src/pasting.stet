@@ -7,7 +7,7 @@ import ../share/money
 import ./access
 import ./history
 import ./prospects
-import ./state { Connection, Details, Name, Prospect, State, max_prospects }
+import ./state { Connection, Details, Name, Prospect, State, is_visible, max_prospects }
 
 pub type Lines = Text where it.lines().size <= 500, "Paste up to 500 lines at a time."
 
@@ -96,13 +96,16 @@ fn has_amount(text: Str) -> Bool {
 
 fn read_row(cells: [Text], number: Int) -> Details {
   Details {
-    name: Name.of(unicode.trim(cells[0]))
-      else fail unreadable(number, "needs a name of up to 100 characters"),
+    name: read_name(cells[0]) else fail unreadable(number, "needs a name of up to 100 characters"),
     hoped: money.read_amount(unicode.trim(cells[1]))
       else fail unreadable(number, "needs whole dollars after the name, as in $2,500"),
     connection: Connection.of(cells[2..].join(" ").trim())
       else fail unreadable(number, "has over 300 characters after its amount"),
   }
+}
+
+fn read_name(cell: Str) -> Name? {
+  if is_visible(cell) { Name.of(unicode.trim(cell)) } else { none }
 }
 
 fn unreadable(number: Int, problem: Str) -> calls.CallError {

@@ -7,6 +7,7 @@ import ../share/stage { Stage }
 import ./access
 import ./account { name_of }
 import ./history
+import ./naming
 import ./permissions { Action, Refusal }
 import ./roles { Role }
 import ./rules
@@ -72,6 +73,7 @@ export mutation add(
   will_ask: Bool,
 ) -> Text {
   _ = access.open_campaign(db, user, campaign_id)
+  naming.check_visible(details.name)
   check_not_listed(db, user, campaign_id, details.name)
   if is_full(db, campaign_id) { fail too_many(room: 0) }
   id = tx.new_id()
@@ -93,6 +95,7 @@ export mutation update(
 ) -> Details {
   saved = access.prospect_to(:update, db, user, id)
   details = change.over(saved.details)
+  naming.check_visible(details.name, was: saved.details.name)
   if name_key(details.name) != name_key(saved.details.name) {
     check_not_listed(db, user, saved.campaign_id, details.name)
   }

@@ -128,6 +128,18 @@ test "a pair that an earlier build let in can be worked on and renamed, but not 
   save_details(edit db, "Vera Lind", Details { name: "Vera Lind Jr", hoped: 7 })
 }
 
+test "a blank name that an earlier build let in stays until it's changed to a real one" {
+  var db = with_two_veras()
+  _ = db.prospects.update("Walt", it => { it.details.name = "\u{3164}" })
+  save_details(edit db, "Walt", Details { name: "\u{3164}", hoped: 7 })
+  expect save_details(edit db, each("Walt", "Vera Lind"), Details {
+    name: "\u{ffa0}",
+    hoped: 7,
+  }) fails calls.CallError(e) and e.message.starts_with("Enter a name")
+
+  save_details(edit db, "Walt", Details { name: "Walt", hoped: 7 })
+}
+
 test "a name that looks the same is the same, however it was typed or copied" with scenarios {
   play(() => {
     Cast { ann, bo, roof, .. } = Cast()

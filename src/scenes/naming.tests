@@ -1,5 +1,6 @@
 // A name has to have something that can be seen.
 import calls { Edit }
+import test_tabs
 import server/scenarios
 import /src/account
 import /src/campaigns { Plan }
@@ -18,7 +19,7 @@ fn give_name(cast: Cast, way: Way, name: Str) {
   match way {
     :add => _ = add_name(ann, roof, name, 500)
     :paste => _ = ann.send(Server.pasting.add_all(roof, "{name} $500"))
-    :update => rename(ann, add_name(ann, roof, "Walt", 500), name)
+    :update => rename(ann, add_name(ann, roof, "Not yet {name}", 500), name)
     :start => _ = chair.send(Server.campaigns.start(name, 5_000, none))
     :replan => {
       seen = chair.send(Server.campaigns.plan(roof))
@@ -51,5 +52,35 @@ test "Vera with a filler after her name is still Vera" {
     give_name(cast, :add, "Vera")
     expect give_name(cast, :add, "Vera\u{3164}") fails e
       and e.message == "Ann has already added Vera."
+  })
+}
+
+test "each form shows that refusal" with test_tabs {
+  set_time_limit(5m)
+  play(() => {
+    Cast { chair, roof, .. } = Cast()
+    vera = add_name(chair, roof, "Vera", 500)
+    forms: List<(Text, Text?, Text, Text)> = [
+      ("/", "Start a campaign", "Campaign name", "Start"),
+      ("/campaigns/{roof}/plan", none, "Campaign name", "Save the plan"),
+      ("/campaigns/{roof}", "Add a prospect at $5,000", "Name", "Add"),
+      ("/campaigns/{roof}/prospects/{vera}", "Edit", "Name", "Save"),
+      ("/people", none, "Their name", "Invite"),
+      ("/account", none, "What the board calls you", "Change name"),
+    ]
+
+    for (address, opener, field, submit) in forms {
+      tab = chair.open_tab(address)
+      if opener is some(button) { tab.click(button) }
+      if submit == "Start" { tab.type("Goal", "5000") }
+      if submit == "Invite" { tab.type("Their email", "cy@example.com") }
+      tab.type(field, "\u{3164}")
+      tab.click(submit)
+
+      // The account's form edits a bare name, so its refusal goes at the form's end, with a label.
+      label = if address == "/account" { "Name: " } else { "" }
+      expect tab.is_visible("{label}{enter_a_name}")
+      tab.close()
+    }
   })
 }
