@@ -1,5 +1,6 @@
 import calls { Edit }
 import test_tabs { css }
+import server/saved_state
 import server/scenarios { TestClient, anonymous, checkpoint, start }
 import ./account { as_chair, mailed_code, signed_in }
 import ./main { play }
@@ -100,4 +101,12 @@ test "an invitation can be sent again, and withdrawing it frees its name" with s
 
     expect bo.send(Server.account.rename(Edit.of("Bo", "Robert Lee"))) == "Robert Lee"
   })
+}
+
+test "an invitation from an earlier build has no sender, so it goes with no chair" {
+  var db = State {}, tx = saved_state.fake_tx("chair", Moment.epoch(), Role.chair.rank)
+  _ = members.add_account(edit tx, "eve", members.no_password(), database)
+  fay = members.add_account(edit tx, "fay", members.no_password(), database)
+  db.inviters.put(fay.id, "di")
+  expect waiting_invitees(db, tx, "di") == [fay.id]
 }

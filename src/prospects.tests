@@ -2,8 +2,10 @@ import server/backend
 import server/saved_state
 import server/scenarios { TestClient, anonymous }
 import ./account { as_chair }
+import ./asking
 import ./campaigns { start_roof }
 import ./main { play }
+import ./pasting
 import ./people { invited }
 
 // Where most scenes begin: a chair, two board members, and a campaign that has no names yet.
@@ -138,6 +140,36 @@ test "a blank name that an earlier build let in stays until it's changed to a re
   }) fails calls.CallError(e) and e.message.starts_with("Enter a name")
 
   save_details(edit db, "Walt", Details { name: "Walt", hoped: 7 })
+}
+
+test "a campaign that's already over the limit is listed and worked on, and takes no more" {
+  var db = with_two_veras(), tx = saved_state.fake_tx("ann", Moment.epoch())
+  for i in 0..9_998 {
+    details = Details { name: if i == 0 { "\u{3164}" } else { "Guest {i}" }, hoped: 500 }
+    db.prospects.insert("{i}", Prospect {
+      campaign_id: "roof",
+      added_by: "ann",
+      details,
+      asker_id: "ann",
+    })
+  }
+
+  (ann, before) = (backend.fake_user("ann"), copy db)
+  expect list(ann, db, "roof").size == 10_001
+  asking.record(ann, edit db, edit tx, Seen.of(one(ann, db, "0").ask), :pledged(500))
+  saved_state.run_rules(before, db, edit tx)
+  expect tx.broken_rule is none and one(ann, db, "0").ask.stage == :pledged(500)
+
+  expect add(
+    ann,
+    edit db,
+    edit tx,
+    "roof",
+    Details { name: "Abe", hoped: 5 },
+    false,
+  ) fails calls.CallError(e) and e.message.ends_with("no more fit.")
+  expect pasting.add_all(ann, edit db, edit tx, "roof", "Abe $5") fails calls.CallError(e)
+    and e.message.ends_with("no more fit.")
 }
 
 test "a name that looks the same is the same, however it was typed or copied" with scenarios {
