@@ -3,6 +3,9 @@
 ## Open questions
 The brief leaves these open. Each says what the app does until the owner decides otherwise.
 
+- **Should a chair be able to remove many prospects at once?** They can't. So a campaign that one member has filled is cleared a name at a time, and one that already has some 100,000 long names still can't show its list.
+- **Should every character that makes a name blank also be ignored when names are compared?** Control characters and a few blank symbols, such as braille's U+2800, aren't. So "Vera" followed by one can be listed beside "Vera".
+- **Should a reload or Back ask first while a dialog is half filled in?** It doesn't. After a reload of Add many, the page only quotes what was typed.
 
 ## Rules that always hold
 
@@ -30,6 +33,7 @@ The brief leaves these open. Each says what the app does until the owner decides
 - A closed campaign's plan, names and answers don't change.
 - A new or changed name of a prospect, a campaign or a person is refused, as an empty one is, if it has only spaces and characters that can't be seen. One that's already saved stays until someone changes it.
 - Every prospect is in a campaign, and everyone who was ever on the board keeps a name.
+- Everything that an earlier build saved still opens, with nothing lost.
 
 ### Counting
 - Each pledge fills one place, at the highest level that its amount reaches, whatever was hoped for.
@@ -42,7 +46,7 @@ The brief leaves these open. Each says what the app does until the owner decides
 
 ## Other rules that a user would notice
 - Amounts are whole US dollars.
-- Two names are the same if they differ only in capitals, in the kind or number of spaces around their words, in the style of a quotation mark or a dash, in a letter's form, as with a ligature, or in characters that can't be seen. Accents, periods and the order of words count. To list two people who share a name, add something that tells them apart.
+- Two names are the same if they differ only in capitals, in the kind or number of spaces around their words, in the style of a quotation mark or a dash, in a letter's form, as with a ligature, or in invisible marks and fillers, such as U+3164. Accents, periods and the order of words count. To list two people who share a name, add something that tells them apart.
 - When someone is disabled, or their invitation is withdrawn, their unanswered prospects lose their asker. Their pledges stay theirs.
 - A gift table has 1 to 15 levels, and needn't add up to the goal. Changing it moves every prospect and pledge to the level that it now reaches.
 - A prospect who is hoped for less than the lowest level counts at no level. The pyramid says how many such prospects and pledges there are.

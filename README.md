@@ -63,6 +63,7 @@ That covers the queries that src/privacy.stet lists, and the board's table only 
 ## What's only tested
 `stet test --thorough --scripts` runs the rest:
 - The list of prospects and the rows of the board's table. src/scenes/model.tests compares them, the pyramid and each refusal with a plain model, over generated steps.
+- That an addition which fits is accepted, and that a refusal says how many more fit.
 - The suggested gift table, the pyramid's stones, and reading a pasted list.
 - All that the page shows, against answers worked out by hand. Nothing about the screens is proved, though the compiler checks that each of Stet's plain dialogs is drawn through `FormDialog`.
 - That visitors and people who have left get nothing, and that only a chair manages people or sees their email addresses.
@@ -83,6 +84,6 @@ Stet's pages are experimental, and `stet doc KNOWN.pages` lists their known bugs
 For a hosting service, run `stet release --verify --target x86_64-linux-gnu` and then `stet deploy docker`, which adds a Dockerfile and out/backup. Ship everything in out/, and give it these settings. `stet doc DEPLOY BACKUPS` has the rest.
 - HOST=0.0.0.0 serves other machines, and PORT is 8080 by default. HOSTS lists the names that people call it by, separated by commas, such as notes.example.com or a router's nas.lan or nas.fritz.box. The server refuses any other, apart from an address or a local name such as localhost.
 - STET_BEHIND_PROXY=https says that a proxy in front of it handles TLS. With no proxy, as on a local network, set it to `none`. Passwords and cookies then travel unencrypted.
-- DATA is the folder that it saves in, which has to be on a disk that lasts. After the first start, set DATA_THERE=1, so that it won't start empty if that disk is missing. Back it up with `out/backup --from FOLDER --to NEW_FOLDER`, and never with cp.
+- DATA is the folder that it saves in, which has to be on a disk that lasts. After the first start, set DATA_THERE=1, so that it won't start empty if that disk is missing. Back it up with `out/backup --from FOLDER --to NEW_FOLDER`, and never with cp. Once an invitation's sender has been saved, a build from before that was recorded won't start on the folder.
 - ADMIN_EMAIL and ADMIN_PASSWORD add a chair, who is called Chair, or Chair 2 if that's taken, until they change that under Your account. Chairs can demote or disable each other. Use an address that's yours, since its mail can reset the password. If no chair can sign in, a new address adds another.
 - SMTP is the mail relay's HOST:PORT, and SMTP_LOGIN is user:password@HOST if it needs a login. MAIL_FROM is the sender's address, and SITE_URL is where a mail's links lead.
