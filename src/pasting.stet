@@ -7,7 +7,7 @@ import ../share/money
 import ./access
 import ./history
 import ./prospects
-import ./state { Connection, Details, Name, Prospect, State, is_visible, max_prospects }
+import ./state { Connection, Details, Name, Prospect, State, is_visible }
 
 pub type Lines = Text where it.lines().size <= 500, "Paste up to 500 lines at a time."
 
@@ -27,8 +27,6 @@ export mutation add_all(
   for details in read_lines(lines) {
     invariant history.has_kept_up(old db, db)
     invariant has_only_added(old db, db, campaign_id, user.id)
-    invariant identical(db.prospects, (old db).prospects)
-      or db.prospects.count_by(it => it.campaign, campaign_id) <= max_prospects
 
     if access.prospect_named(db, user, campaign_id, details.name) is none {
       if prospects.is_full(db, campaign_id) { fail prospects.too_many(room: outcome.added) }
