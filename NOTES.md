@@ -3,9 +3,7 @@
 ## Open questions
 The brief leaves these open. Each says what the app does until the owner decides otherwise.
 
-- **Should a chair be able to remove many prospects at once?** They can't. So a campaign that one member has filled is cleared a name at a time, and one that already has some 100,000 long names still can't show its list.
-- **Should every character that makes a name blank also be ignored when names are compared?** Control characters and a few blank symbols, such as braille's U+2800, aren't. So "Vera" followed by one can be listed beside "Vera".
-- **Should a reload or Back ask first while a dialog is half filled in?** It doesn't. After a reload of Add many, the page only quotes what was typed.
+- **Should a filler such as U+3164 count as a space too, when names are compared?** It's ignored, as it was before U+2800 became a space. So "Vera Lee" with one added is the same name, but with one in place of its space it's another.
 
 ## Rules that always hold
 
@@ -37,26 +35,39 @@ The brief leaves these open. Each says what the app does until the owner decides
 
 ### Counting
 - Each pledge fills one place, at the highest level that its amount reaches, whatever was hoped for.
-- A pledge at a full level stays there, as an extra place. So the lower levels may still ask for names after the goal is reached.
+- A pledge at a full level stays there, as an extra place. So the lower levels may still ask for names after the goal is reached, unless spare names and money are used.
 - A pledge below the lowest level counts as money, and fills no place.
-- A prospect who hasn't answered counts once, at the highest level that the hoped-for amount reaches.
+- A prospect who hasn't answered counts once, at the highest level that the hoped-for amount reaches, or at a lower one that borrows them. They never count higher.
 - A prospect who has pledged or declined no longer counts as a prospect. So one who gives less than hoped fills a lower level, and reopens the gap above.
-- The names that a level still needs are its open places times its prospects per gift, less its prospects, and never fewer than none.
+- The names that a level still needs are the open places that it keeps times its prospects per gift, less the names that count there, and never fewer than none.
 - No two levels of a campaign have the same amount.
+
+### Using spare names and money
+- The choice, and each level's "Always fill", are part of the plan, under all its rules. With the choice off, nothing is borrowed, every open place is kept, and the marks change no figure.
+- A level's spare names are those beyond what its open places take. From the top down, each level that lacks names borrows as many as it lacks from the spare ones above it, nearest level first. They count at the borrower's amount and odds. Borrowing happens once, before any place is dropped.
+- An open place without a full set of names is uncovered. An "Always fill" level keeps all its places. The money to find is the goal, less the pledges, the covered places, and those levels' uncovered places.
+- From the top down, each other level keeps as many uncovered places as fit within the money still to find. If money is left and it has another, it keeps that too, unless the unmarked levels below, by this same rule, would make up the rest with no more new names than that place needs. The rest are "Not needed", and are no gap.
+- The board is never told to stop too soon. Once it adds the names asked for, pledged plus likely reaches the goal, or every open place is covered.
+- Turning the choice on never raises a level's need.
+- The choice only changes the counting. Pledges fill the same places, and every prospect keeps their hoped-for amount, asker, history and level in the list.
 
 ## Other rules that a user would notice
 - Amounts are whole US dollars.
-- Two names are the same if they differ only in capitals, in the kind or number of spaces around their words, in the style of a quotation mark or a dash, in a letter's form, as with a ligature, or in invisible marks and fillers, such as U+3164. Accents, periods and the order of words count. To list two people who share a name, add something that tells them apart.
+- Two names are the same if they differ only in capitals, in the kind or number of spaces around their words, in the style of a quotation mark or a dash, in a letter's form, as with a ligature, or in invisible marks and fillers, such as U+3164. Control characters and blanks such as U+2800 count as spaces. Accents, periods and the order of words count. To list two people who share a name, add something that tells them apart.
 - When someone is disabled, or their invitation is withdrawn, their unanswered prospects lose their asker. Their pledges stay theirs.
 - A gift table has 1 to 15 levels, and needn't add up to the goal. Changing it moves every prospect and pledge to the level that it now reaches.
 - A prospect who is hoped for less than the lowest level counts at no level. The pyramid says how many such prospects and pledges there are.
-- "Likely from our names" counts a level's amount for each open place that has a full set of prospects. A part of a set counts for nothing, and spare names don't help another level.
-- The widest gap is at the level where the most planned dollars have neither a pledge nor a full set of names. A tie goes to the higher level.
+- "Likely from our names" counts a level's amount for each open place that has a full set of names, after any borrowing. A part of a set counts for nothing.
+- The widest gap is at the level where the most planned dollars have neither a pledge nor a full set of names, leaving out places that aren't needed. A tie goes to the higher level.
+- "Use spare names and money" and "Always fill" start unticked, and added and suggested levels are unmarked. Marks are remembered while the choice is off, but are only shown while it's on.
+- With the choice on, the four figures, the bar, the headline and the campaign's card follow that count, and a line under the headline says so. "Has" and "to spare" are after borrowing, and "takes" leaves out places that aren't needed. A level that has such places and needs no names says "No more needed".
+- With the choice off, the pyramid of an open campaign that would need fewer names with it on tells everyone how many. That count uses the remembered marks.
 - A campaign's end date is only a reminder, and may be in the past. Pledges are still taken after it.
 - "Add many" takes up to 500 lines. It adds none if one can't be read, and skips names that are already listed. A typed line can have only one amount, and a comma, colon, semicolon or dash before it isn't part of the name.
 - Where an adder can't remove an unanswered prospect of an open campaign, the page tells them to take the prospect on first if nobody is asking, and that a chair must if they're asking themselves.
+- There's no bulk removal, so prospects are removed one at a time.
 - A note is deleted only by a chair, by its author while they're the asker, or along with its prospect. Notes can still be kept in a closed campaign.
-- Escape, or a click outside a dialog, asks before it drops what was entered. Cancel doesn't. Leaving a half-written note asks too.
-- Leaving or reloading Plan with unsaved changes asks first, and staying keeps them. Added, removed and suggested levels count as changes. The question before closing a campaign warns of them too.
+- Escape, or a click outside a dialog, asks before it drops what was entered. Cancel doesn't, and nor does a reload or Back. Leaving a half-written note asks too.
+- Leaving or reloading Plan with unsaved changes asks first, and staying keeps them. Added, removed and suggested levels count as changes, and so does either checkbox. The question before closing a campaign warns of them too.
 - Anyone on the board can download the list that they see. It has no notes in it.
 - People can change their own name, and the history then shows the new one on all of their lines. Nobody can be called "Nobody" or "No asker". A withdrawn invitation frees its name.
