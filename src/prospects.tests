@@ -130,6 +130,27 @@ test "a pair that an earlier build let in can be worked on and renamed, but not 
   save_details(edit db, "Vera Lind", Details { name: "Vera Lind Jr", hoped: 7 })
 }
 
+test "either of a pair that differ by a braille blank can be given an answer" {
+  var db = with_two_veras(), tx = saved_state.fake_tx("ann", Moment.epoch())
+  names: List<Text> = ["Vera Lee", "Vera Lee\u{2800}"]
+  for name in names {
+    details = Details { name, hoped: 500 }
+    db.prospects.insert(name, Prospect {
+      campaign_id: "roof",
+      added_by: "ann",
+      details,
+      asker_id: "ann",
+    })
+  }
+
+  (ann, before, id) = (backend.fake_user("ann"), copy db, names[each(0, 1)])
+  asking.record(ann, edit db, edit tx, Seen.of(one(ann, db, id).ask), :pledged(500))
+  saved_state.run_rules(before, db, edit tx)
+  expect tx.broken_rule is none
+  expect list(ann, db, "roof").filter(it => names.has(it.ask.name)).map(it => it.ask.stage.raised())
+    == names.map(name => if name == id { 500 } else { 0 })
+}
+
 test "a blank name that an earlier build let in stays until it's changed to a real one" {
   var db = with_two_veras()
   _ = db.prospects.update("Walt", it => { it.details.name = "\u{3164}" })

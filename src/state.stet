@@ -81,7 +81,7 @@ fn as_typed(char: Char) -> Char {
     '‘' | '’' | 'ʼ' => '\''
     '“' | '”' => '"'
     '\u{2010}'..='\u{2015}' => '-'  // hyphens and dashes
-    else => char
+    else => if is_unseen(char) { ' ' } else { char }
   }
 }
 

@@ -344,7 +344,7 @@ const look_alikes: List<List<Text>> = [
   ["'", "\u{2018}", "\u{2019}", "\u{2bc}"],
   ["\"", "\u{201c}", "\u{201d}"],
   ["-", "\u{2010}", "\u{2011}", "\u{2013}", "\u{2014}"],
-  ["x y", "x  y", "x\u{a0}y", "x\u{3000}y", "x \u{200b} y"],
+  ["x y", "x  y", "x\u{a0}y", "x\u{3000}y", "x \u{200b} y", "x\u{2800}y", "x\u{1}y"],
   ["xy", "x\u{ad}y"],
 ]
 
@@ -375,6 +375,18 @@ const blanks: List<Text> = unseen + [
   "\u{115f}", "\u{1160}", "\u{180e}", "\u{2800}", "\u{3164}", "\u{fe0f}", "\u{ffa0}", "\u{fff9}",
   "\u{fffc}", "\u{13441}", "\u{16fe4}", "\u{1d159}", "\u{e0041}",
 ]
+
+test "no blank makes another name by standing around its words" {
+  for blank in blanks {
+    expect name_key("{blank}Vera{blank} Lee{blank}") == name_key("Vera Lee")
+  }
+}
+
+test "a control character or a blank symbol parts two words, as a space does" {
+  for blank in ["\u{1}", "\u{7f}", "\u{9f}", "\u{2800}", "\u{fffc}", "\u{13441}", "\u{1d159}"] {
+    expect name_key("Vera{blank}Lee") == name_key("Vera Lee")
+  }
+}
 
 test "a name is visible just when it has something besides blanks" (
   before: List<u8>,

@@ -55,6 +55,20 @@ test "Vera with a filler after her name is still Vera" {
   })
 }
 
+test "a braille blank is a space, in a prospect's name and in a person's" {
+  play(() => {
+    (cast, name) = (Cast(), each("Vera Lee\u{2800}", "Vera\u{2800}Lee"))
+    give_name(cast, :add, "Vera Lee")
+    for way in [Way.add, :update] {
+      expect give_name(cast, way, name) fails e and e.message == "Ann has already added Vera Lee."
+    }
+
+    expect cast.bo.send(Server.pasting.add_all(cast.roof, "{name} $500")).skipped == [name]
+    give_name(cast, :own_account, "Vera Lee")
+    expect give_name(cast, :invite, name) fails e and e.message.starts_with("Someone else has")
+  })
+}
+
 test "each form shows that refusal" with test_tabs {
   set_time_limit(5m)
   play(() => {
