@@ -24,7 +24,7 @@ pub fn Outlook.new(counted: Pyramid, goal: Amount) -> Outlook {
   // A board that has its money is told so, and one with nobody left to ask is never told that it
   // has enough names.
   claim if counted.raised() >= goal { result is :goal_reached }
-  claim if result is :enough_names { counted.tiers.any(tier => tier.tally.prospects > 0) }
+  claim if result is :enough_names { counted.tiers.any(tier => tier.names > 0) }
 
   if counted.raised() >= goal { return :goal_reached }
   reach = counted.within_reach()

@@ -9,13 +9,14 @@ pub data Entry { hoped: Amount, stage: Stage }
 // `prospects` are those who haven't answered.
 pub data Tally { prospects: Size = 0, pledges: Size = 0, raised: Int = 0 }
 
-pub data Tier { level: Level, tally: Tally }
+// `names` is how many prospects count here, which is the tally's unless some are borrowed or lent.
+pub data Tier { level: Level, tally: Tally, names: Size }
 
 // `below` has the amounts that reach no level.
 pub data Pyramid { tiers: List<Tier>, below: Tally }
 
 pub fn build(levels: GiftTable, entries: [Entry]) -> Pyramid {
-  claim is_count_of(result, levels, entries)
+  claim is_count_of(result, levels, entries) and is_plain(result.tiers)
 
   // Whatever the levels are, the campaign's figures lose no dollar, pledge or prospect, and count
   // none twice.
@@ -25,7 +26,11 @@ pub fn build(levels: GiftTable, entries: [Entry]) -> Pyramid {
 
   tallies = count_by_band(levels, entries)
   Pyramid {
-    tiers: List.filled_by(levels.size, i => Tier { level: levels[i], tally: tallies[i] }),
+    tiers: List.filled_by(levels.size, i => Tier {
+      level: levels[i],
+      tally: tallies[i],
+      names: tallies[i].prospects,
+    }),
     below: tallies[levels.size],
   }
 }
@@ -77,6 +82,11 @@ pub spec fn is_count_of(counted: Pyramid, levels: [Level], entries: [Entry]) -> 
     }
 }
 
+// Each prospect counts at their own level.
+pub spec fn is_plain(tiers: [Tier]) -> Bool {
+  every tier in tiers { tier.names == tier.tally.prospects }
+}
+
 spec fn is_tally_of(tally: Tally, levels: [Level], band: Int, entries: [Entry]) -> Bool {
   tally.pledges
       == entries.count(it => it.stage is :pledged(amount) and is_in_band(levels, band, amount))
@@ -98,6 +108,9 @@ pub fn Tier.open_places(self) -> Int {
   max(0, @level.gifts - @tally.pledges)
 }
 
+pub fn Tier.borrowed(self) -> Int { max(0, @names - @tally.prospects) }
+pub fn Tier.lent(self) -> Int { max(0, @tally.prospects - @names) }
+
 // How many prospects it takes to fill the open places.
 pub fn Tier.names_wanted(self) -> Int {
   claim result >= 0 and would_fill(self, result)
@@ -113,10 +126,10 @@ spec fn would_fill(tier: Tier, prospects: Int) -> Bool {
 
 pub fn Tier.names_needed(self) -> Int {
   // The board is never told to stop looking too soon, or sent after a name that it doesn't need.
-  claim result >= 0 and would_fill(self, @tally.prospects + result)
-  claim result == 0 or not would_fill(self, @tally.prospects + result - 1)
+  claim result >= 0 and would_fill(self, @names + result)
+  claim result == 0 or not would_fill(self, @names + result - 1)
 
-  max(0, @names_wanted() - @tally.prospects)
+  max(0, @names_wanted() - @names)
 }
 
 // The open places that the prospects should fill, at the usual odds.
@@ -124,12 +137,12 @@ pub fn Tier.covered_places(self) -> Int {
   claim (result == @open_places()) == (@names_needed() == 0)
 
   // Each place that's counted on is open, and has a full set of names to itself.
-  claim 0 <= result <= @open_places() and result * @level.prospects_per_gift <= @tally.prospects
+  claim 0 <= result <= @open_places() and result * @level.prospects_per_gift <= @names
 
   // One more wouldn't.
-  claim result == @open_places() or (result + 1) * @level.prospects_per_gift > @tally.prospects
+  claim result == @open_places() or (result + 1) * @level.prospects_per_gift > @names
 
-  min(@open_places(), @tally.prospects / @level.prospects_per_gift)
+  min(@open_places(), @names / @level.prospects_per_gift)
 }
 
 // The places that will still be open when the level runs out of people to ask.
@@ -142,8 +155,7 @@ pub fn Tier.uncovered_places(self) -> Int {
 
 // The dollars that are planned at this level, and that neither a pledge nor the names should bring.
 spec fn Tier.gap(self) -> Int {
-  max(0, @level.gifts - @tally.pledges - @tally.prospects / @level.prospects_per_gift)
-    * @level.amount
+  max(0, @level.gifts - @tally.pledges - @names / @level.prospects_per_gift) * @level.amount
 }
 
 // ## The whole campaign
@@ -155,10 +167,10 @@ pub fn Pyramid.prospects(self) -> Int {
   @below.prospects + @tiers.sum(tier => tier.tally.prospects)
 }
 
-// Spare names at one level don't make up for a lack of them at another.
+// Names that are left over at one level don't make up for a lack of them at another.
 pub fn Pyramid.names_needed(self) -> Int {
   claim every tier in @tiers { result >= tier.names_needed() }
-  claim result == @tiers.sum(tier => max(0, tier.names_wanted() - tier.tally.prospects))
+  claim result == @tiers.sum(tier => max(0, tier.names_wanted() - tier.names))
 
   @tiers.sum(tier => tier.names_needed())
 }
@@ -172,7 +184,7 @@ pub fn Pyramid.within_reach(self) -> Int {
   // It never counts on more than the open places would bring, or on money with nobody to ask for
   // it.
   claim 0 <= result - @raised() <= @tiers.sum(tier => tier.open_places() * tier.level.amount)
-  claim if @tiers.all(tier => tier.tally.prospects == 0) { result == @raised() }
+  claim if @tiers.all(tier => tier.names == 0) { result == @raised() }
 
   @raised() + @tiers.sum(tier => tier.covered_places() * tier.level.amount)
 }

@@ -20,7 +20,7 @@ pub fn lay_out(tier: Tier) -> List<Stone> {
 fn runs_of(tier: Tier) -> List<Stone> {
   odds = tier.level.prospects_per_gift
   filled = tier.level.gifts - tier.open_places()
-  left_over = tier.tally.prospects % odds
+  left_over = tier.names % odds
   short = if left_over > 0 and tier.uncovered_places() > 0 { 1 } else { 0 }
   [
     Stone { kind: :pledged, places: filled },

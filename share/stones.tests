@@ -7,7 +7,7 @@ test "the stones show each pledge once, and lack just the names that are needed"
   prospects: u8,
 ) {
   level = Level { id: 1, amount: 100, gifts: Int(gifts) + 1, prospects_per_gift: each(1, 4) }
-  tier = Tier { level, tally: Tally { pledges, prospects } }
+  tier = Tier { level, tally: Tally { pledges, prospects: each(0, 7) }, names: prospects }
   stones = lay_out(tier)
   filled = stones.filter(it => it.kind is :pledged | :extra)
   open = stones.filter(it => it.kind is not :pledged | :extra)
