@@ -7,7 +7,13 @@ pub type GiftCount = Int where 1 <= it <= 100_000, "Enter a number from 1 to 100
 pub type Odds = Int where 1 <= it <= 100, "Enter a whole number from 1 to 100."
 
 // `id` only tells the rows of the chair's form apart.
-pub data Level { key id: Int, amount: Amount, gifts: GiftCount, prospects_per_gift: Odds = 3 }
+pub data Level {
+  key id: Int,
+  amount: Amount,
+  gifts: GiftCount,
+  prospects_per_gift: Odds = 3,
+  is_always_filled: Bool = false,
+}
 
 // What the level brings in if every place is filled at just its amount.
 pub fn Level.total(self) -> Int { @amount * @gifts }

@@ -10,7 +10,10 @@ pub data Entry { hoped: Amount, stage: Stage }
 pub data Tally { prospects: Size = 0, pledges: Size = 0, raised: Int = 0 }
 
 // `names` is how many prospects count here, which is the tally's unless some are borrowed or lent.
-pub data Tier { level: Level, tally: Tally, names: Size }
+// `not_needed` is how many open places the goal can do without. None of them has its names.
+pub data Tier { level: Level, tally: Tally, names: Size, not_needed: Size = 0 }
+  where not_needed == 0
+    or tally.pledges + names / level.prospects_per_gift + not_needed <= level.gifts
 
 // `below` has the amounts that reach no level.
 pub data Pyramid { tiers: List<Tier>, below: Tally }
@@ -82,9 +85,9 @@ pub spec fn is_count_of(counted: Pyramid, levels: [Level], entries: [Entry]) -> 
     }
 }
 
-// Each prospect counts at their own level.
+// Each prospect counts at their own level, and every open place is kept.
 pub spec fn is_plain(tiers: [Tier]) -> Bool {
-  every tier in tiers { tier.names == tier.tally.prospects }
+  every tier in tiers { tier.names == tier.tally.prospects and tier.not_needed == 0 }
 }
 
 spec fn is_tally_of(tally: Tally, levels: [Level], band: Int, entries: [Entry]) -> Bool {
@@ -108,20 +111,28 @@ pub fn Tier.open_places(self) -> Int {
   max(0, @level.gifts - @tally.pledges)
 }
 
+// The open places that the campaign still means to fill.
+pub fn Tier.kept_places(self) -> Int {
+  claim result >= 0 and result + @not_needed == @open_places()
+
+  @open_places() - @not_needed
+}
+
 pub fn Tier.borrowed(self) -> Int { max(0, @names - @tally.prospects) }
 pub fn Tier.lent(self) -> Int { max(0, @tally.prospects - @names) }
 
-// How many prospects it takes to fill the open places.
+// How many prospects it takes to fill the kept places.
 pub fn Tier.names_wanted(self) -> Int {
   claim result >= 0 and would_fill(self, result)
   claim result == 0 or not would_fill(self, result - 1)
 
-  @open_places() * @level.prospects_per_gift
+  @kept_places() * @level.prospects_per_gift
 }
 
-// Whether, at the usual odds, this many prospects would complete the level.
+// Whether, at the usual odds, this many prospects would complete the places that the level keeps.
 spec fn would_fill(tier: Tier, prospects: Int) -> Bool {
-  tier.tally.pledges + prospects / tier.level.prospects_per_gift >= tier.level.gifts
+  tier.tally.pledges + prospects / tier.level.prospects_per_gift
+    >= tier.level.gifts - tier.not_needed
 }
 
 pub fn Tier.names_needed(self) -> Int {
@@ -132,30 +143,32 @@ pub fn Tier.names_needed(self) -> Int {
   max(0, @names_wanted() - @names)
 }
 
-// The open places that the prospects should fill, at the usual odds.
+// The kept places that the prospects should fill, at the usual odds.
 pub fn Tier.covered_places(self) -> Int {
-  claim (result == @open_places()) == (@names_needed() == 0)
+  claim (result == @kept_places()) == (@names_needed() == 0)
 
-  // Each place that's counted on is open, and has a full set of names to itself.
-  claim 0 <= result <= @open_places() and result * @level.prospects_per_gift <= @names
+  // Each place that's counted on is kept, and has a full set of names to itself.
+  claim 0 <= result <= @kept_places() and result * @level.prospects_per_gift <= @names
 
   // One more wouldn't.
-  claim result == @open_places() or (result + 1) * @level.prospects_per_gift > @names
+  claim result == @kept_places() or (result + 1) * @level.prospects_per_gift > @names
 
-  min(@open_places(), @names / @level.prospects_per_gift)
+  min(@kept_places(), @names / @level.prospects_per_gift)
 }
 
-// The places that will still be open when the level runs out of people to ask.
+// The kept places that will still be open when the level runs out of people to ask.
 pub fn Tier.uncovered_places(self) -> Int {
   // They're the places that the missing names are for.
   claim result == @names_needed().ceil_div(@level.prospects_per_gift)
 
-  @open_places() - @covered_places()
+  @kept_places() - @covered_places()
 }
 
-// The dollars that are planned at this level, and that neither a pledge nor the names should bring.
+// The dollars that are needed from this level, and that neither a pledge nor the names should
+// bring.
 spec fn Tier.gap(self) -> Int {
-  max(0, @level.gifts - @tally.pledges - @names / @level.prospects_per_gift) * @level.amount
+  max(0, @level.gifts - @not_needed - @tally.pledges - @names / @level.prospects_per_gift)
+    * @level.amount
 }
 
 // ## The whole campaign
@@ -179,11 +192,11 @@ pub fn Pyramid.names_needed(self) -> Int {
 // amount.
 pub fn Pyramid.within_reach(self) -> Int {
   claim result
-    == @raised() + @tiers.sum(tier => tier.open_places() * tier.level.amount - tier.gap())
+    == @raised() + @tiers.sum(tier => tier.kept_places() * tier.level.amount - tier.gap())
 
-  // It never counts on more than the open places would bring, or on money with nobody to ask for
+  // It never counts on more than the kept places would bring, or on money with nobody to ask for
   // it.
-  claim 0 <= result - @raised() <= @tiers.sum(tier => tier.open_places() * tier.level.amount)
+  claim 0 <= result - @raised() <= @tiers.sum(tier => tier.kept_places() * tier.level.amount)
   claim if @tiers.all(tier => tier.names == 0) { result == @raised() }
 
   @raised() + @tiers.sum(tier => tier.covered_places() * tier.level.amount)
