@@ -5,6 +5,7 @@ import server/backend { Staff, Tx, User }
 import ../share/gift_table { GiftTable, Level, max_levels }
 import ../share/money { Amount, dollars }
 import ../share/pyramid { Entry, Pyramid }
+import ../share/spare
 import ./access
 import ./naming
 import ./state { Campaign, State }
@@ -17,17 +18,26 @@ pub data Overview {
   goal: Amount,
   ends_on: time.Date?,
   is_closed: Bool,
+  uses_spare: Bool,
   pyramid: Pyramid,
 }
 
 // What the chair's form edits. Its levels may be in any order.
-pub data Plan { name: Name, goal: Amount, ends_on: time.Date?, levels: List<Level> }
+pub data Plan {
+  name: Name,
+  goal: Amount,
+  ends_on: time.Date?,
+  levels: List<Level>,
+  uses_spare: Bool = false,
+}
 
 fn Overview.new(db: State, user: User, id: Text, campaign: Campaign) -> Overview {
-  Campaign { name, goal, ends_on, levels, is_closed } = campaign
+  Campaign { name, goal, ends_on, levels, is_closed, uses_spare } = campaign
   entries = access.prospects(db, user, id)
     .map(((_, it)) => Entry { hoped: it.details.hoped, stage: it.stage })
-  Overview { id, name, goal, ends_on, is_closed, pyramid: pyramid.build(levels, entries) }
+  plain = pyramid.build(levels, entries)
+  counted = if uses_spare { spare.recount(plain, goal) } else { plain }
+  Overview { id, name, goal, ends_on, is_closed, uses_spare, pyramid: counted }
 }
 
 // Whether `shown` is counted from its own campaign's saved plan and prospects.
@@ -43,8 +53,8 @@ spec fn is_as_saved(shown: Overview, db: State, user: User) -> Bool {
 }
 
 fn Plan.new(campaign: Campaign) -> Plan {
-  Campaign { name, goal, ends_on, levels, .. } = campaign
-  Plan { name, goal, ends_on, levels }
+  Campaign { name, goal, ends_on, levels, uses_spare, .. } = campaign
+  Plan { name, goal, ends_on, levels, uses_spare }
 }
 
 export query list(user: User, db: State) -> List<Overview> {
@@ -94,9 +104,9 @@ export mutation start(
 // No prospect or pledge is tied to a level, so they all find their places in the new table.
 export mutation replan(chair: Staff, edit db: State, id: Text, change: Edit<Plan>) -> Plan {
   saved = access.open_campaign(db, User.of_staff(chair), id)
-  Plan { name, goal, ends_on, levels } = change.over(Plan(saved))
+  Plan { name, goal, ends_on, levels, uses_spare } = change.over(Plan(saved))
   naming.check_visible(name, was: saved.name)
-  campaign = Campaign { name, goal, ends_on, levels: as_table(levels) }
+  campaign = Campaign { name, goal, ends_on, levels: as_table(levels), uses_spare }
   db.campaigns.put(id, campaign)
   Plan(campaign)
 }

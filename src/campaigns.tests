@@ -1,4 +1,4 @@
-import server/scenarios { TestClient }
+import server/scenarios { TestClient, kill }
 import ../share/gift_table { roof_levels }
 import ./account { as_chair }
 import ./main { play }
@@ -14,6 +14,13 @@ pub fn start_roof(chair: TestClient) -> Text {
 pub fn set_levels(chair: TestClient, id: Str, levels: List<Level>) {
   seen = chair.send(Server.campaigns.plan(id))
   _ = chair.send(Server.campaigns.replan(id, Edit.of(seen, Plan { ..seen, levels })))
+}
+
+// Sets the choice, and marks just the levels that have these amounts.
+pub fn set_spare(chair: TestClient, id: Str, uses_spare: Bool, marked: [Int] = []) {
+  seen = chair.send(Server.campaigns.plan(id))
+  levels = seen.levels.map(level => Level { ..level, is_always_filled: marked.has(level.amount) })
+  _ = chair.send(Server.campaigns.replan(id, Edit.of(seen, Plan { ..seen, levels, uses_spare })))
 }
 
 test "levels are saved largest first, whatever order they're sent in" with scenarios {
@@ -63,5 +70,60 @@ test "a board member can't start or plan a campaign" with scenarios {
     expect ann.send(Server.campaigns.start("Mine", 5, none)) fails e and e.kind is :forbidden
     expect ann.send(Server.campaigns.replan(roof, Edit.of(seen, Plan { ..seen, goal: 5 }))) fails e
       and e.kind is :forbidden
+  })
+}
+
+test "a new campaign doesn't use spare names and money, and has no marks" with scenarios {
+  play(() => {
+    chair = as_chair()
+    started =
+      chair.send(Server.campaigns.plan(chair.send(Server.campaigns.start("Wing", 500_000, none))))
+    expect not started.uses_spare and started.levels.all(level => not level.is_always_filled)
+  })
+}
+
+test "the choice and its marks last through a restart, and no other campaign changes"
+    with scenarios {
+  play(() => {
+    chair = as_chair()
+    (roof, other) = (start_roof(chair), start_roof(chair))
+    before = chair.send(Server.campaigns.overview(other))
+    set_spare(chair, roof, true, marked: [5_000])
+    kill()
+    scenarios.start([])
+    saved = chair.send(Server.campaigns.plan(roof))
+    expect saved.uses_spare and saved.levels.map(it => it.is_always_filled) == [false, false, true]
+    expect chair.send(Server.campaigns.overview(other)) == before
+  })
+}
+
+test "a member can't set the choice or a mark, and nor can a chair once it's closed"
+    with scenarios {
+  play(() => {
+    (chair, ann) = (as_chair(), invited("Ann"))
+    roof = start_roof(chair)
+    seen = chair.send(Server.campaigns.plan(roof))
+    marked = seen.levels.map(level => Level { ..level, is_always_filled: true })
+    change = Edit.of(seen, each(Plan { ..seen, uses_spare: true }, Plan { ..seen, levels: marked }))
+    expect ann.send(Server.campaigns.replan(roof, change)) fails e and e.kind is :forbidden
+    chair.send(Server.campaigns.set_closed(roof, true))
+    expect chair.send(Server.campaigns.replan(roof, change)) fails e
+      and e.message == "This campaign is closed. A chair can reopen it."
+    expect chair.send(Server.campaigns.plan(roof)) == seen
+  })
+}
+
+test "a save from before another chair made the choice doesn't undo it" with scenarios {
+  play(() => {
+    (chair, co_chair) = (as_chair(), invited("Ann", :chair))
+    roof = start_roof(chair)
+    seen = chair.send(Server.campaigns.plan(roof))
+    set_spare(co_chair, roof, true)
+    expect chair.send(Server.campaigns.replan(roof, Edit.of(seen, Plan {
+      ..seen,
+      goal: 5,
+    }))) fails _
+
+    expect chair.send(Server.campaigns.plan(roof)) == Plan { ..seen, uses_spare: true }
   })
 }

@@ -30,6 +30,7 @@ pub data Campaign {
   ends_on: time.Date?,
   levels: GiftTable,
   is_closed: Bool = false,
+  uses_spare: Bool = false,  // whether spare names and money count toward the goal
 }
 
 // The part of a prospect that a form edits.

@@ -170,6 +170,11 @@ test "a closed campaign doesn't change" {
   rule = "a closed campaign doesn't change"
   expect broken_by("chair", it => it.campaigns.put("closed", Campaign { ..closed, goal: 5 }))
     == rule
+  expect broken_by("chair", it => it.campaigns.put("closed", Campaign {
+    ..closed,
+    uses_spare: true,
+  })) == rule
+
   expect broken_on("past", "chair", it => { it.stage = :declined }) == rule
   expect broken_on("new", "bo", it => { it.campaign_id = "closed" }) == rule
   expect broken_by_removing("past", "chair") == rule

@@ -3,11 +3,12 @@
 import calls { Edit }
 import server/scenarios { TestClient, kill, start }
 import /share/gift_table { Level, roof_levels }
+import /share/spare { ModelLevel, model_count }
 import /share/stage { Stage }
 import /src/account { signed_in }
 import /src/asking
 import /src/board
-import /src/campaigns { set_levels, start_roof }
+import /src/campaigns { set_levels, set_spare, start_roof }
 import /src/main { play }
 import /src/notes
 import /src/people { id_of }
@@ -42,6 +43,7 @@ type Step =
   | act(Person, Appeal, Donor, Act)
   | set_closed(Appeal, Bool)
   | replan(Appeal, Gift)
+  | set_spare(Appeal, is_on: Bool, marked: Gift)
   | bo_leaves_and_returns
   | crash
 
@@ -68,7 +70,12 @@ data Row {
   note_authors: List<Person> = [],
 }
 
-data Model { levels: List<Level>, is_closed: Bool = false, rows: List<Row> = [] }
+data Model {
+  levels: List<Level>,
+  is_closed: Bool = false,
+  uses_spare: Bool = false,
+  rows: List<Row> = [],
+}
 
 fn Row.is_waiting(self) -> Bool { @answer is :to_ask | :asked }
 
@@ -182,12 +189,19 @@ fn Model.check_pyramid(self, viewer: TestClient, campaign_id: Str) {
   shown = viewer.send(Server.campaigns.overview(campaign_id))
   expect shown.is_closed == @is_closed and shown.pyramid.levels() == @levels
   expect shown.pyramid.raised() == @rows.sum(row => row.given())
-  for i, level in @levels {
-    pledges = @rows.count(row => @level_of(row.given()) == level.amount)
-    names = @rows.count(row => row.is_waiting() and @level_of(row.hoped) == level.amount)
-    expect shown.pyramid.tiers[i].names_needed()
-      == max(0, (level.gifts - pledges) * level.prospects_per_gift - names)
-  }
+  expect shown.uses_spare == @uses_spare
+  plain = @levels.map(level => ModelLevel {
+    level,
+    open: max(0, level.gifts - @rows.count(row => @level_of(row.given()) == level.amount)),
+    names: @rows.count(row => row.is_waiting() and @level_of(row.hoped) == level.amount),
+  })
+
+  expect shown.pyramid.tiers.map(tier => tier.names_needed())
+    == if @uses_spare {
+      model_count(plain, 100_000, @rows.sum(row => row.given())).map(it => it.needs())
+    } else {
+      plain.map(it => max(0, it.open * it.level.prospects_per_gift - it.names))
+    }
 }
 
 fn Model.check_board(self, viewer: TestClient, campaign_id: Str) {
@@ -215,6 +229,7 @@ const opening: List<Step> = [
   :act(:chair, :organ, :walt, :record(:asked)),
   :act(:chair, :roof, :vera, :write_note),
   :act(:bo, :roof, :walt, :write_note),
+  :set_spare(:organ, true, :tiny),
 ]
 
 test "the server accepts, refuses and shows just what the model does" (steps: Steps)
@@ -240,6 +255,13 @@ test "the server accepts, refuses and shows just what the model does" (steps: St
         :replan(appeal, gift) => if not models[Int(appeal)].is_closed {
           models[Int(appeal)].levels = [Level { id: 1, amount: gift.dollars, gifts: 2 }]
           set_levels(chair, ids[Int(appeal)], models[Int(appeal)].levels)
+        }
+        :set_spare(appeal, is_on, marked) => if not models[Int(appeal)].is_closed {
+          set_spare(chair, ids[Int(appeal)], is_on, marked: [marked.dollars])
+          models[Int(appeal)].uses_spare = is_on
+          for edit level in models[Int(appeal)].levels {
+            level.is_always_filled = level.amount == marked.dollars
+          }
         }
         :bo_leaves_and_returns => {
           bo_id = id_of(board[Int(Person.bo)])
