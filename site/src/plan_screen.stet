@@ -86,6 +86,15 @@ view PlanForm(campaign_id: Text, plan: Plan) {
       <MoneyField label="Goal" value={edit @draft.goal}/>
       <Field label="Ends on (optional)" type="date" value={edit @draft.ends_on}/>
     </div>
+    <div>
+      <label>
+        <input type="checkbox" aria-describedby="spare-hint" checked={edit @draft.uses_spare}/>
+        "Use spare names and money"
+      </label>
+      <small id="spare-hint" class="muted hint">
+        "Spare names count at lower levels, and a level keeps only the places that the goal needs, unless it's marked “Always fill”."
+      </small>
+    </div>
     <div class="card levels">
       <div class="level headings" aria-hidden="true">
         <span>"Gift of at least"</span>
@@ -99,6 +108,7 @@ view PlanForm(campaign_id: Text, plan: Plan) {
           number={i + 1}
           level={edit @draft.levels[i]}
           is_only={@draft.levels.size == 1}
+          may_mark={@draft.uses_spare.value() == true}
           on.remove={_ = @draft.levels.remove(i)}
         />
       }
@@ -122,7 +132,7 @@ view PlanForm(campaign_id: Text, plan: Plan) {
 
 fn new_level_id() -> Int { Random.below(1 << 50) }
 
-view LevelRow(number: Int, edit level: Draft<Level>, is_only: Bool, on.remove) {
+view LevelRow(number: Int, edit level: Draft<Level>, is_only: Bool, may_mark: Bool, on.remove) {
   <div class="level">
     <div>
       <MoneyInput aria-label="Level {number}: gift of at least" value={edit @level.amount}/>
@@ -154,6 +164,16 @@ view LevelRow(number: Int, edit level: Draft<Level>, is_only: Bool, on.remove) {
     >
       <Icon name={icons.x}/>
     </button>
+    if may_mark {
+      <label class="mark">
+        <input
+          type="checkbox"
+          aria-label="Level {number}: always fill"
+          checked={edit @level.is_always_filled}
+        />
+        "Always fill"
+      </label>
+    }
   </div>
 }
 

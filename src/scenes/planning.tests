@@ -3,11 +3,13 @@ import test_tabs { BrowserTab, css }
 import server/scenarios
 import /share/gift_table { roof_levels }
 import /src/account { as_chair }
-import /src/campaigns { set_levels, start_roof }
+import /src/campaigns { set_levels, set_spare, start_roof }
 import /src/main { play }
 import /src/people { invited }
 
 with scenarios
+
+const choice = "Use spare names and money"
 
 test "a new campaign comes with a suggested table, which can follow a new goal" with test_tabs {
   play(() => {
@@ -95,7 +97,19 @@ test "an unsaved plan isn't left without asking, and a saved one is" with test_t
   })
 }
 
-type Change = name | goal | end | amount | gifts | odds | unreadable | add | remove | suggest
+type Change =
+  | name
+  | goal
+  | end
+  | amount
+  | gifts
+  | odds
+  | unreadable
+  | add
+  | remove
+  | suggest
+  | choice
+
 type Exit = link | menu | back | reload
 
 fn make(tab: BrowserTab, change: Change) {
@@ -110,6 +124,7 @@ fn make(tab: BrowserTab, change: Change) {
     :add => tab.click("Add a level")
     :remove => tab.click("Remove level 3")
     :suggest => tab.click("Suggest levels for this goal")
+    :choice => tab.click(choice)
   }
 }
 
@@ -142,7 +157,7 @@ fn entries(tab: BrowserTab) -> List<Text> {
     }
   }
 
-  labels.map(label => tab.value(label))
+  labels.map(label => tab.value(label)) + ["{tab.is_checked(choice)}"]
 }
 
 test "every way out of Plan asks after every kind of change, and staying keeps it" with test_tabs {
@@ -183,5 +198,60 @@ test "closing the campaign warns of an unsaved plan, since that takes the form a
     tab.click("Close the campaign")
     expect tab.has_text(css("dialog"), "Your unsaved changes to the plan will be lost.")
       == is_changed
+  })
+}
+
+fn marks(tab: BrowserTab) -> List<Bool> {
+  List.filled_by(tab.count(css(".mark")), i => tab.is_checked("Level {i + 1}: always fill"))
+}
+
+test "levels can be marked while the choice is on, and are remembered while it's off"
+    with test_tabs {
+  play(() => {
+    roof = start_roof(as_chair())
+    tab = open_plan(roof)
+    expect not tab.is_checked(choice) and marks(tab).is_empty()
+    tab.click(choice)
+    expect marks(tab) == [false, false, false]
+    tab.click("Level 3: always fill")
+    tab.click(choice)
+    tab.click("Save the plan")
+    tab.reload()
+    expect not tab.is_checked(choice) and marks(tab).is_empty()
+    tab.click(choice)
+    expect marks(tab) == [false, false, true]
+  })
+}
+
+test "a mark stays with its level, and added and suggested levels have none" with test_tabs {
+  play(() => {
+    chair = as_chair()
+    roof = start_roof(chair)
+    set_spare(chair, roof, true, marked: [10_000])
+    tab = open_plan(roof)
+    tab.click("Add a level")
+    expect marks(tab) == [false, true, false, false]
+    tab.type("Level 4: gift of at least", "25000")
+    tab.type("Level 4: gifts needed", "1")
+    tab.click("Save the plan")
+    expect marks(tab) == [false, false, true, false]
+    tab.click("Suggest levels for this goal")
+    expect tab.is_checked(choice) and marks(tab) == List.filled(6, false)
+  })
+}
+
+test "every way out of Plan asks after a level is marked, even if the mark is hidden again"
+    with test_tabs {
+  set_time_limit(5m)
+  play(() => {
+    chair = as_chair()
+    (roof, is_on, exit) = (start_roof(chair), each(true, false), Exit.all[each(0..Exit.all.size)])
+    set_spare(chair, roof, is_on)
+    tab = open_plan(roof)
+    if not is_on { tab.click(choice) }
+    tab.click("Level 2: always fill")
+    if not is_on { tab.click(choice) }
+    expect is_asked_at(tab, exit)
+    expect exit is :reload or not is_on or marks(tab) == [false, true, false]
   })
 }
