@@ -2,7 +2,7 @@
 import ./pyramid { Tier }
 
 // An `extra` place is a pledge beyond those that were planned. A `short` one has some of its names.
-pub type Kind = pledged | extra | covered | short | bare
+pub type Kind = pledged | extra | covered | short | bare | not_needed
 
 // `names` is how many prospects stand behind each of its places.
 pub data Stone { kind: Kind, places: Int, names: Int = 0 }
@@ -28,5 +28,6 @@ fn runs_of(tier: Tier) -> List<Stone> {
     Stone { kind: :covered, places: tier.covered_places(), names: odds },
     Stone { kind: :short, places: short, names: left_over },
     Stone { kind: :bare, places: tier.uncovered_places() - short },
+    Stone { kind: :not_needed, places: tier.not_needed },
   ]
 }

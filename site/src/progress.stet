@@ -1,6 +1,7 @@
 // How far a campaign has got toward its goal, and how far its names can take it.
 import ../../share/money { dollars }
 import ../../share/outlook { Outlook, percent }
+import ../../share/spare
 import ../../src/campaigns { Overview }
 
 pub view ProgressBar(campaign: Overview) {
@@ -56,4 +57,19 @@ pub fn headline(campaign: Overview) -> Text {
       "Every level has its names, but the plan only comes to {dollars(reach)}. It needs more gifts."
     :names_run_out(reach, level) => "At the usual odds, the names run out at {dollars(reach)}. The widest gap is at the {dollars(level)} level."
   }
+}
+
+// Says that spare names and money are in use, or else what using them would save.
+pub fn spare_line(campaign: Overview) -> Text? {
+  if campaign.uses_spare { return "Using spare names and money." }
+  if campaign.is_closed { return none }
+  needed = spare.recount(campaign.pyramid, campaign.goal).names_needed()
+  if needed >= campaign.pyramid.names_needed() { return none }
+  names: Text = if needed == 0 {
+    "no more names"
+  } else {
+    needed.with_noun("more name", "more names")
+  }
+
+  "Using spare names and money, it would need {names}."
 }

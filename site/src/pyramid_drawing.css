@@ -17,6 +17,8 @@
 .size a:hover { text-decoration-color: currentColor }
 .size strong { font: 700 1.3rem/1.2 var(--font-heading) }
 .tier small { color: var(--muted-foreground) }
+.tier .mark { color: inherit; font-weight: 600 }
+.odds { white-space: nowrap }
 .lacking { color: var(--missing) }
 .filled { color: var(--pledged) }
 
@@ -43,6 +45,7 @@
 .covered { background-color: var(--named) }
 .short { background-image: linear-gradient(var(--named), var(--named)); background-size: 50% 100% }
 .short, .bare { outline: 1px dashed color-mix(in srgb, var(--missing) 70%, transparent); outline-offset: calc(-1px - var(--mortar)) }
+.not_needed { background-color: color-mix(in srgb, var(--muted-foreground) 13%, var(--card)) }
 
 .figure { display: flex; flex: 1; min-width: 0; justify-content: center; color: color-mix(in srgb, var(--missing) 55%, transparent) }
 .figure :global(svg) { max-width: 85% }

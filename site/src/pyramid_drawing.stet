@@ -5,7 +5,13 @@ import ../../share/pyramid { Pyramid, Tier }
 import ../../share/stones { Kind, Stone }
 
 // `on.add` is given the amount of the level that someone wants to add a name to.
-pub view PyramidDrawing(campaign_id: Str, pyramid: Pyramid, may_add: Bool, on.add: Amount) {
+pub view PyramidDrawing(
+  campaign_id: Str,
+  pyramid: Pyramid,
+  shows_marks: Bool,
+  may_add: Bool,
+  on.add: Amount,
+) {
   <ol class="pyramid" aria-label="Gift levels">
     for i, tier in pyramid.tiers key tier.level.amount {
       amount = tier.level.amount
@@ -20,6 +26,9 @@ pub view PyramidDrawing(campaign_id: Str, pyramid: Pyramid, may_add: Bool, on.ad
           <small>
             "{tier.tally.pledges.with_commas()} of {tier.level.gifts.with_commas()} pledged"
           </small>
+          if shows_marks and tier.level.is_always_filled {
+            <small class="mark">"Always fill"</small>
+          }
         </div>
         <Course tier={tier} width={course_width(i, pyramid.tiers.size)}/>
         <Need tier={tier}/>
@@ -53,22 +62,30 @@ fn course_width(position: Int, count: Int) -> Int { 10 + 90 * (position + 1) / c
 
 view Need(tier: Tier) {
   live needed = tier.names_needed()
-  live prospects = tier.tally.prospects
 
   <div class="need">
     if tier.open_places() == 0 {
       <strong class="filled">"Filled"</strong>
-      if @prospects > 0 {
-        <small>"{@prospects.with_noun("name", "names")} to spare"</small>
+      if tier.names > 0 {
+        <small>"{tier.names.with_noun("name", "names")} to spare"</small>
       }
     } else {
       <strong class.lacking={@needed > 0}>
-        if @needed > 0 { {@needed.with_noun("more name", "more names")} } else { "Enough names" }
+        if @needed > 0 {
+          {@needed.with_noun("more name", "more names")}
+        } else if tier.not_needed > 0 {
+          "No more needed"
+        } else {
+          "Enough names"
+        }
       </strong>
       <small>
-        "Has {@prospects.with_commas()}, takes {tier.names_wanted().with_commas()} ({tier.level.prospects_per_gift} per gift)"
+        "Has {tier.names.with_commas()}, takes {tier.names_wanted().with_commas()} "
+        <span class="odds">"({tier.level.prospects_per_gift} per gift)"</span>
       </small>
     }
+    if tier.borrowed() > 0 { <small>"{tier.borrowed().with_commas()} from above"</small> }
+    if tier.lent() > 0 { <small>"{tier.lent().with_commas()} counted lower"</small> }
   </div>
 }
 
@@ -102,6 +119,7 @@ view Carving(stone: Stone, odds: Int) {
   match stone.kind {
     :pledged => <Icon name={icons.check}/>
     :extra => <Icon name={icons.plus}/>
+    :not_needed => {}
     else => for i in 0..odds {
       <span class="figure" class.present={i < stone.names}><Icon name={icons.user_round}/></span>
     }
@@ -109,17 +127,19 @@ view Carving(stone: Stone, odds: Int) {
 }
 
 table meaning(kind: Kind) -> Str {
-  :pledged => "Pledged"
-  :extra   => "Pledged beyond the plan"
-  :covered => "Enough names for a gift"
-  :short   => "Too few names"
-  :bare    => "Nobody to ask"
+  :pledged    => "Pledged"
+  :extra      => "Pledged beyond the plan"
+  :covered    => "Enough names for a gift"
+  :short      => "Too few names"
+  :bare       => "Nobody to ask"
+  :not_needed => "Not needed"
 }
 
 view Legend(laid: List<Stone>) {
   <ul class="legend" aria-hidden="true">
     if laid.all(stone => stone.places == 1) { <li>"Each block is one gift."</li> }
-    for kind in Kind.all if kind is not :extra or laid.any(stone => stone.kind is :extra) {
+    for kind in Kind.all
+        if kind is not :extra | :not_needed or laid.any(stone => stone.kind == kind) {
       <li><span class="stone {kind.name}"></span> {meaning(kind)}</li>
     }
   </ul>

@@ -33,10 +33,14 @@ view PyramidScreen(campaign_id: Text) at "/campaigns/{campaign_id}" in CampaignL
   </header>
   <div class="stack"><Figures campaign={@campaign}/> <ProgressBar campaign={@campaign}/></div>
   <div class="card stack">
-    <h2 class="outlook">{progress.headline(@campaign)}</h2>
+    <hgroup>
+      <h2 class="outlook">{progress.headline(@campaign)}</h2>
+      if progress.spare_line(@campaign) is some(line) { <p class="spare-line">{line}</p> }
+    </hgroup>
     <PyramidDrawing
       campaign_id={campaign_id}
       pyramid={@campaign.pyramid}
+      shows_marks={@campaign.uses_spare}
       may_add={not @campaign.is_closed}
       on.add={begin_adding(value)}
     />

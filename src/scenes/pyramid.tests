@@ -14,7 +14,7 @@ import ./midway { midway }
 with scenarios
 
 // The kinds of stone on one level, counting from 1 at the top.
-fn stones_on(tab: BrowserTab, level: Int) -> Text {
+pub fn stones_on(tab: BrowserTab, level: Int) -> Text {
   row = ".tier:nth-child({level}) .stone"
   kinds = List.filled_by(
     tab.count(css(row)),
@@ -23,7 +23,7 @@ fn stones_on(tab: BrowserTab, level: Int) -> Text {
   kinds.map(classes => Text(classes.words().list()[1])).join(" ")
 }
 
-fn style_of(tab: BrowserTab, selector: Str) -> Text {
+pub fn style_of(tab: BrowserTab, selector: Str) -> Text {
   tab.attribute(css(selector), "style") else ""
 }
 
