@@ -24,6 +24,7 @@ pub fn build(levels: GiftTable, entries: [Entry]) -> Pyramid {
   // Whatever the levels are, the campaign's figures lose no dollar, pledge or prospect, and count
   // none twice.
   claim result.raised() == entries.sum(it => if it.stage is :pledged(amount) { amount } else { 0 })
+  claim result.pledged() == entries.sum(it => if it.stage is :pledged(amount) { amount } else { 0 })
   claim result.pledges() == entries.count(it => it.stage is :pledged(_))
   claim result.prospects() == entries.count(it => it.stage is :to_ask | :asked)
 
@@ -173,8 +174,16 @@ spec fn Tier.gap(self) -> Int {
 
 // ## The whole campaign
 
-pub fn Pyramid.raised(self) -> Int { @below.raised + @tiers.sum(tier => tier.tally.raised) }
+pub fn Pyramid.raised(self) -> Int {
+  claim result == @pledged()
+
+  @below.raised + @tiers.sum(tier => tier.tally.raised)
+}
+
 pub fn Pyramid.pledges(self) -> Int { @below.pledges + @tiers.sum(tier => tier.tally.pledges) }
+
+// The same as `raised`, for proofs, where a sum can't overflow.
+pub spec fn Pyramid.pledged(self) -> Int { @below.raised + @tiers.sum(tier => tier.tally.raised) }
 
 pub fn Pyramid.prospects(self) -> Int {
   @below.prospects + @tiers.sum(tier => tier.tally.prospects)

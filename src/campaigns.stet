@@ -47,8 +47,14 @@ spec fn is_as_saved(shown: Overview, db: State, user: User) -> Bool {
     .map(((_, it)) => Entry { hoped: it.details.hoped, stage: it.stage })
   shown.goal == campaign.goal
     and shown.is_closed == campaign.is_closed
+    and shown.uses_spare == campaign.uses_spare
     and pyramid.is_count_of(shown.pyramid, campaign.levels, entries)
-    and shown.pyramid.raised()
+    and (if campaign.uses_spare {
+      shown.pyramid == spare.recount(pyramid.build(campaign.levels, entries), campaign.goal)
+    } else {
+      pyramid.is_plain(shown.pyramid.tiers)
+    })
+    and shown.pyramid.pledged()
       == entries.sum(it => if it.stage is :pledged(amount) { amount } else { 0 })
 }
 
