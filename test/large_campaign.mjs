@@ -1,6 +1,7 @@
 #!/usr/bin/env node
 // Gives the built server a full campaign of the longest names, in the largest pastes. It then kills
-// the server, and checks that the pyramid and the list have them all after a restart.
+// the server, and checks that the pyramid and the list have them all after a restart. Last, it
+// counts their spare names against the longest gift table.
 import assert from "node:assert/strict"
 import { spawn } from "node:child_process"
 import { once } from "node:events"
@@ -58,4 +59,15 @@ assert.equal((await call("prospects/list", { campaign_id: id })).length, 10_000)
 console.timeEnd("the list")
 
 await assert.rejects(call("pasting/add_all", { campaign_id: id, lines: "Vera $5" }), /400.*no more fit/)
+
+// The top level lends 9,900 names to the next. The two cover $249,901, so 101 places are still kept.
+const was = await call("campaigns/plan", { id })
+const level = (_, i) => ({ id: i, amount: 2_500 - i, gifts: i ? 100_000 : 1, prospects_per_gift: 100 })
+const now = { ...was, levels: Array.from({ length: 15 }, level), uses_spare: true }
+await call("campaigns/replan", { id, change: { was, now } })
+console.time("the pyramid with spare names")
+const { tiers } = (await call("campaigns/overview", { id })).pyramid
+console.timeEnd("the pyramid with spare names")
+assert.deepEqual(tiers.map(tier => tier.names), [100, 9_900, ...Array(13).fill(0)])
+assert.deepEqual(tiers.map(tier => tier.not_needed), [0, 99_801, ...Array(12).fill(100_000), 99_999])
 await kill()
