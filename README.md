@@ -10,6 +10,18 @@ Disabling or demoting a chair withdraws the unused invitations that they sent. I
 
 A campaign holds at most 10,000 prospects. One that already had more keeps them, and takes no more. Notes, history and campaigns are unlimited.
 
+## Using spare names and money
+Ordinarily each level is counted by itself, and asks for the names that would fill all of its open places. A chair can tick "Use spare names and money" on Plan, and the campaign is then counted like this:
+
+1. **Spare names count lower.** A level's spare names are those beyond what its open places take. From the top down, each level that lacks names borrows them from above, nearest level first. They count at the borrower's amount and odds. This happens once, before the next steps.
+2. **"Always fill" levels keep all their places.** An open place without a full set of names is uncovered. The money to find is the goal, less the pledges, the covered places, and these levels' uncovered places.
+3. **The other levels keep only what that money needs.** From the top down, each keeps as many uncovered places as fit within the money still to find. If some is left, it keeps one more, unless the unmarked levels below, by this same rule, would make up the rest with no more new names than that place needs. Its other uncovered places are "Not needed".
+4. **A level needs** the names that would complete the places that it keeps.
+
+Say that $12,000 is left to find, and there are no prospects. A $10,000 place takes 3 names, and a $5,000 place takes 2. One $10,000 place fits. The last $2,000 takes 2 names at $5,000, against 3 for a second $10,000 place, so the board is asked for 3 and 2.
+
+**This count needn't find the fewest names possible.** It keeps the larger gifts first, even where smaller ones have better odds, and a level may borrow names that would have done more lower down. Only the counting changes: pledges fill the same places, and Prospects lists everyone at their own level.
+
 ## What's proved
 `stet prove --thorough` proves what follows. The proofs trust Stet's store and sign-in, and say nothing of a call that panics.
 
@@ -35,18 +47,28 @@ These hold for every mutation, and the server also checks them as it saves. They
 That the other mutations accept a valid request is only tested.
 
 ### The counting
-Each pyramid that the server sends is counted from its campaign's saved plan, and from all of that campaign's prospects and no others. The list of campaigns leaves none out.
+Each pyramid that the server sends is counted from its campaign's saved plan, and from all of that campaign's prospects and no others. It uses spare names and money just when the plan says so. Otherwise no name is borrowed and every open place is kept, whatever is marked. The list of campaigns leaves none out.
 - Each pledge is counted once, at the highest level that its amount reaches, or else under them all. The pledged total is the sum of the pledges.
-- Each unanswered prospect is counted once in the same way, by the amount that's hoped for. Nobody who has answered is counted as a prospect.
-- The names that a level needs are the fewest that would fill it at its odds, and the campaign needs the sum of those.
+- Before any borrowing, each unanswered prospect is counted once in the same way, by the amount that's hoped for. Nobody who has answered is counted as a prospect.
+- The names that a level needs are the fewest that would fill its kept places at its odds, and the campaign needs the sum of those.
 - The forecast is the pledged total, plus a level's amount for each open place that has a full set of names.
-- The widest gap is at the level where the most planned dollars have neither a pledge nor a full set of names. There's none exactly when no level needs a name.
+- The widest gap is at the level where the most dollars are in kept places that lack a full set of names. There's none exactly when no level needs a name.
 - The outlook is that the goal is reached exactly when the pledges come to it. Short of that, it's that there are enough names exactly when the forecast does. Otherwise it has the forecast, and any widest gap.
 - A share of the goal is rounded down, so it's never 100% too soon.
 
+With spare names and money in use:
+- No prospect is lost, counts twice, or counts above the level that their hoped-for amount reaches. The pledges stay where they were.
+- A level lends only what it can spare, and borrows only what it lacks. Higher levels borrow first, nearer ones lend first, and no name stays spare above a level that lacks one.
+- Only an uncovered place is ever "Not needed", and never one on an "Always fill" level.
+- Once the board adds the names asked for, at the levels that ask, pledged plus likely reaches the goal, or every open place is covered.
+- No level needs more names than it would with the choice off.
+- An unmarked level asks for names only if the pledges and kept places would miss the goal with one place fewer there.
+
+Which of the places that could make up the goal are kept, as step 3 chooses them, is only tested.
+
 Each column of the board's table comes to the campaign's own figure, whoever has left. That each name and pledge is in the right person's row is only tested.
 
-These proofs stop at the numbers, and the choice of outlook. Wording them and putting them on the page is only tested.
+These proofs stop at the numbers, and the choice of outlook. Wording them and putting them on the page is only tested, and so is the line that says what the choice would save.
 
 ### Private notes
 - Only one function can open a note. It answers only a chair or the prospect's asker, and only with notes on that prospect.
@@ -63,6 +85,7 @@ That covers the queries that src/privacy.stet lists, and the board's table only 
 ## What's only tested
 `stet test --thorough --scripts` runs the rest:
 - The list of prospects and the rows of the board's table. src/scenes/model.tests compares them, the pyramid and each refusal with a plain model, over generated steps.
+- Which places are kept. share/spare.tests compares that with a plain model, for generated gift tables and every goal up to their total.
 - That an addition which fits is accepted, and that a refusal says how many more fit.
 - The suggested gift table, the pyramid's stones, and reading a pasted list.
 - All that the page shows, against answers worked out by hand. Nothing about the screens is proved, though the compiler checks that each of Stet's plain dialogs is drawn through `FormDialog`.
@@ -72,7 +95,7 @@ That covers the queries that src/privacy.stet lists, and the board's table only 
 - Screens that are out of date, lost replies, crashes, and a campaign of 10,000 names on the built server.
 
 ## Reading the code
-- share/ has the arithmetic, in gift_table.stet, pyramid.stet and outlook.stet.
+- share/ has the arithmetic, in gift_table.stet, pyramid.stet, spare.stet and outlook.stet. The lemmas for spare.stet are in share/proofs/.
 - src/ is the server. state.stet and rules.stet have the data and its rules, and access.stet and permissions.stet say who may do what. src/scenes/ tests the page as several people.
 - site/ is the page, which starts in site/src/app.stet.
 
@@ -84,6 +107,6 @@ Stet's pages are experimental, and `stet doc KNOWN.pages` lists their known bugs
 For a hosting service, run `stet release --verify --target x86_64-linux-gnu` and then `stet deploy docker`, which adds a Dockerfile and out/backup. Ship everything in out/, and give it these settings. `stet doc DEPLOY BACKUPS` has the rest.
 - HOST=0.0.0.0 serves other machines, and PORT is 8080 by default. HOSTS lists the names that people call it by, separated by commas, such as notes.example.com or a router's nas.lan or nas.fritz.box. The server refuses any other, apart from an address or a local name such as localhost.
 - STET_BEHIND_PROXY=https says that a proxy in front of it handles TLS. With no proxy, as on a local network, set it to `none`. Passwords and cookies then travel unencrypted.
-- DATA is the folder that it saves in, which has to be on a disk that lasts. After the first start, set DATA_THERE=1, so that it won't start empty if that disk is missing. Back it up with `out/backup --from FOLDER --to NEW_FOLDER`, and never with cp. Once an invitation's sender has been saved, a build from before that was recorded won't start on the folder.
+- DATA is the folder that it saves in, which has to be on a disk that lasts. After the first start, set DATA_THERE=1, so that it won't start empty if that disk is missing. Back it up with `out/backup --from FOLDER --to NEW_FOLDER`, and never with cp. Once an invitation's sender has been saved, a build from before that was recorded won't start on the folder. A build from before "Use spare names and money" likewise refuses campaigns that were saved with its fields, so back up before upgrading.
 - ADMIN_EMAIL and ADMIN_PASSWORD add a chair, who is called Chair, or Chair 2 if that's taken, until they change that under Your account. Chairs can demote or disable each other. Use an address that's yours, since its mail can reset the password. If no chair can sign in, a new address adds another.
 - SMTP is the mail relay's HOST:PORT, and SMTP_LOGIN is user:password@HOST if it needs a login. MAIL_FROM is the sender's address, and SITE_URL is where a mail's links lead.
