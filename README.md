@@ -59,7 +59,7 @@ Each pyramid that the server sends is counted from its campaign's saved plan, an
 With spare names and money in use:
 - No prospect is lost, counts twice, or counts above the level that their hoped-for amount reaches. The pledges stay where they were.
 - A level lends only what it can spare, and borrows only what it lacks. Higher levels borrow first, nearer ones lend first, and no name stays spare above a level that lacks one.
-- Only an uncovered place is ever "Not needed", and never one on an "Always fill" level.
+- An "Always fill" level keeps all its places.
 - Once the board adds the names asked for, at the levels that ask, pledged plus likely reaches the goal, or every open place is covered.
 - No level needs more names than it would with the choice off.
 - An unmarked level asks for names only if the pledges and kept places would miss the goal with one place fewer there.
@@ -81,11 +81,12 @@ That covers the queries that src/privacy.stet lists, and the board's table only 
 - Nobody is given a name that another account has, which a rule checks on every save.
 - No new or changed name is blank, which a rule checks on every save. Which characters can't be seen is only tested.
 - A gift table has 1 to 15 levels, of different amounts, which its type checks.
+- Only an uncovered place is ever "Not needed", which the type of a counted level checks.
 
 ## What's only tested
 `stet test --thorough --scripts` runs the rest:
 - The list of prospects and the rows of the board's table. src/scenes/model.tests compares them, the pyramid and each refusal with a plain model, over generated steps.
-- Which places are kept. share/spare.tests compares that with a plain model, for generated gift tables and every goal up to their total.
+- Which places are kept. share/spare.tests compares that with a plain model, for generated gift tables and every goal from one that's reached to one that's beyond the plan.
 - That an addition which fits is accepted, and that a refusal says how many more fit.
 - The suggested gift table, the pyramid's stones, and reading a pasted list.
 - All that the page shows, against answers worked out by hand. Nothing about the screens is proved, though the compiler checks that each of Stet's plain dialogs is drawn through `FormDialog`.
