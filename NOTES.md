@@ -3,7 +3,7 @@
 ## Open questions
 The brief leaves these open. Each says what the app does until the owner decides otherwise.
 
-- **Should a filler such as U+3164 count as a space too, when names are compared?** It's ignored, as it was before U+2800 became a space. So "Vera Lee" with one added is the same name, but with one in place of its space it's another.
+- **Should a note count toward "Last activity" for someone who can't read it?** It doesn't, since the date would tell them that there's a note, and when it was written. So a chair and the asker may see a later date than the rest of the board, to whom an ask that's kept up only in notes looks quiet.
 
 ## Rules that always hold
 
@@ -14,7 +14,7 @@ The brief leaves these open. Each says what the app does until the owner decides
 - Every chair runs every campaign.
 - Disabling or demoting a chair withdraws every unused invitation that they sent, just as withdrawing it by hand does, and whoever did it is told whose they were. An invitation belongs to the chair who sent it last. Enabling or promoting the sender brings none back. People who have joined stay, and so do invitations that have no known sender.
 - Nobody takes, or is invited under, a name that another account has, even a disabled one. Two people whom an earlier build gave one name keep it until one of them changes it.
-- Only a prospect's asker or a chair reads or writes the notes on them. Nobody else can tell whether there are any, from a button, a message or a refusal.
+- Only a prospect's asker or a chair reads or writes the notes on them. Nobody else can tell whether there are any, from a button, a message, a refusal, a date or the order of a list.
 - Notes pass to whoever takes a prospect on. So the notes on a prospect who is free to be taken on say "Anyone on the board who takes them on can read these."
 
 ### Asking
@@ -32,6 +32,11 @@ The brief leaves these open. Each says what the app does until the owner decides
 - A new or changed name of a prospect, a campaign or a person is refused, as an empty one is, if it has only spaces and characters that can't be seen. One that's already saved stays until someone changes it.
 - Every prospect is in a campaign, and everyone who was ever on the board keeps a name.
 - Everything that an earlier build saved still opens, with nothing lost.
+
+### Last activity
+- Every prospect has a last activity, and it's the time of something that really happened to that prospect.
+- It's the time of the newest entry that the reader has on that prospect's page: a line of history, or a note if they may read the notes. Nothing else is activity, and a deleted note no longer counts.
+- The download gives the same dates as the list that it came from.
 
 ### Counting
 - Each pledge fills one place, at the highest level that its amount reaches, whatever was hoped for.
@@ -53,7 +58,7 @@ The brief leaves these open. Each says what the app does until the owner decides
 
 ## Other rules that a user would notice
 - Amounts are whole US dollars.
-- Two names are the same if they differ only in capitals, in the kind or number of spaces around their words, in the style of a quotation mark or a dash, in a letter's form, as with a ligature, or in invisible marks and fillers, such as U+3164. Control characters and blanks such as U+2800 count as spaces. Accents, periods and the order of words count. To list two people who share a name, add something that tells them apart.
+- Two names are the same if they differ only in capitals, in the kind or number of spaces around their words, in the style of a quotation mark or a dash, in a letter's form, as with a ligature, or in invisible marks and fillers, such as U+3164. A filler is ignored, and isn't a space, so "Vera Lee" with one in place of its space is another name. Control characters and blanks such as U+2800 count as spaces. Accents, periods and the order of words count. To list two people who share a name, add something that tells them apart.
 - When someone is disabled, or their invitation is withdrawn, their unanswered prospects lose their asker. Their pledges stay theirs.
 - A gift table has 1 to 15 levels, and needn't add up to the goal. Changing it moves every prospect and pledge to the level that it now reaches.
 - A prospect who is hoped for less than the lowest level counts at no level. The pyramid says how many such prospects and pledges there are.
@@ -69,5 +74,8 @@ The brief leaves these open. Each says what the app does until the owner decides
 - A note is deleted only by a chair, by its author while they're the asker, or along with its prospect. Notes can still be kept in a closed campaign.
 - Escape, or a click outside a dialog, asks before it drops what was entered. Cancel doesn't, and nor does a reload or Back. Leaving a half-written note asks too.
 - Leaving or reloading Plan with unsaved changes asks first, and staying keeps them. Added, removed and suggested levels count as changes, and so does either checkbox. The question before closing a campaign warns of them too.
-- Anyone on the board can download the list that they see. It has no notes in it.
+- Plan shows the goal and the levels' amounts with commas when it opens, after saving, and for suggested levels. Commas alone are no unsaved change.
+- "Last activity" is the last column of Prospects, and is on a phone's cards too. It has the date by the reader's own calendar, written like a follow-up date, and sorts by the exact time. Search and the filters don't look at it.
+- The newest entry is the one that was saved last, even if the server's clock has been set back since an earlier one.
+- Anyone on the board can download the list that they see. Its last column is "Last activity", with dates like 2027-03-09. Such a date may be a note's, but nothing else of a note is in it.
 - People can change their own name, and the history then shows the new one on all of their lines. Nobody can be called "Nobody" or "No asker". A withdrawn invitation frees its name.
