@@ -137,6 +137,11 @@ pub fn events_of_prospect(db: State, _: User, id: Text) -> List<((Text, Text), E
   db.events.all().under(id).reversed().to_list()
 }
 
+pub fn newest_event(db: State, _: User, id: Text) -> (Text, Event)? {
+  for row in db.events.all().under(id).reversed() { return (row.key().1, row.value()) }
+  none
+}
+
 pub fn latest_events(
   db: State,
   _: User,
@@ -162,8 +167,14 @@ pub fn may_delete_note(user: User, author_id: Str) -> Bool {
 
 pub data OpenedNote { id: Text, author_id: Text, note: Note }
 
-// This is the only function that can look inside a note, as main.stet claims.
-pub fn notes(db: State, user: User, prospect_id: Text) -> List<OpenedNote>? {
+// This is the only function that can look inside a note, as main.stet claims. The newest comes
+// first.
+pub fn notes(
+  db: State,
+  user: User,
+  prospect_id: Text,
+  only_newest: Bool = false,
+) -> List<OpenedNote>? {
   claim if succeeds {
     (result is not none)
       == (user.role >= roles.Role.chair.rank or db.prospects.row(prospect_id)?.asker_id == user.id)
@@ -183,6 +194,7 @@ pub fn notes(db: State, user: User, prospect_id: Text) -> List<OpenedNote>? {
     stored = row.value()
     note = stored.read(private_rows.read_as(stored.owner)) else never
     opened.push(OpenedNote { id: row.key().1, author_id: stored.owner, note })
+    if only_newest { break }
   }
 
   opened

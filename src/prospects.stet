@@ -6,6 +6,7 @@ import ../share/money { Amount }
 import ../share/stage { Stage }
 import ./access
 import ./account { name_of }
+import ./activity
 import ./history
 import ./naming
 import ./permissions { Action, Refusal }
@@ -36,6 +37,7 @@ pub data Listed {
   level: Amount?,
   asker: Text?,
   added_by: Text,
+  last_activity: Moment?,
   allowed: List<Action>,
 }
 
@@ -49,6 +51,7 @@ fn listed(db: State, user: User, campaign: Campaign, id: Text, saved: Prospect) 
     ),
     asker: saved.asker_id.map(asker_id => name_of(db, asker_id)),
     added_by: name_of(db, saved.added_by),
+    last_activity: activity.last(db, user, id),
     allowed: access.allowed(db, user, campaign, id, saved),
   }
 }

@@ -1,7 +1,8 @@
 // Plays generated steps on the server and on a plain model, and compares them after each one. The
 // model is written from NOTES.md, and calls none of the app's rules or arithmetic.
 import calls { Edit }
-import server/scenarios { TestClient, kill, start }
+import time
+import server/scenarios { TestClient, kill, move_clock, start }
 import /share/gift_table { Level, roof_levels }
 import /share/spare { ModelLevel, model_count }
 import /share/stage { Stage }
@@ -67,14 +68,21 @@ data Row {
   asker: Person?,
   answer: Answer = :to_ask,
   has_ever_answered: Bool = false,
-  note_authors: List<Person> = [],
+  changed_in: Hour,
+  notes: List<Note> = [],
 }
+
+data Note { author: Person, written_in: Hour }
+
+// Each step has an hour to itself, counted from the start of the scene.
+type Hour = Int
 
 data Model {
   levels: List<Level>,
   is_closed: Bool = false,
   uses_spare: Bool = false,
   rows: List<Row> = [],
+  now: Hour = 0,
 }
 
 fn Row.is_waiting(self) -> Bool { @answer is :to_ask | :asked }
@@ -83,11 +91,16 @@ fn Row.given(self) -> Int {
   if @answer is :pledged(gift) { gift.dollars } else { 0 }
 }
 
+fn Row.last_activity(self, reader: Person) -> Hour {
+  has_notes_on_page = reader is :chair or @asker == reader
+  ([@changed_in] + @notes.filter(_ => has_notes_on_page).map(it => it.written_in)).max() else never
+}
+
 fn Row.allows(self, person: Person, act: Act) -> Bool {
   (is_chair, is_asker, is_adder) = (person is :chair, @asker == person, @adder == person)
   may_edit = is_chair or is_asker or (is_adder and @asker is none and @answer is :to_ask)
   is_all_theirs =
-    is_adder and is_asker and not @has_ever_answered and @note_authors.all(it => it == person)
+    is_adder and is_asker and not @has_ever_answered and @notes.all(it => it.author == person)
   match act {
     :add(_, _) => false
     :take_on => @is_waiting() and @asker is none
@@ -97,7 +110,7 @@ fn Row.allows(self, person: Person, act: Act) -> Bool {
     :hope_for(_) => may_edit
     :remove => @is_waiting() and (is_chair or is_all_theirs)
     :write_note => is_chair or is_asker
-    :delete_newest_note => is_chair or (is_asker and (@note_authors.last() else person) == person)
+    :delete_newest_note => is_chair or (is_asker and (@notes.last()?.author else person) == person)
   }
 }
 
@@ -107,11 +120,12 @@ fn Model.apply(edit self, person: Person, donor: Donor, act: Act) -> Bool {
   at = @rows.find_where(row => row.donor == donor) else {
     :add(hoped, will_ask) = act else return false
     asker = if will_ask { some(person) } else { none }
-    @rows.push(Row { donor, adder: person, hoped: hoped.dollars, asker })
+    @rows.push(Row { donor, adder: person, hoped: hoped.dollars, asker, changed_in: @now })
     return true
   }
 
   if not @rows[at].allows(person, act) { return false }
+  was = copy @rows[at]
   match act {
     :add(_, _) => panic("nobody is listed twice")
     :take_on => @rows[at].asker = person
@@ -123,8 +137,12 @@ fn Model.apply(edit self, person: Person, donor: Donor, act: Act) -> Bool {
     }
     :hope_for(gift) => @rows[at].hoped = gift.dollars
     :remove => _ = @rows.remove(at)
-    :write_note => @rows[at].note_authors.push(person)
-    :delete_newest_note => _ = @rows[at].note_authors.pop()
+    :write_note => @rows[at].notes.push(Note { author: person, written_in: @now })
+    :delete_newest_note => _ = @rows[at].notes.pop()
+  }
+
+  if act is not :remove | :write_note | :delete_newest_note and @rows[at] != was {
+    @rows[at].changed_in = @now
   }
 
   true
@@ -185,6 +203,15 @@ fn Model.check_list(self, ann: TestClient, campaign_id: Str) {
   }
 }
 
+fn Model.check_activity(self, board: [TestClient], campaign_id: Str) {
+  began = time.parse("2027-03-01T09:00:00Z") else never
+  for reader in Person.all {
+    listed = board[Int(reader)].send(Server.prospects.list(campaign_id))
+    expect listed.map(it => it.last_activity.map(at => (at - began).ms() / 3_600_000))
+      == @rows.map(row => some(row.last_activity(reader)))
+  }
+}
+
 fn Model.check_pyramid(self, viewer: TestClient, campaign_id: Str) {
   shown = viewer.send(Server.campaigns.overview(campaign_id))
   expect shown.is_closed == @is_closed and shown.pyramid.levels() == @levels
@@ -241,6 +268,8 @@ test "the server accepts, refuses and shows just what the model does" (steps: St
     ids = [roof, start_roof(chair)]
     var models = List.filled(2, Model { levels: roof_levels() })
     for step in opening + steps {
+      move_clock(1h)
+      for edit model in models { model.now += 1 }
       match step {
         :act(person, appeal, donor, act) => if models[Int(appeal)].apply(person, donor, act) {
           send_act(board, person, ids[Int(appeal)], donor, act)
@@ -272,7 +301,9 @@ test "the server accepts, refuses and shows just what the model does" (steps: St
           board[Int(Person.bo)] = signed_in("Bo")
           for edit model in models {
             for edit row in model.rows {
-              if row.asker == Person.bo and row.is_waiting() { row.asker = none }
+              if row.asker == Person.bo and row.is_waiting() {
+                (row.asker, row.changed_in) = (none, model.now)
+              }
             }
           }
         }
@@ -284,6 +315,7 @@ test "the server accepts, refuses and shows just what the model does" (steps: St
 
       for i, model in models {
         model.check_list(ann, ids[i])
+        model.check_activity(board, ids[i])
         model.check_pyramid(ann, ids[i])
         model.check_board(ann, ids[i])
       }
