@@ -12,7 +12,9 @@ task follow_calendar {
   }
 }
 
-fn local_today() -> time.Date { locale.local_date(Clock.now()) else time.date(Clock.now()) }
+fn local_today() -> time.Date { local_day(Clock.now()) }
+
+pub fn local_day(at: Moment) -> time.Date { locale.local_date(at) else time.date(at) }
 
 pub view EndDate(day: time.Date) {
   live days_left = time.days_between(@today, day)

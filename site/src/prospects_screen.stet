@@ -3,6 +3,7 @@ import browser
 import csv
 import fields
 import icons { Icon }
+import locale
 import extra/data_table { Column, FilterOption, Query }
 import ../../share/gift_table { Level }
 import ../../share/money { dollars }
@@ -10,6 +11,7 @@ import ../../share/no_asker { nobody }
 import ../../share/stage { Status }
 import ../../src/campaigns
 import ../../src/prospects { Listed }
+import ./dates { local_day }
 import ./frame { CampaignLayout }
 import ./paste_form { PasteDialog }
 import ./prospect_forms { AddProspectDialog }
@@ -25,12 +27,13 @@ data Row {
   pledged: Int?,
   status: Status,
   asker: Text,
+  last_activity: Moment?,
 }
 
 Row is fields.Fields
 
 fn Row.new(prospect: Listed) -> Row {
-  Listed { ask, details, level, asker, .. } = prospect
+  Listed { ask, details, level, asker, last_activity, .. } = prospect
   Row {
     id: ask.id,
     name: ask.name,
@@ -40,6 +43,7 @@ fn Row.new(prospect: Listed) -> Row {
     pledged: ask.stage.pledge(),
     status: ask.stage.status(),
     asker: asker else nobody,
+    last_activity,
   }
 }
 
@@ -58,6 +62,7 @@ fn columns_for(levels: [Level]) -> List<Column> {
     data_table.column("pledged", "Pledge"),
     data_table.column("status", "Status", options: status_options, cell_class: "card-top"),
     data_table.column("asker", "Asker", filter: true),
+    data_table.column("last_activity", "Last activity", searchable: false),
   ]
 }
 
@@ -123,6 +128,7 @@ view ProspectsScreen(
         "hoped" => "{dollars(row.hoped)}"
         "pledged" => if row.pledged is some(amount) { <strong>{dollars(amount)}</strong> }
         "status" => <StatusBadge status={row.status}/>
+        "last_activity" => if row.last_activity is some(at) { "{locale.date(local_day(at))}" }
         else => if @by_id.get(row.id) is some(prospect) and prospect.allowed.has(:take_on) {
           <TakeOnButton prospect={prospect} class="small"/>
         } else {
@@ -148,7 +154,7 @@ view NameCell(campaign_id: Str, row: Row) {
 
 fn download(rows: [Row]) {
   var sheet = csv.Writer.for_people(',', [:words])
-  sheet.write_row(["Name", "Hoped for", "How we know them", "Status", "Pledge", "Level", "Asker"])
+  sheet.write_row(["Name", "Hoped for", "How we know them", "Status", "Pledge", "Level", "Asker", "Last activity"])
   for row in rows {
     pledge = row.pledged.map(amount => "{amount}") else ""
     level = if row.level == 0 { "" } else { "{row.level}" }
@@ -160,6 +166,7 @@ fn download(rows: [Row]) {
       pledge,
       level,
       row.asker,
+      row.last_activity.map(at => "{local_day(at)}") else "",
     ])
   }
 

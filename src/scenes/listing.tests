@@ -96,7 +96,8 @@ test "the rows that match a filter can be downloaded" with test_tabs {
     Cast { bo, roof, .. } = midway()
     tab = bo.open_tab("/campaigns/{roof}/prospects?filter=status:pledged")
     tab.click("Download")
-    expect tab.downloads()[0].text().lines()[1..]
-      == ["Walt,10000,,Pledged,12000,10000,Ann", "Xena,5000,,Pledged,750,,Ann"]
+    expect tab.downloads()[0].text().lines()[1..] == [
+      "Walt,10000,,Pledged,12000,10000,Ann,2027-03-01", "Xena,5000,,Pledged,750,,Ann,2027-03-01",
+    ]
   })
 }
