@@ -6,10 +6,10 @@ import router
 import widgets/dialog
 import widgets/toasts
 import ../../share/gift_table { Level, max_levels }
-import ../../share/money { dollars }
+import ../../share/money { Amount, dollars }
 import ../../src/campaigns { Overview, Plan }
 import ./frame { CampaignLayout }
-import ./layout { Field, MoneyField, MoneyInput }
+import ./layout { Field, MoneyInput }
 
 view PlanScreen(campaign_id: Text) at "/campaigns/{campaign_id}/plan" in CampaignLayout {
   live campaign = await Server.campaigns.overview(campaign_id)
@@ -57,7 +57,7 @@ view ClosingButton(campaign: Overview) {
 }
 
 view PlanForm(campaign_id: Text, plan: Plan) {
-  var draft = Draft.of(plan)
+  var draft = Draft.of(plan).preset((edit opened) => show_all_commas(edit opened))
   live finished_levels = @draft.levels.filter_map(level => level.value())
 
   task guard_changes {
@@ -78,12 +78,13 @@ view PlanForm(campaign_id: Text, plan: Plan) {
     key={campaign_id}
     on.submit={
       await Server.campaigns.replan(campaign_id, form)
+      show_all_commas(edit @draft)
       toasts.show("The plan is saved.", kind: :success)
     }
   >
     <div class="fields">
       <Field label="Campaign name" value={edit @draft.name} required/>
-      <MoneyField label="Goal" value={edit @draft.goal}/>
+      <div><label>"Goal" <AmountInput aria-label="Goal" amount={edit @draft.goal}/></label></div>
       <Field label="Ends on (optional)" type="date" value={edit @draft.ends_on}/>
     </div>
     <div>
@@ -130,12 +131,38 @@ view PlanForm(campaign_id: Text, plan: Plan) {
   </form>
 }
 
+// Shows commas in any amount that wasn't just typed here, such as a suggested one or another chair's.
+view AmountInput(edit amount: Draft<Amount>, ...input) {
+  var typed: Text = ""
+
+  task add_commas {
+    restart on @amount.text()
+
+    if @amount.text() == @typed { return }
+    @typed = ""
+    show_commas(edit @amount)
+  }
+
+  <MoneyInput value={edit @amount} on.input={@typed = @amount.text()} .../>
+}
+
+fn show_all_commas(edit draft: Draft<Plan>) {
+  show_commas(edit draft.goal)
+  for edit level in draft.levels { show_commas(edit level.amount) }
+}
+
+// This keeps the field's value, so it's no unsaved change.
+fn show_commas(edit field: Draft<Amount>) {
+  amount = field.value() else return
+  editing.enter(edit field, "{amount}", shown: amount.with_commas())
+}
+
 fn new_level_id() -> Int { Random.below(1 << 50) }
 
 view LevelRow(number: Int, edit level: Draft<Level>, is_only: Bool, may_mark: Bool, on.remove) {
   <div class="level">
     <div>
-      <MoneyInput aria-label="Level {number}: gift of at least" value={edit @level.amount}/>
+      <AmountInput aria-label="Level {number}: gift of at least" amount={edit @level.amount}/>
     </div>
     <div>
       <input

@@ -1,7 +1,7 @@
 // A chair starts a campaign and plans it, through the page.
 import test_tabs { BrowserTab, css }
 import server/scenarios
-import /share/gift_table { roof_levels }
+import /share/gift_table { Level, roof_levels }
 import /src/account { as_chair }
 import /src/campaigns { set_levels, set_spare, start_roof }
 import /src/main { play }
@@ -253,5 +253,74 @@ test "every way out of Plan asks after a level is marked, even if the mark is hi
     if not is_on { tab.click(choice) }
     expect is_asked_at(tab, exit)
     expect exit is :reload or not is_on or marks(tab) == [false, true, false]
+  })
+}
+
+// The goal, and then each level's amount.
+fn amounts(tab: BrowserTab) -> Text {
+  levels =
+    List.filled_by(tab.count(css(".raises")), i => tab.value("Level {i + 1}: gift of at least"))
+  ([tab.value("Goal")] + levels).join(" ")
+}
+
+test "amounts have commas when Plan opens and after saving, and leaving asks nothing"
+    with test_tabs {
+  play(() => {
+    chair = as_chair()
+    wing = chair.send(Server.campaigns.start("New wing", 500_000, none))
+    tab = open_plan(wing)
+    expect amounts(tab) == "500,000 100,000 50,000 25,000 10,000 5,000 2,500"
+    if each(false, true) {
+      // The second save changes nothing.
+      for _ in 0..2 {
+        tab.type("Goal", "1250000")
+        tab.type("Level 6: gift of at least", "1000")
+        expect amounts(tab) == "1250000 100,000 50,000 25,000 10,000 5,000 1000"
+        tab.click("Save the plan")
+        expect amounts(tab) == "1,250,000 100,000 50,000 25,000 10,000 5,000 1,000"
+      }
+
+      expect chair.send(Server.campaigns.plan(wing)).goal == 1_250_000
+    }
+
+    expect not is_asked_at(tab, Exit.all[each(0..Exit.all.size)])
+  })
+}
+
+test "commas alone are no unsaved change" with test_tabs {
+  play(() => {
+    tab = open_plan(start_roof(as_chair()))
+    tab.type("Goal", "100000")
+    tab.type("Level 1: gift of at least", "50000")
+    if each(false, true) { tab.type("Goal", "100,000") }
+    expect not is_asked_at(tab, :link)
+  })
+}
+
+test "suggested levels have commas, and are saved as they read" with test_tabs {
+  play(() => {
+    chair = as_chair()
+    roof = start_roof(chair)
+    tab = open_plan(roof)
+    tab.type("Goal", "500,000")
+    tab.click("Suggest levels for this goal")
+    expect amounts(tab) == "500,000 100,000 50,000 25,000 10,000 5,000 2,500"
+    tab.click("Save the plan")
+    expect chair.send(Server.campaigns.plan(roof)).levels.map(level => Int(level.amount))
+      == [100_000, 50_000, 25_000, 10_000, 5_000, 2_500]
+  })
+}
+
+test "another chair's save comes in with commas, and leaves alone what's being typed"
+    with test_tabs {
+  play(() => {
+    roof = start_roof(as_chair())
+    tab = open_plan(roof)
+    is_typing = each(false, true)
+    if is_typing { tab.type("Goal", "1000") }
+    set_levels(invited("Di", :chair), roof, [Level { id: 99, amount: 70_000, gifts: 2 }])
+    expected = if is_typing { "1000 70,000" } else { "100,000 70,000" }
+    expect scenarios.becomes_true(15s, () => amounts(tab) == expected)
+    expect is_asked_at(tab, :link) == is_typing
   })
 }
