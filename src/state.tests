@@ -393,6 +393,13 @@ test "a control character or a blank symbol parts two words, as a space does" {
   }
 }
 
+test "a filler is ignored, and doesn't part two words" {
+  for filler in ["\u{115f}", "\u{1160}", "\u{3164}", "\u{ffa0}"] {
+    expect name_key("Vera{filler}Lee") == name_key("VeraLee")
+    expect name_key("Vera{filler}Lee") != name_key("Vera Lee")
+  }
+}
+
 test "a name is visible just when it has something besides blanks" (
   before: List<u8>,
   after: List<u8>,
