@@ -4,6 +4,7 @@ import server/members { Member }
 import server/private_rows { Private }
 import ./access
 import ./account
+import ./activity
 import ./board
 import ./campaigns
 import ./history
@@ -21,6 +22,7 @@ pub type Query =
   | campaign(id: Text)
   | campaign_of(prospect_id: Text)
   | all_prospects(campaign_id: Text)
+  | all_activity(campaign_id: Text)
   | prospect(id: Text)
   | removal_refusal(prospect_id: Text)
   | history_of(prospect_id: Text)
@@ -31,6 +33,7 @@ type Reply =
   | shares(List<board.Share>)
   | campaigns(List<campaigns.Overview>)
   | prospects(List<prospects.Listed>)
+  | activity(List<activity.Dated>)
   | refusal(Refusal?)
   | news(List<history.News>)
 
@@ -42,6 +45,7 @@ fn reply_to(query: Query, db: State, user: User) -> Reply {
     :campaign(id) => :campaigns([campaigns.overview(user, db, id)])
     :campaign_of(id) => :campaigns([campaigns.of_prospect(user, db, id)])
     :all_prospects(id) => :prospects(prospects.list(user, db, id))
+    :all_activity(id) => :activity(activity.list(user, db, id))
     :prospect(id) => :prospects([prospects.one(user, db, id)])
     :removal_refusal(id) => :refusal(prospects.removal_refusal(user, db, id))
     :history_of(id) => :news(history.of_prospect(user, db, id))

@@ -6,7 +6,6 @@ import ../share/money { Amount }
 import ../share/stage { Stage }
 import ./access
 import ./account { name_of }
-import ./activity
 import ./history
 import ./naming
 import ./permissions { Action, Refusal }
@@ -37,7 +36,6 @@ pub data Listed {
   level: Amount?,
   asker: Text?,
   added_by: Text,
-  last_activity: Moment?,
   allowed: List<Action>,
 }
 
@@ -51,7 +49,6 @@ fn listed(db: State, user: User, campaign: Campaign, id: Text, saved: Prospect) 
     ),
     asker: saved.asker_id.map(asker_id => name_of(db, asker_id)),
     added_by: name_of(db, saved.added_by),
-    last_activity: activity.last(db, user, id),
     allowed: access.allowed(db, user, campaign, id, saved),
   }
 }

@@ -58,6 +58,15 @@ console.time("the list")
 assert.equal((await call("prospects/list", { campaign_id: id })).length, 10_000)
 console.timeEnd("the list")
 
+console.time("the list with last activity")
+const dated = await call("activity/list", { campaign_id: id })
+console.timeEnd("the list with last activity")
+assert.equal(dated.length, 10_000)
+for (const { prospect, last_activity } of [dated[0], dated.at(-1)]) {
+  assert.equal(last_activity, (await call("history/of_prospect", { id: prospect.ask.id }))[0].at)
+}
+assert.ok(dated.every(it => it.last_activity))
+
 await assert.rejects(call("pasting/add_all", { campaign_id: id, lines: "Vera $5" }), /400.*no more fit/)
 
 // The top level lends 9,900 names to the next. The two cover $249,901, so 101 places are still kept.

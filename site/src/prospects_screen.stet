@@ -9,6 +9,7 @@ import ../../share/gift_table { Level }
 import ../../share/money { dollars }
 import ../../share/no_asker { nobody }
 import ../../share/stage { Status }
+import ../../src/activity { Dated }
 import ../../src/campaigns
 import ../../src/prospects { Listed }
 import ./dates { local_day }
@@ -32,8 +33,8 @@ data Row {
 
 Row is fields.Fields
 
-fn Row.new(prospect: Listed) -> Row {
-  Listed { ask, details, level, asker, last_activity, .. } = prospect
+fn Row.new(dated: Dated) -> Row {
+  Listed { ask, details, level, asker, .. } = dated.prospect
   Row {
     id: ask.id,
     name: ask.name,
@@ -43,7 +44,7 @@ fn Row.new(prospect: Listed) -> Row {
     pledged: ask.stage.pledge(),
     status: ask.stage.status(),
     asker: asker else nobody,
-    last_activity,
+    last_activity: dated.last_activity,
   }
 }
 
@@ -75,9 +76,9 @@ view ProspectsScreen(
   edit page_size: Int = 25,
 ) at "/campaigns/{campaign_id}/prospects" in CampaignLayout {
   live campaign = await Server.campaigns.overview(campaign_id)
-  live listed = await Server.prospects.list(campaign_id)
-  live by_id = Map.of(@listed, prospect => (prospect.ask.id, prospect))
-  live rows = @listed.map(prospect => Row(prospect))
+  live listed = await Server.activity.list(campaign_id)
+  live by_id = Map.of(@listed, it => (it.prospect.ask.id, it.prospect))
+  live rows = @listed.map(it => Row(it))
   live columns = columns_for(@campaign.pyramid.levels())
   live query = Query {
     search: @search,

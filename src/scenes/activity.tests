@@ -4,6 +4,7 @@ import test_tabs { BrowserTab, css, open_blank_tab }
 import time
 import server/scenarios { TestClient, becomes_true, kill, move_clock, start, wait }
 import /src/account { sign_in_by_form }
+import /src/activity
 import /src/asking { answer }
 import /src/campaigns { Plan, start_roof }
 import /src/main { play }
@@ -14,7 +15,7 @@ import ./listing { column, names_listed }
 with scenarios
 
 fn dates_sent_to(reader: TestClient, campaign_id: Str) -> List<Text> {
-  reader.send(Server.prospects.list(campaign_id))
+  reader.send(Server.activity.list(campaign_id))
     .map(it => it.last_activity.map(at => "{time.date(at)}") else "none")
 }
 

@@ -7,6 +7,7 @@ import /share/gift_table { Level, roof_levels }
 import /share/spare { ModelLevel, model_count }
 import /share/stage { Stage }
 import /src/account { signed_in }
+import /src/activity
 import /src/asking
 import /src/board
 import /src/campaigns { set_levels, set_spare, start_roof }
@@ -206,8 +207,10 @@ fn Model.check_list(self, ann: TestClient, campaign_id: Str) {
 fn Model.check_activity(self, board: [TestClient], campaign_id: Str) {
   began = time.parse("2027-03-01T09:00:00Z") else never
   for reader in Person.all {
-    listed = board[Int(reader)].send(Server.prospects.list(campaign_id))
-    expect listed.map(it => it.last_activity.map(at => (at - began).ms() / 3_600_000))
+    client = board[Int(reader)]
+    dated = client.send(Server.activity.list(campaign_id))
+    expect dated.map(it => it.prospect) == client.send(Server.prospects.list(campaign_id))
+    expect dated.map(it => it.last_activity.map(at => (at - began).ms() / 3_600_000))
       == @rows.map(row => some(row.last_activity(reader)))
   }
 }
