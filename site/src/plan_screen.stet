@@ -131,7 +131,8 @@ view PlanForm(campaign_id: Text, plan: Plan) {
   </form>
 }
 
-// Shows commas in any amount that wasn't just typed here, such as a suggested one or another chair's.
+// Shows commas in any amount that wasn't just typed here, such as a suggested one or another
+// chair's.
 view AmountInput(edit amount: Draft<Amount>, ...input) {
   var typed: Text = ""
 

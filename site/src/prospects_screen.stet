@@ -155,7 +155,9 @@ view NameCell(campaign_id: Str, row: Row) {
 
 fn download(rows: [Row]) {
   var sheet = csv.Writer.for_people(',', [:words])
-  sheet.write_row(["Name", "Hoped for", "How we know them", "Status", "Pledge", "Level", "Asker", "Last activity"])
+  sheet.write_row([
+    "Name", "Hoped for", "How we know them", "Status", "Pledge", "Level", "Asker", "Last activity",
+  ])
   for row in rows {
     pledge = row.pledged.map(amount => "{amount}") else ""
     level = if row.level == 0 { "" } else { "{row.level}" }
