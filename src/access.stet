@@ -138,6 +138,11 @@ pub fn events_of_prospect(db: State, _: User, id: Text) -> List<((Text, Text), E
 }
 
 pub fn newest_event(db: State, _: User, id: Text) -> (Text, Event)? {
+  claim if result is some((line_id, line)) { db.events.row((id, line_id)) == line }
+  claim every other: Text {
+    if db.events.row((id, other)) is not none { result is some((newest, _)) and other <= newest }
+  }
+
   for row in db.events.all().under(id).reversed() { return (row.key().1, row.value()) }
   none
 }
@@ -188,9 +193,26 @@ pub fn notes(
     }
   }
 
+  claim succeeds == (db.prospects.row(prospect_id) is not none)
+  claim if succeeds and result is some(given) {
+    every other: Text {
+      if db.notes.row((prospect_id, other)) is not none { given.size > 0 and other <= given[0].id }
+    }
+  }
+
   if not keeps_notes(user, prospect(db, user, prospect_id)) { return none }
   var opened = List<OpenedNote>()
   for row in db.notes.all().under(prospect_id).reversed() {
+    invariant every other: Text {
+      if db.notes.row((prospect_id, other)) is not none {
+        if opened.size > 0 {
+          other <= opened[0].id
+        } else {
+          _rest.rows_left().has((prospect_id, other))
+        }
+      }
+    }
+
     stored = row.value()
     note = stored.read(private_rows.read_as(stored.owner)) else never
     opened.push(OpenedNote { id: row.key().1, author_id: stored.owner, note })

@@ -137,6 +137,15 @@ pub type State {
 
 pub State is store.Tables
 
+// This is why every prospect has a last activity.
+pub spec fn all_have_history(db: State) -> Bool {
+  every id: Text {
+    db.prospects.row(id) is none or db.events.count_in(:under(id)) > 0
+  }
+}
+
+pub proof fn new_state_has_history() { claim all_have_history(State {}) }
+
 pub const database = saved_state.Database<State>.new()
 
 // Users sign in with an email address that they've shown is theirs. Their session is in a cookie.
@@ -298,6 +307,14 @@ pub State is saved_state.Stored {
 
     kept_lines = tx.keeps_rule("the history says what really happened", true_lines)
     proved require kept_lines
+
+    true_times = events.all_changes(before.events, (_, _, now) => now?.at == tx.now)
+    kept_times = tx.keeps_rule("a line of history has the time of its change", true_times)
+    proved require kept_times
+
+    if not tx.skips_proof {
+      proved require if all_have_history(before) { all_have_history(after) }
+    }
 
     own_notes = notes.all_changes(before.notes, (key, was, now) => {
       rules.may_change_note(actor, prospects.get(key.0), was?.owner, now?.owner)

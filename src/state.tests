@@ -309,6 +309,16 @@ test "the history is only added to, in one's own name" {
   expect broken_by("chair", current => current.events.put(("free", "2"), edit_by("bo"))) == rule
 }
 
+test "a line of history has the time of its change" {
+  broken = broken_by("chair", current => {
+    _ = current.prospects.update("free", it => { it.details.hoped = 7 })
+    line = Event { ..edit_by("chair"), name: "free", at: Moment.epoch() + 1s }
+    current.events.insert(("free", "2"), line)
+  })
+
+  expect broken == "a line of history has the time of its change"
+}
+
 test "only the asker or a chair keeps notes, in their own name" {
   expect broken_by("ann", it => it.notes.put(("donor", "2"), note_by("ann"))) == ""
   expect broken_by("chair", it => it.notes.remove(("donor", "1"))) == ""
