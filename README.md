@@ -10,6 +10,8 @@ Disabling or demoting a chair withdraws the unused invitations that they sent. I
 
 A campaign holds at most 10,000 prospects. One that already had more keeps them, and takes no more. Notes, history and campaigns are unlimited.
 
+Prospects shows each name's last activity, and can be sorted by it to find the asks that have gone quiet. A note counts only for those who may read it, so a chair and the asker may see a later date than the rest of the board.
+
 ## Using spare names and money
 Ordinarily each level is counted by itself, and asks for the names that would fill all of its open places. A chair can tick "Use spare names and money" on Plan, and the campaign is then counted like this:
 
@@ -35,7 +37,7 @@ These hold for every mutation, and the server also checks them as it saves. They
 - Only a chair changes a campaign. A closed one's plan, names and answers don't change.
 - No prospect is added to a campaign that doesn't exist, and no campaign is removed while it has any. A person's name is never removed.
 - No addition takes a campaign past 10,000 prospects, or goes into one that's already past that.
-- Every change to a prospect adds a line to their history, in the name of whoever made it. Each line is true of its change, and is never altered. A line's wording and its time are only tested, and so is that a change which sets two things has a line for each, and not two for one.
+- Every change to a prospect adds a line to their history, in the name of whoever made it. Each line is true of its change, has that change's time, and is never altered. A line's wording is only tested, and so is that a change which sets two things has a line for each, and not two for one.
 - Only the asker or a chair writes notes on a prospect, and the notes go when the prospect does.
 
 ### What's accepted
@@ -70,9 +72,15 @@ Each column of the board's table comes to the campaign's own figure, whoever has
 
 These proofs stop at the numbers, and the choice of outlook. Wording them and putting them on the page is only tested, and so is the line that says what the choice would save.
 
+### Last activity
+- The time that the server sends with each prospect is that of their newest line of history, or of a newer note on them if the reader is a chair or their asker. Newest means last in the order of the store's ids. There's no time only if the prospect has no history.
+- A new server has no prospect without a history, and no change leaves one. Every build that recorded its saved types wrote the history too, but its rows aren't covered by this proof.
+
+That a note is saved with the right time is only tested. So is all that the page does with the times: the reader's calendar, the sorting, and that the download has the list's dates.
+
 ### Private notes
 - Only one function can open a note. It answers only a chair or the prospect's asker, and only with notes on that prospect.
-- For anyone else, asking for those notes gets the same answer whatever they say, and whether or not there are any. So does each other query that a board member can call, whether it replies or refuses.
+- For anyone else, asking for those notes gets the same answer whatever they say, and whether or not there are any. So does each other query that a board member can call, whether it replies or refuses. That includes the list with its last activity.
 
 That covers the queries that src/privacy.stet lists, and the board's table only from `shares_of` down. That a mutation's reply gives away no note is only tested, and nothing checks how long a reply takes, or when an open page hears of a change.
 
@@ -85,7 +93,7 @@ That covers the queries that src/privacy.stet lists, and the board's table only 
 
 ## What's only tested
 `stet test --thorough --scripts` runs the rest:
-- The list of prospects and the rows of the board's table. src/scenes/model.tests compares them, the pyramid and each refusal with a plain model, over generated steps.
+- The list of prospects and the rows of the board's table. src/scenes/model.tests compares them, each reader's last activity, the pyramid and each refusal with a plain model, over generated steps.
 - Which places are kept. share/spare.tests compares that with a plain model, for generated gift tables and every goal from one that's reached to one that's beyond the plan.
 - That an addition which fits is accepted, and that a refusal says how many more fit.
 - The suggested gift table, the pyramid's stones, and reading a pasted list.
