@@ -25,10 +25,10 @@ Say that $12,000 is left to find, and there are no prospects. A $10,000 place ta
 **This count needn't find the fewest names possible.** It keeps the larger gifts first, even where smaller ones have better odds, and a level may borrow names that would have done more lower down. Only the counting changes: pledges fill the same places, and Prospects lists everyone at their own level.
 
 ## What's proved
-`stet prove --thorough` proves what follows. The proofs trust Stet's store and sign-in, and say nothing of a call that panics.
+`stet prove --thorough` proves what follows. The proofs trust Stet's store and sign-in, and say nothing of a call that panics. How the page reads what's typed, and how it words and draws the results, is only tested.
 
 ### Every change
-These hold for every mutation, and the server also checks them as it saves. They don't cover rows that an earlier build saved.
+These hold for every change that anyone makes, and the server also checks them as it saves. They don't cover rows that an earlier build saved.
 - Nobody but a chair takes a prospect from their asker, or gives one to someone else. A prospect's record has room for only one asker.
 - Only the asker or a chair records or changes an answer.
 - While an answer stands, the prospect keeps their asker and can't be removed.
@@ -37,25 +37,25 @@ These hold for every mutation, and the server also checks them as it saves. They
 - Only a chair changes a campaign. A closed one's plan, names and answers don't change.
 - No prospect is added to a campaign that doesn't exist, and no campaign is removed while it has any. A person's name is never removed.
 - No addition takes a campaign past 10,000 prospects, or goes into one that's already past that.
-- Every change to a prospect adds a line to their history, in the name of whoever made it. Each line is true of its change, has that change's time, and is never altered. A line's wording is only tested, and so is that a change which sets two things has a line for each, and not two for one.
+- Every change to a prospect adds a line to their history, in the name of whoever made it. Each line is true of its change, has that change's time, and is never altered. Its wording is only tested, and so is that a change to several things gets a line about each of them.
 - Only the asker or a chair writes notes on a prospect, and the notes go when the prospect does.
 
 ### What's accepted
 - Taking a prospect on, handing one back and recording an answer are accepted exactly when the campaign is open, the person may do it, and their screen is up to date. So is a chair's choice of asker, which also has to be someone who is still on the board, or nobody. Each saves what was asked, and changes nothing else about that prospect or any other.
-- Removing a prospect is accepted exactly when the campaign is open, no answer stands, the screen is up to date, and the person is a chair or else added them, is asking them, wrote every note on them, and their history has no answer.
-- The table of who may do what to a prospect allows just what the rules on a prospect's own row do.
+- Removing a prospect is accepted exactly when the campaign is open, no answer stands, the screen is up to date, and the person may do it. A chair may. A member may if they added the prospect, are asking them and wrote every note on them, and no pledge or refusal was ever recorded.
+- Who may ask, answer or edit is just as "Every change" says, and no stricter.
 - Disabling someone, or withdrawing their invitation, frees all of their unanswered prospects. Disabling or demoting a chair does that for each of their waiting invitees that's found. No other prospect changes. Finding those invitees, and ending their links, is only tested.
 
-That the other mutations accept a valid request is only tested.
+For everything else, such as adding or editing a prospect, saving a plan or writing a note, it's only tested that a valid request is accepted, and that what's saved is what was entered.
 
 ### The counting
 Each pyramid that the server sends is counted from its campaign's saved plan, and from all of that campaign's prospects and no others. It uses spare names and money just when the plan says so. Otherwise no name is borrowed and every open place is kept, whatever is marked. The list of campaigns leaves none out.
 - Each pledge is counted once, at the highest level that its amount reaches, or else under them all. The pledged total is the sum of the pledges.
 - Before any borrowing, each unanswered prospect is counted once in the same way, by the amount that's hoped for. Nobody who has answered is counted as a prospect.
 - The names that a level needs are the fewest that would fill its kept places at its odds, and the campaign needs the sum of those.
-- The forecast is the pledged total, plus a level's amount for each open place that has a full set of names.
+- The forecast is the pledged total plus "Likely from our names", which counts a level's amount for each open place that has a full set of names.
 - The widest gap is at the level where the most dollars are in kept places that lack a full set of names. There's none exactly when no level needs a name.
-- The outlook is that the goal is reached exactly when the pledges come to it. Short of that, it's that there are enough names exactly when the forecast does. Otherwise it has the forecast, and any widest gap.
+- An open campaign is told that its goal is reached exactly when the pledges come to the goal. Short of that, it's told that there are enough names exactly when the forecast comes to the goal. Otherwise it's told the forecast, and any widest gap.
 - A share of the goal is rounded down, so it's never 100% too soon.
 
 With spare names and money in use:
@@ -66,26 +66,24 @@ With spare names and money in use:
 - No level needs more names than it would with the choice off.
 - An unmarked level asks for names only if the pledges and kept places would miss the goal with one place fewer there.
 
-Which of the places that could make up the goal are kept, as step 3 chooses them, is only tested.
+Which of the places that could make up the goal are kept, as step 3 above chooses them, is only tested. So is the line that says how many names a campaign would need with the choice on.
 
 Each column of the board's table comes to the campaign's own figure, whoever has left. That each name and pledge is in the right person's row is only tested.
 
-These proofs stop at the numbers, and the choice of outlook. Wording them and putting them on the page is only tested, and so is the line that says what the choice would save.
-
 ### Last activity
-- The time that the server sends with each prospect is that of their newest line of history, or of a newer note on them if the reader is a chair or their asker. Newest means last in the order of the store's ids. There's no time only if the prospect has no history.
-- A new server has no prospect without a history, and no change leaves one. Every build that recorded its saved types wrote the history too, but its rows aren't covered by this proof.
+- The time that the server sends with each prospect is that of their newest line of history, or of a newer note on them if the reader is a chair or their asker. Newest means saved last.
+- Every prospect has a history, and so a last activity. Earlier builds wrote the history too, but the proof doesn't cover what they saved.
 
-That a note is saved with the right time is only tested. So is all that the page does with the times: the reader's calendar, the sorting, and that the download has the list's dates.
+That a note is saved with the right time is only tested. So are the reader's calendar, the sorting, and that the download has the list's dates.
 
 ### Private notes
-- Only one function can open a note. It answers only a chair or the prospect's asker, and only with notes on that prospect.
-- For anyone else, asking for those notes gets the same answer whatever they say, and whether or not there are any. So does each other query that a board member can call, whether it replies or refuses. That includes the list with its last activity.
+- A prospect's notes are given only to a chair, or to whoever is their asker at the time. So any member can read the notes on a free prospect by taking them on.
+- Whatever anyone else looks up, they get the same reply or refusal whether or not there are notes, and whatever the notes say. That includes the list with its last activity.
 
-That covers the queries that src/privacy.stet lists, and the board's table only from `shares_of` down. That a mutation's reply gives away no note is only tested, and nothing checks how long a reply takes, or when an open page hears of a change.
+That covers each query that a member can call today, as listed in src/privacy.stet, apart from fetching the accounts for the board's table. That the reply to a change gives away no note is only tested. Nothing checks how long a reply takes, or when an open page hears of a change.
 
 ## What's checked at run time
-- Nobody is listed twice, which a rule checks on every save. Which names count as the same is only tested.
+- Nobody is listed twice, which a rule checks on every save. Which names count as the same is only tested, and REVIEWS.md has some that are missed.
 - Nobody is given a name that another account has, which a rule checks on every save.
 - No new or changed name is blank, which a rule checks on every save. Which characters can't be seen is only tested.
 - A gift table has 1 to 15 levels, of different amounts, which its type checks.
