@@ -1,8 +1,8 @@
-import test_tabs
-import server/scenarios
+import test_tabs { BrowserTab }
+import server/scenarios { TestClient }
 import ./main { play }
 import ./prospects { Cast, add_name }
-import ./scenes/listing { column }
+import ./scenes/listing { column, names_listed }
 import ./campaigns
 
 test "typed lines and a spreadsheet's rows are both read" {
@@ -97,5 +97,60 @@ test "a pasted list is added whole or not at all, and leaves listed names as the
 
     chair.send(Server.campaigns.set_closed(roof, true))
     expect ann.send(Server.pasting.add_all(roof, "Abe $100")) fails e and e.kind is :forbidden
+  })
+}
+
+// Returns the tab that `person` did it in.
+fn add_many(person: TestClient, campaign_id: Str, lines: Str) -> BrowserTab {
+  tab = person.open_tab("/campaigns/{campaign_id}/prospects")
+  tab.click("Add many")
+  tab.type("Names and amounts", lines)
+  tab.click("Add them")
+  tab
+}
+
+fn saved_rows(person: TestClient, campaign_id: Str) -> List<Text> {
+  person.send(Server.prospects.list(campaign_id))
+    .map(it => "{it.details.name}|{it.details.connection}")
+}
+
+const left_out = "Columns after the third were left out."
+
+test "columns after the third are left out, and it says so if they had text"
+    with scenarios, test_tabs {
+  play(() => {
+    Cast { bo, roof, .. } = Cast()
+    tab = add_many(
+      bo,
+      roof,
+      "Walt\t5000\tNeighbor\tIs ill, ask gently\nXena\t600\t\tOwes us a call",
+    )
+    expect saved_rows(bo, roof) == ["Walt|Neighbor", "Xena|"]
+    expect tab.is_visible("Added 2 prospects.") and tab.is_visible(left_out)
+    tab.click("Download")
+    for shown in [tab.screen(), tab.downloads()[0].text()] {
+      expect shown.contains("Neighbor")
+        and not shown.contains("ill,")
+        and not shown.contains("Owes")
+    }
+
+    quiet = add_many(bo, roof, "Yuri\t700\tRotary\t\t")
+    expect quiet.is_visible("Added 1 prospect.") and not quiet.is_visible(left_out)
+    expect add_many(bo, roof, "Zoe\t800\tChoir\t{"x".repeat(400)}").is_visible(left_out)
+    expect saved_rows(bo, roof)[2..] == ["Yuri|Rotary", "Zoe|Choir"]
+  })
+}
+
+test "apostrophes are kept, so a listed name that starts with one is skipped"
+    with scenarios, test_tabs {
+  play(() => {
+    Cast { ann, bo, roof, .. } = Cast()
+    _ = add_name(ann, roof, "'Iolani School", 50_000)
+    tab = add_many(bo, roof, "'Iolani School $50,000\n't Hooft $500\n'Bud' Jones $600")
+    expect names_listed(tab).sorted() == ["'Bud' Jones", "'Iolani School", "'t Hooft"]
+    expect tab.is_visible("Already on the list: 'Iolani School.")
+
+    _ = add_many(bo, roof, "'89 Fund\t5000\t'78 classmate")
+    expect saved_rows(bo, roof)[3..] == ["'89 Fund|'78 classmate"]
   })
 }
