@@ -1,9 +1,13 @@
 import test_tabs { BrowserTab }
+import server/backend
+import server/saved_state
 import server/scenarios { TestClient }
+import ../share/gift_table
 import ./main { play }
 import ./prospects { Cast, add_name }
 import ./scenes/listing { column, names_listed }
 import ./campaigns
+import ./state { Campaign }
 
 test "typed lines and a spreadsheet's rows are both read" {
   expect read_lines("Lind, Vera, $25,000\r\n\r\nKe$ha $5\nClass of 1990\t1,000.00\tReunion\n") == [
@@ -76,6 +80,55 @@ test "a list gives just the people on it, or else is refused for a slip" (
 
   expect found.map(it => "{it.name} {it.hoped}")
     == List.filled_by(people.size, i => "Class of {i} {people[i].hoped}")
+}
+
+// What a spreadsheet, or code that reads one, might take for more than text.
+const pieces: List<Text> = [
+  "'", "''", "’", "=", "+", "-", "@", ",", ";", "%", "%27", "%25", "\\", "89", "1E5", "t", "é",
+  " '", " \"Bud\"",
+]
+
+type Cell = List<u8> where it.size <= 4
+
+fn text_of(cell: Cell) -> Text { cell.map(i => pieces[i % pieces.size]).join("").trim() }
+
+type Layout = typed | bare_cells | quoted_cells
+
+type FurtherCells = List<Cell> where it.size <= 3
+
+data Given { name: Cell, hoped: money.Amount, layout: Layout, third: Cell, further: FurtherCells }
+
+type GivenList = List<Given> where it.size <= 4
+
+// A spreadsheet has to quote a cell that starts with a quotation mark, and may quote any other.
+fn as_copied(cell: Str, layout: Layout) -> Text {
+  if layout is :bare_cells and not cell.starts_with("\"") { return cell }
+  "\"{cell.replace("\"", "\"\"")}\""
+}
+
+test "what's saved is each name, amount and third cell as it was given, and nothing else" (
+  people: GivenList,
+) {
+  var lines = "", expected = List<Details>()
+  for i, person in people {
+    Given { hoped, layout, .. } = person
+    name: Text = "{text_of(person.name)}Fund {i}"
+    if layout is :typed {
+      lines.add("{name} {money.dollars(hoped)}\n")
+      expected.push(Details { name, hoped })
+    } else {
+      cells = [name, "{hoped}", text_of(person.third)] + person.further.map(it => text_of(it))
+      lines.add("{cells.map(cell => as_copied(cell, layout)).join("\t")}\n")
+      expected.push(Details { name, hoped, connection: text_of(person.third) })
+    }
+  }
+
+  var db = State {}, tx = saved_state.fake_tx("ann", Moment.epoch())
+  levels = gift_table.roof_levels()
+  db.campaigns.put("roof", Campaign { name: "Roof", goal: 5, ends_on: none, levels })
+  outcome = add_all(backend.fake_user("ann"), edit db, edit tx, "roof", lines)
+  expect db.prospects.all().values().map(it => it.details) == expected
+  expect outcome.added == people.size
 }
 
 test "a pasted list is added whole or not at all, and leaves listed names as they were"
