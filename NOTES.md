@@ -27,6 +27,7 @@ The brief leaves these open. Each says what the app does until the owner decides
 - Nobody but a chair can make another person's note disappear, or remove a prospect who has ever answered.
 - Nobody is put on a campaign's list twice. A pair that an earlier build let in stays until one is renamed or removed.
 - A campaign holds at most 10,000 prospects, answered or not. An addition that would pass that is refused, saying how many more fit. Add many then adds none, and the names that it would skip don't count. A campaign that's already over the limit keeps its names and takes no more.
+- "Add many" saves the names that it was given, with every apostrophe in any column, and nothing from past the third column.
 - Every change of asker or answer goes in the history, under the name of whoever made it. The history is never rewritten.
 - A closed campaign's plan, names and answers don't change.
 - A new or changed name of a prospect, a campaign or a person is refused, as an empty one is, if it has only spaces and characters that can't be seen. One that's already saved stays until someone changes it.
@@ -68,7 +69,7 @@ The brief leaves these open. Each says what the app does until the owner decides
 - With the choice on, the four figures, the bar, the headline and the campaign's card follow that count, and a line under the headline says so. "Has" and "to spare" are after borrowing, and "takes" leaves out places that aren't needed. A level that has such places and needs no names says "No more needed".
 - With the choice off, the pyramid of an open campaign that would need fewer names with it on tells everyone how many. That count uses the remembered marks.
 - A campaign's end date is only a reminder, and may be in the past. Pledges are still taken after it.
-- "Add many" takes up to 500 lines. It adds none if one can't be read, and skips names that are already listed. A typed line can have only one amount, and a comma, colon, semicolon or dash before it isn't part of the name.
+- "Add many" takes up to 500 lines. It adds none if one can't be read, and skips names that are already listed. A typed line can have only one amount, and a comma, colon, semicolon or dash before it isn't part of the name. If any row has text after its third column, even a row that's skipped, the result says "Columns after the third were left out."
 - Where an adder can't remove an unanswered prospect of an open campaign, the page tells them to take the prospect on first if nobody is asking, and that a chair must if they're asking themselves.
 - There's no bulk removal, so prospects are removed one at a time.
 - A note is deleted only by a chair, by its author while they're the asker, or along with its prospect. Notes can still be kept in a closed campaign.

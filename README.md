@@ -10,6 +10,8 @@ Disabling or demoting a chair withdraws the unused invitations that they sent. I
 
 A campaign holds at most 10,000 prospects. One that already had more keeps them, and takes no more. Notes, history and campaigns are unlimited.
 
+"Add many" takes typed lines, or a spreadsheet's rows with a name, an amount and how you know them. It leaves out any further columns, and says so if they had text. It keeps every apostrophe, including one that the download put before a cell so that a spreadsheet wouldn't run or convert it.
+
 Prospects shows each name's last activity, and can be sorted by it to find the asks that have gone quiet. A note counts only for those who may read it, so a chair and the asker may see a later date than the rest of the board.
 
 ## Using spare names and money
@@ -94,7 +96,8 @@ That covers each query that a member can call today, as listed in src/privacy.st
 - The list of prospects and the rows of the board's table. src/scenes/model.tests compares them, each reader's last activity, the pyramid and each refusal with a plain model, over generated steps.
 - Which places are kept. share/spare.tests compares that with a plain model, for generated gift tables and every goal from one that's reached to one that's beyond the plan.
 - That an addition which fits is accepted, and that a refusal says how many more fit.
-- The suggested gift table, the pyramid's stones, and reading a pasted list.
+- The suggested gift table, and the pyramid's stones.
+- Reading a pasted list. src/pasting.tests compares what's saved with what was given, over generated lists.
 - All that the page shows, against answers worked out by hand. Nothing about the screens is proved, though the compiler checks that each of Stet's plain dialogs is drawn through `FormDialog`.
 - That visitors and people who have left get nothing, and that only a chair manages people or sees their email addresses.
 - Whose invitations go with a chair. src/scenes/people_model.tests compares that with a plain model, over generated steps.

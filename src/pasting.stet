@@ -1,18 +1,19 @@
 // Adding many prospects at once, from a list that's typed or pasted from a spreadsheet.
 import calls
 import unicode
-import extra/data_table/clipboard_text
 import server/backend { Tx, User }
 import ../share/money
 import ./access
 import ./history
 import ./prospects
+import ./sheet
 import ./state { Connection, Details, Name, Prospect, State, is_visible }
 
 pub type Lines = Text where it.lines().size <= 500, "Paste up to 500 lines at a time."
 
-// `skipped` has the names that were already on the list.
-pub data Outcome { added: Int = 0, skipped: List<Text> = [] }
+// `skipped` has the names that were already on the list. `has_left_out` says that there was text
+// after the third column.
+pub data Outcome { added: Int = 0, skipped: List<Text> = [], has_left_out: Bool = false }
 
 // If any line can't be read, or the new names don't all fit, nothing is added.
 export mutation add_all(
@@ -23,7 +24,7 @@ export mutation add_all(
   lines: Lines,
 ) -> Outcome {
   _ = access.open_campaign(db, user, campaign_id)
-  var outcome = Outcome {}
+  var outcome = Outcome { has_left_out: has_further_text(lines) }
   for details in read_lines(lines) {
     invariant history.has_kept_up(old db, db)
     invariant has_only_added(old db, db, campaign_id, user.id)
@@ -61,7 +62,7 @@ spec fn has_only_added(before: State, after: State, campaign_id: Str, adder_id: 
 
 fn read_lines(lines: Str) -> List<Details> {
   var found = List<Details>()
-  for i, cells in clipboard_text.read(lines) {
+  for i, cells in sheet.read(lines) {
     number = i + 1
     if cells.all(cell => cell.is_blank()) { continue }
     if cells.any(cell => cell.has('\t')) {
@@ -72,6 +73,10 @@ fn read_lines(lines: Str) -> List<Details> {
   }
 
   found
+}
+
+fn has_further_text(lines: Str) -> Bool {
+  sheet.read(lines).any(cells => cells.size > 3 and cells[3..].any(cell => is_visible(cell)))
 }
 
 // A line that was typed has no tabs, so its dollar sign shows where the name ends.
@@ -97,7 +102,7 @@ fn read_row(cells: [Text], number: Int) -> Details {
     name: read_name(cells[0]) else fail unreadable(number, "needs a name of up to 100 characters"),
     hoped: money.read_amount(unicode.trim(cells[1]))
       else fail unreadable(number, "needs whole dollars after the name, as in $2,500"),
-    connection: Connection.of(cells[2..].join(" ").trim())
+    connection: Connection.of(cells.get(2)?.trim() else "")
       else fail unreadable(number, "has over 300 characters after its amount"),
   }
 }

@@ -28,6 +28,7 @@ test "a line that would swallow another prospect is pointed out" {
     "Vera $5,000, Abe $10,000",
     "Vera $5,000\u{2028}Abe $10,000",
     "Vera\t500\t\"old friend\nAbe\t700\tof Ruth's\"",
+    "Vera\t500\tRotary\t\"old friend\nAbe\t700\tof Ruth's\"",
   )
   expect read_lines("Walt $5\n\n{bad_line}") fails e and e.message.starts_with("Line 3 ")
 }
@@ -35,6 +36,15 @@ test "a line that would swallow another prospect is pointed out" {
 test "what's typed between a name and its amount isn't part of the name" {
   expect read_lines("Vera{each(" - ", ": ", ",\u{a0}")}$500")
     == [Details { name: "Vera", hoped: 500 }]
+}
+
+test "no line of a fourth cell becomes a prospect, whatever quotation marks the other rows have" {
+  lines = "Walt\t5000\tNeighbor\t\"Is ill\nask gently\"\t2024\nRobert \"Bob\" Lee\t600"
+  expect read_lines(lines).map(it => it.name) == ["Walt", "Robert \"Bob\" Lee"]
+}
+
+test "a further cell that has only blanks isn't text that was left out" {
+  expect not has_further_text("Vera\t5\tRotary\t \t\u{a0}")
 }
 
 test "a paste has up to 500 lines" {
@@ -84,41 +94,40 @@ test "a list gives just the people on it, or else is refused for a slip" (
 
 // What a spreadsheet, or code that reads one, might take for more than text.
 const pieces: List<Text> = [
-  "'", "''", "’", "=", "+", "-", "@", ",", ";", "%", "%27", "%25", "\\", "89", "1E5", "t", "é",
-  " '", " \"Bud\"",
+  "'", "''", "’", "=", "+", "-", "@", ",", ";", "%", "\\", "89", "1E5", "t", "é", " '", " \"Bud\"",
+  "\n",
 ]
 
 type Cell = List<u8> where it.size <= 4
 
 fn text_of(cell: Cell) -> Text { cell.map(i => pieces[i % pieces.size]).join("").trim() }
 
-type Layout = typed | bare_cells | quoted_cells
-
 type FurtherCells = List<Cell> where it.size <= 3
 
-data Given { name: Cell, hoped: money.Amount, layout: Layout, third: Cell, further: FurtherCells }
+data Given { name: Cell, hoped: money.Amount, is_typed: Bool, third: Cell, further: FurtherCells }
 
 type GivenList = List<Given> where it.size <= 4
 
-// A spreadsheet has to quote a cell that starts with a quotation mark, and may quote any other.
-fn as_copied(cell: Str, layout: Layout) -> Text {
-  if layout is :bare_cells and not cell.starts_with("\"") { return cell }
+// A spreadsheet has to quote a cell that has a line break or starts with a quotation mark.
+fn as_copied(cell: Str, quotes_all: Bool) -> Text {
+  if not (quotes_all or cell.has('\n') or cell.starts_with("\"")) { return cell }
   "\"{cell.replace("\"", "\"\"")}\""
 }
 
 test "what's saved is each name, amount and third cell as it was given, and nothing else" (
   people: GivenList,
+  quotes_all: Bool,
 ) {
   var lines = "", expected = List<Details>()
   for i, person in people {
-    Given { hoped, layout, .. } = person
-    name: Text = "{text_of(person.name)}Fund {i}"
-    if layout is :typed {
+    Given { hoped, is_typed, .. } = person
+    name: Text = "{text_of(person.name).replace("\n", " ")}Fund {i}"
+    if is_typed {
       lines.add("{name} {money.dollars(hoped)}\n")
       expected.push(Details { name, hoped })
     } else {
       cells = [name, "{hoped}", text_of(person.third)] + person.further.map(it => text_of(it))
-      lines.add("{cells.map(cell => as_copied(cell, layout)).join("\t")}\n")
+      lines.add("{cells.map(cell => as_copied(cell, quotes_all)).join("\t")}\n")
       expected.push(Details { name, hoped, connection: text_of(person.third) })
     }
   }
@@ -129,6 +138,8 @@ test "what's saved is each name, amount and third cell as it was given, and noth
   outcome = add_all(backend.fake_user("ann"), edit db, edit tx, "roof", lines)
   expect db.prospects.all().values().map(it => it.details) == expected
   expect outcome.added == people.size
+  expect outcome.has_left_out
+    == people.any(it => not it.is_typed and it.further.any(cell => text_of(cell) != ""))
 }
 
 test "a pasted list is added whole or not at all, and leaves listed names as they were"

@@ -43,8 +43,12 @@ pub view PasteDialog(campaign_id: Text, on.close) {
 const max_names_quoted = 10
 
 fn report(outcome: Outcome) {
-  Outcome { added, skipped } = outcome
+  Outcome { added, skipped, has_left_out } = outcome
   toasts.show("Added {added.with_noun("prospect", "prospects")}.", kind: :success)
+  if has_left_out {
+    toasts.show("Columns after the third were left out.", kind: :warning, duration: 0s)
+  }
+
   if skipped.is_empty() { return }
 
   quoted = skipped[..min(skipped.size, max_names_quoted)]
