@@ -1,0 +1,83 @@
+// What becomes of an answer's asker once they've left the board.
+import test_tabs { BrowserTab, css }
+import server/scenarios { TestClient }
+import /src/asking { answer }
+import /src/board
+import /src/history
+import /src/main { play }
+import /src/people { id_of, invited, yet_to_accept }
+import /src/prospects { Cast, add_name, seen_by }
+import ./answering { open_prospect }
+
+with scenarios
+
+fn take_back(chair: TestClient, campaign_id: Str, id: Str, choice: Str) -> BrowserTab {
+  tab = open_prospect(chair, campaign_id, id)
+  tab.click("Correct answer from {seen_by(chair, id).value.name}")
+  tab.click(choice)
+  tab.click("Save")
+  tab
+}
+
+fn asker_on(tab: BrowserTab) -> Text { tab.texts(css(".facts strong"))[1] }
+
+// The newest comes first.
+fn history_of(person: TestClient, id: Str) -> List<Text> {
+  person.send(Server.history.of_prospect(id)).map(it => it.text)
+}
+
+test "taking back an answer frees the prospect of someone who is disabled, and correcting it doesn't"
+    with test_tabs {
+  set_time_limit(2m)
+  play(() => {
+    (Cast { chair, bo, roof, .. }, cy) = (Cast(), invited("Cy"))
+    [vera, abe] =
+      ["Vera", "Abe"].map(name => add_name(cy, roof, name, 50_000, will_ask: true)) else never
+    answer(cy, vera, :declined)
+    answer(cy, abe, :pledged(5_000))
+    _ = chair.send(Server.people.set_disabled(id_of(cy), true))
+
+    expect asker_on(take_back(chair, roof, vera, "They're thinking it over")) == "Nobody"
+    expect history_of(bo, vera)[..3] == [
+      "Chair freed Vera for someone else to ask.",
+      "Chair recorded that Vera is thinking it over.",
+      "Cy recorded that Vera declined.",
+    ]
+
+    tab = bo.open_tab("/campaigns/{roof}/my-asks")
+    expect tab.texts(css(".free a")) == ["Vera"]
+    tab.click("I'll ask Vera")
+    expect tab.texts(css(".waiting a")) == ["Vera"]
+
+    answer(chair, abe, :pledged(6_000))
+    expect bo.send(Server.board.shares(roof)).first_where(it => it.name == "Cy")?.raised == 6_000
+  })
+}
+
+test "taking back an answer frees the prospect of someone whose invitation was withdrawn"
+    with test_tabs {
+  play(() => {
+    Cast { chair, roof, .. } = Cast()
+    (wanda_id, pat) = (yet_to_accept(chair, "Wanda"), add_name(chair, roof, "Pat", 10_000))
+    chair.send(Server.asking.assign(seen_by(chair, pat), wanda_id))
+    answer(chair, pat, :pledged(10_000))
+    chair.send(Server.people.withdraw(wanda_id))
+    expect asker_on(take_back(chair, roof, pat, "They haven't been asked yet")) == "Nobody"
+  })
+}
+
+test "someone who has been enabled again stays the asker when an answer is taken back" {
+  play(() => {
+    (Cast { chair, roof, .. }, cy) = (Cast(), invited("Cy"))
+    (cy_id, abe) = (id_of(cy), add_name(cy, roof, "Abe", 50_000, will_ask: true))
+    answer(cy, abe, :pledged(5_000))
+    for is_disabled in [true, false] {
+      _ = chair.send(Server.people.set_disabled(cy_id, is_disabled))
+    }
+
+    before = history_of(chair, abe)
+    answer(chair, abe, :asked)
+    expect seen_by(chair, abe).value.asker_id == cy_id
+    expect history_of(chair, abe) == ["Chair recorded that Abe is thinking it over."] + before
+  })
+}
