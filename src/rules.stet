@@ -3,6 +3,7 @@
 //
 // access.stet gives the refusals that people see. These are written apart from it on purpose, so
 // that a slip in either is caught by the other.
+import server/saved_state { Tx }
 import ./state { Campaign, Event, Name, Prospect, State, name_key }
 
 // Whoever is making a change.
@@ -43,6 +44,22 @@ pub fn may_change_stage(actor: Actor, was: Prospect?, now: Prospect?) -> Bool {
 pub fn keeps_answered(was: Prospect?, now: Prospect?) -> Bool {
   previous = was else return true
   not previous.stage.is_answered() or (now is some(kept) and kept.asker_id == previous.asker_id)
+}
+
+// They're disabled, or their invitation was withdrawn.
+fn has_gone(tx: Tx, user_id: Str) -> Bool {
+  tx.members.get(user_id) is not some(member) or member.disabled
+}
+
+fn waiting_on(row: Prospect?) -> Text? {
+  if row?.stage is some(:to_ask | :asked) { row?.asker_id } else { none }
+}
+
+// An ask that an earlier build left with someone who has gone may stay there. Whoever is making the
+// change is signed in, so they haven't gone.
+pub fn strands_no_ask(tx: Tx, was: Prospect?, now: Prospect?) -> Bool {
+  asker_id = waiting_on(now) else return true
+  waiting_on(was) == asker_id or asker_id == tx.user_id or not has_gone(tx, asker_id)
 }
 
 // The history has every answer, even one that was taken back.

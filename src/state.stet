@@ -262,6 +262,11 @@ pub State is saved_state.Stored {
       tx.keeps_rule("a prospect who has answered stays, with their asker", answered_stay)
     proved require kept_answered
 
+    asks_held =
+      prospects.all_changes(before.prospects, (_, was, now) => rules.strands_no_ask(tx, was, now))
+    kept_asks = tx.keeps_rule("no ask is newly left with someone who has gone", asks_held)
+    proved require kept_asks
+
     answerers_stay = actor.is_chair
       or prospects.all_changes(
         before.prospects,

@@ -208,7 +208,8 @@ test "no addition takes a campaign past its limit" {
 test "only a chair changes whom someone else is asking" {
   expect broken_on("free", "cy", it => { it.asker_id = "cy" }) == ""
   expect broken_on("taken", "ann", it => { it.asker_id = none }) == ""
-  expect broken_on("taken", "chair", it => { it.asker_id = "cy" }) == ""
+  expect broken_on("taken", "chair", it => { it.asker_id = "chair" }) == ""
+  expect broken_with_di(:active, (:to_ask, :ann), (:to_ask, :di)) == ""
 
   rule = "only a chair changes whom someone else is asking"
   expect broken_on("taken", each("ann", "cy"), it => { it.asker_id = "cy" }) == rule
@@ -227,6 +228,49 @@ test "a prospect who has answered stays, with their asker" {
   expect broken_on("donor", each("ann", "chair"), it => { it.asker_id = none })
     .contains("has answered")
   expect broken_by_removing("donor", "chair").contains("has answered")
+}
+
+type Standing = active | disabled | withdrawn
+type Asker = nobody | ann | di
+
+// A chair changes a prospect's stage and asker, and Di's account has this standing.
+fn broken_with_di(standing: Standing, from: (Stage, Asker), to: (Stage, Asker)) -> Text {
+  var before = sample_state(), tx = saved_state.fake_tx("chair", Moment.epoch(), Role.chair.rank)
+  di = members.add_account(edit tx, "diana", members.no_password(), database)
+  match standing {
+    :active => {}
+    :disabled => members.disable(edit tx, di.id, members.allowed_by_app(), database)
+    :withdrawn => members.remove_account(edit tx, di.id, members.allowed_by_app(), database)
+  }
+
+  ids: List<Text?> = [none, "ann", di.id]
+  was = Prospect { ..bos("new"), stage: from.0, asker_id: ids[Int(from.1)] }
+  now = Prospect { ..was, stage: to.0, asker_id: ids[Int(to.1)] }
+  before.prospects.insert("new", was)
+
+  var after = copy before
+  after.prospects.put("new", now)
+  if now.stage != was.stage {
+    add_line(edit after, "new", "chair", now, :recorded(now.stage))
+  }
+
+  if now.asker_id != was.asker_id {
+    add_line(edit after, "new", "chair", now, what_happened(Prospect { ..was, stage: to.0 }, now))
+  }
+
+  saved_state.run_rules(before, after, edit tx)
+  tx.broken_rule.map(rule => "{rule.text()}") else ""
+}
+
+test "no ask is newly left with someone who has gone" {
+  (gone, waiting) = (each(Standing.disabled, Standing.withdrawn), each(Stage.to_ask, Stage.asked))
+  expect broken_with_di(:active, (:declined, :di), (waiting, :di)) == ""
+  expect broken_with_di(gone, (:declined, :di), (:pledged(5), :di)) == ""
+  expect broken_with_di(gone, (:asked, :di), (waiting, :di)) == ""
+
+  rule = "no ask is newly left with someone who has gone"
+  expect broken_with_di(gone, (each(Stage.declined, Stage.pledged(5)), :di), (waiting, :di)) == rule
+  expect broken_with_di(gone, (waiting, each(Asker.nobody, Asker.ann)), (waiting, :di)) == rule
 }
 
 test "only a chair removes a prospect who has ever answered" {

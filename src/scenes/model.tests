@@ -46,7 +46,8 @@ type Step =
   | set_closed(Appeal, Bool)
   | replan(Appeal, Gift)
   | set_spare(Appeal, is_on: Bool, marked: Gift)
-  | bo_leaves_and_returns
+  | bo_leaves
+  | bo_returns
   | crash
 
 type Steps = List<Step> where it.size <= 24
@@ -82,11 +83,16 @@ data Model {
   levels: List<Level>,
   is_closed: Bool = false,
   uses_spare: Bool = false,
+  has_bo_gone: Bool = false,
   rows: List<Row> = [],
   now: Hour = 0,
 }
 
 fn Row.is_waiting(self) -> Bool { @answer is :to_ask | :asked }
+
+fn Row.lose_bo(edit self, now: Hour) {
+  if @asker == Person.bo and @is_waiting() { (@asker, @changed_in) = (none, now) }
+}
 
 fn Row.given(self) -> Int {
   if @answer is :pledged(gift) { gift.dollars } else { 0 }
@@ -117,6 +123,7 @@ fn Row.allows(self, person: Person, act: Act) -> Bool {
 
 // Returns false if the act is refused.
 fn Model.apply(edit self, person: Person, donor: Donor, act: Act) -> Bool {
+  if @has_bo_gone and act == :assign(:bo) { return false }
   if @is_closed and act is not :write_note | :delete_newest_note { return false }
   at = @rows.find_where(row => row.donor == donor) else {
     :add(hoped, will_ask) = act else return false
@@ -135,6 +142,7 @@ fn Model.apply(edit self, person: Person, donor: Donor, act: Act) -> Bool {
     :record(answer) => {
       @rows[at].answer = answer
       if not @rows[at].is_waiting() { @rows[at].has_ever_answered = true }
+      if @has_bo_gone { @rows[at].lose_bo(@now) }
     }
     :hope_for(gift) => @rows[at].hoped = gift.dollars
     :remove => _ = @rows.remove(at)
@@ -156,8 +164,8 @@ fn Model.level_of(self, dollars: Int) -> Int {
 
 // ## The server
 
-fn send_act(board: [TestClient], person: Person, campaign_id: Str, donor: Donor, act: Act) {
-  client = board[Int(person)]
+// `user_ids` has each person's id.
+fn send_act(client: TestClient, user_ids: [Text], campaign_id: Str, donor: Donor, act: Act) {
   if act is :add(hoped, will_ask) {
     _ = add_name(client, campaign_id, donor.name, hoped.dollars, will_ask: will_ask)
     return
@@ -170,8 +178,7 @@ fn send_act(board: [TestClient], person: Person, campaign_id: Str, donor: Donor,
     :add(_, _) => panic("that was sent above")
     :take_on => client.send(Server.asking.take_on(seen))
     :hand_back => client.send(Server.asking.hand_back(seen))
-    :assign(asker) =>
-      client.send(Server.asking.assign(seen, asker.map(it => id_of(board[Int(it)]))))
+    :assign(asker) => client.send(Server.asking.assign(seen, asker.map(it => user_ids[Int(it)])))
     :record(answer) => client.send(Server.asking.record(seen, answer.stage()))
     :hope_for(gift) => {
       details = Details { name: donor.name, hoped: seen.value.hoped }
@@ -206,7 +213,7 @@ fn Model.check_list(self, ann: TestClient, campaign_id: Str) {
 
 fn Model.check_activity(self, board: [TestClient], campaign_id: Str) {
   began = time.parse("2027-03-01T09:00:00Z") else never
-  for reader in Person.all {
+  for reader in Person.all.filter(it => it is not :bo or not @has_bo_gone) {
     client = board[Int(reader)]
     dated = client.send(Server.activity.list(campaign_id))
     expect dated.map(it => it.prospect) == client.send(Server.prospects.list(campaign_id))
@@ -236,7 +243,8 @@ fn Model.check_pyramid(self, viewer: TestClient, campaign_id: Str) {
 
 fn Model.check_board(self, viewer: TestClient, campaign_id: Str) {
   shares = viewer.send(Server.board.shares(campaign_id))
-  expect shares.size == if @rows.any(row => row.asker is none) { 4 } else { 3 }
+  is_bo_listed = not @has_bo_gone or @rows.any(row => row.adder is :bo or row.asker == Person.bo)
+  expect shares.size == 2 + Int(is_bo_listed) + Int(@rows.any(row => row.asker is none))
   for share in shares {
     person = Person.from_name(share.name.lower_ascii())
     own = @rows.filter(row => row.asker == person)
@@ -262,22 +270,31 @@ const opening: List<Step> = [
   :set_spare(:organ, true, :tiny),
 ]
 
-test "the server accepts, refuses and shows just what the model does" (steps: Steps)
+// Few runs would happen to change an answer while its asker is away, so each ends by trying that.
+fn ending(answer: Answer) -> List<Step> {
+  [:bo_leaves, :act(:chair, :organ, :vera, :record(answer))]
+}
+
+test "the server accepts, refuses and shows just what the model does" (steps: Steps, last: Answer)
     with scenarios {
   set_time_limit(5m)
   play(() => {
     Cast { chair, ann, bo, roof } = Cast()
     var board = [copy chair, copy ann, bo]
-    ids = [roof, start_roof(chair)]
+    (ids, user_ids) = ([roof, start_roof(chair)], board.map(id_of))
     var models = List.filled(2, Model { levels: roof_levels() })
-    for step in opening + steps {
+    for step in opening + steps + ending(last) {
       move_clock(1h)
       for edit model in models { model.now += 1 }
       match step {
+        :act(:bo, appeal, donor, act) if models[0].has_bo_gone => {
+          expect send_act(board[Int(Person.bo)], user_ids, ids[Int(appeal)], donor, act) fails e
+            and e.kind is :signed_out
+        }
         :act(person, appeal, donor, act) => if models[Int(appeal)].apply(person, donor, act) {
-          send_act(board, person, ids[Int(appeal)], donor, act)
+          send_act(board[Int(person)], user_ids, ids[Int(appeal)], donor, act)
         } else {
-          expect send_act(board, person, ids[Int(appeal)], donor, act) fails e
+          expect send_act(board[Int(person)], user_ids, ids[Int(appeal)], donor, act) fails e
             and e.kind is :forbidden | :invalid | :not_found
         }
         :set_closed(appeal, is_closed) => {
@@ -295,20 +312,17 @@ test "the server accepts, refuses and shows just what the model does" (steps: St
             level.is_always_filled = level.amount == marked.dollars
           }
         }
-        :bo_leaves_and_returns => {
-          bo_id = id_of(board[Int(Person.bo)])
-          for is_disabled in [true, false] {
-            _ = chair.send(Server.people.set_disabled(bo_id, is_disabled))
-          }
-
-          board[Int(Person.bo)] = signed_in("Bo")
+        :bo_leaves => {
+          _ = chair.send(Server.people.set_disabled(user_ids[Int(Person.bo)], true))
           for edit model in models {
-            for edit row in model.rows {
-              if row.asker == Person.bo and row.is_waiting() {
-                (row.asker, row.changed_in) = (none, model.now)
-              }
-            }
+            model.has_bo_gone = true
+            for edit row in model.rows { row.lose_bo(model.now) }
           }
+        }
+        :bo_returns => {
+          _ = chair.send(Server.people.set_disabled(user_ids[Int(Person.bo)], false))
+          board[Int(Person.bo)] = signed_in("Bo")
+          for edit model in models { model.has_bo_gone = false }
         }
         :crash => {
           kill()
