@@ -21,7 +21,8 @@ The brief leaves these open. Each says what the app does until the owner decides
 - A prospect has one asker at a time.
 - Nobody but a chair takes a prospect away from their asker, or gives one to someone else.
 - Only a prospect's asker or a chair records, corrects or takes back the answer.
-- A prospect who has answered keeps their asker, and can't be removed.
+- While an answer stands, the prospect keeps their asker, even one who has gone, and can't be removed.
+- No change leaves an unanswered prospect newly with an asker who has gone, which means that they're disabled, or their invitation was withdrawn.
 - A prospect's details are edited by their asker or a chair. Whoever added them may too, while nobody is asking them and they haven't been asked.
 - A prospect is removed by a chair. A member removes one only if they added them, are their asker now, no pledge or refusal was ever recorded for them, and every note now on them is that member's own.
 - Nobody but a chair can make another person's note disappear, or remove a prospect who has ever answered.
@@ -60,7 +61,7 @@ The brief leaves these open. Each says what the app does until the owner decides
 ## Other rules that a user would notice
 - Amounts are whole US dollars.
 - Two names are the same if they differ only in capitals, in the kind or number of spaces around their words, in the style of a quotation mark or a dash, in a letter's form, as with a ligature, or in invisible marks and fillers, such as U+3164. A filler is ignored, and isn't a space, so "Vera Lee" with one in place of its space is another name. Control characters and blanks such as U+2800 count as spaces. Accents, periods and the order of words count. To list two people who share a name, add something that tells them apart.
-- When someone is disabled, or their invitation is withdrawn, their unanswered prospects lose their asker. Their pledges stay theirs.
+- When someone is disabled, or their invitation is withdrawn, their unanswered prospects lose their asker. Their pledges and refusals stay theirs, even when one answer is corrected to another. Taking such an answer back frees the prospect, unless the asker has been enabled again. The history then has a line for each of the two changes, under the chair's name.
 - A gift table has 1 to 15 levels, and needn't add up to the goal. Changing it moves every prospect and pledge to the level that it now reaches.
 - A prospect who is hoped for less than the lowest level counts at no level. The pyramid says how many such prospects and pledges there are.
 - "Likely from our names" counts a level's amount for each open place that has a full set of names, after any borrowing. A part of a set counts for nothing.

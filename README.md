@@ -8,6 +8,8 @@ Open http://127.0.0.1:8081 and sign in with those, as the first chair. Start a c
 
 Disabling or demoting a chair withdraws the unused invitations that they sent. Invitations from before the app recorded this have no known sender, and stay until they're withdrawn by hand, so look for Invited under People when a chair goes. Sending one again gives it a sender.
 
+Taking back an answer frees the prospect if their asker is disabled, or had their invitation withdrawn. Prospects whom an earlier build left with such an asker stay that way until a chair chooses another.
+
 A campaign holds at most 10,000 prospects. One that already had more keeps them, and takes no more. Notes, history and campaigns are unlimited.
 
 "Add many" takes typed lines, or a spreadsheet's rows with a name, an amount and how you know them. It leaves out any further columns, and says so if they had text. It keeps every apostrophe, including one that the download put before a cell so that a spreadsheet wouldn't run or convert it.
@@ -34,6 +36,7 @@ These hold for every change that anyone makes, and the server also checks them a
 - Nobody but a chair takes a prospect from their asker, or gives one to someone else. A prospect's record has room for only one asker.
 - Only the asker or a chair records or changes an answer.
 - While an answer stands, the prospect keeps their asker and can't be removed.
+- No prospect is given to someone who is disabled or whose invitation was withdrawn, and no answer is taken back in a way that leaves the prospect with them. This takes it that whoever makes the change hasn't gone, which is only tested.
 - A prospect is edited only by their asker, a chair, or whoever added them while they have no asker and haven't been asked. They're removed only by a chair, or by an adder who is asking them.
 - Nobody but a chair makes another person's note disappear, or removes a prospect whose history has a pledge or a refusal.
 - Only a chair changes a campaign. A closed one's plan, names and answers don't change.
@@ -43,7 +46,7 @@ These hold for every change that anyone makes, and the server also checks them a
 - Only the asker or a chair writes notes on a prospect, and the notes go when the prospect does.
 
 ### What's accepted
-- Taking a prospect on, handing one back and recording an answer are accepted exactly when the campaign is open, the person may do it, and their screen is up to date. So is a chair's choice of asker, which also has to be someone who is still on the board, or nobody. Each saves what was asked, and changes nothing else about that prospect or any other.
+- Taking a prospect on, handing one back and recording an answer are accepted exactly when the campaign is open, the person may do it, and their screen is up to date. So is a chair's choice of asker, which also has to be someone who is still on the board, or nobody. Each saves what was asked, and changes nothing else about that prospect or any other, except that taking back an answer frees the prospect exactly when their asker has gone.
 - Removing a prospect is accepted exactly when the campaign is open, no answer stands, the screen is up to date, and the person may do it. A chair may. A member may if they added the prospect, are asking them and wrote every note on them, and no pledge or refusal was ever recorded.
 - Who may ask, answer or edit is just as "Every change" says, and no stricter.
 - Disabling someone, or withdrawing their invitation, frees all of their unanswered prospects. Disabling or demoting a chair does that for each of their waiting invitees that's found. No other prospect changes. Finding those invitees, and ending their links, is only tested.

@@ -18,13 +18,20 @@ spec fn is_valid(action: Action, db: State, user: User, seen: Seen<Ask>) -> Bool
 }
 
 // Each of these says that the rest of the prospect is as it was. So a new asker never resets the
-// answer, and an answer never moves the asker or changes what was hoped for.
+// answer, and an answer never changes what was hoped for.
 spec fn has_set_asker(before: State, after: State, id: Text, asker_id: Text?) -> Bool {
   before.prospects.row(id) is some(was) and after.prospects.row(id) == Prospect { ..was, asker_id }
 }
 
-spec fn has_set_stage(before: State, after: State, id: Text, stage: Stage) -> Bool {
-  before.prospects.row(id) is some(was) and after.prospects.row(id) == Prospect { ..was, stage }
+// The asker stays, unless an answer is taken back after they've gone.
+spec fn has_set_stage(before: State, after: State, tx: Tx, id: Text, stage: Stage) -> Bool {
+  was = before.prospects.row(id) else return false
+  is_freed = was.stage is :pledged(_) | :declined
+    and stage is :to_ask | :asked
+    and was.asker_id is some(asker_id)
+    and tx.members.get(asker_id)?.disabled != false
+  after.prospects.row(id)
+    == Prospect { ..was, stage, asker_id: if is_freed { none } else { was.asker_id } }
 }
 
 export mutation take_on(user: User, edit db: State, edit tx: Tx, seen: Seen<Ask>) {
@@ -52,21 +59,26 @@ export mutation assign(user: User, edit db: State, edit tx: Tx, seen: Seen<Ask>,
   claim db.prospects.differs_only_at(old db.prospects, seen.value.id)
 
   saved = decide(:assign, db, user, seen)
-  if asker_id is some(id) and tx.members.get(id)?.disabled != false {
-    fail calls.invalid("That person is no longer on the board.")
-  }
-
+  if has_gone(tx, asker_id) { fail calls.invalid("That person is no longer on the board.") }
   set_asker(edit db, edit tx, seen.value.id, saved, asker_id)
 }
 
 // This also corrects an answer, or takes it back.
 export mutation record(user: User, edit db: State, edit tx: Tx, seen: Seen<Ask>, stage: Stage) {
   claim succeeds == is_valid(:record, old db, user, seen)
-  claim if succeeds { has_set_stage(old db, db, seen.value.id, stage) }
+  claim if succeeds { has_set_stage(old db, db, old tx, seen.value.id, stage) }
   claim db.prospects.differs_only_at(old db.prospects, seen.value.id)
 
   saved = decide(:record, db, user, seen)
-  save(edit db, edit tx, seen.value.id, Prospect { ..saved, stage }, :recorded(stage))
+  recorded = Prospect { ..saved, stage }
+  is_freed = saved.stage.is_answered() and not stage.is_answered() and has_gone(tx, saved.asker_id)
+  save(edit db, edit tx, seen.value.id, recorded, :recorded(stage))
+  if is_freed { set_asker(edit db, edit tx, seen.value.id, recorded, none) }
+}
+
+// Someone whose invitation was withdrawn has no account.
+fn has_gone(tx: Tx, asker_id: Text?) -> Bool {
+  asker_id is some(id) and tx.members.get(id)?.disabled != false
 }
 
 // When someone leaves the board, whoever they were still asking is free for others to take on.

@@ -151,6 +151,17 @@ test "either of a pair that differ by a braille blank can be given an answer" {
     == names.map(name => if name == id { 500 } else { 0 })
 }
 
+// A test can't fake a chair, so this calls as Cy, who has no account.
+test "an ask that an earlier build left with someone who has gone isn't freed by other changes" {
+  var db = with_two_veras(), tx = saved_state.fake_tx("cy", Moment.epoch())
+  db.names.put("cy", "Cy")
+  _ = db.prospects.update("Walt", it => { (it.asker_id, it.stage) = ("cy", :asked) })
+
+  (cy, stage) = (backend.fake_user("cy"), each(Stage.to_ask, Stage.asked, Stage.declined))
+  asking.record(cy, edit db, edit tx, Seen.of(one(cy, db, "Walt").ask), stage)
+  expect one(cy, db, "Walt").asker == "Cy"
+}
+
 test "a blank name that an earlier build let in stays until it's changed to a real one" {
   var db = with_two_veras()
   _ = db.prospects.update("Walt", it => { it.details.name = "\u{3164}" })

@@ -55,6 +55,13 @@ fn waiting_on(row: Prospect?) -> Text? {
   if row?.stage is some(:to_ask | :asked) { row?.asker_id } else { none }
 }
 
+// This is the one exception to `keeps_answered`. The answer is taken back, so it no longer stands.
+pub fn frees_from_leaver(tx: Tx, was: Prospect?, now: Prospect?) -> Bool {
+  asker_id = was?.asker_id else return false
+  kept = now else return false
+  kept.stage is :to_ask | :asked and kept.asker_id is none and has_gone(tx, asker_id)
+}
+
 // An ask that an earlier build left with someone who has gone may stay there. Whoever is making the
 // change is signed in, so they haven't gone.
 pub fn strands_no_ask(tx: Tx, was: Prospect?, now: Prospect?) -> Bool {

@@ -256,8 +256,10 @@ pub State is saved_state.Stored {
     kept_answers = tx.keeps_rule("only the asker or a chair records the answer", own_answers)
     proved require kept_answers
 
-    answered_stay =
-      prospects.all_changes(before.prospects, (_, was, now) => rules.keeps_answered(was, now))
+    answered_stay = prospects.all_changes(
+      before.prospects,
+      (_, was, now) => rules.keeps_answered(was, now) or rules.frees_from_leaver(tx, was, now),
+    )
     kept_answered =
       tx.keeps_rule("a prospect who has answered stays, with their asker", answered_stay)
     proved require kept_answered

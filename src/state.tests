@@ -262,6 +262,17 @@ fn broken_with_di(standing: Standing, from: (Stage, Asker), to: (Stage, Asker)) 
   tx.broken_rule.map(rule => "{rule.text()}") else ""
 }
 
+test "an answer's asker is only lost as it's taken back, and after they've gone" {
+  (gone, answered) =
+    (each(Standing.disabled, Standing.withdrawn), each(Stage.declined, Stage.pledged(5)))
+  expect broken_with_di(gone, (answered, :di), (each(Stage.to_ask, Stage.asked), :nobody)) == ""
+
+  rule = "a prospect who has answered stays, with their asker"
+  expect broken_with_di(:active, (answered, :di), (:asked, :nobody)) == rule
+  expect broken_with_di(gone, (answered, :di), (:pledged(6), :nobody)) == rule
+  expect broken_with_di(gone, (answered, :di), (:asked, :ann)) == rule
+}
+
 test "no ask is newly left with someone who has gone" {
   (gone, waiting) = (each(Standing.disabled, Standing.withdrawn), each(Stage.to_ask, Stage.asked))
   expect broken_with_di(:active, (:declined, :di), (waiting, :di)) == ""

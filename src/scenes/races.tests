@@ -4,7 +4,7 @@ import tasks
 import server/scenarios { Reply, wait }
 import /share/stage { Stage }
 import /src/account
-import /src/asking
+import /src/asking { answer }
 import /src/main { play }
 import /src/notes
 import /src/pasting
@@ -102,6 +102,22 @@ test "someone who is disabled just as they get a prospect isn't left as the aske
 
     expect replies.map(reply => reply.status()) is [200, 200 | 400, 200 | 401, 200 | 401]
     expect chair.send(Server.prospects.list(roof)).all(it => it.asker is none)
+  })
+}
+
+test "someone who is disabled just as their answer is taken back isn't left as the asker" {
+  play(() => {
+    Cast { chair, ann, roof, .. } = Cast()
+    (ann_id, vera) = (id_of(ann), add_name(ann, roof, "Vera", 10_000, will_ask: true))
+    answer(ann, vera, :declined)
+    seen = seen_by(chair, vera)
+    replies = race(2, i => match i {
+      0 => chair.post_call(Server.people.set_disabled(ann_id, true))
+      else => chair.post_call(Server.asking.record(seen, :asked))
+    })
+
+    expect replies.all(reply => reply.status() == 200)
+    expect seen_by(chair, vera).value.asker_id is none
   })
 }
 
