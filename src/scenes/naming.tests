@@ -1,4 +1,4 @@
-// A name has to have something that can be seen.
+// A name has to have something that can be seen, and not be one that's in use.
 import calls { Edit }
 import test_tabs
 import server/scenarios
@@ -96,5 +96,42 @@ test "each form shows that refusal" with test_tabs {
       expect tab.is_visible("{label}{enter_a_name}")
       tab.close()
     }
+  })
+}
+
+const spellings: List<(Text, List<Text>)> = [
+  ("Robert \"Bob\" Lee", ["Robert 'Bob' Lee", "Robert „Bob“ Lee", "Robert «Bob» Lee"]),
+  ("O'Brien", ["O´Brien", "O′Brien", "O‛Brien"]),
+  ("Ann-Lee", ["Ann\u{2212}Lee", "Ann\u{fe58}Lee"]),
+  ("Ayşe Işık", ["AYŞE IŞIK"]),
+  ("İpek", ["ipek"]),
+]
+
+test "another quotation mark, dash or letter i doesn't make another prospect" {
+  play(() => {
+    Cast { ann, bo, roof, .. } = Cast()
+    walt = add_name(bo, roof, "Walt", 500)
+    for (listed, others) in spellings {
+      _ = add_name(ann, roof, listed, 500)
+      refusal = "Ann has already added {listed}."
+      for name in others {
+        expect add_name(bo, roof, name, 500) fails e and e.message == refusal
+        expect rename(bo, walt, name) fails e and e.message == refusal
+        expect bo.send(Server.pasting.add_all(roof, "{name} $500")).skipped == [name]
+      }
+    }
+
+    different: List<Text> = ["Robert Bob Lee", "OBrien", "Ann Lee", "Ayse Isik"]
+    for name in different { _ = add_name(bo, roof, name, 500) }
+    expect bo.send(Server.prospects.list(roof)).map(it => Text(it.ask.name))
+      == ["Walt"] + spellings.map(it => it.0) + different
+  })
+}
+
+test "another apostrophe doesn't make another person" {
+  play(() => {
+    cast = Cast()
+    give_name(cast, :own_account, "O'Neil")
+    expect give_name(cast, :invite, "O´Neil") fails e and e.message.starts_with("Someone else has")
   })
 }
