@@ -405,15 +405,68 @@ test "a prospect's notes are removed with them" {
 expect name_key("  The  OKAFOR\u{a0}Trust ") == name_key("the okafor trust")
 expect name_key("Jo Anne") != name_key("Joan Ne")
 
+// These come from Unicode's own tables, so they don't share a gap in the code's lists.
+fn chars_with(property: Str) -> List<Text> {
+  (unicode.property_ranges(property) else never).chunks(2)
+    .list()
+    .flat_map(range => List.filled_by(range[1] - range[0] + 1, i => "{Char(range[0] + i)}"))
+}
+
+// Unicode names these as apostrophes, quotation marks, hyphens or minus signs, but gives them
+// neither property.
+const other_quotes = "\u{2bc}\u{2ee}\u{55a}\u{7f4}\u{7f5}\u{275b}\u{275c}\u{275d}\u{275e}"
+  + "\u{275f}\u{2760}\u{276e}\u{276f}\u{1f676}\u{1f677}\u{1f678}"
+
+const other_dashes = "\u{2d7}\u{2043}\u{2052}\u{2796}"
+
+fn each_char(text: Str) -> List<Text> { text.char_list().map(char => "{char}") }
+
+const quotes: List<Text> =
+  chars_with("Quotation_Mark") + each_char("{other_quotes}\u{60}\u{b4}\u{2bb}\u{2032}")
+
+const dashes: List<Text> = chars_with("Dash") + each_char(other_dashes)
+const letters_i: List<Text> = ["i", "I", "ı", "İ", "I\u{307}"]
+
+test "all quotation marks are one mark, as are all dashes, and each i is one letter" {
+  for ways in [quotes, dashes, letters_i] {
+    for way in ways {
+      expect name_key("O{way}Lee") == name_key("O{ways[0]}Lee")
+      expect name_key("O{way}Lee") != name_key(each("OLee", "O Lee"))
+    }
+  }
+}
+
+test "an i keeps any other accent, and other letters keep a dot" {
+  for way in letters_i {
+    for accent in ["\u{301}", "\u{308}", "\u{323}", "\u{328}"] {
+      expect name_key(way + accent) == name_key("i{accent}")
+      expect name_key(way + accent) != name_key("i")
+    }
+  }
+
+  expect name_key("Iża") != name_key("Iza")
+}
+
+test "no character makes another name by its case or its form" {
+  for char in chars_with("Cased") + chars_with("Changes_When_NFKC_Casefolded") + quotes + dashes {
+    var forms: List<Text> = [unicode.lower(char), unicode.upper(char), unicode.nfd(char)]
+
+    // The plain form of an acute accent is a space that has one, which is no quotation mark.
+    if unicode.nfd(char) != "´" { forms.push(unicode.nfkc(char)) }
+    for form in forms { expect name_key("x{form}y") == name_key("x{char}y") }
+  }
+}
+
 // Each list has the ways to type what a reader takes for one thing, and no two lists read alike.
 const look_alikes: List<List<Text>> = [
   ["o", "O", "\u{ff4f}"],
   ["e", "E"],
   ["é", "É", "e\u{301}", "e\u{200d}\u{301}"],
-  ["fi", "FI", "\u{fb01}"],
-  ["'", "\u{2018}", "\u{2019}", "\u{2bc}"],
-  ["\"", "\u{201c}", "\u{201d}"],
-  ["-", "\u{2010}", "\u{2011}", "\u{2013}", "\u{2014}"],
+  ["fi", "FI", "\u{fb01}", "Fİ"],
+  letters_i,
+  ["í", "Í", "ı\u{301}"],
+  quotes,
+  dashes,
   ["x y", "x  y", "x\u{a0}y", "x\u{3000}y", "x \u{200b} y", "x\u{2800}y", "x\u{1}y"],
   ["xy", "x\u{ad}y"],
 ]
