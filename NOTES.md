@@ -60,7 +60,7 @@ The brief leaves these open. Each says what the app does until the owner decides
 
 ## Other rules that a user would notice
 - Amounts are whole US dollars.
-- Two names are the same if they differ only in capitals, in the kind or number of spaces around their words, in the style of a quotation mark or a dash, in a letter's form, as with a ligature, or in invisible marks and fillers, such as U+3164. A filler is ignored, and isn't a space, so "Vera Lee" with one in place of its space is another name. Control characters and blanks such as U+2800 count as spaces. Accents, periods and the order of words count. To list two people who share a name, add something that tells them apart.
+- Two names, of prospects or of people, are the same if they differ only in capitals, in the kind or number of spaces around their words, in a letter's form, as with a ligature, or in invisible marks and fillers, such as U+3164. All quotation marks and apostrophes, single or double, are one mark, along with U+0060, U+00B4, U+02BB and U+2032. All hyphens, dashes and minus signs are one mark, apart from the soft hyphen, which is invisible. The letters i, I, ı and İ are one letter. A filler is ignored, and isn't a space, so "Vera Lee" with one in place of its space is another name. Control characters and blanks such as U+2800 count as spaces. A missing mark, other accents, periods and the order of words count. Names are saved as they were written. To list two people who share a name, add something that tells them apart.
 - When someone is disabled, or their invitation is withdrawn, their unanswered prospects lose their asker. Their pledges and refusals stay theirs, even when one answer is corrected to another. Taking such an answer back frees the prospect, unless the asker has been enabled again. The history then has a line for each of the two changes, under the chair's name.
 - A gift table has 1 to 15 levels, and needn't add up to the goal. Changing it moves every prospect and pledge to the level that it now reaches.
 - A prospect who is hoped for less than the lowest level counts at no level. The pyramid says how many such prospects and pledges there are.

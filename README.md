@@ -88,7 +88,7 @@ That a note is saved with the right time is only tested. So are the reader's cal
 That covers each query that a member can call today, as listed in src/privacy.stet, apart from fetching the accounts for the board's table. That the reply to a change gives away no note is only tested. Nothing checks how long a reply takes, or when an open page hears of a change.
 
 ## What's checked at run time
-- Nobody is listed twice, which a rule checks on every save. Which names count as the same is only tested, and REVIEWS.md has some that are missed.
+- Nobody is listed twice, which a rule checks on every save. Which names count as the same is only tested, against Unicode's tables of quotation marks, dashes, capitals and forms.
 - Nobody is given a name that another account has, which a rule checks on every save.
 - No new or changed name is blank, which a rule checks on every save. Which characters can't be seen is only tested.
 - A gift table has 1 to 15 levels, of different amounts, which its type checks.

@@ -130,9 +130,10 @@ test "a pair that an earlier build let in can be worked on and renamed, but not 
   save_details(edit db, "Vera Lind", Details { name: "Vera Lind Jr", hoped: 7 })
 }
 
-test "either of a pair that differ by a braille blank can be given an answer" {
+test "either of a pair that differ by a braille blank or an apostrophe can be given an answer" {
   var db = with_two_veras(), tx = saved_state.fake_tx("ann", Moment.epoch())
-  names: List<Text> = ["Vera Lee", "Vera Lee\u{2800}"]
+  pairs: List<List<Text>> = [["Vera Lee", "Vera Lee\u{2800}"], ["O'Brien", "O´Brien"]]
+  names = pairs[each(0, 1)]
   for name in names {
     details = Details { name, hoped: 500 }
     db.prospects.insert(name, Prospect {
@@ -149,6 +150,20 @@ test "either of a pair that differ by a braille blank can be given an answer" {
   expect tx.broken_rule is none
   expect list(ann, db, "roof").filter(it => names.has(it.ask.name)).map(it => it.ask.stage.raised())
     == names.map(name => if name == id { 500 } else { 0 })
+}
+
+test "both O'Briens that an earlier build let in can be edited, and a third is refused" {
+  var db = with_two_veras()
+  names: List<Text> = ["O'Brien", "O´Brien"]
+  for name in names {
+    details = Details { name, hoped: 500 }
+    db.prospects.insert(name, Prospect { campaign_id: "roof", added_by: "ann", details })
+  }
+
+  for name in names { save_details(edit db, name, Details { name, hoped: 7 }) }
+  expect save_details(edit db, "Walt", Details { name: "O′Brien", hoped: 7 }) fails calls.CallError(
+    e
+  ) and e.message == "Ann has already added O'Brien."
 }
 
 // A test can't fake a chair, so this calls as Cy, who has no account.

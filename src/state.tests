@@ -431,7 +431,7 @@ test "all quotation marks are one mark, as are all dashes, and each i is one let
   for ways in [quotes, dashes, letters_i] {
     for way in ways {
       expect name_key("O{way}Lee") == name_key("O{ways[0]}Lee")
-      expect name_key("O{way}Lee") != name_key(each("OLee", "O Lee"))
+      for without in ["OLee", "O Lee"] { expect name_key("O{way}Lee") != name_key(without) }
     }
   }
 }
