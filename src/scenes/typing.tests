@@ -1,6 +1,7 @@
 // What someone has typed isn't lost to a slip of the hand.
-import test_tabs { css }
+import test_tabs { BrowserTab, css }
 import server/scenarios
+import /src/asking { answer }
 import /src/main { play }
 import /src/prospects { Cast, add_name }
 import ./answering { open_prospect }
@@ -67,5 +68,59 @@ test "each dialog asks before it drops an entry, and just closes if there's none
       expect tab.count(css("dialog")) == 0
       tab.close()
     }
+  })
+}
+
+type Slip = escape | click_outside
+
+// Returns whether it was asked about, and if so goes back to the dialog. Otherwise that has closed.
+fn asks_after(tab: BrowserTab, slip: Slip) -> Bool {
+  if slip is :escape {
+    tab.press("escape")
+  } else {
+    tab.point_at(css("dialog[open]"), -20.0, -20.0)
+    tab.pointer_down()
+    tab.pointer_up()
+  }
+
+  is_asked = tab.is_visible("Discard what you've entered?")
+  if is_asked { tab.click("Keep editing") }
+  expect tab.count(css("dialog")) == Int(is_asked)
+  is_asked
+}
+
+test "the answer dialog asks before it drops a choice, or an amount that can't be read"
+    with test_tabs {
+  set_time_limit(2m)
+  play(() => {
+    (Cast { ann, roof, .. }, slip) = (Cast(), each(Slip.escape, Slip.click_outside))
+    vera = add_name(ann, roof, "Vera", 500, will_ask: true)
+    tab = open_prospect(ann, roof, vera)
+    tab.click("Record answer from Vera")
+    expect not asks_after(tab, slip)
+
+    for choice in ["They declined", "They're thinking it over"] {
+      tab.click("Record answer from Vera")
+      tab.click(choice)
+      expect asks_after(tab, slip) and tab.is_checked(choice)
+      tab.click("Cancel")
+      expect tab.count(css("dialog")) == 0
+    }
+
+    for amount in ["$25,000", "2500.50"] {
+      tab.click("Record answer from Vera")
+      tab.type("Amount pledged", amount)
+      expect asks_after(tab, slip) and tab.value("Amount pledged") == amount
+      tab.click("Cancel")
+      expect tab.count(css("dialog")) == 0
+    }
+
+    answer(ann, vera, :pledged(5_000))
+    tab.reload()
+    tab.click("Correct answer from Vera")
+    expect not asks_after(tab, slip)
+    tab.click("Correct answer from Vera")
+    tab.click("They declined")
+    expect asks_after(tab, slip)
   })
 }
