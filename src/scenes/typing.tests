@@ -1,6 +1,7 @@
 // What someone has typed isn't lost to a slip of the hand.
 import test_tabs { BrowserTab, css }
-import server/scenarios
+import server/scenarios { wait }
+import /share/stage { Stage }
 import /src/asking { answer }
 import /src/main { play }
 import /src/prospects { Cast, add_name }
@@ -122,5 +123,121 @@ test "the answer dialog asks before it drops a choice, or an amount that can't b
     tab.click("Correct answer from Vera")
     tab.click("They declined")
     expect asks_after(tab, slip)
+  })
+}
+
+// What's entered in a control. One that has no text is clicked.
+type Entry = (Text, Text?)
+
+test "each control of each dialog counts as an entry by itself" with test_tabs {
+  set_time_limit(5m)
+  play(() => {
+    Cast { chair, roof, .. } = Cast()
+    prospect: Text = "/campaigns/{roof}/prospects/{add_name(chair, roof, "Vera", 500)}"
+    details: List<Entry> = [
+      ("Name", "Abe"),
+      ("Hoping for", "$7"),
+      ("Follow up by (optional)", "2027-04-01"),
+      ("How we know them (optional)", "Rotary"),
+    ]
+
+    dialogs: List<(Text, Text, List<Entry>)> = [
+      (
+        "/",
+        "Start a campaign",
+        [("Campaign name", "Organ"), ("Goal", "$7"), ("Ends on (optional)", "2027-04-01")],
+      ),
+      ("/campaigns/{roof}", "Add a prospect", details + [("I'll ask them myself", none)]),
+      ("/campaigns/{roof}/prospects", "Add many", [("Names and amounts", "Abe")]),
+      (prospect, "Edit", details),
+      (
+        prospect,
+        "Record answer from Vera",
+        [
+          ("Amount pledged", "$7"),
+          ("They declined", none),
+          ("They're thinking it over", none),
+          ("They haven't been asked yet", none),
+        ],
+      ),
+    ]
+
+    var dropped = List<Text>()
+    for (address, button, entries) in dialogs {
+      tab = chair.open_tab(address)
+      for (control, text) in entries {
+        tab.click(button)
+
+        // So a control that's added to a dialog has to be listed here.
+        expect tab.count(css("dialog :is(input:not(:checked), textarea, select)")) == entries.size
+        if text is some(typed) { tab.type(control, typed) } else { tab.click(control) }
+        if asks_after(tab, :escape) { tab.click("Cancel") } else { dropped.push(control) }
+      }
+
+      tab.close()
+    }
+
+    expect dropped == []
+  })
+}
+
+table Typed | text: Str {
+  nothing   | ""
+  pledge    | "5000"
+  other     | "700"
+  too_small | "0"
+  with_sign | "$5,000"
+  cents     | "2500.50"
+}
+
+table Said | stage: Stage    | choice: Str {
+  pledged  | :pledged(5_000) | "They pledged"
+  declined | :declined       | "They declined"
+  asked    | :asked          | "They're thinking it over"
+  to_ask   | :to_ask         | "They haven't been asked yet"
+}
+
+type Step = choose(Said) | enter(Typed) | chair_records(Said)
+type Steps = List<Step> where it.size <= 5
+
+test "the answer dialog asks just when it differs from how it opened" (saved: Said, steps: Steps)
+    with test_tabs {
+  set_time_limit(5m)
+  play(() => {
+    Cast { chair, ann, roof, .. } = Cast()
+    vera = add_name(ann, roof, "Vera", 500, will_ask: true)
+    answer(ann, vera, saved.stage)
+    tab = open_prospect(ann, roof, vera)
+    tab.click("{if saved is :pledged | :declined { "Correct" } else { "Record" }} answer from Vera")
+
+    opened: (Said, Typed) = match saved {
+      :pledged => (:pledged, :pledge)
+      :declined => (:declined, :nothing)
+      :asked | :to_ask => (:pledged, :nothing)
+    }
+
+    var entered = copy opened
+    for step in steps {
+      match step {
+        :choose(said) => {
+          tab.click(said.choice)
+          entered.0 = said
+        }
+        :enter(typed) => if entered.0 is :pledged {
+          tab.type("Amount pledged", typed.text)
+          entered.1 = typed
+        }
+        :chair_records(said) => {
+          answer(chair, vera, said.stage)
+          wait(5s)
+        }
+      }
+
+      if entered != opened { expect asks_after(tab, :escape) }
+      expect tab.is_checked(entered.0.choice)
+      if entered.0 is :pledged { expect tab.value("Amount pledged") == entered.1.text }
+    }
+
+    expect asks_after(tab, :escape) == (entered != opened)
   })
 }
