@@ -101,7 +101,7 @@ That covers each query that a member can call today, as listed in src/privacy.st
 - That an addition which fits is accepted, and that a refusal says how many more fit.
 - The suggested gift table, and the pyramid's stones.
 - Reading a pasted list. src/pasting.tests compares what's saved with what was given, over generated lists.
-- All that the page shows, against answers worked out by hand. Nothing about the screens is proved, though the compiler checks that each of Stet's plain dialogs is drawn through `FormDialog`.
+- All that the page shows, against answers worked out by hand. Nothing about the screens is proved, though the compiler checks that each of Stet's plain dialogs is drawn through `FormDialog`. src/scenes/typing.tests tries each control of each of those.
 - That visitors and people who have left get nothing, and that only a chair manages people or sees their email addresses.
 - Whose invitations go with a chair. src/scenes/people_model.tests compares that with a plain model, over generated steps.
 - Races, in a sample of their possible orders.

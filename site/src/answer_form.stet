@@ -1,5 +1,7 @@
 // Recording what a prospect said.
 import calls
+import editing { Draft }
+import form_state
 import widgets/toasts
 import ../../share/gift_table { GiftTable, amount_reached }
 import ../../share/money { Amount, dollars }
@@ -53,12 +55,32 @@ table wording(status: Status) -> Str {
   :to_ask   => "They haven't been asked yet"
 }
 
-view AnswerDialog(ask: Ask, levels: GiftTable, on.save: Stage, on.close) {
-  var status = if ask.stage is :declined { Status.declined } else { Status.pledged }
-  var amount: Amount? = ask.stage.pledge()
+fn first_choice(stage: Stage) -> Status {
+  if stage is :declined { :declined } else { :pledged }
+}
 
-  <FormDialog has_entry={@amount != ask.stage.pledge()} aria-label="Answer" on.close={on.close()}>
-    <form on.submit={if @status.stage(@amount) is some(stage) { await on.save(stage) }}>
+view AnswerDialog(ask: Ask, levels: GiftTable, on.save: Stage, on.close) {
+  // This stays as it was, even if someone else records an answer meanwhile.
+  var opened_on = ask.stage
+  var status = first_choice(ask.stage)
+  var amount = Draft<Amount>.blank()
+    .preset((edit new) => if @opened_on is :pledged(pledge) { new.set(pledge) })
+
+  fn save(pledge: Amount?) {
+    if @status.stage(pledge) is some(stage) { await on.save(stage) }
+  }
+
+  <FormDialog
+    has_entry={@status != first_choice(@opened_on) or form_state.is_dirty("answer")}
+    aria-label="Answer"
+    on.close={on.close()}
+  >
+    <form
+      id="answer"
+      edits={edit @amount}
+      key={ask.id}
+      on.submit={if @status is :pledged { await save(form) } else { await save(none) }}
+    >
       <hgroup>
         <h2>"What did {ask.name} say?"</h2> <p>
           "We hoped for {dollars(ask.hoped)}. {on_record(ask.stage)}"
@@ -81,7 +103,7 @@ view AnswerDialog(ask: Ask, levels: GiftTable, on.save: Stage, on.close) {
         <div>
           <MoneyField label="Amount pledged" value={edit @amount} autofocus/>
           <small class="muted hint" role="status">
-            {@amount.map(it => effect_of(it, ask, levels)) else ""}
+            {@amount.value().map(it => effect_of(it, ask, levels)) else ""}
           </small>
         </div>
       }

@@ -12,9 +12,10 @@ import ./layout { Field, MoneyField }
 pub view AddProspectDialog(campaign: Overview, hoped: Amount? = none, on.close) {
   var draft =
     Draft<Details>.blank().preset((edit new) => if hoped is some(amount) { new.hoped.set(amount) })
+  var will_ask = false  // This isn't in the draft, so `is_dirty` doesn't see it.
 
   <FormDialog
-    has_entry={form_state.is_dirty("new-prospect")}
+    has_entry={form_state.is_dirty("new-prospect") or @will_ask}
     aria-label="New prospect"
     on.close={on.close()}
   >
@@ -30,7 +31,9 @@ pub view AddProspectDialog(campaign: Overview, hoped: Amount? = none, on.close) 
     >
       <h2>"New prospect"</h2>
       <DetailsFields campaign={campaign} details={edit @draft}/>
-      <label><input type="checkbox" name="will_ask"/> "I'll ask them myself"</label>
+      <label>
+        <input type="checkbox" name="will_ask" checked={edit @will_ask}/> "I'll ask them myself"
+      </label>
       <footer>
         <button type="button" on.click={on.close()}>"Cancel"</button>
         <button class="primary">"Add"</button>

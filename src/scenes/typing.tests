@@ -4,7 +4,7 @@ import server/scenarios { wait }
 import /share/stage { Stage }
 import /src/asking { answer }
 import /src/main { play }
-import /src/prospects { Cast, add_name }
+import /src/prospects { Cast, add_name, seen_by }
 import ./answering { open_prospect }
 
 with scenarios
@@ -239,5 +239,42 @@ test "the answer dialog asks just when it differs from how it opened" (saved: Sa
     }
 
     expect asks_after(tab, :escape) == (entered != opened)
+  })
+}
+
+test "an amount that's refused stays an entry, and one that's saved or discarded doesn't"
+    with test_tabs {
+  play(() => {
+    Cast { chair, ann, roof, .. } = Cast()
+    vera = add_name(ann, roof, "Vera", 500, will_ask: true)
+    tab = open_prospect(ann, roof, vera)
+    tab.click("Record answer from Vera")
+    tab.type("Amount pledged", "$25,000")
+    tab.click("Save")
+    expect tab.is_visible("Enter a whole number.") and asks_after(tab, :escape)
+
+    // Only a pledge needs the amount.
+    tab.click("They're thinking it over")
+    tab.click("Save")
+    expect seen_by(ann, vera).value.stage is :asked
+
+    tab.click("Record answer from Vera")
+    expect tab.value("Amount pledged") == ""
+    tab.type("Amount pledged", "5000")
+    answer(chair, vera, :pledged(5_000))
+    wait(5s)
+    tab.click("Save")
+    expect tab.has_text(css("body"), "has changed since") and asks_after(tab, :escape)
+    tab.click("Save")
+
+    tab.click("Correct answer from Vera")
+    tab.type("Amount pledged", "700")
+    tab.press("escape")
+    tab.click("Discard")
+    tab.reload()
+    tab.click("Correct answer from Vera")
+    expect tab.value("Amount pledged") == "5000" and not tab.has_text(css("body"), "700")
+    tab.type("Amount pledged", "5,000")
+    expect not asks_after(tab, :escape)
   })
 }
