@@ -483,7 +483,10 @@ fn typed_as(parts: [u8], seed: u32) -> Text {
   name
 }
 
-test "two names have one key just when they read alike" (parts: List<u8>, first: u32, second: u32) {
+// A name has at most 100 characters.
+type Parts = List<u8> where it.size <= 100
+
+test "two names have one key just when they read alike" (parts: Parts, first: u32, second: u32) {
   key = name_key(typed_as(parts, first))
   expect name_key(typed_as(parts, second)) == key
   for i, part in parts {
