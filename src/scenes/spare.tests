@@ -9,6 +9,7 @@ import /src/history
 import /src/main { play }
 import /src/pasting
 import /src/prospects { Cast, add_name }
+import ./answering { open_prospect }
 import ./pyramid { needs, stones_on, style_of }
 
 with scenarios
@@ -144,6 +145,30 @@ test "a level borrows from the nearest first, and what's left over is still spar
 
     _ = pledge(chair, roof, 50_000)
     expect becomes_true(15s, () => details_on(tab, 1) == ["5 names to spare", "1 counted lower"])
+  })
+}
+
+// What a prospect's page says of how they count.
+fn standing(tab: BrowserTab) -> Text { tab.texts(css(".facts .card:last-child > p")).join("") }
+
+test "while a level lends names, its prospects' pages say how many" with test_tabs {
+  set_time_limit(2m)
+  play(() => {
+    Cast { chair, ann, .. } = Cast()
+    wing = chair.send(Server.campaigns.start("Wing", 500_000, none))
+    set_spare(chair, wing, true)
+    lead = pledge(chair, wing, 300_000)
+    pat = open_prospect(ann, wing, add_name(ann, wing, "Pat", 100_000))
+    expect standing(pat) == "Listed at the $100,000 level, where 1 spare name counts lower."
+
+    (quin, rae) = (add_name(ann, wing, "Quin", 100_000), add_name(ann, wing, "Rae", 50_000))
+    two = "Listed at the $100,000 level, where 2 spare names count lower."
+    expect becomes_true(15s, () => standing(pat) == two)
+    expect [quin, rae, lead].map(id => standing(open_prospect(ann, wing, id)))
+      == [two, "Counts as a name at the $50,000 level.", "Fills a place at the $100,000 level."]
+
+    set_spare(chair, wing, false)
+    expect becomes_true(15s, () => standing(pat) == "Counts as a name at the $100,000 level.")
   })
 }
 
