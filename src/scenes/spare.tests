@@ -172,6 +172,33 @@ test "while a level lends names, its prospects' pages say how many" with test_ta
   })
 }
 
+// The roof's levels take 4, 9 and 8 names.
+type NameCount = Int where 0 <= it <= 12
+
+test "a prospect's page agrees with what the pyramid says of their level" (
+  counts: (NameCount, NameCount, NameCount),
+  is_top_filled: Bool,
+  is_on: Bool,
+) with test_tabs {
+  set_time_limit(5m)
+  play(() => {
+    Cast { chair, roof, .. } = Cast()
+    add_names(chair, roof, [counts.0, counts.1, counts.2])
+    if is_top_filled { _ = pledge(chair, roof, 50_000) }
+    set_spare(chair, roof, is_on)
+    (tab, listed) = (chair.open_tab("/campaigns/{roof}"), chair.send(Server.prospects.list(roof)))
+    for i, level in tab.texts(css(".tier .size strong")) {
+      guest = listed.first_where(it => it.ask.name == "Guest {i}.0") else continue
+      lent = details_on(tab, i + 1).filter_map(it => it.strip_suffix(" counted lower")?.to_int())
+      expect standing(open_prospect(chair, roof, guest.ask.id)) == match lent.sum() {
+        0 => "Counts as a name at the {level} level."
+        1 => "Listed at the {level} level, where 1 spare name counts lower."
+        count => "Listed at the {level} level, where {count} spare names count lower."
+      }
+    }
+  })
+}
+
 test "the choice isn't mentioned where it would save no names" with test_tabs {
   play(() => {
     Cast { chair, roof, .. } = Cast()
