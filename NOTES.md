@@ -68,6 +68,7 @@ The brief leaves these open. Each says what the app does until the owner decides
 - The widest gap is at the level where the most planned dollars have neither a pledge nor a full set of names, leaving out places that aren't needed. A tie goes to the higher level.
 - "Use spare names and money" and "Always fill" start unticked, and added and suggested levels are unmarked. Marks are remembered while the choice is off, but are only shown while it's on.
 - With the choice on, the four figures, the bar, the headline and the campaign's card follow that count, and a line under the headline says so. "Has" and "to spare" are after borrowing, and "takes" leaves out places that aren't needed. A level that has such places and needs no names says "No more needed".
+- No particular prospect is the spare one. While a level lends names, each of its unanswered prospects' pages says "Listed at the $100,000 level, where 1 spare name counts lower.", with the pyramid's number.
 - With the choice off, the pyramid of an open campaign that would need fewer names with it on tells everyone how many. That count uses the remembered marks.
 - A campaign's end date is only a reminder, and may be in the past. Pledges are still taken after it.
 - "Add many" takes up to 500 lines. It adds none if one can't be read, and skips names that are already listed. A typed line can have only one amount, and a comma, colon, semicolon or dash before it isn't part of the name. If any row has text after its third column, even a row that's skipped, the result says "Columns after the third were left out."

@@ -4,9 +4,9 @@ import icons { Icon }
 import router
 import widgets/dialog
 import widgets/menus
-import ../../share/gift_table { GiftTable }
-import ../../share/money { dollars }
+import ../../share/money { Amount, dollars }
 import ../../share/no_asker { nobody }
+import ../../share/pyramid { Pyramid }
 import ../../src/asking
 import ../../src/campaigns
 import ../../src/people
@@ -59,7 +59,7 @@ view ProspectScreen(
   <div class="columns facts">
     <HopeCard prospect={@prospect}/>
     <AskerCard prospect={@prospect}/>
-    <AnswerCard prospect={@prospect} levels={@campaign.pyramid.levels()}/>
+    <AnswerCard prospect={@prospect} pyramid={@campaign.pyramid}/>
   </div>
   <div class="columns">
     <NotesSection
@@ -124,7 +124,7 @@ view AskerMenu(asker_id: Text?, on.choose: Text?) {
   </menus.Menu>
 }
 
-view AnswerCard(prospect: Listed, levels: GiftTable) {
+view AnswerCard(prospect: Listed, pyramid: Pyramid) {
   live stage = prospect.ask.stage
 
   <div class="card">
@@ -145,18 +145,25 @@ view AnswerCard(prospect: Listed, levels: GiftTable) {
       }
       else => {
         <strong>"None yet"</strong>
-        <p>
-          {
-            prospect.level.map(it => "Counts as a name at the {dollars(it)} level.")
-              else "Under the lowest level."
-          }
-        </p>
+        <p>{prospect.level.map(it => how_counted(it, pyramid)) else "Under the lowest level."}</p>
       }
     }
     <div class="row">
-      <AnswerButton prospect={prospect} levels={levels} class.primary={not @stage.is_answered()}/>
+      <AnswerButton
+        prospect={prospect}
+        levels={pyramid.levels()}
+        class.primary={not @stage.is_answered()}
+      />
     </div>
   </div>
+}
+
+// No particular prospect is the spare one, so all of a level's unanswered prospects say the same.
+fn how_counted(level: Amount, pyramid: Pyramid) -> Text {
+  lent = pyramid.tiers.filter(tier => tier.level.amount == level).sum(tier => tier.lent())
+  if lent == 0 { return "Counts as a name at the {dollars(level)} level." }
+  spare_names = lent.with_noun("spare name counts", "spare names count")
+  "Listed at the {dollars(level)} level, where {spare_names} lower."
 }
 
 view RemoveButton(campaign_id: Text, prospect: Listed) {
