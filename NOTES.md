@@ -1,9 +1,7 @@
 # Notes
 
 ## Open questions
-The brief leaves these open. Each says what the app does until the owner decides otherwise.
-
-- **Should a note count toward "Last activity" for someone who can't read it?** It doesn't, since the date would tell them that there's a note, and when it was written. So a chair and the asker may see a later date than the rest of the board, to whom an ask that's kept up only in notes looks quiet.
+There are none.
 
 ## Rules that always hold
 
@@ -38,6 +36,7 @@ The brief leaves these open. Each says what the app does until the owner decides
 ### Last activity
 - Every prospect has a last activity, and it's the time of something that really happened to that prospect.
 - It's the time of the newest entry that the reader has on that prospect's page: a line of history, or a note if they may read the notes. Nothing else is activity, and a deleted note no longer counts.
+- A note counts toward "Last activity" only for someone who may read it.
 - The download gives the same dates as the list that it came from.
 
 ### Counting

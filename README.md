@@ -1,6 +1,6 @@
 # Enough Names for the Goal
 
-A gift table for a fundraising board. The chair plans how many gifts are needed at each size, and how many prospects it takes to get one. Board members add prospects, take them on, keep private notes and record the answers. The app draws each campaign as a pyramid, and shows how many more names each level needs. NOTES.md has the rules, and the questions that the brief leaves open.
+A gift table for a fundraising board. The chair plans how many gifts are needed at each size, and how many prospects it takes to get one. Board members add prospects, take them on, keep private notes and record the answers. The app draws each campaign as a pyramid, and shows how many more names each level needs. NOTES.md has the rules.
 
     ADMIN_EMAIL=you@example.com ADMIN_PASSWORD='a long password' stet run --watch
 
@@ -15,6 +15,12 @@ A campaign holds at most 10,000 prospects. One that already had more keeps them,
 "Add many" takes typed lines, or a spreadsheet's rows with a name, an amount and how you know them. It leaves out any further columns, and says so if they had text. It keeps every apostrophe, including one that the download put before a cell so that a spreadsheet wouldn't run or convert it.
 
 Prospects shows each name's last activity, and can be sorted by it to find the asks that have gone quiet. A note counts only for those who may read it, so a chair and the asker may see a later date than the rest of the board.
+
+## Limits
+- In "Add many", a typed line's name is whatever comes before its dollar sign. So `Vera US$5,000` adds "Vera US".
+- An asker may rename a prospect who has answered.
+- Names that only look alike are different, such as Ann with a Latin A and with a Cyrillic one.
+- Download needs a wide screen.
 
 ## Using spare names and money
 Ordinarily each level is counted by itself, and asks for the names that would fill all of its open places. A chair can tick "Use spare names and money" on Plan, and the campaign is then counted like this:
@@ -112,7 +118,7 @@ That covers each query that a member can call today, as listed in src/privacy.st
 - src/ is the server. state.stet and rules.stet have the data and its rules, and access.stet and permissions.stet say who may do what. src/scenes/ tests the page as several people.
 - site/ is the page, which starts in site/src/app.stet.
 
-The page uses Stet's look, data tables, dialogs, menus, toasts, tooltips and icons. It leaves out three parts that might fit. The plan's levels are a form's rows and not a data table's grid, since they're added, removed and saved together. A campaign's sections are links and not tabs, since each has an address. The asker is chosen from a menu and not a combobox, since a board is small.
+The page uses Stet's look, data tables, dialogs, menus, toasts, tooltips and icons. It leaves out three parts that might fit. The plan's levels are a form's rows and not a data table's grid, since they're added, removed and saved together. A campaign's sections are links and not tabs, since each has an address. The asker is chosen from a menu and not a combobox, since a board is small. The server splits a pasted list itself, in src/sheet.stet, since the data table's reader drops some apostrophes.
 
 ## Putting it online
 Stet's pages are experimental, and `stet doc KNOWN.pages` lists their known bugs.
