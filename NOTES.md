@@ -74,7 +74,7 @@ There are none.
 - Where an adder can't remove an unanswered prospect of an open campaign, the page tells them to take the prospect on first if nobody is asking, and that a chair must if they're asking themselves.
 - There's no bulk removal, so prospects are removed one at a time.
 - A note is deleted only by a chair, by its author while they're the asker, or along with its prospect. Notes can still be kept in a closed campaign.
-- Escape, or a click outside a dialog, asks before it drops what was entered. In the answer dialog, that's whenever the choice or the typed amount differs from how it opened, even if the amount can't be read. Commas alone are no difference. Cancel doesn't, and nor does a reload or Back. Leaving a half-written note asks too.
+- Escape, or a click outside a dialog, asks before it drops what was entered. Cancel doesn't, and nor does a reload or Back. Leaving a half-written note asks too. The answer dialog asks whenever the choice or the typed amount differs from how it opened, even if the amount can't be read. Commas alone are no difference.
 - Leaving or reloading Plan with unsaved changes asks first, and staying keeps them. Added, removed and suggested levels count as changes, and so does either checkbox. The question before closing a campaign warns of them too.
 - Plan shows the goal and the levels' amounts with commas when it opens, after saving, and for suggested levels. Commas alone are no unsaved change. What's being typed is left as it is. An amount that's edited is refused if a comma is then out of place, or if the browser's language uses a decimal comma and one is left in.
 - "Last activity" is the last column of Prospects, and is on a phone's cards too. It has the date by the reader's own calendar, written like a follow-up date, and sorts by the exact time. Search and the filters don't look at it.

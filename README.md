@@ -42,7 +42,7 @@ These hold for every change that anyone makes, and the server also checks them a
 - Nobody but a chair takes a prospect from their asker, or gives one to someone else. A prospect's record has room for only one asker.
 - Only the asker or a chair records or changes an answer.
 - While an answer stands, the prospect keeps their asker and can't be removed.
-- No prospect is given to someone who is disabled or whose invitation was withdrawn, and no answer is taken back in a way that leaves the prospect with them. This takes it that whoever makes the change hasn't gone, which is only tested.
+- No change to a prospect leaves them unanswered and newly with an asker who is disabled or whose invitation was withdrawn, whether it chooses the asker or takes back an answer. That assumes that whoever makes the change hasn't gone, which is only tested.
 - A prospect is edited only by their asker, a chair, or whoever added them while they have no asker and haven't been asked. They're removed only by a chair, or by an adder who is asking them.
 - Nobody but a chair makes another person's note disappear, or removes a prospect whose history has a pledge or a refusal.
 - Only a chair changes a campaign. A closed one's plan, names and answers don't change.
