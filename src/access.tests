@@ -4,13 +4,13 @@ import server/access_test { Customer }
 import server/request_search
 import server/scenarios { TestClient, anonymous, checkpoint }
 import server/two_worlds
-import ./account { as_chair, mailed_code }
 import ./asking { answer }
 import ./campaigns { Plan, start_roof }
+import ./helpers/accounts { as_chair, id_of, invite, joined }
 import ./main { play }
 import ./notes
 import ./pasting
-import ./people { id_of, invited }
+import ./people
 import ./prospects { add_name, rename, seen_by }
 import ./reset
 
@@ -32,7 +32,7 @@ test "no made-up request breaks a rule or gets a 500" (seed: request_search.Seed
 test "only a chair can tell what a board member's email address is" with scenarios {
   set_time_limit(5m)
   two_worlds.run(play, worlds => {
-    (chair, bo) = (as_chair(), invited("Bo"))
+    (chair, bo) = (as_chair(), joined("Bo"))
     _ = worlds.secretly_either(
       owner: chair,
       outsiders: [bo, anonymous()],
@@ -43,7 +43,7 @@ test "only a chair can tell what a board member's email address is" with scenari
 }
 
 fn set_up_users(name: Str) -> Customer {
-  (chair, member, leaver) = (as_chair(), invited(name), invited("left-{name}", :chair))
+  (chair, member, leaver) = (as_chair(), joined(name), joined("left-{name}", :chair))
   _ = chair.send(Server.people.set_disabled(id_of(leaver), true))
   chair.send(Server.people.invite("typo-{name}", "typo-{name}@example.com", :member))
   mistaken = chair.send(Server.people.list()).first_where(it => it.standing is :invited) else never
@@ -66,9 +66,8 @@ fn set_up_users(name: Str) -> Customer {
 // A link works once, and the search can't read mail. So this shows it a code that still works, in a
 // request that's refused only for its password.
 fn leave_a_link_unused(chair: TestClient, sender: TestClient, name: Str) {
-  since = checkpoint()
-  chair.send(Server.people.invite(name, account.email_of(name), :member))
-  expect sender.send(Server.reset.set_password(mailed_code(name, since), "short")) fails e
+  code = invite(chair, name)
+  expect sender.send(Server.reset.set_password(code, "short")) fails e
     and e.message.starts_with("The password is too short.")
 }
 

@@ -1,6 +1,7 @@
 import server/scenarios { TestClient, kill, start }
+import ./helpers/accounts { id_named, id_of, invite }
 import ./main { play }
-import ./people { id_of, invited }
+import ./people
 import ./permissions { Action }
 import ./prospects { Cast, add_name, rename, seen_by }
 
@@ -104,10 +105,10 @@ test "withdrawing an invitation frees the prospects that were waiting for them" 
   play(() => {
     Cast { chair, roof, .. } = Cast()
     vera = add_name(chair, roof, "Vera", 10_000)
-    chair.send(Server.people.invite("Cy", "cy@example.com", :member))
-    cy = chair.send(Server.people.list()).first_where(it => it.name == "Cy") else never
-    chair.send(Server.asking.assign(seen_by(chair, vera), cy.id))
-    chair.send(Server.people.withdraw(cy.id))
+    _ = invite(chair, "Cy")
+    cy_id = id_named(chair, "Cy")
+    chair.send(Server.asking.assign(seen_by(chair, vera), cy_id))
+    chair.send(Server.people.withdraw(cy_id))
     expect seen_by(chair, vera).value.asker_id is none
   })
 }

@@ -1,8 +1,9 @@
 import test_tabs { css }
 import server/scenarios
 import ./asking { answer }
+import ./helpers/accounts { id_named, id_of, invite, joined }
 import ./main { play }
-import ./people { id_of, invited, yet_to_accept }
+import ./people
 import ./prospects { Cast, add_name, seen_by }
 import ./scenes/listing { column, names_listed }
 import ./scenes/midway { midway }
@@ -11,11 +12,11 @@ test "the board's table adds up, and keeps only those leavers who took part"
     with scenarios, test_tabs {
   play(() => {
     Cast { chair, ann, bo, roof } = midway()
-    for leaver in [ann, invited("Cy")] {
+    for leaver in [ann, joined("Cy")] {
       _ = chair.send(Server.people.set_disabled(id_of(leaver), true))
     }
 
-    _ = invited("Di")
+    _ = joined("Di")
     tab = bo.open_tab("/campaigns/{roof}/board")
     expect tab.texts(css(".member")) == ["Ann", "Chair", "Bo", "Di"] and tab.is_visible("No asker")
     expect [2, 3, 4, 5, 6, 7].map(number => column(tab, number)) == [
@@ -37,7 +38,8 @@ test "the board's table adds up, and keeps only those leavers who took part"
 test "a pledge stays in the board's table when its asker's invitation is withdrawn" with scenarios {
   play(() => {
     Cast { chair, roof, .. } = Cast()
-    (vera, cy_id) = (add_name(chair, roof, "Vera", 10_000), yet_to_accept(chair, "Cy"))
+    _ = invite(chair, "Cy")
+    (vera, cy_id) = (add_name(chair, roof, "Vera", 10_000), id_named(chair, "Cy"))
     chair.send(Server.asking.assign(seen_by(chair, vera), cy_id))
     answer(chair, vera, :pledged(9_000))
     chair.send(Server.people.withdraw(cy_id))

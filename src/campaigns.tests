@@ -1,8 +1,7 @@
 import server/scenarios { TestClient, kill }
 import ../share/gift_table { roof_levels }
-import ./account { as_chair }
+import ./helpers/accounts { as_chair, joined }
 import ./main { play }
-import ./people { invited }
 
 // Starts a campaign for $100,000 that has `roof_levels`, and returns its id.
 pub fn start_roof(chair: TestClient) -> Text {
@@ -28,7 +27,7 @@ test "levels are saved largest first, whatever order they're sent in" with scena
     chair = as_chair()
     roof = start_roof(chair)
     set_levels(chair, roof, roof_levels().reversed())
-    expect invited("Ann").send(Server.campaigns.overview(roof)).pyramid.levels() == roof_levels()
+    expect joined("Ann").send(Server.campaigns.overview(roof)).pyramid.levels() == roof_levels()
   })
 }
 
@@ -64,7 +63,7 @@ test "a table that's empty, too long or has a level twice is refused" with scena
 
 test "a board member can't start or plan a campaign" with scenarios {
   play(() => {
-    (chair, ann) = (as_chair(), invited("Ann"))
+    (chair, ann) = (as_chair(), joined("Ann"))
     roof = start_roof(chair)
     seen = chair.send(Server.campaigns.plan(roof))
     expect ann.send(Server.campaigns.start("Mine", 5, none)) fails e and e.kind is :forbidden
@@ -100,7 +99,7 @@ test "the choice and its marks last through a restart, and no other campaign cha
 test "a member can't set the choice or a mark, and nor can a chair once it's closed"
     with scenarios {
   play(() => {
-    (chair, ann) = (as_chair(), invited("Ann"))
+    (chair, ann) = (as_chair(), joined("Ann"))
     roof = start_roof(chair)
     seen = chair.send(Server.campaigns.plan(roof))
     marked = seen.levels.map(level => Level { ..level, is_always_filled: true })
@@ -115,7 +114,7 @@ test "a member can't set the choice or a mark, and nor can a chair once it's clo
 
 test "a save from before another chair made the choice doesn't undo it" with scenarios {
   play(() => {
-    (chair, co_chair) = (as_chair(), invited("Ann", :chair))
+    (chair, co_chair) = (as_chair(), joined("Ann", :chair))
     roof = start_roof(chair)
     seen = chair.send(Server.campaigns.plan(roof))
     set_spare(co_chair, roof, true)

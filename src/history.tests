@@ -3,8 +3,8 @@ import time
 import server/scenarios
 import ./asking { answer }
 import ./campaigns { start_roof }
+import ./helpers/accounts { id_of }
 import ./main { play }
-import ./people { id_of }
 import ./prospects { Cast, add_name, rename, seen_by }
 
 with scenarios

@@ -1,8 +1,8 @@
 import test_tabs { css }
 import server/scenarios { anonymous }
 import server/two_worlds
+import ./helpers/accounts { id_of }
 import ./main { play }
-import ./people { id_of }
 import ./prospects { Cast, add_name, seen_by }
 import ./asking
 import ./campaigns

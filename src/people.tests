@@ -2,25 +2,10 @@ import calls { Edit }
 import test_tabs { css }
 import server/saved_state
 import server/scenarios { TestClient, anonymous, checkpoint, start }
-import ./account { as_chair, mailed_code, signed_in }
+import ./helpers/accounts {
+  as_chair, id_named, id_of, invite, join, joined, mailed_code, signed_in,
+}
 import ./main { play }
-import ./reset
-
-// Has the chair invite someone, and signs them in.
-pub fn invited(name: Str, role: Role = :member) -> TestClient {
-  since = checkpoint()
-  as_chair().send(Server.people.invite(name, account.email_of(name), role))
-  anonymous().send(Server.reset.set_password(mailed_code(name, since), "a-password"))
-  signed_in(name)
-}
-
-// Invites someone who doesn't use their link, and returns their id.
-pub fn yet_to_accept(chair: TestClient, name: Str) -> Text {
-  chair.send(Server.people.invite(name, account.email_of(name), :member))
-  chair.send(Server.people.list()).first_where(it => it.name == name)?.id else never
-}
-
-pub fn id_of(person: TestClient) -> Text { person.send(Server.account.me()).id }
 
 test "a chair invites a co-chair, makes them a board member, and disables them"
     with scenarios, test_tabs {
@@ -30,7 +15,7 @@ test "a chair invites a co-chair, makes them a board member, and disables them"
     tab.type("Their email", "ann@example.com")
     tab.type("Their role", "Chair")
     tab.click("Invite")
-    anonymous().send(Server.reset.set_password(mailed_code("Ann", since), "a-password"))
+    join(mailed_code("Ann", since))
 
     ann = signed_in("Ann")
     expect ann.send(Server.people.list()).size == 2
@@ -47,7 +32,7 @@ test "a chair invites a co-chair, makes them a board member, and disables them"
 
 test "a board member can't invite, promote or disable anyone" with scenarios {
   play(() => {
-    (ann, bo_id) = (invited("Ann"), id_of(invited("Bo")))
+    (ann, bo_id) = (joined("Ann"), id_of(joined("Bo")))
     expect ann.send(Server.people.invite("Cy", "cy@example.com", :member)) fails e
       and e.kind is :forbidden
     expect ann.send(Server.people.set_role(id_of(ann), :chair)) fails e and e.kind is :forbidden
@@ -57,7 +42,7 @@ test "a board member can't invite, promote or disable anyone" with scenarios {
 
 test "a chair can disable another, even the first, but not themselves" with scenarios {
   play(() => {
-    (ann, first) = (invited("Ann", :chair), as_chair())
+    (ann, first) = (joined("Ann", :chair), as_chair())
     _ = ann.send(Server.people.set_disabled(id_of(first), true))
     expect first.send(Server.people.list()) fails e and e.kind is :signed_out
     expect ann.send(Server.people.set_disabled(id_of(ann), true)) fails e and e.kind is :forbidden
@@ -66,7 +51,7 @@ test "a chair can disable another, even the first, but not themselves" with scen
 
 test "nobody is invited under a name that's in use" with scenarios {
   play(() => {
-    (chair, _) = (as_chair(), invited("Ann Lee"))
+    (chair, _) = (as_chair(), joined("Ann Lee"))
     expect chair.send(Server.people.invite("ann lee", "other@example.com", :member)) fails e
       and e.message.starts_with("Someone else has that name.")
     expect chair.send(Server.people.list()).size == 2
@@ -83,7 +68,7 @@ test "a chair whom a new ADMIN_EMAIL adds gets a name of their own" with scenari
 
 test "nobody can be called what the page calls having no asker" with scenarios {
   play(() => {
-    ann = invited("Ann")
+    ann = joined("Ann")
     for name in ["Nobody", "no asker"] {
       expect ann.send(Server.account.rename(Edit.of("Ann", name))) fails e and e.kind is :invalid
     }
@@ -92,10 +77,12 @@ test "nobody can be called what the page calls having no asker" with scenarios {
 
 test "an invitation can be sent again, and withdrawing it frees its name" with scenarios {
   play(() => {
-    (chair, bo) = (as_chair(), invited("Bo"))
+    (chair, bo) = (as_chair(), joined("Bo"))
     for _ in 0..2 {
-      id = yet_to_accept(chair, "Robert Lee")
-      expect yet_to_accept(chair, "Robert Lee") == id
+      _ = invite(chair, "Robert Lee")
+      id = id_named(chair, "Robert Lee")
+      _ = invite(chair, "Robert Lee")
+      expect id_named(chair, "Robert Lee") == id
       chair.send(Server.people.withdraw(id))
     }
 

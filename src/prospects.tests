@@ -1,19 +1,18 @@
 import server/backend
 import server/saved_state
 import server/scenarios { TestClient, anonymous }
-import ./account { as_chair }
 import ./asking
 import ./campaigns { start_roof }
+import ./helpers/accounts { as_chair, joined }
 import ./main { play }
 import ./pasting
-import ./people { invited }
 
 // Where most scenes begin: a chair, two board members, and a campaign that has no names yet.
 pub data Cast { chair: TestClient, ann: TestClient, bo: TestClient, roof: Text }
 
 pub fn Cast.new() -> Cast {
   chair = as_chair()
-  Cast { roof: start_roof(chair), chair, ann: invited("Ann"), bo: invited("Bo") }
+  Cast { roof: start_roof(chair), chair, ann: joined("Ann"), bo: joined("Bo") }
 }
 
 // Adds a prospect, and returns their id.

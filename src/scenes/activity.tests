@@ -3,10 +3,10 @@ import calls { Edit }
 import test_tabs { BrowserTab, css, open_blank_tab }
 import time
 import server/scenarios { TestClient, becomes_true, kill, move_clock, start, wait }
-import /src/account { sign_in_by_form }
 import /src/activity
 import /src/asking { answer }
 import /src/campaigns { Plan, start_roof }
+import /src/helpers/accounts { sign_in_by_form }
 import /src/main { play }
 import /src/notes
 import /src/prospects { Cast, Details, add_name, rename, seen_by }

@@ -2,8 +2,8 @@
 import test_tabs { BrowserTab, css }
 import server/scenarios { TestClient, becomes_true, wait }
 import /src/asking { answer }
+import /src/helpers/accounts { id_of }
 import /src/main { play }
-import /src/people { id_of }
 import /src/prospects { Cast, add_name, seen_by }
 import ./listing { names_listed }
 import ./pyramid { needs }

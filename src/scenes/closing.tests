@@ -4,8 +4,9 @@ import server/scenarios
 import /share/gift_table { roof_levels }
 import /src/asking { answer }
 import /src/campaigns { set_levels }
+import /src/helpers/accounts { id_of }
 import /src/main { play }
-import /src/people { id_of }
+import /src/people
 import /src/prospects { Cast, add_name, seen_by }
 
 with scenarios

@@ -1,37 +1,23 @@
 // What becomes of a chair's invitations when they stop being one.
 import test_tabs { css }
 import server/scenarios { TestClient, anonymous, checkpoint }
-import /src/account { as_chair, email_of, mailed_code, signed_in }
+import /src/account
 import /src/asking
+import /src/helpers/accounts {
+  as_chair, dead_link, id_named, id_of, invite, join, joined, signed_in,
+}
 import /src/main { play }
-import /src/people { id_of, invited }
+import /src/people
 import /src/prospects { Cast, add_name, seen_by }
 import /src/reset
 import /src/roles { Role }
 
 with scenarios
 
-pub const dead_link = "This link has been used or has expired."
-
-// Returns the code in the link that they're mailed.
-pub fn invite(sender: TestClient, name: Str, role: Role = :member) -> Text {
-  since = checkpoint()
-  sender.send(Server.people.invite(name, email_of(name), role))
-  mailed_code(name, since)
-}
-
-pub fn join(code: Str) {
-  anonymous().send(Server.reset.set_password(code, "a-password"))
-}
-
-pub fn id_named(chair: TestClient, name: Str) -> Text {
-  chair.send(Server.people.list()).first_where(it => it.name == name)?.id else never
-}
-
 test "disabling or demoting a chair withdraws the unused invitations that they sent last" {
   play(() => {
     Cast { chair, roof, .. } = Cast()
-    di = invited("Di", :chair)
+    di = joined("Di", :chair)
     (di_id, vera) = (id_of(di), add_name(di, roof, "Vera", 10_000))
     ended = [invite(di, "Eve", :chair), invite(di, "Fay"), invite(di, "Hal")]
     di.send(Server.asking.assign(seen_by(di, vera), id_named(di, "Fay")))
@@ -60,7 +46,7 @@ test "disabling or demoting a chair withdraws the unused invitations that they s
 
 test "whoever disables or demotes a chair is told whose invitations went" with test_tabs {
   play(() => {
-    di = invited("Di", :chair)
+    di = joined("Di", :chair)
     for name in ["Eve", "Fay"] { _ = invite(di, name) }
     tab = as_chair().open_tab("/people")
     tab.click("Change di@example.com")
@@ -78,7 +64,7 @@ test "whoever disables or demotes a chair is told whose invitations went" with t
 
 test "an invitation goes with its sender even while the invitee is disabled" {
   play(() => {
-    (chair, di) = (as_chair(), invited("Di", :chair))
+    (chair, di) = (as_chair(), joined("Di", :chair))
     _ = invite(di, "Eve", :chair)
     expect di.send(Server.people.set_disabled(id_named(di, "Eve"), true)).is_empty()
     expect chair.send(Server.people.set_disabled(id_of(di), true)) == ["Eve"]
@@ -87,7 +73,7 @@ test "an invitation goes with its sender even while the invitee is disabled" {
 
 test "a chair's refused try at stepping down withdraws nothing" {
   play(() => {
-    di = invited("Di", :chair)
+    di = joined("Di", :chair)
     code = invite(di, "Eve")
     expect di.send(Server.people.set_disabled(id_of(di), true)) fails e and e.kind is :forbidden
     expect di.send(Server.people.set_role(id_of(di), :member)) fails e and e.kind is :forbidden

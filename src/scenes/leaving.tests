@@ -3,9 +3,10 @@ import test_tabs { BrowserTab, css }
 import server/scenarios { TestClient }
 import /src/asking { answer }
 import /src/board
+import /src/helpers/accounts { id_named, id_of, invite, joined }
 import /src/history
 import /src/main { play }
-import /src/people { id_of, invited, yet_to_accept }
+import /src/people
 import /src/prospects { Cast, add_name, seen_by }
 import ./answering { open_prospect }
 
@@ -30,7 +31,7 @@ test "taking back an answer frees the prospect of someone who is disabled, and c
     with test_tabs {
   set_time_limit(2m)
   play(() => {
-    (Cast { chair, bo, roof, .. }, cy) = (Cast(), invited("Cy"))
+    (Cast { chair, bo, roof, .. }, cy) = (Cast(), joined("Cy"))
     [vera, abe] =
       ["Vera", "Abe"].map(name => add_name(cy, roof, name, 50_000, will_ask: true)) else never
     answer(cy, vera, :declined)
@@ -58,7 +59,8 @@ test "taking back an answer frees the prospect of someone whose invitation was w
     with test_tabs {
   play(() => {
     Cast { chair, roof, .. } = Cast()
-    (wanda_id, pat) = (yet_to_accept(chair, "Wanda"), add_name(chair, roof, "Pat", 10_000))
+    _ = invite(chair, "Wanda")
+    (wanda_id, pat) = (id_named(chair, "Wanda"), add_name(chair, roof, "Pat", 10_000))
     chair.send(Server.asking.assign(seen_by(chair, pat), wanda_id))
     answer(chair, pat, :pledged(10_000))
     chair.send(Server.people.withdraw(wanda_id))
@@ -68,7 +70,7 @@ test "taking back an answer frees the prospect of someone whose invitation was w
 
 test "someone who has been enabled again stays the asker when an answer is taken back" {
   play(() => {
-    (Cast { chair, roof, .. }, cy) = (Cast(), invited("Cy"))
+    (Cast { chair, roof, .. }, cy) = (Cast(), joined("Cy"))
     (cy_id, abe) = (id_of(cy), add_name(cy, roof, "Abe", 50_000, will_ask: true))
     answer(cy, abe, :pledged(5_000))
     for is_disabled in [true, false] {

@@ -6,14 +6,14 @@ import server/scenarios { TestClient, kill, move_clock, start }
 import /share/gift_table { Level, roof_levels }
 import /share/spare { ModelLevel, model_count }
 import /share/stage { Stage }
-import /src/account { signed_in }
 import /src/activity
 import /src/asking
 import /src/board
 import /src/campaigns { set_levels, set_spare, start_roof }
+import /src/helpers/accounts { id_of, signed_in }
 import /src/main { play }
 import /src/notes
-import /src/people { id_of }
+import /src/people
 import /src/prospects { Cast, Details, add_name, seen_by }
 
 // There are few of each thing, so that steps often meet.

@@ -1,11 +1,10 @@
 // Plays generated changes to the board on the server and on a plain model, which is written from
 // NOTES.md, and compares who has an account after each one.
 import server/scenarios { TestClient, kill, start }
-import /src/account { as_chair, signed_in }
+import /src/helpers/accounts { as_chair, dead_link, id_named, invite, join, signed_in }
 import /src/main { play }
 import /src/people
 import /src/roles { Role }
-import ./inviting { dead_link, id_named, invite, join }
 
 type Person = di | eve | fay
 

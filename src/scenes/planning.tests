@@ -2,10 +2,9 @@
 import test_tabs { BrowserTab, css }
 import server/scenarios
 import /share/gift_table { Level, roof_levels }
-import /src/account { as_chair }
 import /src/campaigns { set_levels, set_spare, start_roof }
+import /src/helpers/accounts { as_chair, joined }
 import /src/main { play }
-import /src/people { invited }
 
 with scenarios
 
@@ -53,7 +52,7 @@ test "a chair changes the levels, and is told of one that's there twice" with te
 
 test "one chair's save doesn't undo another's" with test_tabs {
   play(() => {
-    (chair, co_chair) = (as_chair(), invited("Ann", :chair))
+    (chair, co_chair) = (as_chair(), joined("Ann", :chair))
     roof = start_roof(chair)
     (first, second) =
       (chair.open_tab("/campaigns/{roof}/plan"), co_chair.open_tab("/campaigns/{roof}/plan"))
@@ -68,7 +67,7 @@ test "one chair's save doesn't undo another's" with test_tabs {
 
 test "a board member isn't offered the chair's screens" with test_tabs {
   play(() => {
-    tab = invited("Ann").open_tab("/")
+    tab = joined("Ann").open_tab("/")
     expect tab.is_visible("Your chair hasn't started a campaign yet.")
     expect not tab.is_visible("Start a campaign")
     tab.visit("/campaigns/{start_roof(as_chair())}/plan")
@@ -181,7 +180,7 @@ test "no way out asks if the plan is untouched, just saved, or changed only by s
       make(tab, change)
       tab.click("Save the plan")
     } else if each(false, true) {
-      set_levels(invited("Di", :chair), roof, roof_levels()[..2])
+      set_levels(joined("Di", :chair), roof, roof_levels()[..2])
       expect scenarios.becomes_true(15s, () => tab.count(css(".raises")) == 2)
     }
 
@@ -318,7 +317,7 @@ test "another chair's save comes in with commas, and leaves alone what's being t
     tab = open_plan(roof)
     is_typing = each(false, true)
     if is_typing { tab.type("Goal", "1000") }
-    set_levels(invited("Di", :chair), roof, [Level { id: 99, amount: 70_000, gifts: 2 }])
+    set_levels(joined("Di", :chair), roof, [Level { id: 99, amount: 70_000, gifts: 2 }])
     expected = if is_typing { "1000 70,000" } else { "100,000 70,000" }
     expect scenarios.becomes_true(15s, () => amounts(tab) == expected)
     expect is_asked_at(tab, :link) == is_typing

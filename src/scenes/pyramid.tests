@@ -4,9 +4,9 @@ import test_tabs { BrowserTab, css }
 import time
 import server/scenarios { becomes_true, wait }
 import /share/gift_table { Level }
-import /src/account { as_chair }
 import /src/asking { answer }
 import /src/campaigns { set_levels }
+import /src/helpers/accounts { as_chair }
 import /src/main { play }
 import /src/prospects { Cast, add_name }
 import ./midway { midway }

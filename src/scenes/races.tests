@@ -5,13 +5,13 @@ import server/scenarios { Reply, wait }
 import /share/stage { Stage }
 import /src/account
 import /src/asking { answer }
+import /src/helpers/accounts { as_chair, id_of, invite, joined }
 import /src/main { play }
 import /src/notes
 import /src/pasting
-import /src/people { id_of, invited }
+import /src/people
 import /src/prospects { Cast, Details, add_name, seen_by }
 import /src/reset
-import ./inviting { invite }
 
 with scenarios
 
@@ -38,7 +38,7 @@ test "four people reach for one prospect at once, and one of them becomes the as
     Cast { chair, ann, bo, roof } = Cast()
     vera = add_name(chair, roof, "Vera", 10_000)
     seen = seen_by(chair, vera)
-    rivals = [ann, bo, invited("Cy"), copy chair]
+    rivals = [ann, bo, joined("Cy"), copy chair]
     replies = race(rivals.size, i => rivals[i].post_call(Server.asking.take_on(seen)))
     expect replies.map(reply => reply.status()).sorted() == [200, 403, 403, 403]
     expect seen_by(chair, vera).value.asker_id == id_of(rivals[winner_of(replies)])
@@ -139,7 +139,7 @@ test "a name that's added, pasted and given to another prospect at once is liste
 
 test "two chairs who disable or demote each other leave one in charge" {
   play(() => {
-    chairs = [account.as_chair(), invited("Ann", :chair)]
+    chairs = [as_chair(), joined("Ann", :chair)]
     (ids, is_disabling) = (chairs.map(id_of), each(true, false))
     replies = race(2, i => if is_disabling {
       chairs[i].post_call(Server.people.set_disabled(ids[1 - i], true))
@@ -153,7 +153,7 @@ test "two chairs who disable or demote each other leave one in charge" {
 
 test "a chair who goes just as they invite, or as their invitee joins, leaves no invitation" {
   play(() => {
-    (chair, di) = (account.as_chair(), invited("Di", :chair))
+    (chair, di) = (as_chair(), joined("Di", :chair))
     (di_id, eves_code, is_disabling) = (id_of(di), invite(di, "Eve", :chair), each(true, false))
     replies = race(3, i => match i {
       0 if is_disabling => chair.post_call(Server.people.set_disabled(di_id, true))
