@@ -4,14 +4,14 @@ import server/access_test { Customer }
 import server/request_search
 import server/scenarios { TestClient, anonymous, checkpoint }
 import server/two_worlds
-import ./asking { answer }
-import ./campaigns { Plan, start_roof }
+import ./asking
+import ./campaigns { Plan }
 import ./helpers/accounts { as_chair, id_of, invite, joined }
+import ./helpers/campaign { add_name, answer, remove, rename, seen_by, start_roof }
 import ./main { play }
 import ./notes
 import ./pasting
 import ./people
-import ./prospects { add_name, rename, seen_by }
 import ./reset
 
 // The whole board works on the same campaigns, so this is about roles. It finds each export by
@@ -98,7 +98,7 @@ fn pass_through_a_campaign(chair: TestClient, member: TestClient, name: Str) {
   answer(member, friend, :asked)
   member.send(Server.asking.hand_back(seen_by(member, friend)))
   chair.send(Server.asking.assign(seen_by(chair, friend), id_of(member)))
-  member.send(Server.prospects.remove(seen_by(member, friend)))
+  remove(member, friend)
 }
 
 const all_but_signing_in =

@@ -1,15 +1,11 @@
 import server/scenarios { TestClient, kill, start }
 import ./helpers/accounts { id_named, id_of, invite }
+import ./helpers/campaign { Cast, add_name, answer, rename, seen_by }
 import ./main { play }
 import ./people
 import ./permissions { Action }
-import ./prospects { Cast, add_name, rename, seen_by }
 
 with scenarios
-
-pub fn answer(person: TestClient, id: Str, stage: Stage) {
-  person.send(Server.asking.record(seen_by(person, id), stage))
-}
 
 test "the right to record an answer moves with the prospect" {
   play(() => {

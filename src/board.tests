@@ -1,12 +1,11 @@
 import test_tabs { css }
 import server/scenarios
-import ./asking { answer }
+import ./asking
 import ./helpers/accounts { id_named, id_of, invite, joined }
+import ./helpers/campaign { Cast, add_name, answer, midway, seen_by }
+import ./helpers/screens { column, names_listed }
 import ./main { play }
 import ./people
-import ./prospects { Cast, add_name, seen_by }
-import ./scenes/listing { column, names_listed }
-import ./scenes/midway { midway }
 
 test "the board's table adds up, and keeps only those leavers who took part"
     with scenarios, test_tabs {

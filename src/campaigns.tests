@@ -1,26 +1,8 @@
 import server/scenarios { TestClient, kill }
 import ../share/gift_table { roof_levels }
 import ./helpers/accounts { as_chair, joined }
+import ./helpers/campaign { set_levels, set_spare, start_roof }
 import ./main { play }
-
-// Starts a campaign for $100,000 that has `roof_levels`, and returns its id.
-pub fn start_roof(chair: TestClient) -> Text {
-  id = chair.send(Server.campaigns.start("New roof", 100_000, none))
-  set_levels(chair, id, roof_levels())
-  id
-}
-
-pub fn set_levels(chair: TestClient, id: Str, levels: List<Level>) {
-  seen = chair.send(Server.campaigns.plan(id))
-  _ = chair.send(Server.campaigns.replan(id, Edit.of(seen, Plan { ..seen, levels })))
-}
-
-// Sets the choice, and marks just the levels that have these amounts.
-pub fn set_spare(chair: TestClient, id: Str, uses_spare: Bool, marked: [Int] = []) {
-  seen = chair.send(Server.campaigns.plan(id))
-  levels = seen.levels.map(level => Level { ..level, is_always_filled: marked.has(level.amount) })
-  _ = chair.send(Server.campaigns.replan(id, Edit.of(seen, Plan { ..seen, levels, uses_spare })))
-}
 
 test "levels are saved largest first, whatever order they're sent in" with scenarios {
   play(() => {

@@ -1,11 +1,12 @@
 import test_tabs { css }
 import time
 import server/scenarios
-import ./asking { answer }
-import ./campaigns { start_roof }
+import ./asking
 import ./helpers/accounts { id_of }
+import ./helpers/campaign { Cast, add_name, answer, rename, seen_by, start_roof }
+import ./helpers/screens { open_prospect }
 import ./main { play }
-import ./prospects { Cast, add_name, rename, seen_by }
+import ./prospects
 
 with scenarios
 
@@ -21,7 +22,7 @@ test "a prospect's history has each change, by whoever made it, and no save that
     for _ in 0..2 { rename(bo, vera, "Vera Lind") }
     answer(bo, vera, :declined)
     answer(chair, vera, :pledged(9_000))
-    expect ann.open_tab("/campaigns/{roof}/prospects/{vera}").texts(css(".news p")) == [
+    expect open_prospect(ann, roof, vera).texts(css(".news p")) == [
       "Chair recorded a pledge of $9,000 from Vera Lind.",
       "Bo recorded that Vera Lind declined.",
       "Bo edited the details of Vera Lind.",

@@ -2,8 +2,9 @@ import test_tabs { css }
 import server/scenarios { anonymous }
 import server/two_worlds
 import ./helpers/accounts { id_of }
+import ./helpers/campaign { Cast, add_name, answer, remove, seen_by }
+import ./helpers/screens { open_prospect }
 import ./main { play }
-import ./prospects { Cast, add_name, seen_by }
 import ./asking
 import ./campaigns
 
@@ -47,7 +48,7 @@ test "notes pass to the next asker, who can't delete them" {
     expect ann.send(Server.notes.delete(vera, note.id)) fails e and e.kind is :forbidden
 
     // The rules would refuse this if it left the note behind.
-    chair.send(Server.prospects.remove(seen_by(chair, vera)))
+    remove(chair, vera)
   })
 }
 
@@ -55,7 +56,7 @@ test "the notes say that anyone could read them, just while their prospect is fr
   play(() => {
     Cast { chair, ann, roof, .. } = Cast()
     vera = add_name(ann, roof, "Vera", 50_000)
-    tab = chair.open_tab("/campaigns/{roof}/prospects/{vera}")
+    tab = open_prospect(chair, roof, vera)
     warning = "Anyone on the board who takes them on can read these."
     expect tab.is_visible(warning)
     tab.click("I'll ask Vera")
@@ -64,7 +65,7 @@ test "the notes say that anyone could read them, just while their prospect is fr
     expect tab.is_visible(warning)
 
     // She still has no asker, but nobody can take her on.
-    asking.answer(chair, vera, :declined)
+    answer(chair, vera, :declined)
     tab.reload()
     expect tab.is_visible("Add note") and not tab.is_visible(warning)
   })

@@ -3,9 +3,9 @@ import server/backend
 import server/saved_state
 import server/scenarios { TestClient }
 import ../share/gift_table
+import ./helpers/campaign { Cast, add_name }
+import ./helpers/screens { add_many, column, names_listed, open_list }
 import ./main { play }
-import ./prospects { Cast, add_name }
-import ./scenes/listing { column, names_listed }
 import ./campaigns
 import ./state { Campaign }
 
@@ -147,7 +147,7 @@ test "a pasted list is added whole or not at all, and leaves listed names as the
   play(() => {
     Cast { chair, ann, bo, roof } = Cast()
     _ = add_name(bo, roof, "Vera", 50_000)
-    tab = ann.open_tab("/campaigns/{roof}/prospects")
+    tab = open_list(ann, roof)
     tab.click("Add many")
     tab.type("Names and amounts", "Abe $100\nWalt")
     tab.click("Add them")
@@ -162,15 +162,6 @@ test "a pasted list is added whole or not at all, and leaves listed names as the
     chair.send(Server.campaigns.set_closed(roof, true))
     expect ann.send(Server.pasting.add_all(roof, "Abe $100")) fails e and e.kind is :forbidden
   })
-}
-
-// Returns the tab that `person` did it in.
-fn add_many(person: TestClient, campaign_id: Str, lines: Str) -> BrowserTab {
-  tab = person.open_tab("/campaigns/{campaign_id}/prospects")
-  tab.click("Add many")
-  tab.type("Names and amounts", lines)
-  tab.click("Add them")
-  tab
 }
 
 fn saved_rows(person: TestClient, campaign_id: Str) -> List<Text> {

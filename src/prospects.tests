@@ -2,38 +2,9 @@ import server/backend
 import server/saved_state
 import server/scenarios { TestClient, anonymous }
 import ./asking
-import ./campaigns { start_roof }
-import ./helpers/accounts { as_chair, joined }
+import ./helpers/campaign { Cast, add_name, rename, seen_by, start_roof }
 import ./main { play }
 import ./pasting
-
-// Where most scenes begin: a chair, two board members, and a campaign that has no names yet.
-pub data Cast { chair: TestClient, ann: TestClient, bo: TestClient, roof: Text }
-
-pub fn Cast.new() -> Cast {
-  chair = as_chair()
-  Cast { roof: start_roof(chair), chair, ann: joined("Ann"), bo: joined("Bo") }
-}
-
-// Adds a prospect, and returns their id.
-pub fn add_name(
-  adder: TestClient,
-  campaign_id: Str,
-  name: Str,
-  hoped: Int,
-  will_ask: Bool = false,
-) -> Text {
-  adder.send(Server.prospects.add(campaign_id, Details { name, hoped }, will_ask))
-}
-
-pub fn seen_by(person: TestClient, id: Str) -> Seen<Ask> {
-  Seen.of(person.send(Server.prospects.one(id)).ask)
-}
-
-pub fn rename(person: TestClient, id: Str, name: Str) {
-  details = person.send(Server.prospects.one(id)).details
-  _ = person.send(Server.prospects.update(id, Edit.of(details, Details { ..details, name })))
-}
 
 test "nobody is on one campaign's list twice, though they may be on another's" with scenarios {
   play(() => {

@@ -4,13 +4,14 @@ import test_tabs { BrowserTab, css, open_blank_tab }
 import time
 import server/scenarios { TestClient, becomes_true, kill, move_clock, start, wait }
 import /src/activity
-import /src/asking { answer }
-import /src/campaigns { Plan, start_roof }
+import /src/asking
+import /src/campaigns { Plan }
 import /src/helpers/accounts { sign_in_by_form }
+import /src/helpers/campaign { Cast, add_name, answer, seen_by, start_roof }
+import /src/helpers/screens { column, download, names_listed, open_list, open_prospect }
 import /src/main { play }
 import /src/notes
-import /src/prospects { Cast, Details, add_name, rename, seen_by }
-import ./listing { column, names_listed }
+import /src/prospects { Details }
 
 with scenarios
 
@@ -63,19 +64,10 @@ fn go_to(day: Str, hour: Int = 12) {
   move_clock((time.parse("2027-{day}T{hour.zero_pad(2)}:00:00Z") else never) - Clock.now())
 }
 
-fn open_list(reader: TestClient, campaign_id: Str) -> BrowserTab {
-  reader.open_tab("/campaigns/{campaign_id}/prospects")
-}
-
 fn dates(tab: BrowserTab) -> Text { column(tab, 7) }
 
 fn come_to_show(tabs: [BrowserTab], expected: Str) -> Bool {
   becomes_true(15s, () => tabs.all(tab => dates(tab) == expected))
-}
-
-fn download(tab: BrowserTab) -> List<Text> {
-  tab.click("Download")
-  (tab.downloads().last() else never).text().replace("\u{feff}", "").lines().map(line => Text(line))
 }
 
 fn downloaded_dates(tab: BrowserTab) -> List<Text> {
@@ -180,7 +172,7 @@ test "looking, saving unchanged, planning and closing aren't activity, and a lat
     _ = add_name(chair, organ, "Abe", 10_000)
     abe = copy add_three(chair, roof)[1]
     go_to("03-10")
-    tab = chair.open_tab("/campaigns/{roof}/prospects/{abe}")
+    tab = open_prospect(chair, roof, abe)
     tab.click("Edit")
     tab.click("Save")
     plan = chair.send(Server.campaigns.plan(roof))

@@ -1,21 +1,13 @@
 // What people do on one prospect's screen.
 import test_tabs { BrowserTab, css }
 import server/scenarios { TestClient, becomes_true, wait }
-import /src/asking { answer }
+import /src/asking
 import /src/helpers/accounts { id_of }
+import /src/helpers/campaign { Cast, add_name, answer, seen_by }
+import /src/helpers/screens { facts, names_listed, needs, open_prospect }
 import /src/main { play }
-import /src/prospects { Cast, add_name, seen_by }
-import ./listing { names_listed }
-import ./pyramid { needs }
 
 with scenarios
-
-pub fn open_prospect(person: TestClient, campaign_id: Str, id: Str) -> BrowserTab {
-  person.open_tab("/campaigns/{campaign_id}/prospects/{id}")
-}
-
-// What's hoped for, who is asking, and the answer.
-fn facts(tab: BrowserTab) -> List<Text> { tab.texts(css(".facts strong")) }
 
 test "a smaller pledge fills a lower level and reopens the gap above, until it's taken back"
     with test_tabs {

@@ -2,12 +2,12 @@
 import test_tabs { css }
 import server/scenarios
 import /share/gift_table { roof_levels }
-import /src/asking { answer }
-import /src/campaigns { set_levels }
+import /src/campaigns
 import /src/helpers/accounts { id_of }
+import /src/helpers/campaign { Cast, add_name, answer, seen_by, set_levels }
 import /src/main { play }
 import /src/people
-import /src/prospects { Cast, add_name, seen_by }
+import /src/prospects
 
 with scenarios
 

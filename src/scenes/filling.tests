@@ -2,11 +2,10 @@
 import tasks
 import test_tabs
 import server/scenarios { TestClient }
-import /src/asking { answer }
-import /src/campaigns { start_roof }
+import /src/helpers/campaign { Cast, add_name, answer, remove, start_roof }
 import /src/main { play }
 import /src/pasting
-import /src/prospects { Cast, Details, add_name, seen_by }
+import /src/prospects { Details }
 
 with scenarios
 
@@ -37,7 +36,7 @@ test "a campaign takes 10,000 prospects, answered or not, and says how many more
     expect ann.send(Server.pasting.add_all(roof, "Vera $5")).skipped == ["Vera"]
     _ = add_name(ann, organ, "Dot", 5)
 
-    chair.send(Server.prospects.remove(seen_by(chair, walt)))
+    remove(chair, walt)
     expect ann.send(Server.pasting.add_all(roof, "Dot $5\nEd $5")) fails e
       and e.message == "A campaign holds up to 10,000 prospects, and only 1 more fits."
     _ = add_name(chair, roof, "Dot", 5)

@@ -6,9 +6,9 @@ import /src/asking
 import /src/helpers/accounts {
   as_chair, dead_link, id_named, id_of, invite, join, joined, signed_in,
 }
+import /src/helpers/campaign { Cast, add_name, seen_by }
 import /src/main { play }
 import /src/people
-import /src/prospects { Cast, add_name, seen_by }
 import /src/reset
 import /src/roles { Role }
 

@@ -1,14 +1,14 @@
 // What becomes of an answer's asker once they've left the board.
 import test_tabs { BrowserTab, css }
 import server/scenarios { TestClient }
-import /src/asking { answer }
+import /src/asking
 import /src/board
 import /src/helpers/accounts { id_named, id_of, invite, joined }
+import /src/helpers/campaign { Cast, add_name, answer, seen_by }
+import /src/helpers/screens { facts, open_prospect }
 import /src/history
 import /src/main { play }
 import /src/people
-import /src/prospects { Cast, add_name, seen_by }
-import ./answering { open_prospect }
 
 with scenarios
 
@@ -19,8 +19,6 @@ fn take_back(chair: TestClient, campaign_id: Str, id: Str, choice: Str) -> Brows
   tab.click("Save")
   tab
 }
-
-fn asker_on(tab: BrowserTab) -> Text { tab.texts(css(".facts strong"))[1] }
 
 // The newest comes first.
 fn history_of(person: TestClient, id: Str) -> List<Text> {
@@ -38,7 +36,7 @@ test "taking back an answer frees the prospect of someone who is disabled, and c
     answer(cy, abe, :pledged(5_000))
     _ = chair.send(Server.people.set_disabled(id_of(cy), true))
 
-    expect asker_on(take_back(chair, roof, vera, "They're thinking it over")) == "Nobody"
+    expect facts(take_back(chair, roof, vera, "They're thinking it over"))[1] == "Nobody"
     expect history_of(bo, vera)[..3] == [
       "Chair freed Vera for someone else to ask.",
       "Chair recorded that Vera is thinking it over.",
@@ -64,7 +62,7 @@ test "taking back an answer frees the prospect of someone whose invitation was w
     chair.send(Server.asking.assign(seen_by(chair, pat), wanda_id))
     answer(chair, pat, :pledged(10_000))
     chair.send(Server.people.withdraw(wanda_id))
-    expect asker_on(take_back(chair, roof, pat, "They haven't been asked yet")) == "Nobody"
+    expect facts(take_back(chair, roof, pat, "They haven't been asked yet"))[1] == "Nobody"
   })
 }
 

@@ -1,24 +1,16 @@
 // Board members add names, look through them, and take them on.
 import test_tabs { BrowserTab, css }
 import server/scenarios { becomes_true, wait }
+import /src/helpers/campaign { Cast, midway }
+import /src/helpers/screens { column, names_listed, needs, open_list }
 import /src/main { play }
-import /src/prospects { Cast }
-import ./midway { midway }
-import ./pyramid { needs }
 
 with scenarios
-
-pub fn names_listed(tab: BrowserTab) -> List<Text> { tab.texts(css("tbody a")) }
-
-// The cells of one column, counting from 1.
-pub fn column(tab: BrowserTab, number: Int) -> Text {
-  tab.texts(css("tbody tr > :nth-child({number})")).join(" | ")
-}
 
 test "the list has each prospect's level, amounts, status and asker" with test_tabs {
   play(() => {
     Cast { bo, roof, .. } = midway()
-    tab = bo.open_tab("/campaigns/{roof}/prospects")
+    tab = open_list(bo, roof)
     expect column(tab, 1) == "Vera | Yuri | Pia | Quin | Rex | Walt | Zoe | Sam | Xena"
     expect column(tab, 2)
       == "$50,000 | $50,000 | $10,000 | $10,000 | $10,000 | $10,000 | $10,000 | $5,000 | No level"
@@ -80,8 +72,7 @@ test "of two people who both see a prospect as free, the second is told who is a
     with test_tabs {
   play(() => {
     Cast { ann, bo, roof, .. } = midway()
-    (slow, quick) =
-      (ann.open_tab("/campaigns/{roof}/prospects"), bo.open_tab("/campaigns/{roof}/prospects"))
+    (slow, quick) = (open_list(ann, roof), open_list(bo, roof))
     slow.set_network(:late_request(2s))
     slow.click("I'll ask Pia")
     quick.click("I'll ask Pia")

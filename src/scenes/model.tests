@@ -9,12 +9,13 @@ import /share/stage { Stage }
 import /src/activity
 import /src/asking
 import /src/board
-import /src/campaigns { set_levels, set_spare, start_roof }
+import /src/campaigns
 import /src/helpers/accounts { id_of, signed_in }
+import /src/helpers/campaign { Cast, add_name, seen_by, set_levels, set_spare, start_roof }
 import /src/main { play }
 import /src/notes
 import /src/people
-import /src/prospects { Cast, Details, add_name, seen_by }
+import /src/prospects { Details }
 
 // There are few of each thing, so that steps often meet.
 type Person = chair | ann | bo

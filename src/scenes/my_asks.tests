@@ -2,10 +2,10 @@
 import test_tabs { css }
 import time
 import server/scenarios
+import /src/helpers/campaign { Cast, add_name, midway }
+import /src/helpers/screens { names_listed }
 import /src/main { play }
-import /src/prospects { Cast, Details, add_name }
-import ./listing { names_listed }
-import ./midway { midway }
+import /src/prospects { Details }
 
 with scenarios
 

@@ -4,10 +4,11 @@ import test_tabs
 import server/scenarios
 import /src/account
 import /src/campaigns { Plan }
+import /src/helpers/campaign { Cast, add_name, rename }
 import /src/main { play }
 import /src/pasting
 import /src/people
-import /src/prospects { Cast, add_name, rename }
+import /src/prospects
 
 with scenarios
 

@@ -2,8 +2,9 @@
 import test_tabs { BrowserTab, css }
 import server/scenarios
 import /share/gift_table { Level, roof_levels }
-import /src/campaigns { set_levels, set_spare, start_roof }
+import /src/campaigns
 import /src/helpers/accounts { as_chair, joined }
+import /src/helpers/campaign { set_levels, set_spare, start_roof }
 import /src/main { play }
 
 with scenarios

@@ -4,37 +4,20 @@ import test_tabs { BrowserTab, css }
 import time
 import server/scenarios { becomes_true, wait }
 import /share/gift_table { Level }
-import /src/asking { answer }
-import /src/campaigns { set_levels }
+import /src/campaigns
 import /src/helpers/accounts { as_chair }
+import /src/helpers/campaign { Cast, add_name, answer, midway, set_levels }
+import /src/helpers/screens { figures, needs, stones_on, style_of }
 import /src/main { play }
-import /src/prospects { Cast, add_name }
-import ./midway { midway }
 
 with scenarios
-
-// The kinds of stone on one level, counting from 1 at the top.
-pub fn stones_on(tab: BrowserTab, level: Int) -> Text {
-  row = ".tier:nth-child({level}) .stone"
-  kinds = List.filled_by(
-    tab.count(css(row)),
-    i => tab.attribute(css("{row}:nth-child({i + 1})"), "class") else "",
-  )
-  kinds.map(classes => Text(classes.words().list()[1])).join(" ")
-}
-
-pub fn style_of(tab: BrowserTab, selector: Str) -> Text {
-  tab.attribute(css(selector), "style") else ""
-}
-
-pub fn needs(tab: BrowserTab) -> List<Text> { tab.texts(css(".need strong")) }
 
 test "a campaign with no names needs them all" with test_tabs {
   play(() => {
     Cast { ann, roof, .. } = Cast()
     tab = ann.open_tab("/campaigns/{roof}")
     expect needs(tab) == ["4 more names", "9 more names", "8 more names"]
-    expect tab.texts(css(".stats dt + dd")) == ["$0", "$0", "$100,000", "21"]
+    expect figures(tab) == ["$0", "$0", "$100,000", "21"]
     expect stones_on(tab, 2) == "bare bare bare"
   })
 }
@@ -61,7 +44,7 @@ test "a campaign that's under way shows each level's gap, and where the names ru
     expect style_of(tab, ".tier:first-child .course").contains("40%")
     expect style_of(tab, ".tier:last-child .course").contains("100%")
 
-    expect tab.texts(css(".stats dt + dd")) == ["$12,750", "$10,000", "$77,250", "12"]
+    expect figures(tab) == ["$12,750", "$10,000", "$77,250", "12"]
     expect tab.texts(css(".stats dd + dd")) == [
       "12% of the goal, in 2 pledges",
       "6 prospects yet to answer",
@@ -93,7 +76,7 @@ test "an open pyramid follows other people's pledges, past the plan and the goal
     answer(chair, add_name(chair, roof, "Second lead", 50_000), :pledged(50_000))
     expect becomes_true(15s, () => stones_on(tab, 1) == "pledged extra")
     expect tab.is_visible("The goal has been reached.")
-    expect tab.texts(css(".stats dt + dd")) == ["$112,750", "$10,000", "$0", "9"]
+    expect figures(tab) == ["$112,750", "$10,000", "$0", "9"]
     expect tab.is_visible("at 2 of 3 levels")
   })
 }

@@ -4,13 +4,14 @@ import tasks
 import server/scenarios { Reply, wait }
 import /share/stage { Stage }
 import /src/account
-import /src/asking { answer }
+import /src/asking
 import /src/helpers/accounts { as_chair, id_of, invite, joined }
+import /src/helpers/campaign { Cast, add_name, answer, seen_by }
 import /src/main { play }
 import /src/notes
 import /src/pasting
 import /src/people
-import /src/prospects { Cast, Details, add_name, seen_by }
+import /src/prospects { Details }
 import /src/reset
 
 with scenarios

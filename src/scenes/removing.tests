@@ -2,16 +2,15 @@
 import test_tabs { css }
 import server/scenarios { TestClient }
 import /share/stage { Stage }
-import /src/asking { answer }
+import /src/asking
 import /src/campaigns
+import /src/helpers/campaign { Cast, add_name, answer, remove, seen_by }
+import /src/helpers/screens { open_prospect }
 import /src/main { play }
 import /src/notes
-import /src/prospects { Cast, add_name, seen_by }
-import ./answering { open_prospect }
+import /src/prospects
 
 with scenarios
-
-fn remove(person: TestClient, id: Str) { person.send(Server.prospects.remove(seen_by(person, id))) }
 
 test "a member can't erase a chair's note by removing its prospect" {
   play(() => {

@@ -3,14 +3,13 @@ import test_tabs { BrowserTab, css }
 import server/scenarios { TestClient, becomes_true }
 import /share/gift_table { Level }
 import /share/money { Amount }
-import /src/asking { answer }
-import /src/campaigns { set_levels, set_spare }
+import /src/campaigns
+import /src/helpers/campaign { Cast, add_name, answer, set_levels, set_spare }
+import /src/helpers/screens { figures, needs, open_prospect, stones_on, style_of }
 import /src/history
 import /src/main { play }
 import /src/pasting
-import /src/prospects { Cast, add_name }
-import ./answering { open_prospect }
-import ./pyramid { needs, stones_on, style_of }
+import /src/prospects
 
 with scenarios
 
@@ -42,8 +41,6 @@ fn start_wing(chair: TestClient) -> Text {
   add_names(chair, wing, [4, 4, 8, 12, 12, 16])
   wing
 }
-
-fn figures(tab: BrowserTab) -> List<Text> { tab.texts(css(".stats dt + dd")) }
 
 fn spare_line(tab: BrowserTab) -> Text { tab.texts(css(".spare-line")).join("") }
 

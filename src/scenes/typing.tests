@@ -2,17 +2,16 @@
 import test_tabs { BrowserTab, css }
 import server/scenarios { wait }
 import /share/stage { Stage }
-import /src/asking { answer }
+import /src/helpers/campaign { Cast, add_name, answer, seen_by }
+import /src/helpers/screens { open_list, open_prospect }
 import /src/main { play }
-import /src/prospects { Cast, add_name, seen_by }
-import ./answering { open_prospect }
 
 with scenarios
 
 test "a list that's half typed outlives a press of Escape" with test_tabs {
   play(() => {
     Cast { ann, roof, .. } = Cast()
-    tab = ann.open_tab("/campaigns/{roof}/prospects")
+    tab = open_list(ann, roof)
     tab.click("Add many")
     tab.type("Names and amounts", "Vera $500\nWalt $700")
     tab.press("escape")
