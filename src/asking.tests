@@ -1,6 +1,6 @@
 import server/scenarios { TestClient, kill, start }
 import ./helpers/accounts { id_named, id_of, invite }
-import ./helpers/campaign { Cast, add_name, answer, rename, seen_by }
+import ./helpers/campaign { Cast, add_name, answer, remove, rename, seen_by }
 import ./main { play }
 import ./people
 import ./permissions { Action }
@@ -120,5 +120,20 @@ test "a pledge that's sent again after a crash or a failed disk is saved, and ou
     kill()
     start([])
     expect seen_by(ann, vera).value.stage == :pledged(7_500)
+  })
+}
+
+test "a refusal says why an asker can't be set, or a prospect handed back or removed" {
+  play(() => {
+    Cast { chair, ann, bo, roof } = Cast()
+    vera = add_name(ann, roof, "Vera", 50_000, will_ask: true)
+    expect attempt(:take_on, ann, vera) fails e and e.message == "You're already asking Vera."
+    expect ann.send(Server.asking.assign(seen_by(ann, vera), id_of(bo))) fails e
+      and e.message == "Only a chair can choose someone else to ask."
+
+    answer(ann, vera, :declined)
+    refusal = "Vera has already answered."
+    expect attempt(:hand_back, ann, vera) fails e and e.message == refusal
+    for person in [chair, bo] { expect remove(person, vera) fails e and e.message == refusal }
   })
 }

@@ -1,3 +1,4 @@
+import calls { Edit }
 import test_tabs { css }
 import server/scenarios
 import ./asking
@@ -44,5 +45,18 @@ test "a pledge stays in the board's table when its asker's invitation is withdra
     chair.send(Server.people.withdraw(cy_id))
     expect chair.send(Server.board.shares(roof)).map(it => "{it.name} {it.raised}")
       == ["Chair 0", "Ann 0", "Bo 0", "Cy 9000"]
+  })
+}
+
+test "a name that has a comma and a colon leads to just that person's asks"
+    with scenarios, test_tabs {
+  play(() => {
+    Cast { ann, bo, roof, .. } = Cast()
+    _ = add_name(ann, roof, "Vera", 50_000, will_ask: true)
+    _ = add_name(bo, roof, "Walt", 5_000, will_ask: true)
+    _ = ann.send(Server.account.rename(Edit.of("Ann", "Lee, Ann: Jr")))
+    tab = bo.open_tab("/campaigns/{roof}/board")
+    tab.click(css(".member", text: "Lee, Ann: Jr"))
+    expect names_listed(tab) == ["Vera"]
   })
 }

@@ -209,3 +209,41 @@ test "apostrophes are kept, so a listed name that starts with one is skipped"
     expect saved_rows(bo, roof)[3..] == ["'89 Fund|'78 classmate"]
   })
 }
+
+test "the result names ten of those who were skipped, and a skipped row changes nothing"
+    with scenarios, test_tabs {
+  play(() => {
+    Cast { ann, bo, roof, .. } = Cast()
+    _ = add_name(ann, roof, "Vera", 50_000, will_ask: true)
+    lines = List.filled_by(12, i => "G{i + 1} $500")
+    _ = ann.send(Server.pasting.add_all(roof, lines.join("\n")))
+    before = saved_rows(bo, roof)
+
+    tab = add_many(bo, roof, "G1\t500\tRotary\tIs ill\n{lines[1..].join("\n")}")
+    expect tab.is_visible("Added 0 prospects.") and tab.is_visible(left_out)
+    expect tab.is_visible(
+      "Already on the list: G1, G2, G3, G4, G5, G6, G7, G8, G9, G10, and 2 more."
+    )
+    expect saved_rows(bo, roof) == before and before[1] == "G1|"
+  })
+}
+
+test "a line that can't be read is explained, and the lines before it aren't added"
+    with scenarios, test_tabs {
+  play(() => {
+    Cast { ann, bo, roof, .. } = Cast()
+    _ = add_name(ann, roof, "Vera", 50_000, will_ask: true)
+    slips: List<(Text, Text)> = [
+      ("Vera $5,000 Abe $600", "Line 3 has more than one amount."),
+      (
+        "Vera\t500\t\"old\nAbe\t700\tfriend\"",
+        "Line 3 opens a quotation mark that runs on into other cells.",
+      ),
+      ("Abe\t700\t{"x".repeat(301)}", "Line 3 has over 300 characters after its amount."),
+    ]
+
+    (bad_line, refusal) = slips[each(0..slips.size)]
+    expect add_many(bo, roof, "Walt $5\n\n{bad_line}").is_visible(refusal)
+    expect saved_rows(bo, roof) == ["Vera|"]
+  })
+}

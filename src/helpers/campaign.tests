@@ -16,7 +16,7 @@ pub fn Cast.new() -> Cast {
   Cast { roof: start_roof(chair), chair, ann: joined("Ann"), bo: joined("Bo") }
 }
 
-// The same, with a campaign that's under way.
+// A cast whose campaign is under way.
 pub fn midway() -> Cast {
   cast = Cast()
   Cast { chair, ann, bo, roof } = cast

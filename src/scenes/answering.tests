@@ -132,3 +132,24 @@ test "whoever added a prospect corrects them, and then removes them" with test_t
       and names_listed(tab).is_empty()
   })
 }
+
+test "correcting a refusal to a pledge loses no name, and a small amount is at no level"
+    with test_tabs {
+  play(() => {
+    Cast { ann, roof, .. } = Cast()
+    vera = add_name(ann, roof, "Vera", 50_000, will_ask: true)
+    answer(ann, vera, :declined)
+    tab = open_prospect(ann, roof, vera)
+    tab.click("Correct answer from Vera")
+    expect tab.is_visible("We hoped for $50,000. A refusal is on record.")
+    tab.click("They pledged")
+    tab.type("Amount pledged", "12,000")
+    expect tab.texts(css("dialog .hint")) == ["$12,000 fills a place at $10,000."]
+    tab.type("Amount pledged", "4,999")
+    tab.click("Save")
+    expect tab.is_visible("Too small to fill a place.")
+
+    pat = add_name(ann, roof, "Pat", 4_999)
+    expect open_prospect(ann, roof, pat).is_visible("Under the lowest level.")
+  })
+}

@@ -7,6 +7,7 @@ import /src/helpers/accounts {
   as_chair, dead_link, id_named, id_of, invite, join, joined, signed_in,
 }
 import /src/helpers/campaign { Cast, add_name, seen_by }
+import /src/helpers/screens { column }
 import /src/main { play }
 import /src/people
 import /src/reset
@@ -78,5 +79,26 @@ test "a chair's refused try at stepping down withdraws nothing" {
     expect di.send(Server.people.set_disabled(id_of(di), true)) fails e and e.kind is :forbidden
     expect di.send(Server.people.set_role(id_of(di), :member)) fails e and e.kind is :forbidden
     join(code)
+  })
+}
+
+test "on People, a chair demotes another, withdraws an invitation, and promotes them again"
+    with test_tabs {
+  play(() => {
+    chair = Cast().chair
+    _ = invite(joined("Di", :chair), "Eve")
+    _ = invite(chair, "Fay")
+    tab = chair.open_tab("/people")
+    tab.click("Change di@example.com")
+    tab.click("Make board member")
+    expect tab.is_visible("1 unused invitation was withdrawn: Eve.")
+
+    tab.click("Change fay@example.com")
+    tab.click("Withdraw invitation")
+    tab.click("Change di@example.com")
+    tab.click("Make chair")
+    expect column(tab, 1) == "Ann | Bo | Chair | Di"
+    expect column(tab, 3) == "Board member | Board member | Chair | Chair"
+    expect column(tab, 4) == "Active | Active | Active | Active"
   })
 }

@@ -1,9 +1,11 @@
 // Board members add names, look through them, and take them on.
 import test_tabs { BrowserTab, css }
 import server/scenarios { becomes_true, wait }
-import /src/helpers/campaign { Cast, midway }
-import /src/helpers/screens { column, names_listed, needs, open_list }
+import /src/helpers/campaign { Cast, add_name, midway }
+import /src/helpers/screens { column, download, names_listed, needs, open_list }
 import /src/main { play }
+import /src/pasting
+import /src/prospects { Details }
 
 with scenarios
 
@@ -90,5 +92,30 @@ test "the rows that match a filter can be downloaded" with test_tabs {
     expect tab.downloads()[0].text().lines()[1..] == [
       "Walt,10000,,Pledged,12000,10000,Ann,2027-03-01", "Xena,5000,,Pledged,750,,Ann,2027-03-01",
     ]
+  })
+}
+
+test "the download has the rows of every page, and no cell that a spreadsheet would run"
+    with test_tabs {
+  play(() => {
+    Cast { ann, bo, roof, .. } = Cast()
+    _ = add_name(ann, roof, "Vera", 50_000, will_ask: true)
+    fund = Details { name: "=Fund", hoped: 5_000, connection: "Rotary, \"Bud\"" }
+    _ = ann.send(Server.prospects.add(roof, fund, false))
+    _ = ann.send(Server.pasting.add_all(roof, List.filled_by(28, i => "G{i} $500").join("\n")))
+
+    tab = open_list(bo, roof)
+    expect names_listed(tab).size == 25
+    lines = download(tab)
+    expect lines.size == 31 and lines[0].starts_with("Name,Hoped for,")
+    expect lines[2] == `"'=Fund","5000","Rotary, ""Bud""","To ask","","5000","Nobody","2027-03-01"`
+  })
+}
+
+test "those who reach no level can be listed by themselves" with test_tabs {
+  play(() => {
+    Cast { bo, roof, .. } = midway()
+    tab = bo.open_tab("/campaigns/{roof}/prospects?filter=level:0")
+    expect names_listed(tab) == ["Xena"] and column(tab, 2) == "No level"
   })
 }

@@ -4,7 +4,7 @@ import server/scenarios
 import /share/gift_table { Level, roof_levels }
 import /src/campaigns
 import /src/helpers/accounts { as_chair, joined }
-import /src/helpers/campaign { set_levels, set_spare, start_roof }
+import /src/helpers/campaign { Cast, add_name, set_levels, set_spare, start_roof }
 import /src/main { play }
 
 with scenarios
@@ -48,6 +48,23 @@ test "a chair changes the levels, and is told of one that's there twice" with te
     saved = chair.send(Server.campaigns.plan(roof)).levels
     expect saved.map(level => "{level.gifts} x {level.amount}")
       == ["1 x 50000", "2 x 25000", "3 x 10000"]
+  })
+}
+
+test "Plan keeps from 1 to 15 levels, and has no form once the campaign is closed" with test_tabs {
+  play(() => {
+    Cast { chair, ann, roof, .. } = Cast()
+    _ = add_name(ann, roof, "Vera", 50_000, will_ask: true)
+    tab = chair.open_tab("/campaigns/{roof}/plan")
+    for number in [3, 2] { tab.click("Remove level {number}") }
+    expect tab.is_disabled("Remove level 1")
+    for _ in 0..14 { tab.click("Add a level") }
+    expect tab.count(css(".raises")) == 15 and tab.is_disabled("Add a level")
+
+    tab.click("Close the campaign")
+    tab.click("Close it")
+    expect tab.is_visible("New roof is closed. Reopen it to change its plan, names or answers.")
+    expect not tab.is_visible("Save the plan")
   })
 }
 
