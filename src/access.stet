@@ -5,6 +5,7 @@ import calls
 import server/backend { Staff, User }
 import server/private_rows
 import ./account
+import ./naming { name_key }
 import ./permissions { Action, Refusal }
 import ./roles
 import ./state { Campaign, Event, Note, Prospect, State }
@@ -55,7 +56,7 @@ pub fn prospect(db: State, _: User, id: Str) -> Prospect {
 }
 
 pub fn prospect_named(db: State, _: User, campaign_id: Text, name: Str) -> Prospect? {
-  db.prospects.all_with_key(it => it.name, (campaign_id, state.name_key(name))).values().first()
+  db.prospects.all_with_key(it => it.name, (campaign_id, name_key(name))).values().first()
 }
 
 pub fn allowed(

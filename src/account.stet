@@ -3,8 +3,8 @@ import calls { Edit }
 import server/backend { Password, Session, Tx, User }
 import ../share/no_asker
 import ./access
-import ./naming
-import ./state { database, State, name_key }
+import ./naming { name_key }
+import ./state { database, State }
 
 pub type Name = state.Name
 

@@ -5,9 +5,10 @@ import server/backend { Tx, User }
 import ../share/money
 import ./access
 import ./history
+import ./naming { is_visible }
 import ./prospects
 import ./sheet
-import ./state { Connection, Details, Name, Prospect, State, is_visible }
+import ./state { Connection, Details, Name, Prospect, State }
 
 pub type Lines = Text where it.lines().size <= 500, "Paste up to 500 lines at a time."
 

@@ -7,11 +7,11 @@ import ../share/stage { Stage }
 import ./access
 import ./account { name_of }
 import ./history
-import ./naming
+import ./naming { name_key }
 import ./permissions { Action, Refusal }
 import ./roles { Role }
 import ./rules
-import ./state { Campaign, Happening, Prospect, State, max_prospects, name_key }
+import ./state { Campaign, Happening, Prospect, State, max_prospects }
 
 pub type Details = state.Details
 

@@ -4,7 +4,8 @@
 // access.stet gives the refusals that people see. These are written apart from it on purpose, so
 // that a slip in either is caught by the other.
 import server/saved_state { Tx }
-import ./state { Campaign, Event, Name, Prospect, State, name_key }
+import ./naming { name_key }
+import ./state { Campaign, Event, Name, Prospect, State }
 
 // Whoever is making a change.
 pub data Actor { id: Text, is_chair: Bool }

@@ -1,7 +1,6 @@
 // What the server saves, and the rules that every change has to follow. Rows are held in memory,
 // and each change is synced to a log on disk before the reply is sent.
 import time
-import unicode
 import server/members
 import server/private_rows { Private }
 import server/saved_state
@@ -9,6 +8,7 @@ import server/store
 import ../share/gift_table { GiftTable }
 import ../share/money { Amount }
 import ../share/stage { Stage }
+import ./naming { is_visible, name_key }
 import ./roles { Role }
 import ./rules { Actor }
 
@@ -64,62 +64,6 @@ pub ProspectIndexes is store.Indexes<Text, Prospect> {
     // A rule keeps these apart. With a unique index, a better `name_key` could stop the server from
     // starting on the rows that it has.
     @name.add((prospect.campaign_id, name_key(prospect.details.name)))
-  }
-}
-
-// Names are the same if they read alike, whatever keyboard or document they came from.
-pub fn name_key(name: Str) -> Text {
-  // This comes first, since `nfkc` would make a lone acute accent into a space that has one.
-  var plain = ""
-  for char in name.chars {
-    if unicode.is_default_ignorable(char) { continue }
-    plain.push_char(if char is '\u{b4}' | '\u{1ffd}' { '\'' } else { char })
-  }
-
-  // Accents are taken apart from their letters, so İ becomes an i and a dot.
-  var key = "", is_on_i = false
-  for char in unicode.nfd(unicode.name_key(unicode.nfkc(plain))).chars {
-    if unicode.mark_category(char) is none { is_on_i = char is 'i' | 'ı' }
-    if not (is_on_i and char == '\u{307}') { key.push_char(as_typed(char)) }
-  }
-
-  unicode.words(key).join(" ")
-}
-
-// This and `is_quote` needn't list the wide, small and raised forms, which `nfkc` has made plain.
-fn as_typed(char: Char) -> Char {
-  match char {
-    'ı' => 'i'
-    '\u{2d7}' | '\u{2052}' | '\u{2212}' | '\u{2796}' => '-'  // minus signs
-    '\u{2043}' | '\u{2053}' => '-'  // a hyphen and a dash that the next line misses
-    _ if unicode.category(char) is :dash_punctuation => '-'
-    _ if is_quote(char) => '\''
-    else => if is_unseen(char) { ' ' } else { char }
-  }
-}
-
-fn is_quote(char: Char) -> Bool {
-  match char {
-    '\'' | '"' | '«' | '»' | '‹' | '›' | '\u{2018}'..='\u{201f}' | '\u{2e42}' => true
-    '`' | '\u{2bb}' | '\u{2032}' => true  // often typed for an apostrophe
-    '\u{2bc}' | '\u{2ee}' | '\u{55a}' | '\u{7f4}' | '\u{7f5}' => true  // other apostrophes
-    '\u{300c}'..='\u{300f}' | '\u{301d}'..='\u{301f}' => true  // Chinese and Japanese
-    '\u{275b}'..='\u{2760}' | '\u{276e}' | '\u{276f}' => true  // ornaments
-    '\u{1f676}'..='\u{1f678}' => true  // more ornaments
-    else => false
-  }
-}
-
-// `Name` can't ask for this, since earlier builds saved names that don't pass.
-pub fn is_visible(name: Str) -> Bool { not unicode.trim_where(name, is_unseen).is_empty() }
-
-fn is_unseen(char: Char) -> Bool {
-  match char {
-    '\u{2800}' | '\u{16fe4}' | '\u{1d159}' => true  // the blanks of braille, Khitan and music
-    '\u{fff9}'..='\u{fffc}' => true  // where a document had an annotation or a picture
-    '\u{13430}'..='\u{13442}' => true  // the controls and blanks of hieroglyphs
-    else =>
-      char.is_space() or unicode.is_default_ignorable(char) or unicode.category(char) is :control
   }
 }
 
