@@ -2,7 +2,7 @@ import calls { Edit }
 import time
 import server/access_test { Customer }
 import server/request_search
-import server/scenarios { TestClient, anonymous, checkpoint }
+import server/scenarios { TestClient, anonymous }
 import server/two_worlds
 import ./asking
 import ./campaigns { Plan }

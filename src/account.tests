@@ -1,7 +1,5 @@
-import test_tabs { BrowserTab, css, open_tab }
-import server/scenarios {
-  Checkpoint, TestClient, anonymous, as_user, becomes_true, checkpoint, last_as_reply,
-}
+import test_tabs { css, open_tab }
+import server/scenarios
 import ./helpers/accounts { as_chair, joined, sign_in_by_form }
 import ./main { play }
 

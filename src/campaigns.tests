@@ -1,4 +1,4 @@
-import server/scenarios { TestClient, kill }
+import server/scenarios { kill }
 import ../share/gift_table { roof_levels }
 import ./helpers/accounts { as_chair, joined }
 import ./helpers/campaign { set_levels, set_spare, start_roof }

@@ -1,13 +1,12 @@
-import test_tabs { BrowserTab }
+import test_tabs
 import server/backend
 import server/saved_state
 import server/scenarios { TestClient }
-import ../share/gift_table
 import ./helpers/campaign { Cast, add_name }
 import ./helpers/screens { add_many, column, names_listed, open_list }
+import ./helpers/tables { state_listing }
 import ./main { play }
 import ./campaigns
-import ./state { Campaign }
 
 test "typed lines and a spreadsheet's rows are both read" {
   expect read_lines("Lind, Vera, $25,000\r\n\r\nKe$ha $5\nClass of 1990\t1,000.00\tReunion\n") == [
@@ -132,9 +131,7 @@ test "what's saved is each name, amount and third cell as it was given, and noth
     }
   }
 
-  var db = State {}, tx = saved_state.fake_tx("ann", Moment.epoch())
-  levels = gift_table.roof_levels()
-  db.campaigns.put("roof", Campaign { name: "Roof", goal: 5, ends_on: none, levels })
+  var db = state_listing([]), tx = saved_state.fake_tx("ann", Moment.epoch())
   outcome = add_all(backend.fake_user("ann"), edit db, edit tx, "roof", lines)
   expect db.prospects.all().values().map(it => it.details) == expected
   expect outcome.added == people.size

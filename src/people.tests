@@ -1,8 +1,10 @@
 import calls { Edit }
 import test_tabs { css }
 import server/saved_state
-import server/scenarios { TestClient, anonymous, checkpoint, start }
-import ./helpers/accounts { as_chair, id_named, id_of, invite, join, joined, mailed_code, signed_in }
+import server/scenarios { checkpoint, start }
+import ./helpers/accounts {
+  as_chair, id_named, id_of, invite, join, joined, mailed_code, signed_in,
+}
 import ./main { play }
 
 test "a chair invites a co-chair, makes them a board member, and disables them"

@@ -1,8 +1,9 @@
 import server/backend
 import server/saved_state
-import server/scenarios { TestClient, anonymous }
+import server/scenarios { anonymous }
 import ./asking
 import ./helpers/campaign { Cast, add_name, rename, seen_by, start_roof }
+import ./helpers/tables { broken_rule, state_listing }
 import ./main { play }
 import ./pasting
 
@@ -57,88 +58,47 @@ test "another kind of space doesn't make another name" with scenarios {
   })
 }
 
-// An earlier build took the two Veras for different names.
-fn with_two_veras() -> State {
-  var db = State {}
-  for name in ["Vera Lind", "Vera\u{3000}Lind", "Walt"] {
-    details = Details { name, hoped: 500 }
-    db.prospects.insert(name, Prospect { campaign_id: "roof", added_by: "ann", details })
-  }
-
-  db.names.put("ann", "Ann")
-  db.campaigns.put("roof", Campaign {
-    name: "Roof",
-    goal: 5,
-    ends_on: none,
-    levels: gift_table.roof_levels(),
-  })
-
-  db
-}
-
 fn save_details(edit db: State, id: Text, details: Details) {
   before = copy db
   later = Moment.epoch() + 1s * db.events.size()  // so that its line of history has a new id
   var tx = saved_state.fake_tx("ann", later)
   change = Edit.of(db.prospects.get(id)?.details else never, details)
   _ = update(backend.fake_user("ann"), edit db, edit tx, id, change)
-  saved_state.run_rules(before, db, edit tx)
-  expect tx.broken_rule is none
+  expect broken_rule(before, db, edit tx) == ""
 }
 
 test "a pair that an earlier build let in can be worked on and renamed, but not added to" {
-  var db = with_two_veras()
-  for name in ["Vera Lind", "Vera\u{3000}Lind"] {
-    save_details(edit db, name, Details { name, hoped: 7 })
-  }
-
-  expect save_details(edit db, "Walt", Details {
-    name: "vera lind",
-    hoped: 7,
-  }) fails calls.CallError(e) and e.kind is :invalid
-
+  pair: List<Text> = ["Vera Lind", "Vera\u{3000}Lind"]
+  var db = state_listing(pair + ["Walt"])
+  for name in pair { save_details(edit db, name, Details { name, hoped: 7 }) }
+  third = Details { name: "vera lind", hoped: 7 }
+  expect save_details(edit db, "Walt", third) fails calls.CallError(e) and e.kind is :invalid
   save_details(edit db, "Vera Lind", Details { name: "Vera Lind Jr", hoped: 7 })
 }
 
 test "either of a pair that differ by a braille blank or an apostrophe can be given an answer" {
-  var db = with_two_veras(), tx = saved_state.fake_tx("ann", Moment.epoch())
   pairs: List<List<Text>> = [["Vera Lee", "Vera Lee\u{2800}"], ["O'Brien", "O´Brien"]]
   names = pairs[each(0, 1)]
-  for name in names {
-    details = Details { name, hoped: 500 }
-    db.prospects.insert(name, Prospect {
-      campaign_id: "roof",
-      added_by: "ann",
-      details,
-      asker_id: "ann",
-    })
-  }
-
+  var db = state_listing(names, asker_id: "ann"), tx = saved_state.fake_tx("ann", Moment.epoch())
   (ann, before, id) = (backend.fake_user("ann"), copy db, names[each(0, 1)])
   asking.record(ann, edit db, edit tx, Seen.of(one(ann, db, id).ask), :pledged(500))
-  saved_state.run_rules(before, db, edit tx)
-  expect tx.broken_rule is none
-  expect list(ann, db, "roof").filter(it => names.has(it.ask.name)).map(it => it.ask.stage.raised())
+  expect broken_rule(before, db, edit tx) == ""
+  expect list(ann, db, "roof").map(it => it.ask.stage.raised())
     == names.map(name => if name == id { 500 } else { 0 })
 }
 
 test "both O'Briens that an earlier build let in can be edited, and a third is refused" {
-  var db = with_two_veras()
   names: List<Text> = ["O'Brien", "O´Brien"]
-  for name in names {
-    details = Details { name, hoped: 500 }
-    db.prospects.insert(name, Prospect { campaign_id: "roof", added_by: "ann", details })
-  }
-
+  var db = state_listing(names + ["Walt"])
   for name in names { save_details(edit db, name, Details { name, hoped: 7 }) }
-  expect save_details(edit db, "Walt", Details { name: "O′Brien", hoped: 7 }) fails calls.CallError(
-    e
-  ) and e.message == "Ann has already added O'Brien."
+  third = Details { name: "O′Brien", hoped: 7 }
+  expect save_details(edit db, "Walt", third) fails calls.CallError(e)
+    and e.message == "Ann has already added O'Brien."
 }
 
 // A test can't fake a chair, so this calls as Cy, who has no account.
 test "an ask that an earlier build left with someone who has gone isn't freed by other changes" {
-  var db = with_two_veras(), tx = saved_state.fake_tx("cy", Moment.epoch())
+  var db = state_listing(["Walt"]), tx = saved_state.fake_tx("cy", Moment.epoch())
   db.names.put("cy", "Cy")
   _ = db.prospects.update("Walt", it => { (it.asker_id, it.stage) = ("cy", :asked) })
 
@@ -148,43 +108,28 @@ test "an ask that an earlier build left with someone who has gone isn't freed by
 }
 
 test "a blank name that an earlier build let in stays until it's changed to a real one" {
-  var db = with_two_veras()
-  _ = db.prospects.update("Walt", it => { it.details.name = "\u{3164}" })
-  save_details(edit db, "Walt", Details { name: "\u{3164}", hoped: 7 })
-  expect save_details(edit db, each("Walt", "Vera Lind"), Details {
-    name: "\u{ffa0}",
-    hoped: 7,
-  }) fails calls.CallError(e) and e.message.starts_with("Enter a name")
-
-  save_details(edit db, "Walt", Details { name: "Walt", hoped: 7 })
+  blank: Text = "\u{3164}"
+  var db = state_listing([blank, "Vera"])
+  save_details(edit db, blank, Details { name: blank, hoped: 7 })
+  another_blank = Details { name: "\u{ffa0}", hoped: 7 }
+  expect save_details(edit db, each(copy blank, "Vera"), another_blank) fails calls.CallError(e)
+    and e.message.starts_with("Enter a name")
+  save_details(edit db, blank, Details { name: "Walt", hoped: 7 })
 }
 
 test "a campaign that's already over the limit is listed and worked on, and takes no more" {
-  var db = with_two_veras(), tx = saved_state.fake_tx("ann", Moment.epoch())
-  for i in 0..9_998 {
-    details = Details { name: if i == 0 { "\u{3164}" } else { "Guest {i}" }, hoped: 500 }
-    db.prospects.insert("{i}", Prospect {
-      campaign_id: "roof",
-      added_by: "ann",
-      details,
-      asker_id: "ann",
-    })
-  }
-
+  // The earlier build let in a blank name and a pair too, which mustn't get in the way.
+  (blank, guests) = (Text("\u{3164}"), List.filled_by(9_998, i => "Guest {i}"))
+  var db = state_listing(guests + [blank, "Vera Lind", "Vera\u{3000}Lind"], asker_id: "ann")
+  var tx = saved_state.fake_tx("ann", Moment.epoch())
   (ann, before) = (backend.fake_user("ann"), copy db)
   expect list(ann, db, "roof").size == 10_001
-  asking.record(ann, edit db, edit tx, Seen.of(one(ann, db, "0").ask), :pledged(500))
-  saved_state.run_rules(before, db, edit tx)
-  expect tx.broken_rule is none and one(ann, db, "0").ask.stage == :pledged(500)
+  asking.record(ann, edit db, edit tx, Seen.of(one(ann, db, blank).ask), :pledged(500))
+  expect broken_rule(before, db, edit tx) == "" and one(ann, db, blank).ask.stage == :pledged(500)
 
-  expect add(
-    ann,
-    edit db,
-    edit tx,
-    "roof",
-    Details { name: "Abe", hoped: 5 },
-    false,
-  ) fails calls.CallError(e) and e.message.ends_with("no more fit.")
+  abe = Details { name: "Abe", hoped: 5 }
+  expect add(ann, edit db, edit tx, "roof", abe, false) fails calls.CallError(e)
+    and e.message.ends_with("no more fit.")
   expect pasting.add_all(ann, edit db, edit tx, "roof", "Abe $5") fails calls.CallError(e)
     and e.message.ends_with("no more fit.")
 }

@@ -1,5 +1,6 @@
 // These tests break each rule on purpose. The mutations never do, so nothing else would notice if
 // one were weakened.
+import ./helpers/tables { broken_rule }
 
 // Bo has added every prospect. Nobody is asking "free", Ann is asking "taken", and "donor" has
 // pledged to her. Bo has asked "own" himself, and "dropped" was asked and then handed back. "past"
@@ -63,14 +64,13 @@ fn bos(name: Name) -> Prospect {
   Prospect { campaign_id: "roof", added_by: "bo", details: Details { name, hoped: 10_000 } }
 }
 
-// Returns the name of the first rule that an edit breaks, or "" if it's allowed.
+// The rule that an edit of the sample breaks, or "" if it's allowed.
 fn broken_by(user_id: Str, make_edit: fn(edit State)) -> Text {
   role = if user_id == "chair" { Role.chair } else { Role.member }
   before = sample_state()
   var after = copy before, tx = saved_state.fake_tx(user_id, Moment.epoch(), role.rank)
   make_edit(edit after)
-  saved_state.run_rules(before, after, edit tx)
-  tx.broken_rule.map(rule => "{rule.text()}") else ""
+  broken_rule(before, after, edit tx)
 }
 
 // The same for an edit of one prospect, which is given its line of history.
@@ -120,8 +120,7 @@ fn broken_by_naming_bo(old_name: Name, new_name: Name) -> Text {
 
   var after = copy before
   after.names.put(bo.id, new_name)
-  saved_state.run_rules(before, after, edit tx)
-  tx.broken_rule.map(rule => "{rule.text()}") else ""
+  broken_rule(before, after, edit tx)
 }
 
 test "nobody is given a name that another account has" {
@@ -195,8 +194,7 @@ fn broken_by_adding_to(count: Size) -> Text {
   newcomer = Prospect { ..bos("new"), campaign_id: "other" }
   after.prospects.insert("new", newcomer)
   add_line(edit after, "new", "bo", newcomer, :added(10_000))
-  saved_state.run_rules(before, after, edit tx)
-  tx.broken_rule.map(rule => "{rule.text()}") else ""
+  broken_rule(before, after, edit tx)
 }
 
 test "no addition takes a campaign past its limit" {
@@ -257,8 +255,7 @@ fn broken_with_di(standing: Standing, from: (Stage, Asker), to: (Stage, Asker)) 
     add_line(edit after, "new", "chair", now, what_happened(Prospect { ..was, stage: to.0 }, now))
   }
 
-  saved_state.run_rules(before, after, edit tx)
-  tx.broken_rule.map(rule => "{rule.text()}") else ""
+  broken_rule(before, after, edit tx)
 }
 
 test "an answer's asker is only lost as it's taken back, and after they've gone" {

@@ -2,7 +2,7 @@
 import calls { Edit }
 import test_tabs { BrowserTab, css, open_blank_tab }
 import time
-import server/scenarios { TestClient, becomes_true, kill, move_clock, start, wait }
+import server/scenarios { TestClient, becomes_true, kill, move_clock, start }
 import /src/activity
 import /src/asking
 import /src/campaigns { Plan }

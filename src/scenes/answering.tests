@@ -1,6 +1,6 @@
 // What people do on one prospect's screen.
-import test_tabs { BrowserTab, css }
-import server/scenarios { TestClient, becomes_true, wait }
+import test_tabs { css }
+import server/scenarios { becomes_true, wait }
 import /src/asking
 import /src/helpers/accounts { id_of }
 import /src/helpers/campaign { Cast, add_name, answer, seen_by }

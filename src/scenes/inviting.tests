@@ -1,6 +1,6 @@
 // What becomes of a chair's invitations when they stop being one.
 import test_tabs { css }
-import server/scenarios { TestClient, anonymous, checkpoint }
+import server/scenarios
 import /src/account
 import /src/asking
 import /src/helpers/accounts {
@@ -10,8 +10,6 @@ import /src/helpers/campaign { Cast, add_name, seen_by }
 import /src/helpers/screens { column }
 import /src/main { play }
 import /src/people
-import /src/reset
-import /src/roles { Role }
 
 with scenarios
 

@@ -1,5 +1,5 @@
 // Board members add names, look through them, and take them on.
-import test_tabs { BrowserTab, css }
+import test_tabs { css }
 import server/scenarios { becomes_true, wait }
 import /src/helpers/campaign { Cast, add_name, midway }
 import /src/helpers/screens { column, download, names_listed, needs, open_list }

@@ -1,6 +1,5 @@
 // What the pyramid and its figures show. Each answer here was worked out by hand.
-import calls { Edit }
-import test_tabs { BrowserTab, css }
+import test_tabs { css }
 import time
 import server/scenarios { becomes_true, wait }
 import /share/gift_table { Level }
