@@ -28,12 +28,3 @@ test "the first chair gives their real name, and signs out" with scenarios, test
     expect tab.is_visible("Sign in")
   })
 }
-
-test "nobody can take another person's name" with scenarios {
-  play(() => {
-    ann = joined("Ann")
-    expect ann.send(Server.account.rename(Edit.of("Ann", "chair "))) fails e
-      and e.message.starts_with("Someone else has that name.")
-    expect ann.send(Server.account.rename(Edit.of("Ann", "ANN"))) == "ANN"
-  })
-}

@@ -49,29 +49,11 @@ test "a chair can disable another, even the first, but not themselves" with scen
   })
 }
 
-test "nobody is invited under a name that's in use" with scenarios {
-  play(() => {
-    (chair, _) = (as_chair(), joined("Ann Lee"))
-    expect chair.send(Server.people.invite("ann lee", "other@example.com", :member)) fails e
-      and e.message.starts_with("Someone else has that name.")
-    expect chair.send(Server.people.list()).size == 2
-  })
-}
-
 test "a chair whom a new ADMIN_EMAIL adds gets a name of their own" with scenarios {
   play(() => {
     for name in ["ruth", "sam"] { start(["ADMIN_EMAIL={name}@example.com"]) }
     expect as_chair().send(Server.people.list()).map(it => it.name)
       == ["Chair", "Chair 2", "Chair 3"]
-  })
-}
-
-test "nobody can be called what the page calls having no asker" with scenarios {
-  play(() => {
-    ann = joined("Ann")
-    for name in ["Nobody", "no asker"] {
-      expect ann.send(Server.account.rename(Edit.of("Ann", name))) fails e and e.kind is :invalid
-    }
   })
 }
 

@@ -12,6 +12,20 @@ import /src/prospects
 
 with scenarios
 
+test "another member can't remove an adder's own ask, and a removed name can be added again" {
+  play(() => {
+    Cast { chair, ann, bo, roof } = Cast()
+    for remover in [copy ann, chair] {
+      seen = seen_by(bo, add_name(ann, roof, "Vera", 10_000, will_ask: true))
+      expect bo.send(Server.prospects.remove(seen)) fails e
+        and e.message == "Only a chair, or whoever added Vera, can remove them."
+      remover.send(Server.prospects.remove(seen))
+      expect remover.send(Server.prospects.remove(seen)) fails e
+        and e.message == "That prospect is no longer on the list."
+    }
+  })
+}
+
 test "a member can't erase a chair's note by removing its prospect" {
   play(() => {
     Cast { chair, ann, roof, .. } = Cast()
