@@ -22,7 +22,7 @@ test "one who gives more than hoped fills a higher level, but only one place" {
   expect needed([hoping(5_000, :pledged(900_000))]) == [0, 9, 8]
 }
 
-test "extra pledges and spare names stay at their own level" {
+test "in the plain count, extra pledges and spare names stay at their own level" {
   lead = hoping(50_000, :pledged(50_000))
   expect needed([lead, lead, hoping(50_000)]) == [0, 9, 8]
 

@@ -40,19 +40,71 @@ test "a note that's half typed isn't left without asking, and one that's saved i
   })
 }
 
+// What's entered in a control. One that has no text is clicked.
+type Entry = (Text, Text?)
+
+// `button` opens it. `entries` has each of its controls, and `field` is one of them that takes
+// text.
+data Dialog { address: Text, button: Text, field: Text, entries: List<Entry> }
+
+// New prospect is here twice, since it can open with an amount that nobody has entered.
+fn every_dialog(campaign_id: Str, veras_id: Str) -> List<Dialog> {
+  pyramid: Text = "/campaigns/{campaign_id}"
+  vera: Text = "{pyramid}/prospects/{veras_id}"
+  details: List<Entry> = [
+    ("Name", "Abe"),
+    ("Hoping for", "$7"),
+    ("Follow up by (optional)", "2027-04-01"),
+    ("How we know them (optional)", "Rotary"),
+  ]
+
+  new_details = details + [("I'll ask them myself", none)]
+  [
+    Dialog {
+      address: "/",
+      button: "Start a campaign",
+      field: "Campaign name",
+      entries: [("Campaign name", "Organ"), ("Goal", "$7"), ("Ends on (optional)", "2027-04-01")],
+    },
+    Dialog { address: pyramid, button: "Add a prospect", field: "Name", entries: new_details },
+    Dialog {
+      address: pyramid,
+      button: "Add a prospect at $5,000",
+      field: "Name",
+      entries: new_details,
+    },
+    Dialog {
+      address: "{pyramid}/prospects",
+      button: "Add many",
+      field: "Names and amounts",
+      entries: [("Names and amounts", "Abe")],
+    },
+    Dialog {
+      address: vera,
+      button: "Edit",
+      field: "How we know them (optional)",
+      entries: details,
+    },
+    Dialog {
+      address: vera,
+      button: "Record answer from Vera",
+      field: "Amount pledged",
+      entries: [
+        ("Amount pledged", "$7"),
+        ("They declined", none),
+        ("They're thinking it over", none),
+        ("They haven't been asked yet", none),
+      ],
+    },
+  ]
+}
+
 test "each dialog asks before it drops an entry, and just closes if there's none" with test_tabs {
+  set_time_limit(2m)
   play(() => {
     Cast { chair, roof, .. } = Cast()
-    vera = add_name(chair, roof, "Vera", 500)
-    dialogs: List<(Text, Text, Text)> = [
-      ("/", "Start a campaign", "Campaign name"),
-      ("/campaigns/{roof}", "Add a prospect at $5,000", "Name"),
-      ("/campaigns/{roof}/prospects", "Add many", "Names and amounts"),
-      ("/campaigns/{roof}/prospects/{vera}", "Edit", "How we know them (optional)"),
-      ("/campaigns/{roof}/prospects/{vera}", "Record answer from Vera", "Amount pledged"),
-    ]
-
-    for (address, button, field) in dialogs {
+    for dialog in every_dialog(roof, add_name(chair, roof, "Vera", 500)) {
+      Dialog { address, button, field, .. } = dialog
       tab = chair.open_tab(address)
       tab.click(button)
       tab.press("escape")
@@ -125,49 +177,18 @@ test "the answer dialog asks before it drops a choice, or an amount that can't b
   })
 }
 
-// What's entered in a control. One that has no text is clicked.
-type Entry = (Text, Text?)
-
 test "each control of each dialog counts as an entry by itself" with test_tabs {
   set_time_limit(5m)
   play(() => {
     Cast { chair, roof, .. } = Cast()
-    prospect: Text = "/campaigns/{roof}/prospects/{add_name(chair, roof, "Vera", 500)}"
-    details: List<Entry> = [
-      ("Name", "Abe"),
-      ("Hoping for", "$7"),
-      ("Follow up by (optional)", "2027-04-01"),
-      ("How we know them (optional)", "Rotary"),
-    ]
-
-    dialogs: List<(Text, Text, List<Entry>)> = [
-      (
-        "/",
-        "Start a campaign",
-        [("Campaign name", "Organ"), ("Goal", "$7"), ("Ends on (optional)", "2027-04-01")],
-      ),
-      ("/campaigns/{roof}", "Add a prospect", details + [("I'll ask them myself", none)]),
-      ("/campaigns/{roof}/prospects", "Add many", [("Names and amounts", "Abe")]),
-      (prospect, "Edit", details),
-      (
-        prospect,
-        "Record answer from Vera",
-        [
-          ("Amount pledged", "$7"),
-          ("They declined", none),
-          ("They're thinking it over", none),
-          ("They haven't been asked yet", none),
-        ],
-      ),
-    ]
-
     var dropped = List<Text>()
-    for (address, button, entries) in dialogs {
+    for dialog in every_dialog(roof, add_name(chair, roof, "Vera", 500)) {
+      Dialog { address, button, entries, .. } = dialog
       tab = chair.open_tab(address)
       for (control, text) in entries {
         tab.click(button)
 
-        // So a control that's added to a dialog has to be listed here.
+        // So a control that's added to a dialog has to be listed in `every_dialog`.
         expect tab.count(css("dialog :is(input:not(:checked), textarea, select)")) == entries.size
         if text is some(typed) { tab.type(control, typed) } else { tab.click(control) }
         if asks_after(tab, :escape) { tab.click("Cancel") } else { dropped.push(control) }
