@@ -1,5 +1,6 @@
 // Who may do what to a prospect. The page is sent these answers too, so it offers only what the
 // server would allow.
+import server/saved_state { Tx }
 import ../share/stage { Stage }
 import ./rules { Actor }
 import ./state { Details, Prospect }
@@ -17,7 +18,7 @@ pub type Refusal =
 
 // This goes by the prospect's row alone. `access.refusal` adds what their history and notes decide.
 pub fn refusal(action: Action, user_id: Str, is_chair: Bool, prospect: Prospect) -> Refusal? {
-  // The rules in state.stet would all hold if everything were refused, so these say just when the
+  // The rules in rules.stet would all hold if everything were refused, so these say just when the
   // two main things are allowed.
   claim if action is :record {
     (result is none) == (is_chair or prospect.asker_id == user_id)
@@ -63,6 +64,7 @@ table refusal_for(
 // The table refuses a change exactly when rules.stet does. That every mutation keeps the rules
 // wouldn't show a rule that allows too much, or a row here that allows too little.
 pub proof fn agrees_with_rules(
+  tx: Tx,
   actor: Actor,
   saved: Prospect,
   asker_id: Text?,
@@ -78,19 +80,25 @@ pub proof fn agrees_with_rules(
   }
 
   claim if asker_id != saved.asker_id {
-    agree(change_of_asker, actor, saved, Prospect { ..saved, asker_id })
+    agree(change_of_asker, tx, actor, saved, Prospect { ..saved, asker_id })
   }
 
-  claim if stage != saved.stage { agree(:record, actor, saved, Prospect { ..saved, stage }) }
-  claim if details != saved.details { agree(:update, actor, saved, Prospect { ..saved, details }) }
-  claim agree(:remove, actor, saved, none)
+  claim if stage != saved.stage {
+    agree(:record, tx, actor, saved, Prospect { ..saved, stage })
+  }
+
+  claim if details != saved.details {
+    agree(:update, tx, actor, saved, Prospect { ..saved, details })
+  }
+
+  claim agree(:remove, tx, actor, saved, none)
 }
 
-spec fn agree(action: Action, actor: Actor, was: Prospect, now: Prospect?) -> Bool {
+spec fn agree(action: Action, tx: Tx, actor: Actor, was: Prospect, now: Prospect?) -> Bool {
   keeps_rules = rules.may_change_asker(actor, was, now)
     and rules.may_change_details(actor, was, now)
     and rules.may_change_stage(actor, was, now)
     and rules.may_remove(actor, was, now)
-    and rules.keeps_answered(was, now)
+    and rules.keeps_answered(tx, was, now)
   keeps_rules == (refusal(action, actor.id, actor.is_chair, was) is none)
 }

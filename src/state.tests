@@ -314,7 +314,7 @@ test "a prospect keeps their campaign, and who really added them" {
 }
 
 test "every change to a prospect goes in the history" {
-  expect broken_by("chair", current => current.prospects.remove("free"))
+  expect broken_by("chair", current => current.prospects.remove("taken"))
     .contains("goes in the history")
 
   // Each of these makes two changes, and has a line for only one.

@@ -115,7 +115,8 @@ test "a pledge whose reply is lost is saved, and shown as saved" with test_tabs 
   })
 }
 
-test "whoever added a prospect corrects them, and removes them after taking them on" with test_tabs {
+test "whoever added a prospect corrects them, and removes them after taking them on"
+    with test_tabs {
   play(() => {
     Cast { ann, roof, .. } = Cast()
     tab = open_prospect(ann, roof, add_name(ann, roof, "Vera", 50_000))

@@ -3,7 +3,9 @@ import test_tabs { css }
 import server/scenarios
 import /src/account
 import /src/asking
-import /src/helpers/accounts { as_chair, dead_link, id_named, id_of, invite, join, joined, signed_in }
+import /src/helpers/accounts {
+  as_chair, dead_link, id_named, id_of, invite, join, joined, signed_in,
+}
 import /src/helpers/campaign { Cast, add_name, seen_by }
 import /src/helpers/screens { column }
 import /src/main { play }
