@@ -1,6 +1,12 @@
 // These tests break each rule on purpose. The mutations never do, so nothing else would notice if
 // one were weakened.
+import server/members
+import server/private_rows { Private }
+import ../share/gift_table
+import ../share/stage { Stage }
 import ./helpers/tables { broken_rule }
+import ./roles { Role }
+import ./state { database, Details, Happening, Note }
 
 // Bo has added every prospect. Nobody is asking "free", Ann is asking "taken", and "donor" has
 // pledged to her. Bo has asked "own" himself, and "dropped" was asked and then handed back. "past"
@@ -104,6 +110,39 @@ fn what_happened(was: Prospect?, now: Prospect) -> Happening {
   if now.asker_id is some(asker_id) { :given_to(asker_id) } else { :freed }
 }
 
+type Standing = active | disabled | withdrawn
+type Asker = nobody | ann | di
+
+// A chair changes a prospect's stage and asker, and Di's account has this standing.
+fn broken_with_di(standing: Standing, from: (Stage, Asker), to: (Stage, Asker)) -> Text {
+  var before = sample_state(), tx = saved_state.fake_tx("chair", Moment.epoch(), Role.chair.rank)
+  di = members.add_account(edit tx, "diana", members.no_password(), database)
+  match standing {
+    :active => {}
+    :disabled => members.disable(edit tx, di.id, members.allowed_by_app(), database)
+    :withdrawn => members.remove_account(edit tx, di.id, members.allowed_by_app(), database)
+  }
+
+  ids: List<Text?> = [none, "ann", di.id]
+  was = Prospect { ..bos("new"), stage: from.0, asker_id: ids[Int(from.1)] }
+  now = Prospect { ..was, stage: to.0, asker_id: ids[Int(to.1)] }
+  before.prospects.insert("new", was)
+
+  var after = copy before
+  after.prospects.put("new", now)
+  if now.stage != was.stage {
+    add_line(edit after, "new", "chair", now, :recorded(now.stage))
+  }
+
+  if now.asker_id != was.asker_id {
+    add_line(edit after, "new", "chair", now, what_happened(Prospect { ..was, stage: to.0 }, now))
+  }
+
+  broken_rule(before, after, edit tx)
+}
+
+// ## Names
+
 test "only a chair can set someone else's name" {
   expect broken_by(each("ann", "chair"), current => current.names.put("ann", "Ann")) == ""
   expect broken_by("bo", current => current.names.put("ann", "Ann")).contains("else's name")
@@ -140,6 +179,8 @@ test "a new or changed name can be seen" {
 test "a person's name is never removed" {
   expect broken_by(each("bo", "chair"), it => it.names.remove("bo")).contains("never removed")
 }
+
+// ## Campaigns
 
 test "only a chair changes a campaign" {
   smaller = Campaign { ..(sample_state().campaigns.get("roof") else never), goal: 5 }
@@ -178,6 +219,8 @@ test "a closed campaign doesn't change" {
   expect broken_by_removing("past", "chair") == rule
 }
 
+// ## Adding and editing prospects
+
 test "nobody is put on a campaign's list twice" {
   expect broken_on("free", "bo", it => { it.details.name = each("FREE", "past") }) == ""
   expect broken_on(each("free", "new"), "bo", it => { it.details.name = "Taken" })
@@ -202,6 +245,90 @@ test "no addition takes a campaign past its limit" {
   expect broken_by_adding_to(10_000) == "no addition takes a campaign past its limit"
 }
 
+test "a prospect is edited by their asker, a chair or, until they're asked, their adder" {
+  expect broken_on("free", each("bo", "chair"), it => { it.details.hoped = 1 }) == ""
+  expect broken_on("taken", "ann", it => { it.details.hoped = 1 }) == ""
+  expect broken_on("dropped", "chair", it => { it.details.hoped = 1 }) == ""
+
+  rule = "a prospect is edited by their asker, a chair or, until they're asked, their adder"
+  expect broken_on("free", "ann", it => { it.details.hoped = 1 }) == rule
+  expect broken_on(each("taken", "dropped"), "bo", it => { it.details.hoped = 1 }) == rule
+}
+
+test "a prospect keeps their campaign, and who really added them" {
+  expect broken_on("new", "bo", _ => {}) == ""
+  expect broken_on("new", "ann", _ => {}).contains("really added")
+  expect broken_on("free", "ann", it => { it.added_by = "ann" }).contains("really added")
+  expect broken_on("donor", "chair", it => { it.campaign_id = "other" })
+    .contains("keeps their campaign")
+}
+
+// ## Notes
+
+test "only the asker or a chair keeps notes, in their own name" {
+  expect broken_by("ann", it => it.notes.put(("donor", "2"), note_by("ann"))) == ""
+  expect broken_by("chair", it => it.notes.remove(("donor", "1"))) == ""
+
+  rule = "only the asker or a chair keeps notes, in their own name"
+  expect broken_by("bo", it => it.notes.put((each("donor", "free", "gone"), "2"), note_by("bo")))
+    == rule
+  expect broken_by("ann", it => it.notes.put(("donor", "2"), note_by("bo"))) == rule
+  expect broken_by("ann", it => it.notes.remove(("donor", "1"))) == rule
+}
+
+// ## Removing prospects
+
+test "a prospect is removed by a chair, or by their adder who is asking them" {
+  expect broken_by_removing(each("taken", "dropped"), "chair") == ""
+  expect broken_by_removing("own", "bo") == ""
+
+  rule = "a prospect is removed by a chair, or by their adder who is asking them"
+  expect broken_by_removing(each("free", "taken"), "ann") == rule
+  expect broken_by_removing(each("free", "taken", "dropped"), "bo") == rule
+}
+
+test "a prospect who has answered stays, with their asker" {
+  expect broken_on("donor", each("ann", "chair"), it => { it.asker_id = none })
+    .contains("has answered")
+  expect broken_by_removing("donor", "chair").contains("has answered")
+}
+
+test "an answer's asker is only lost as it's taken back, and after they've gone" {
+  (gone, answered) =
+    (each(Standing.disabled, Standing.withdrawn), each(Stage.declined, Stage.pledged(5)))
+  expect broken_with_di(gone, (answered, :di), (each(Stage.to_ask, Stage.asked), :nobody)) == ""
+
+  rule = "a prospect who has answered stays, with their asker"
+  expect broken_with_di(:active, (answered, :di), (:asked, :nobody)) == rule
+  expect broken_with_di(gone, (answered, :di), (:pledged(6), :nobody)) == rule
+  expect broken_with_di(gone, (answered, :di), (:asked, :ann)) == rule
+}
+
+test "only a chair removes a prospect who has ever answered" {
+  id = each("once pledged", "once declined")
+  expect broken_by_removing(id, "chair") == ""
+  expect broken_by_removing(id, "bo") == "only a chair removes a prospect who has ever answered"
+}
+
+fn broken_by_removing_with_note(id: Str, user_id: Str) -> Text {
+  broken_by(user_id, current => {
+    add_line(edit current, id, user_id, bos(id), :removed)
+    current.prospects.remove(id)
+    current.notes.remove((id, "1"))
+  })
+}
+
+test "only a chair makes someone else's note go" {
+  expect broken_by_removing_with_note("noted", "chair") == ""
+  expect broken_by_removing_with_note("noted", "bo") == "only a chair makes someone else's note go"
+}
+
+test "a prospect's notes are removed with them" {
+  expect broken_by_removing("free", "chair") == "a prospect's notes are removed with them"
+}
+
+// ## Asking
+
 test "only a chair changes whom someone else is asking" {
   expect broken_on("free", "cy", it => { it.asker_id = "cy" }) == ""
   expect broken_on("taken", "ann", it => { it.asker_id = none }) == ""
@@ -221,54 +348,6 @@ test "only the asker or a chair records the answer" {
     .contains("records the answer")
 }
 
-test "a prospect who has answered stays, with their asker" {
-  expect broken_on("donor", each("ann", "chair"), it => { it.asker_id = none })
-    .contains("has answered")
-  expect broken_by_removing("donor", "chair").contains("has answered")
-}
-
-type Standing = active | disabled | withdrawn
-type Asker = nobody | ann | di
-
-// A chair changes a prospect's stage and asker, and Di's account has this standing.
-fn broken_with_di(standing: Standing, from: (Stage, Asker), to: (Stage, Asker)) -> Text {
-  var before = sample_state(), tx = saved_state.fake_tx("chair", Moment.epoch(), Role.chair.rank)
-  di = members.add_account(edit tx, "diana", members.no_password(), database)
-  match standing {
-    :active => {}
-    :disabled => members.disable(edit tx, di.id, members.allowed_by_app(), database)
-    :withdrawn => members.remove_account(edit tx, di.id, members.allowed_by_app(), database)
-  }
-
-  ids: List<Text?> = [none, "ann", di.id]
-  was = Prospect { ..bos("new"), stage: from.0, asker_id: ids[Int(from.1)] }
-  now = Prospect { ..was, stage: to.0, asker_id: ids[Int(to.1)] }
-  before.prospects.insert("new", was)
-
-  var after = copy before
-  after.prospects.put("new", now)
-  if now.stage != was.stage {
-    add_line(edit after, "new", "chair", now, :recorded(now.stage))
-  }
-
-  if now.asker_id != was.asker_id {
-    add_line(edit after, "new", "chair", now, what_happened(Prospect { ..was, stage: to.0 }, now))
-  }
-
-  broken_rule(before, after, edit tx)
-}
-
-test "an answer's asker is only lost as it's taken back, and after they've gone" {
-  (gone, answered) =
-    (each(Standing.disabled, Standing.withdrawn), each(Stage.declined, Stage.pledged(5)))
-  expect broken_with_di(gone, (answered, :di), (each(Stage.to_ask, Stage.asked), :nobody)) == ""
-
-  rule = "a prospect who has answered stays, with their asker"
-  expect broken_with_di(:active, (answered, :di), (:asked, :nobody)) == rule
-  expect broken_with_di(gone, (answered, :di), (:pledged(6), :nobody)) == rule
-  expect broken_with_di(gone, (answered, :di), (:asked, :ann)) == rule
-}
-
 test "no ask is newly left with someone who has gone" {
   (gone, waiting) = (each(Standing.disabled, Standing.withdrawn), each(Stage.to_ask, Stage.asked))
   expect broken_with_di(:active, (:declined, :di), (waiting, :di)) == ""
@@ -280,38 +359,7 @@ test "no ask is newly left with someone who has gone" {
   expect broken_with_di(gone, (waiting, each(Asker.nobody, Asker.ann)), (waiting, :di)) == rule
 }
 
-test "only a chair removes a prospect who has ever answered" {
-  id = each("once pledged", "once declined")
-  expect broken_by_removing(id, "chair") == ""
-  expect broken_by_removing(id, "bo") == "only a chair removes a prospect who has ever answered"
-}
-
-test "a prospect is edited by their asker, a chair or, until they're asked, their adder" {
-  expect broken_on("free", each("bo", "chair"), it => { it.details.hoped = 1 }) == ""
-  expect broken_on("taken", "ann", it => { it.details.hoped = 1 }) == ""
-  expect broken_on("dropped", "chair", it => { it.details.hoped = 1 }) == ""
-
-  rule = "a prospect is edited by their asker, a chair or, until they're asked, their adder"
-  expect broken_on("free", "ann", it => { it.details.hoped = 1 }) == rule
-  expect broken_on(each("taken", "dropped"), "bo", it => { it.details.hoped = 1 }) == rule
-}
-
-test "a prospect is removed by a chair, or by their adder who is asking them" {
-  expect broken_by_removing(each("taken", "dropped"), "chair") == ""
-  expect broken_by_removing("own", "bo") == ""
-
-  rule = "a prospect is removed by a chair, or by their adder who is asking them"
-  expect broken_by_removing(each("free", "taken"), "ann") == rule
-  expect broken_by_removing(each("free", "taken", "dropped"), "bo") == rule
-}
-
-test "a prospect keeps their campaign, and who really added them" {
-  expect broken_on("new", "bo", _ => {}) == ""
-  expect broken_on("new", "ann", _ => {}).contains("really added")
-  expect broken_on("free", "ann", it => { it.added_by = "ann" }).contains("really added")
-  expect broken_on("donor", "chair", it => { it.campaign_id = "other" })
-    .contains("keeps their campaign")
-}
+// ## History
 
 test "every change to a prospect goes in the history" {
   expect broken_by("chair", current => current.prospects.remove("taken"))
@@ -321,6 +369,21 @@ test "every change to a prospect goes in the history" {
   expect broken_on("new", "bo", it => { it.asker_id = "bo" }).contains("goes in the history")
   expect broken_on("taken", "ann", it => { (it.stage, it.details.hoped) = (:asked, 1) })
     .contains("goes in the history")
+}
+
+test "the history is only added to, in one's own name" {
+  rule = "the history is only added to, in one's own name"
+  expect broken_by("chair", current => current.events.remove(("free", "1"))) == rule
+  expect broken_by("chair", current => current.events.put(("free", "1"), edit_by("chair"))) == rule
+  expect broken_by("chair", current => current.events.put(("free", "2"), edit_by("bo"))) == rule
+}
+
+// A chair saves a pledge of $500, with a line that says `happening` of `subject`.
+fn broken_by_pledge(id: Str, subject: Prospect, happening: Happening) -> Text {
+  broken_by("chair", current => {
+    _ = current.prospects.update(id, it => { it.stage = :pledged(500) })
+    add_line(edit current, id, "chair", subject, happening)
+  })
 }
 
 test "the history says what really happened" {
@@ -345,21 +408,6 @@ test "the history says what really happened" {
   }
 }
 
-// A chair saves a pledge of $500, with a line that says `happening` of `subject`.
-fn broken_by_pledge(id: Str, subject: Prospect, happening: Happening) -> Text {
-  broken_by("chair", current => {
-    _ = current.prospects.update(id, it => { it.stage = :pledged(500) })
-    add_line(edit current, id, "chair", subject, happening)
-  })
-}
-
-test "the history is only added to, in one's own name" {
-  rule = "the history is only added to, in one's own name"
-  expect broken_by("chair", current => current.events.remove(("free", "1"))) == rule
-  expect broken_by("chair", current => current.events.put(("free", "1"), edit_by("chair"))) == rule
-  expect broken_by("chair", current => current.events.put(("free", "2"), edit_by("bo"))) == rule
-}
-
 test "a line of history has the time of its change" {
   broken = broken_by("chair", current => {
     _ = current.prospects.update("free", it => { it.details.hoped = 7 })
@@ -368,32 +416,4 @@ test "a line of history has the time of its change" {
   })
 
   expect broken == "a line of history has the time of its change"
-}
-
-test "only the asker or a chair keeps notes, in their own name" {
-  expect broken_by("ann", it => it.notes.put(("donor", "2"), note_by("ann"))) == ""
-  expect broken_by("chair", it => it.notes.remove(("donor", "1"))) == ""
-
-  rule = "only the asker or a chair keeps notes, in their own name"
-  expect broken_by("bo", it => it.notes.put((each("donor", "free", "gone"), "2"), note_by("bo")))
-    == rule
-  expect broken_by("ann", it => it.notes.put(("donor", "2"), note_by("bo"))) == rule
-  expect broken_by("ann", it => it.notes.remove(("donor", "1"))) == rule
-}
-
-fn broken_by_removing_with_note(id: Str, user_id: Str) -> Text {
-  broken_by(user_id, current => {
-    add_line(edit current, id, user_id, bos(id), :removed)
-    current.prospects.remove(id)
-    current.notes.remove((id, "1"))
-  })
-}
-
-test "only a chair makes someone else's note go" {
-  expect broken_by_removing_with_note("noted", "chair") == ""
-  expect broken_by_removing_with_note("noted", "bo") == "only a chair makes someone else's note go"
-}
-
-test "a prospect's notes are removed with them" {
-  expect broken_by_removing("free", "chair") == "a prospect's notes are removed with them"
 }
