@@ -1,16 +1,16 @@
 // Who may see and do what. Queries and mutations get their rows from these functions, and don't
 // test the user themselves. Everyone who has an account is on the board, so a `User` is all that it
-// takes to read most rows, and a `Staff` is a chair.
+// takes to read most rows, and a `Staff` is a chair. What each may do to a prospect is decided in
+// permissions.stet.
 import calls
 import server/backend { Staff, User }
 import server/private_rows
+import ../share/no_asker { nobody }
 import ./account
 import ./naming { name_key }
 import ./permissions { Action, Refusal }
-import ./roles
+import ./roles { is_chair }
 import ./state { Campaign, Event, Note, Prospect, State }
-
-pub fn is_chair(user: User) -> Bool { roles.with_rank(user.role) is :chair }
 
 // ## Campaigns
 
@@ -25,11 +25,12 @@ pub fn campaign(db: State, _: User, id: Str) -> Campaign {
 
 pub fn open_campaign(db: State, user: User, id: Str) -> Campaign {
   saved = campaign(db, user, id)
-  if saved.is_closed {
-    fail calls.forbidden("This campaign is closed. A chair can reopen it.")
-  }
-
+  if saved.is_closed { fail campaign_is_closed() }
   saved
+}
+
+fn campaign_is_closed() -> calls.CallError {
+  calls.forbidden("This campaign is closed. A chair can reopen it.")
 }
 
 // ## Prospects
@@ -66,55 +67,22 @@ pub fn allowed(
   id: Text,
   saved: Prospect,
 ) -> List<Action> {
-  if of_campaign.is_closed { return [] }
-  Action.all.filter(action => refusal(action, db, user, id, saved) is none)
-}
-
-pub fn refusal(action: Action, db: State, user: User, id: Text, saved: Prospect) -> Refusal? {
-  by_row = permissions.refusal(action, user.id, is_chair(user), saved)
-  if by_row is not none or action is not :remove or is_chair(user) { return by_row }
-
-  // Only the asker gets this far, so the answer tells nobody else whether there are notes.
-  if has_ever_answered(db, id) or has_anothers_note(db, user, id) {
-    :chair_must_remove
-  } else {
-    none
-  }
-}
-
-fn has_ever_answered(db: State, id: Text) -> Bool {
-  events = db.events.all().under(id).values()
-  events.any(event => event.happening is :recorded(stage) and stage.is_answered())
-}
-
-fn has_anothers_note(db: State, user: User, id: Text) -> Bool {
-  claim result == any note_id: Text {
-    db.notes.row((id, note_id)) is some(note) and note.owner != user.id
-  }
-
-  for row in db.notes.all().under(id) {
-    if row.value().owner != user.id {
-      prove db.notes.row((id, row.key().1))?.owner == row.value().owner
-      return true
-    }
-  }
-
-  false
+  Action.all.filter(
+    action => permissions.verdict(action, db, user, of_campaign, id, saved) is :allowed
+  )
 }
 
 // Returns the prospect if `user` may do `action` to them, and otherwise tells them why not.
 pub fn prospect_to(action: Action, db: State, user: User, id: Str) -> Prospect {
   saved = prospect(db, user, id)
-  _ = open_campaign(db, user, saved.campaign_id)
-  if refusal(action, db, user, id, saved) is some(reason) {
-    fail explain(
-      reason,
-      saved.details.name,
-      asker: saved.asker_id.map(it => account.name_of(db, it)) else "Nobody",
-    )
+  match permissions.verdict(action, db, user, campaign(db, user, saved.campaign_id), id, saved) {
+    :allowed => saved
+    :closed => fail campaign_is_closed()
+    :refused(reason) => {
+      asker = saved.asker_id.map(it => account.name_of(db, it)) else nobody
+      fail explain(reason, saved.details.name, asker)
+    }
   }
-
-  saved
 }
 
 fn explain(reason: Refusal, name: Str, asker: Str) -> calls.CallError {

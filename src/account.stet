@@ -2,8 +2,8 @@
 import calls { Edit }
 import server/backend { Password, Session, Tx, User }
 import ../share/no_asker
-import ./access
 import ./naming { name_key }
+import ./roles
 import ./state { database, State }
 
 pub type Name = state.Name
@@ -15,7 +15,7 @@ pub fn name_of(db: State, user_id: Str) -> Name {
 }
 
 export query me(user: User, db: State) -> Me {
-  Me { id: user.id, name: name_of(db, user.id), is_chair: access.is_chair(user) }
+  Me { id: user.id, name: name_of(db, user.id), is_chair: roles.is_chair(user) }
 }
 
 export mutation rename(user: User, edit db: State, edit tx: Tx, change: Edit<Name>) -> Name {

@@ -3,17 +3,17 @@ import calls { Seen }
 import server/backend { Tx, User }
 import ../share/stage { Stage }
 import ./history
-import ./permissions { Action }
+import ./permissions { Change }
 import ./prospects { Ask, decide, save }
 import ./roles { Role }
 import ./state { Happening, Prospect, State }
 
 // A server that refused everything would keep every rule, so the claims below say when a request is
 // accepted. It has to come from someone who may make it, and whose screen is up to date.
-spec fn is_valid(action: Action, db: State, user: User, seen: Seen<Ask>) -> Bool {
+spec fn is_valid(action: Change, db: State, user: User, seen: Seen<Ask>) -> Bool {
   saved = db.prospects.row(seen.value.id) else return false
   db.campaigns.row(saved.campaign_id)?.is_closed == false
-    and permissions.refusal(action, user.id, user.role >= Role.chair.rank, saved) is none
+    and permissions.why_not_change(action, user.id, user.role >= Role.chair.rank, saved) is none
     and seen.value == Ask(seen.value.id, saved)
 }
 

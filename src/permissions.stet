@@ -1,9 +1,11 @@
 // Who may do what to a prospect. The page is sent these answers too, so it offers only what the
 // server would allow.
+import server/backend { User }
 import server/saved_state { Tx }
 import ../share/stage { Stage }
+import ./roles
 import ./rules { Actor }
-import ./state { Details, Prospect }
+import ./state { Campaign, Details, Prospect, State }
 
 pub type Action = take_on | hand_back | assign | record | update | remove
 
@@ -16,8 +18,82 @@ pub type Refusal =
   | not_your_addition
   | chair_must_remove
 
-// This goes by the prospect's row alone. `access.refusal` adds what their history and notes decide.
-pub fn refusal(action: Action, user_id: Str, is_chair: Bool, prospect: Prospect) -> Refusal? {
+// A closed campaign needs no reason, since it refuses everything to everyone.
+pub type Verdict = allowed | closed | refused(Refusal)
+
+pub fn Verdict.reason(self) -> Refusal? {
+  if self is :refused(reason) { reason } else { none }
+}
+
+pub fn verdict(
+  action: Action,
+  db: State,
+  user: User,
+  campaign: Campaign,
+  id: Text,
+  prospect: Prospect,
+) -> Verdict {
+  if campaign.is_closed { return :closed }
+  refusal = if action is :remove {
+    why_not_remove(db, user.id, roles.is_chair(user), id, prospect)
+  } else {
+    why_not_change(action, user.id, roles.is_chair(user), prospect)
+  }
+
+  if refusal is some(reason) { :refused(reason) } else { :allowed }
+}
+
+// ## Removing a prospect
+
+fn why_not_remove(
+  db: State,
+  user_id: Str,
+  is_chair: Bool,
+  id: Text,
+  prospect: Prospect,
+) -> Refusal? {
+  if prospect.stage.is_answered() { return :answered }
+  if is_chair { return none }
+  if prospect.added_by != user_id { return :not_your_addition }
+  if prospect.asker_id is none { return :not_taken }
+  if prospect.asker_id != user_id { return :anothers }
+
+  // Only the asker gets this far, so the answer tells nobody else whether there are notes.
+  if has_ever_answered(db, id) or has_anothers_note(db, user_id, id) { return :chair_must_remove }
+  none
+}
+
+fn has_ever_answered(db: State, id: Text) -> Bool {
+  events = db.events.all().under(id).values()
+  events.any(event => event.happening is :recorded(stage) and stage.is_answered())
+}
+
+fn has_anothers_note(db: State, user_id: Str, id: Text) -> Bool {
+  claim result == any note_id: Text {
+    db.notes.row((id, note_id)) is some(note) and note.owner != user_id
+  }
+
+  for row in db.notes.all().under(id) {
+    if row.value().owner != user_id {
+      prove db.notes.row((id, row.key().1))?.owner == row.value().owner
+      return true
+    }
+  }
+
+  false
+}
+
+// ## Changing a prospect
+
+// These are decided by the prospect's row alone.
+pub type Change = Action where it is not :remove
+
+pub fn why_not_change(
+  action: Change,
+  user_id: Str,
+  is_chair: Bool,
+  prospect: Prospect,
+) -> Refusal? {
   // The rules in rules.stet would all hold if everything were refused, so these say just when the
   // two main things are allowed.
   claim if action is :record {
@@ -40,26 +116,27 @@ type Whose = nobodys | mine | anothers
 
 // The first row that matches wins.
 table refusal_for(
-  action: Action,
+  action: Change,
   stage: Stage,
   is_chair: Bool,
   whose: Whose,
   is_adder: Bool,
 ) -> Refusal? {
-  :record or :update | _                        | true | _         | _     => none
-  :record or :update | _                        | _    | :mine     | _     => none
-  :record or :update | _                        | _    | :anothers | _     => :anothers
-  _                  | :pledged(_) or :declined | _    | _         | _     => :answered
-  :take_on           | _                        | _    | :nobodys  | _     => none
-  :take_on           | _                        | _    | :mine     | _     => :already_yours
-  :assign or :remove | _                        | true | _         | _     => none
-  :assign            | _                        | _    | _         | _     => :only_chair
-  :remove            | _                        | _    | _         | false => :not_your_addition
-  :update            | :to_ask                  | _    | :nobodys  | true  => none
-  _                  | _                        | _    | :mine     | _     => none
-  _                  | _                        | _    | :nobodys  | _     => :not_taken
-  _                  | _                        | _    | :anothers | _     => :anothers
+  :record or :update | _                        | true | _         | _    => none
+  :record or :update | _                        | _    | :mine     | _    => none
+  :record or :update | _                        | _    | :anothers | _    => :anothers
+  _                  | :pledged(_) or :declined | _    | _         | _    => :answered
+  :take_on           | _                        | _    | :nobodys  | _    => none
+  :take_on           | _                        | _    | :mine     | _    => :already_yours
+  :assign            | _                        | true | _         | _    => none
+  :assign            | _                        | _    | _         | _    => :only_chair
+  :update            | :to_ask                  | _    | :nobodys  | true => none
+  _                  | _                        | _    | :mine     | _    => none
+  _                  | _                        | _    | :nobodys  | _    => :not_taken
+  _                  | _                        | _    | :anothers | _    => :anothers
 }
+
+// ## Against the rules
 
 // The table refuses a change exactly when rules.stet does. That every mutation keeps the rules
 // wouldn't show a rule that allows too much, or a row here that allows too little.
@@ -90,15 +167,23 @@ pub proof fn agrees_with_rules(
   claim if details != saved.details {
     agree(:update, tx, actor, saved, Prospect { ..saved, details })
   }
-
-  claim agree(:remove, tx, actor, saved, none)
 }
 
-spec fn agree(action: Action, tx: Tx, actor: Actor, was: Prospect, now: Prospect?) -> Bool {
-  keeps_rules = rules.may_change_asker(actor, was, now)
+// This leaves out the history and the notes, which the claim on `prospects.remove` covers.
+pub proof fn removal_agrees_with_rules(db: State, tx: Tx, actor: Actor, id: Text, saved: Prospect) {
+  claim keeps_rules(tx, actor, saved, none)
+    == (why_not_remove(db, actor.id, actor.is_chair, id, saved) is none | some(:chair_must_remove))
+}
+
+spec fn agree(action: Change, tx: Tx, actor: Actor, was: Prospect, now: Prospect) -> Bool {
+  keeps_rules(tx, actor, was, now)
+    == (why_not_change(action, actor.id, actor.is_chair, was) is none)
+}
+
+spec fn keeps_rules(tx: Tx, actor: Actor, was: Prospect, now: Prospect?) -> Bool {
+  rules.may_change_asker(actor, was, now)
     and rules.may_change_details(actor, was, now)
     and rules.may_change_stage(actor, was, now)
     and rules.may_remove(actor, was, now)
     and rules.keeps_answered(tx, was, now)
-  keeps_rules == (refusal(action, actor.id, actor.is_chair, was) is none)
 }

@@ -90,10 +90,12 @@ pub fn hidden_note_changes_no_reply(
 
   // Whether a member may remove a prospect depends on the notes, but only on those they may read.
   prove every id: Text {
-    if db.prospects.row(id) is some(saved) {
-      every action: Action {
-        access.refusal(action, db, user, id, saved)
-          == access.refusal(action, old db, user, id, saved)
+    every campaign: Campaign {
+      if db.prospects.row(id) is some(saved) {
+        every action: Action {
+          permissions.verdict(action, db, user, campaign, id, saved)
+            == permissions.verdict(action, old db, user, campaign, id, saved)
+        }
       }
     }
   }

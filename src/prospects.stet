@@ -104,11 +104,11 @@ export mutation update(
   details
 }
 
-// Why the user can't remove a prospect. A closed campaign gives no reason, since nobody can.
+// The reason that the page can give for having no Remove button.
 export query removal_refusal(user: User, db: State, id: Text) -> Refusal? {
   saved = access.prospect(db, user, id)
-  if access.campaign(db, user, saved.campaign_id).is_closed { return none }
-  access.refusal(:remove, db, user, id, saved)
+  campaign = access.campaign(db, user, saved.campaign_id)
+  permissions.verdict(:remove, db, user, campaign, id, saved).reason()
 }
 
 spec fn may_remove(db: State, user: User, id: Text) -> Bool {
