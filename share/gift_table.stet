@@ -6,7 +6,8 @@ pub const max_levels = 15
 pub type GiftCount = Int where 1 <= it <= 100_000, "Enter a number from 1 to 100,000."
 pub type Odds = Int where 1 <= it <= 100, "Enter a whole number from 1 to 100."
 
-// `id` only tells the rows of the chair's form apart.
+// `id` only tells the rows of the chair's form apart. A level is called marked if the chair has
+// ticked its "Always fill".
 pub data Level {
   key id: Int,
   amount: Amount,
@@ -19,7 +20,7 @@ pub data Level {
 pub fn Level.total(self) -> Int { @amount * @gifts }
 
 // How many prospects it takes to fill the level from empty.
-pub fn Level.names(self) -> Int { @gifts * @prospects_per_gift }
+pub fn Level.names_wanted(self) -> Int { @gifts * @prospects_per_gift }
 
 // The largest gift comes first, and no two levels have the same amount.
 pub type GiftTable = List<Level> where 1 <= it.size <= max_levels and is_descending(it)

@@ -1,4 +1,7 @@
 // Sets a campaign's prospects and pledges against its gift table.
+//
+// A level has `names`, it takes `names_wanted` to fill it, and `names_needed` are those that it
+// lacks.
 import ./gift_table { GiftTable, Level }
 import ./money { Amount }
 import ./stage { Stage }
@@ -6,7 +9,8 @@ import ./stage { Stage }
 // What the counting needs to know about a prospect.
 pub data Entry { hoped: Amount, stage: Stage }
 
-// `prospects` are those who haven't answered.
+// How many prospects haven't answered, how many pledges there are, and the dollars that those
+// raise.
 pub data Tally { prospects: Size = 0, pledges: Size = 0, raised: Int = 0 }
 
 // `names` is how many prospects count here, which is the tally's unless some are borrowed or lent.
@@ -24,9 +28,10 @@ pub fn build(levels: GiftTable, entries: [Entry]) -> Pyramid {
   // Whatever the levels are, the campaign's figures lose no dollar, pledge or prospect, and count
   // none twice.
   claim result.raised() == entries.sum(it => if it.stage is :pledged(amount) { amount } else { 0 })
-  claim result.pledged() == entries.sum(it => if it.stage is :pledged(amount) { amount } else { 0 })
-  claim result.pledges() == entries.count(it => it.stage is :pledged(_))
-  claim result.prospects() == entries.count(it => it.stage is :to_ask | :asked)
+  claim result.raised_unbounded()
+    == entries.sum(it => if it.stage is :pledged(amount) { amount } else { 0 })
+  claim result.pledge_count() == entries.count(it => it.stage is :pledged(_))
+  claim result.prospect_count() == entries.count(it => it.stage is :to_ask | :asked)
 
   tallies = count_by_band(levels, entries)
   Pyramid {
@@ -174,22 +179,26 @@ spec fn Tier.gap(self) -> Int {
 
 // ## The whole campaign
 
+// The dollars that have been pledged.
 pub fn Pyramid.raised(self) -> Int {
-  claim result == @pledged()
+  claim result == @raised_unbounded()
 
   @below.raised + @tiers.sum(tier => tier.tally.raised)
 }
 
-pub fn Pyramid.pledges(self) -> Int { @below.pledges + @tiers.sum(tier => tier.tally.pledges) }
-
 // The same as `raised`, for proofs, where a sum can't overflow.
-pub spec fn Pyramid.pledged(self) -> Int { @below.raised + @tiers.sum(tier => tier.tally.raised) }
+pub spec fn Pyramid.raised_unbounded(self) -> Int {
+  @below.raised + @tiers.sum(tier => tier.tally.raised)
+}
 
-pub fn Pyramid.prospects(self) -> Int {
+pub fn Pyramid.pledge_count(self) -> Int { @below.pledges + @tiers.sum(tier => tier.tally.pledges) }
+
+pub fn Pyramid.prospect_count(self) -> Int {
   @below.prospects + @tiers.sum(tier => tier.tally.prospects)
 }
 
-// Names that are left over at one level don't make up for a lack of them at another.
+// Any spare names that count lower are already in those levels' `names`, by `spare.recount`. So a
+// surplus that's still left at one level takes nothing off another's need.
 pub fn Pyramid.names_needed(self) -> Int {
   claim every tier in @tiers { result >= tier.names_needed() }
   claim result == @tiers.sum(tier => max(0, tier.names_wanted() - tier.names))

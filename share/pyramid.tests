@@ -34,7 +34,7 @@ test "a small pledge counts toward the goal, and fills no place" {
   small = build(roof_levels(), [hoping(5_000, :pledged(4_999)), hoping(100)])
   expect small.below == Tally { prospects: 1, pledges: 1, raised: 4_999 }
   expect small.names_needed() == 21
-  expect (small.raised(), small.pledges(), small.prospects()) == (4_999, 1, 1)
+  expect (small.raised(), small.pledge_count(), small.prospect_count()) == (4_999, 1, 1)
 }
 
 test "only a full set of names brings a place within reach" {

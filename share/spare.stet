@@ -1,4 +1,5 @@
-// Counts a pyramid again, for a campaign that uses its spare names and money.
+// Counts a pyramid again, for a campaign that uses its spare names and money. README.md gives the
+// steps. A marked level is one whose "Always fill" is ticked, which is `is_always_filled`.
 import ./money { Amount }
 import ./pyramid { Pyramid, Tier }
 
@@ -7,7 +8,7 @@ part proofs/spare
 pub fn recount(plain: Pyramid, goal: Amount) -> Pyramid {
   // Only the counting changes.
   claim result.below == plain.below and has_same_tallies(result.tiers, plain.tiers)
-  claim result.pledged() == plain.pledged()
+  claim result.raised_unbounded() == plain.raised_unbounded()
 
   claim every i, tier in result.tiers { tier.names == names_at(plain.tiers, i) }
   claim is_fairly_lent(result.tiers)
@@ -16,14 +17,14 @@ pub fn recount(plain: Pyramid, goal: Amount) -> Pyramid {
   }
 
   // No place is dropped unless those that are kept come to the goal.
-  claim result.pledged() + result.tiers.sum(kept_money) >= goal
+  claim result.raised_unbounded() + result.tiers.sum(kept_money) >= goal
     or every tier in result.tiers { tier.not_needed == 0 }
 
   // An unmarked level only asks for names if the goal would be missed with one place fewer there.
   claim if is_in_order(plain.tiers) {
     every tier in result.tiers {
       if tier.names_needed() > 0 and not tier.level.is_always_filled {
-        result.pledged() + result.tiers.sum(kept_money) - tier.level.amount < goal
+        result.raised_unbounded() + result.tiers.sum(kept_money) - tier.level.amount < goal
       }
     }
   }
@@ -40,7 +41,7 @@ pub fn recount(plain: Pyramid, goal: Amount) -> Pyramid {
   proof pledges_stay(plain.tiers, borrowed.tiers)
   proof pledges_stay(plain.tiers, tiers)
   proof kept_money_adds_up(borrowed.tiers, tiers)
-  proof is_lent_fairly(plain.tiers, tiers)
+  proof names_at_is_fair(plain.tiers, tiers)
   Pyramid { ..borrowed, tiers }
 }
 
@@ -50,10 +51,10 @@ pub fn asked_names_are_enough(plain: Pyramid, later: Pyramid, goal: Amount) -> P
 
   (asked, counted) = (recount(plain, goal), recount(later, goal))
   reach = counted.within_reach()
-  prove reach == counted.pledged() + counted.tiers.sum(covered_money)
+  prove reach == counted.raised_unbounded() + counted.tiers.sum(covered_money)
   prove if has_added(later, asked) {
-    counted.pledged() + counted.tiers.sum(covered_money)
-        == asked.pledged() + asked.tiers.sum(kept_money)
+    counted.raised_unbounded() + counted.tiers.sum(covered_money)
+        == asked.raised_unbounded() + asked.tiers.sum(kept_money)
       and every i, tier in asked.tiers { counted.tiers[i].covered_places() == tier.kept_places() }
   } by {
     kept_places_get_covered(plain.tiers, asked.tiers, later.tiers, counted.tiers)
@@ -221,10 +222,18 @@ fn keep_for(money: Int, tiers: [Tier]) -> List<Tier> {
   (kept, below) = (keeping(top, fitting), keep_for(rest, tiers[1..]))
   if rest <= 0 or fitting == top.uncovered_places() { return [kept] + below }
 
+  // `rest` is less than one gift here, so it takes either one more place at this level, or smaller
+  // gifts. Names are what the board is short of, so the levels below get it if they can raise it
+  // with no more new names than that place needs. Marked levels need their names either way, so
+  // they're left out.
   with_another = keeping(top, fitting + 1)
+  names_here = with_another.names_needed() - kept.names_needed()
   unmarked = below.filter(tier => not tier.level.is_always_filled)
-  is_left_to_below = below.sum(unmarked_money) >= rest
-    and unmarked.sum(tier => tier.names_needed())
-      <= with_another.names_needed() - kept.names_needed()
-  if is_left_to_below { [kept] + below } else { [with_another] + keep_for(0, tiers[1..]) }
+  is_left_to_below =
+    below.sum(unmarked_money) >= rest and unmarked.sum(tier => tier.names_needed()) <= names_here
+  if is_left_to_below { return [kept] + below }
+
+  // That place brings in all of `rest`, which `below` kept places for. So the lower levels are
+  // counted again with nothing to find, and the unmarked ones drop their uncovered places.
+  [with_another] + keep_for(0, tiers[1..])
 }

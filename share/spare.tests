@@ -73,7 +73,7 @@ test "spare names don't help a higher level" {
   expect counted.within_reach() - counted.raised() == 40_000
 }
 
-// ## A plain model, written from NOTES.md, that moves one name and keeps one place at a time
+// ## A plain model, written from README.md, that moves one name and keeps one place at a time
 
 // `kept` is how many uncovered places the level keeps.
 pub data ModelLevel { level: Level, open: Int, names: Int, kept: Int = 0 }

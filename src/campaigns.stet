@@ -54,7 +54,7 @@ spec fn is_as_saved(shown: Overview, db: State, user: User) -> Bool {
     } else {
       pyramid.is_plain(shown.pyramid.tiers)
     })
-    and shown.pyramid.pledged()
+    and shown.pyramid.raised_unbounded()
       == entries.sum(it => if it.stage is :pledged(amount) { amount } else { 0 })
 }
 

@@ -40,7 +40,8 @@ proof fn passes_down(plain: [Tier], tiers: [Tier], count: Size) {
   }
 }
 
-proof fn is_lent_fairly(plain: [Tier], tiers: [Tier]) {
+// Levels that have the names which `names_at` gives them meet each part of `is_fairly_lent`.
+proof fn names_at_is_fair(plain: [Tier], tiers: [Tier]) {
   require has_same_tallies(tiers, plain)
   require every i, tier in tiers { tier.names == names_at(plain, i) }
   claim is_fairly_lent(tiers)

@@ -181,7 +181,9 @@ view LevelRow(number: Int, edit level: Draft<Level>, is_only: Bool, may_mark: Bo
         value={edit @level.prospects_per_gift}
       />
     </div>
-    <span class="figure names">{@level.value().map(it => it.names().with_commas()) else ""}</span>
+    <span class="figure names">
+      {@level.value().map(it => it.names_wanted().with_commas()) else ""}
+    </span>
     <span class="figure raises">{@level.value().map(it => dollars(it.total())) else ""}</span>
     <button
       type="button"
@@ -208,7 +210,7 @@ view LevelRow(number: Int, edit level: Draft<Level>, is_only: Bool, may_mark: Bo
 view Verdict(levels: List<Level>, goal: Int) {
   live total = gift_table.planned_total(levels)
   live gifts = levels.sum(level => level.gifts).with_noun("gift", "gifts")
-  live names = levels.sum(level => level.names()).with_noun("name", "names")
+  live names = levels.sum(level => level.names_wanted()).with_noun("name", "names")
 
   <p
     class="alert verdict"

@@ -23,13 +23,13 @@ pub view Figures(campaign: Overview) {
       <dt class="key pledged">"Pledged"</dt>
       <dd>{dollars(@pyramid.raised())}</dd>
       <dd>
-        "{percent(@pyramid.raised(), campaign.goal)}% of the goal, in {@pyramid.pledges().with_noun("pledge", "pledges")}"
+        "{percent(@pyramid.raised(), campaign.goal)}% of the goal, in {@pyramid.pledge_count().with_noun("pledge", "pledges")}"
       </dd>
     </div>
     <div>
       <dt class="key likely">"Likely from our names"</dt>
       <dd>{dollars(@pyramid.within_reach() - @pyramid.raised())}</dd>
-      <dd>"{@pyramid.prospects().with_noun("prospect", "prospects")} yet to answer"</dd>
+      <dd>"{@pyramid.prospect_count().with_noun("prospect", "prospects")} yet to answer"</dd>
     </div>
     <div>
       <dt class="key">"Out of reach so far"</dt>
