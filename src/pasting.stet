@@ -25,8 +25,9 @@ export mutation add_all(
   lines: Lines,
 ) -> Outcome {
   _ = access.open_campaign(db, user, campaign_id)
-  var outcome = Outcome { has_left_out: has_further_text(lines) }
-  for details in read_lines(lines) {
+  paste = read_paste(lines)
+  var outcome = Outcome { has_left_out: paste.has_further_text }
+  for details in paste.prospects {
     invariant history.has_kept_up(old db, db)
     invariant has_only_added(old db, db, campaign_id, user.id)
 
@@ -61,8 +62,15 @@ spec fn has_only_added(before: State, after: State, campaign_id: Str, adder_id: 
   }
 }
 
-fn read_lines(lines: Str) -> List<Details> {
-  var found = List<Details>()
+// ## Reading the text
+
+data Paste { prospects: List<Details> = [], has_further_text: Bool = false }
+
+// One line's text, by what each part of it is for. `further` is the cells that are left out.
+data Columns { name: Str, amount: Str, connection: Str = "", further: [Text] = [] }
+
+fn read_paste(lines: Str) -> Paste {
+  var paste = Paste {}
   for i, cells in sheet.read(lines) {
     number = i + 1
     if cells.all(cell => cell.is_blank()) { continue }
@@ -70,19 +78,25 @@ fn read_lines(lines: Str) -> List<Details> {
       fail unreadable(number, "opens a quotation mark that runs on into other cells")
     }
 
-    found.push(read_row(split_typed(cells, number), number))
+    columns = columns_of(cells, number)
+    paste.prospects.push(read_details(columns, number))
+    if columns.further.any(cell => is_visible(cell)) { paste.has_further_text = true }
   }
 
-  found
+  paste
 }
 
-fn has_further_text(lines: Str) -> Bool {
-  sheet.read(lines).any(cells => cells.size > 3 and cells[3..].any(cell => is_visible(cell)))
+fn columns_of(cells: [Text], number: Int) -> Columns {
+  match cells {
+    [] => panic("a row has at least one cell")
+    [typed] => split_typed(typed, number)
+    [name, amount] => Columns { name, amount }
+    [name, amount, connection, ..] => Columns { name, amount, connection, further: cells[3..] }
+  }
 }
 
 // A line that was typed has no tabs, so its dollar sign shows where the name ends.
-fn split_typed(cells: [Text], number: Int) -> List<Text> {
-  [line] = cells else return cells
+fn split_typed(line: Str, number: Int) -> Columns {
   (before, amount) = line.cut_last('$')
   if has_amount(before) { fail unreadable(number, "has more than one amount") }
 
@@ -90,7 +104,7 @@ fn split_typed(cells: [Text], number: Int) -> List<Text> {
     before,
     it => it.is_space() or it is ',' | ':' | ';' | '-' | '–' | '—',
   )
-  [name, amount else ""]
+  Columns { name, amount: amount else "" }
 }
 
 // A dollar sign alone may be part of a name.
@@ -98,12 +112,13 @@ fn has_amount(text: Str) -> Bool {
   text.split('$').list()[1..].any(rest => unicode.trim(rest).bytes.first() is some('0'..='9'))
 }
 
-fn read_row(cells: [Text], number: Int) -> Details {
+fn read_details(columns: Columns, number: Int) -> Details {
   Details {
-    name: read_name(cells[0]) else fail unreadable(number, "needs a name of up to 100 characters"),
-    hoped: money.read_amount(unicode.trim(cells[1]))
+    name: read_name(columns.name)
+      else fail unreadable(number, "needs a name of up to 100 characters"),
+    hoped: money.read_amount(unicode.trim(columns.amount))
       else fail unreadable(number, "needs whole dollars after the name, as in $2,500"),
-    connection: Connection.of(cells.get(2)?.trim() else "")
+    connection: Connection.of(columns.connection.trim())
       else fail unreadable(number, "has over 300 characters after its amount"),
   }
 }

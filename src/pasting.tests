@@ -9,7 +9,8 @@ import ./main { play }
 import ./campaigns
 
 test "typed lines and a spreadsheet's rows are both read" {
-  expect read_lines("Lind, Vera, $25,000\r\n\r\nKe$ha $5\nClass of 1990\t1,000.00\tReunion\n") == [
+  lines = "Lind, Vera, $25,000\r\n\r\nKe$ha $5\nClass of 1990\t1,000.00\tReunion\n"
+  expect read_paste(lines).prospects == [
     Details { name: "Lind, Vera", hoped: 25_000 },
     Details { name: "Ke$ha", hoped: 5 },
     Details { name: "Class of 1990", hoped: 1_000, connection: "Reunion" },
@@ -19,7 +20,7 @@ test "typed lines and a spreadsheet's rows are both read" {
 test "a line that lacks its name or its amount is pointed out" {
   bad_line =
     each("Class of 1990", "$500", "\t500", "Vera\t", "Vera $5k", "Vera\t5\t{"x".repeat(301)}")
-  expect read_lines("Walt $5\n\n{bad_line}") fails e and e.message.starts_with("Line 3 ")
+  expect read_paste("Walt $5\n\n{bad_line}") fails e and e.message.starts_with("Line 3 ")
 }
 
 test "a line that would swallow another prospect is pointed out" {
@@ -29,21 +30,21 @@ test "a line that would swallow another prospect is pointed out" {
     "Vera\t500\t\"old friend\nAbe\t700\tof Ruth's\"",
     "Vera\t500\tRotary\t\"old friend\nAbe\t700\tof Ruth's\"",
   )
-  expect read_lines("Walt $5\n\n{bad_line}") fails e and e.message.starts_with("Line 3 ")
+  expect read_paste("Walt $5\n\n{bad_line}") fails e and e.message.starts_with("Line 3 ")
 }
 
 test "what's typed between a name and its amount isn't part of the name" {
-  expect read_lines("Vera{each(" - ", ": ", ",\u{a0}")}$500")
+  expect read_paste("Vera{each(" - ", ": ", ",\u{a0}")}$500").prospects
     == [Details { name: "Vera", hoped: 500 }]
 }
 
 test "no line of a fourth cell becomes a prospect, whatever quotation marks the other rows have" {
   lines = "Walt\t5000\tNeighbor\t\"Is ill\nask gently\"\t2024\nRobert \"Bob\" Lee\t600"
-  expect read_lines(lines).map(it => it.name) == ["Walt", "Robert \"Bob\" Lee"]
+  expect read_paste(lines).prospects.map(it => it.name) == ["Walt", "Robert \"Bob\" Lee"]
 }
 
 test "a further cell that has only blanks isn't text that was left out" {
-  expect not has_further_text("Vera\t5\tRotary\t \t\u{a0}")
+  expect not read_paste("Vera\t5\tRotary\t \t\u{a0}").has_further_text
 }
 
 test "a paste has up to 500 lines" {
@@ -52,20 +53,23 @@ test "a paste has up to 500 lines" {
 }
 
 test "any text is read or refused" (lines: Text) {
-  _ = read_lines(lines) catch _ {}
+  _ = read_paste(lines) catch _ {}
 }
 
-// One person's part of a list. Its numbers pick from the ways to write it.
-data Written { hoped: money.Amount, gap: u8, ending: u8, remark: u8 }
+// ## Lists that may have a slip
+// The names are plain, and what's around them varies, so the list may be refused.
 
-type ShortList = List<Written> where it.size <= 4
+// One person's part of such a list. Its numbers pick from the ways to write it.
+data SloppyLine { hoped: money.Amount, gap: u8, ending: u8, remark: u8 }
+
+type SloppyList = List<SloppyLine> where it.size <= 4
 
 const gaps: List<Text> = [" ", ", ", " - ", " — ", ": ", "; ", "\u{a0}"]
 const endings: List<Text> = ["\n", "\r\n", "\u{a0}\n\n", ", ", " ", "\u{b}", "\u{2028}"]
 const remarks: List<Text> = ["", "Rotary", "\"an old", "friend\""]
 
 test "a list gives just the people on it, or else is refused for a slip" (
-  people: ShortList,
+  people: SloppyList,
   is_typed: Bool,
 ) {
   var text = "", has_slip = false
@@ -82,14 +86,17 @@ test "a list gives just the people on it, or else is refused for a slip" (
     }
   }
 
-  found = read_lines(text) catch _ {
+  found = read_paste(text) catch _ {
     expect has_slip
     return
   }
 
-  expect found.map(it => "{it.name} {it.hoped}")
+  expect found.prospects.map(it => "{it.name} {it.hoped}")
     == List.filled_by(people.size, i => "Class of {i} {people[i].hoped}")
 }
+
+// ## Lists that have no slip
+// These are laid out as they should be, and what's in the cells varies, so each has to be accepted.
 
 // What a spreadsheet, or code that reads one, might take for more than text.
 const pieces: List<Text> = [
@@ -103,9 +110,15 @@ fn text_of(cell: Cell) -> Text { cell.map(i => pieces[i % pieces.size]).join("")
 
 type FurtherCells = List<Cell> where it.size <= 3
 
-data Given { name: Cell, hoped: money.Amount, is_typed: Bool, third: Cell, further: FurtherCells }
+data WellFormedLine {
+  name: Cell,
+  hoped: money.Amount,
+  is_typed: Bool,
+  third: Cell,
+  further: FurtherCells,
+}
 
-type GivenList = List<Given> where it.size <= 4
+type WellFormedList = List<WellFormedLine> where it.size <= 4
 
 // A spreadsheet has to quote a cell that has a line break or starts with a quotation mark.
 fn as_copied(cell: Str, quotes_all: Bool) -> Text {
@@ -114,12 +127,12 @@ fn as_copied(cell: Str, quotes_all: Bool) -> Text {
 }
 
 test "what's saved is each name, amount and third cell as it was given, and nothing else" (
-  people: GivenList,
+  people: WellFormedList,
   quotes_all: Bool,
 ) {
   var lines = "", expected = List<Details>()
   for i, person in people {
-    Given { hoped, is_typed, .. } = person
+    WellFormedLine { hoped, is_typed, .. } = person
     name: Text = "{text_of(person.name).replace("\n", " ")}Fund {i}"
     if is_typed {
       lines.add("{name} {money.dollars(hoped)}\n")
@@ -138,6 +151,8 @@ test "what's saved is each name, amount and third cell as it was given, and noth
   expect outcome.has_left_out
     == people.any(it => not it.is_typed and it.further.any(cell => text_of(cell) != ""))
 }
+
+// ## On the page
 
 test "a pasted list is added whole or not at all, and leaves listed names as they were"
     with scenarios, test_tabs {

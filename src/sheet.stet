@@ -8,15 +8,21 @@ data Cell { written: Text, unquoted: Text? }
 // A blank line is a row with one empty cell.
 pub fn read(text: Str) -> List<List<Text>> {
   rows = split_rows(text)
-
-  // A spreadsheet that leaves a quotation mark bare doesn't quote a cell for no reason.
-  is_sparing =
-    rows.any(row => row.size > 1 and row.any(it => it.unquoted is none and it.written.has('"')))
+  is_sparing = seems_to_quote_sparingly(rows)
   rows.map(row => row.map(cell => match cell.unquoted {
     some(unquoted) if not is_sparing or unquoted.bytes.find_in(needs_quoting) is not none =>
       unquoted
     else => cell.written
   }))
+}
+
+// The cell `"old friend"` can be read two ways. Its marks may be the spreadsheet's quoting, or part
+// of what was typed there, and the cell can't show which. So this guesses from the whole paste. If
+// any cell has a bare quotation mark, as in `Al "B"`, the spreadsheet is taken for one that quotes
+// only where it has to, and the marks around a cell that didn't need them are kept. A typed line,
+// which has one cell, says nothing about the spreadsheet.
+fn seems_to_quote_sparingly(rows: [List<Cell>]) -> Bool {
+  rows.any(row => row.size > 1 and row.any(it => it.unquoted is none and it.written.has('"')))
 }
 
 const needs_quoting = ascii_set("\t\n\"")
