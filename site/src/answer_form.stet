@@ -1,7 +1,6 @@
 // Recording what a prospect said.
 import calls
 import editing { Draft }
-import form_state
 import widgets/toasts
 import ../../share/gift_table { GiftTable, amount_reached }
 import ../../share/money { Amount, dollars }
@@ -71,47 +70,41 @@ view AnswerDialog(ask: Ask, levels: GiftTable, on.save: Stage, on.close) {
   }
 
   <FormDialog
-    has_entry={@status != first_choice(@opened_on) or form_state.is_dirty("answer")}
-    aria-label="Answer"
+    id="answer"
+    label="Answer"
+    submit_label="Save"
+    has_other_entry={@status != first_choice(@opened_on)}
+    edits={edit @amount}
+    key={ask.id}
+    on.submit={if @status is :pledged { await save(form) } else { await save(none) }}
     on.close={on.close()}
   >
-    <form
-      id="answer"
-      edits={edit @amount}
-      key={ask.id}
-      on.submit={if @status is :pledged { await save(form) } else { await save(none) }}
-    >
-      <hgroup>
-        <h2>"What did {ask.name} say?"</h2> <p>
-          "We hoped for {dollars(ask.hoped)}. {on_record(ask.stage)}"
-        </p>
-      </hgroup>
-      <fieldset aria-label="Their answer">
-        for choice in choices key choice {
-          <label>
-            <input
-              type="radio"
-              name="status"
-              checked={@status == choice}
-              on.change={@status = choice}
-            />
-            {wording(choice)}
-          </label>
-        }
-      </fieldset>
-      if @status is :pledged {
-        <div>
-          <MoneyField label="Amount pledged" value={edit @amount} autofocus/>
-          <small class="muted hint" role="status">
-            {@amount.value().map(it => effect_of(it, ask, levels)) else ""}
-          </small>
-        </div>
+    <hgroup>
+      <h2>"What did {ask.name} say?"</h2> <p>
+        "We hoped for {dollars(ask.hoped)}. {on_record(ask.stage)}"
+      </p>
+    </hgroup>
+    <fieldset aria-label="Their answer">
+      for choice in choices key choice {
+        <label>
+          <input
+            type="radio"
+            name="status"
+            checked={@status == choice}
+            on.change={@status = choice}
+          />
+          {wording(choice)}
+        </label>
       }
-      <footer>
-        <button type="button" on.click={on.close()}>"Cancel"</button>
-        <button class="primary">"Save"</button>
-      </footer>
-    </form>
+    </fieldset>
+    if @status is :pledged {
+      <div>
+        <MoneyField label="Amount pledged" value={edit @amount} autofocus/>
+        <small class="muted hint" role="status">
+          {@amount.value().map(it => effect_of(it, ask, levels)) else ""}
+        </small>
+      </div>
+    }
   </FormDialog>
 }
 

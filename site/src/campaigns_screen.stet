@@ -1,5 +1,4 @@
 // The first screen, which lists the board's campaigns.
-import form_state
 import icons { Icon }
 import router
 import ../../share/money { dollars }
@@ -61,28 +60,21 @@ view CampaignCard(campaign: Overview) {
 
 view StartDialog(on.close) {
   <FormDialog
-    has_entry={form_state.is_dirty("new-campaign")}
-    aria-label="New campaign"
+    id="new-campaign"
+    label="New campaign"
+    submit_label="Start"
+    on.submit={
+      id = await Server.campaigns.start(form)
+      router.push("/campaigns/{id}/plan")
+    }
     on.close={on.close()}
   >
-    <form
-      id="new-campaign"
-      on.submit={
-        id = await Server.campaigns.start(form)
-        router.push("/campaigns/{id}/plan")
-      }
-    >
-      <h2>"New campaign"</h2>
-      <Field label="Campaign name" name="name" required autocomplete="off"/>
-      <div class="fields">
-        <MoneyField label="Goal" name="goal"/>
-        <Field label="Ends on (optional)" name="ends_on" type="date"/>
-      </div>
-      <p class="muted">"We'll suggest a gift table for that goal, which you can change next."</p>
-      <footer>
-        <button type="button" on.click={on.close()}>"Cancel"</button>
-        <button class="primary">"Start"</button>
-      </footer>
-    </form>
+    <h2>"New campaign"</h2>
+    <Field label="Campaign name" name="name" required autocomplete="off"/>
+    <div class="fields">
+      <MoneyField label="Goal" name="goal"/>
+      <Field label="Ends on (optional)" name="ends_on" type="date"/>
+    </div>
+    <p class="muted">"We'll suggest a gift table for that goal, which you can change next."</p>
   </FormDialog>
 }

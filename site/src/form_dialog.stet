@@ -1,10 +1,24 @@
-// A dialog around a form.
+// A dialog that holds a form.
+import form_state
 import widgets/dialog
 
-// Escape or a click outside may be a slip, so this asks first if the form has anything to lose.
-pub view FormDialog(has_entry: Bool, on.close, children: view(), ...dialog) {
+// `children` are the form's heading and fields, and any other attribute or handler is the form's
+// too. `has_other_entry` is for a control that the form's draft doesn't hold, which `is_dirty`
+// can't see.
+pub view FormDialog(
+  id: Literal,
+  label: Str,
+  submit_label: Str,
+  has_other_entry: Bool = false,
+  on.close,
+  children: view(),
+  ...form,
+) {
+  live has_entry = form_state.is_dirty(id) or has_other_entry
+
+  // Escape or a click outside may be a slip, so this asks first if the form has anything to lose.
   fn dismiss() {
-    if not has_entry
+    if not @has_entry
         or await dialog.confirm(
           "Discard what you've entered?",
           accept: "Discard",
@@ -15,5 +29,13 @@ pub view FormDialog(has_entry: Bool, on.close, children: view(), ...dialog) {
     }
   }
 
-  <dialog.Dialog on.close={await dismiss()} ...>children()</dialog.Dialog>
+  <dialog.Dialog aria-label={label} on.close={await dismiss()}>
+    <form id={id} ...>
+      children()
+      <footer>
+        <button type="button" on.click={on.close()}>"Cancel"</button>
+        <button class="primary">{submit_label}</button>
+      </footer>
+    </form>
+  </dialog.Dialog>
 }

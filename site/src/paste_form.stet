@@ -1,42 +1,34 @@
 // The dialog that adds many prospects at once.
-import form_state
 import widgets/toasts
 import ../../src/pasting { Outcome }
 import ./form_dialog { FormDialog }
 
 pub view PasteDialog(campaign_id: Text, on.close) {
   <FormDialog
-    has_entry={form_state.is_dirty("many-prospects")}
-    aria-label="Many prospects"
+    id="many-prospects"
+    label="Many prospects"
+    submit_label="Add them"
+    on.submit={
+      outcome = await Server.pasting.add_all(campaign_id, form)
+      report(outcome)
+      on.close()
+    }
     on.close={on.close()}
   >
-    <form
-      id="many-prospects"
-      on.submit={
-        outcome = await Server.pasting.add_all(campaign_id, form)
-        report(outcome)
-        on.close()
-      }
-    >
-      <h2>"Many prospects at once"</h2>
-      <p class="muted">
-        "Type a name and the amount you hope for on each line. Or copy them from a spreadsheet, with a third column for how you know them if you like."
-      </p>
-      <div>
-        <textarea
-          name="lines"
-          aria-label="Names and amounts"
-          style.min-height="12rem"
-          style.max-height="40vh"
-          placeholder="Eleanor Ashworth $25,000\nMillbrook Hardware $2,500"
-          required
-        ></textarea>
-      </div>
-      <footer>
-        <button type="button" on.click={on.close()}>"Cancel"</button>
-        <button class="primary">"Add them"</button>
-      </footer>
-    </form>
+    <h2>"Many prospects at once"</h2>
+    <p class="muted">
+      "Type a name and the amount you hope for on each line. Or copy them from a spreadsheet, with a third column for how you know them if you like."
+    </p>
+    <div>
+      <textarea
+        name="lines"
+        aria-label="Names and amounts"
+        style.min-height="12rem"
+        style.max-height="40vh"
+        placeholder="Eleanor Ashworth $25,000\nMillbrook Hardware $2,500"
+        required
+      ></textarea>
+    </div>
   </FormDialog>
 }
 

@@ -1,6 +1,5 @@
 // The dialogs that add a prospect and edit one.
 import editing { Draft }
-import form_state
 import widgets/toasts
 import ../../share/gift_table
 import ../../share/money { Amount, dollars }
@@ -12,33 +11,27 @@ import ./layout { Field, MoneyField }
 pub view AddProspectDialog(campaign: Overview, hoped: Amount? = none, on.close) {
   var draft =
     Draft<Details>.blank().preset((edit new) => if hoped is some(amount) { new.hoped.set(amount) })
-  var will_ask = false  // This isn't in the draft, so `is_dirty` doesn't see it.
+  var will_ask = false
 
   <FormDialog
-    has_entry={form_state.is_dirty("new-prospect") or @will_ask}
-    aria-label="New prospect"
+    id="new-prospect"
+    label="New prospect"
+    submit_label="Add"
+    has_other_entry={@will_ask}
+    edits={edit @draft}
+    key={campaign.id}
+    on.submit={
+      _ = await Server.prospects.add(campaign.id, form)
+      toasts.show("{@draft.name.text()} is on the list.", kind: :success)
+      on.close()
+    }
     on.close={on.close()}
   >
-    <form
-      id="new-prospect"
-      edits={edit @draft}
-      key={campaign.id}
-      on.submit={
-        _ = await Server.prospects.add(campaign.id, form)
-        toasts.show("{@draft.name.text()} is on the list.", kind: :success)
-        on.close()
-      }
-    >
-      <h2>"New prospect"</h2>
-      <DetailsFields campaign={campaign} details={edit @draft}/>
-      <label>
-        <input type="checkbox" name="will_ask" checked={edit @will_ask}/> "I'll ask them myself"
-      </label>
-      <footer>
-        <button type="button" on.click={on.close()}>"Cancel"</button>
-        <button class="primary">"Add"</button>
-      </footer>
-    </form>
+    <h2>"New prospect"</h2>
+    <DetailsFields campaign={campaign} details={edit @draft}/>
+    <label>
+      <input type="checkbox" name="will_ask" checked={edit @will_ask}/> "I'll ask them myself"
+    </label>
   </FormDialog>
 }
 
@@ -46,26 +39,19 @@ pub view EditProspectDialog(campaign: Overview, prospect: Listed, on.close) {
   var draft = Draft.of(prospect.details)
 
   <FormDialog
-    has_entry={form_state.is_dirty("edit-prospect")}
-    aria-label="Edit prospect"
+    id="edit-prospect"
+    label="Edit prospect"
+    submit_label="Save"
+    edits={edit @draft}
+    key={prospect.ask.id}
+    on.submit={
+      await Server.prospects.update(prospect.ask.id, form)
+      on.close()
+    }
     on.close={on.close()}
   >
-    <form
-      id="edit-prospect"
-      edits={edit @draft}
-      key={prospect.ask.id}
-      on.submit={
-        await Server.prospects.update(prospect.ask.id, form)
-        on.close()
-      }
-    >
-      <h2>"Edit prospect"</h2>
-      <DetailsFields campaign={campaign} details={edit @draft}/>
-      <footer>
-        <button type="button" on.click={on.close()}>"Cancel"</button>
-        <button class="primary">"Save"</button>
-      </footer>
-    </form>
+    <h2>"Edit prospect"</h2>
+    <DetailsFields campaign={campaign} details={edit @draft}/>
   </FormDialog>
 }
 
