@@ -131,33 +131,6 @@ view PlanForm(campaign_id: Text, plan: Plan) {
   </form>
 }
 
-// Shows commas in any amount that wasn't just typed here, such as a suggested one or another
-// chair's.
-view AmountInput(edit amount: Draft<Amount>, ...input) {
-  var typed: Text = ""
-
-  task add_commas {
-    restart on @amount.text()
-
-    if @amount.text() == @typed { return }
-    @typed = ""
-    show_commas(edit @amount)
-  }
-
-  <MoneyInput value={edit @amount} on.input={@typed = @amount.text()} .../>
-}
-
-fn show_all_commas(edit draft: Draft<Plan>) {
-  show_commas(edit draft.goal)
-  for edit level in draft.levels { show_commas(edit level.amount) }
-}
-
-// This keeps the field's value, so it's no unsaved change.
-fn show_commas(edit field: Draft<Amount>) {
-  amount = field.value() else return
-  editing.enter(edit field, "{amount}", shown: amount.with_commas())
-}
-
 fn new_level_id() -> Int { Random.below(1 << 50) }
 
 view LevelRow(number: Int, edit level: Draft<Level>, is_only: Bool, may_mark: Bool, on.remove) {
@@ -227,4 +200,36 @@ view Verdict(levels: List<Level>, goal: Int) {
       "which is just the goal."
     }
   </p>
+}
+
+// ## Commas
+// It takes two things to add them. `AmountInput` acts when its text changes, unless that was typed.
+// `show_all_commas` covers the two times with no such change. One is when the form opens, and
+// starts its draft from the preset. The other is after a save, when an amount still reads as it was
+// typed.
+
+// Adds commas to an amount that wasn't typed here, such as a suggested one or another chair's.
+view AmountInput(edit amount: Draft<Amount>, ...input) {
+  var typed: Text = ""
+
+  task add_commas {
+    restart on @amount.text()
+
+    if @amount.text() == @typed { return }
+    @typed = ""
+    show_commas(edit @amount)
+  }
+
+  <MoneyInput value={edit @amount} on.input={@typed = @amount.text()} .../>
+}
+
+fn show_all_commas(edit draft: Draft<Plan>) {
+  show_commas(edit draft.goal)
+  for edit level in draft.levels { show_commas(edit level.amount) }
+}
+
+// This keeps the field's value, so it's no unsaved change.
+fn show_commas(edit field: Draft<Amount>) {
+  amount = field.value() else return
+  editing.enter(edit field, "{amount}", shown: amount.with_commas())
 }

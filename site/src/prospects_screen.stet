@@ -6,7 +6,7 @@ import icons { Icon }
 import locale
 import extra/data_table { Column, FilterOption, Query }
 import ../../share/gift_table { Level }
-import ../../share/money { dollars }
+import ../../share/money { Amount, dollars }
 import ../../share/no_asker { nobody }
 import ../../share/stage { Status }
 import ../../src/activity { Dated }
@@ -18,7 +18,7 @@ import ./paste_form { PasteDialog }
 import ./prospect_forms { AddProspectDialog }
 import ./prospect_parts { StatusBadge, TakeOnButton }
 
-// A prospect, flattened into the values that the table goes by. `level` is 0 under the lowest one.
+// A prospect, flattened into the values that the table goes by. `level` is a `level_key`.
 data Row {
   id: Text,
   name: Text,
@@ -39,7 +39,7 @@ fn Row.new(dated: Dated) -> Row {
     id: ask.id,
     name: ask.name,
     connection: details.connection,
-    level: level else 0,
+    level: level_key(level),
     hoped: ask.hoped,
     pledged: ask.stage.pledge(),
     status: ask.stage.status(),
@@ -48,13 +48,18 @@ fn Row.new(dated: Dated) -> Row {
   }
 }
 
-fn level_label(amount: Int) -> Text {
-  if amount == 0 { "No level" } else { dollars(amount) }
-}
+// The table sorts and filters levels by a number. No level is 0, which comes under them all and
+// isn't an Amount.
+fn level_key(level: Amount?) -> Int { level else 0 }
+
+fn Row.level_reached(self) -> Amount? { Amount.of(@level) }
+
+fn level_label(level: Amount?) -> Text { level.map(it => dollars(it)) else "No level" }
 
 fn columns_for(levels: [Level]) -> List<Column> {
-  amounts: List<Int> = levels.map(level => Int(level.amount)) + [0]
-  level_options = amounts.map(it => FilterOption { value: "{it}", label: level_label(it) })
+  choices: List<Amount?> = levels.map(level => some(level.amount)) + [none]
+  level_options =
+    choices.map(it => FilterOption { value: "{level_key(it)}", label: level_label(it) })
   status_options = Status.all.map(it => FilterOption { value: it.name, label: it.label })
   [
     data_table.column("name", "Name", cell_class: "wrap", also_shows: ["connection"]),
@@ -125,16 +130,17 @@ view ProspectsScreen(
     view cell(row, field) {
       match field {
         "name" => <NameCell campaign_id={campaign_id} row={row}/>
-        "level" => <span class="muted">{level_label(row.level)}</span>
+        "level" => <span class="muted">{level_label(row.level_reached())}</span>
         "hoped" => "{dollars(row.hoped)}"
         "pledged" => if row.pledged is some(amount) { <strong>{dollars(amount)}</strong> }
         "status" => <StatusBadge status={row.status}/>
-        "last_activity" => if row.last_activity is some(at) { "{locale.date(local_day(at))}" }
-        else => if @by_id.get(row.id) is some(prospect) and prospect.allowed.has(:take_on) {
+        "asker" => if @by_id.get(row.id) is some(prospect) and prospect.allowed.has(:take_on) {
           <TakeOnButton prospect={prospect} class="small"/>
         } else {
           "{row.asker}"
         }
+        "last_activity" => if row.last_activity is some(at) { "{locale.date(local_day(at))}" }
+        else => "{@table.cell_text(row, field)}"
       }
     }
   </data_table.DataTable>
@@ -160,7 +166,7 @@ fn download(rows: [Row]) {
   ])
   for row in rows {
     pledge = row.pledged.map(amount => "{amount}") else ""
-    level = if row.level == 0 { "" } else { "{row.level}" }
+    level = row.level_reached().map(amount => "{amount}") else ""
     sheet.write_row([
       row.name,
       "{row.hoped}",
