@@ -45,7 +45,7 @@ pub fn verdict(
 
 // ## Removing a prospect
 
-fn why_not_remove(
+pub fn why_not_remove(
   db: State,
   user_id: Str,
   is_chair: Bool,

@@ -9,7 +9,7 @@ import ./board
 import ./campaigns
 import ./history
 import ./notes
-import ./permissions { Action, Refusal }
+import ./permissions { Refusal }
 import ./prospects
 import ./roles { Role }
 import ./state { Campaign, Note, State }
@@ -90,13 +90,9 @@ pub fn hidden_note_changes_no_reply(
 
   // Whether a member may remove a prospect depends on the notes, but only on those they may read.
   prove every id: Text {
-    every campaign: Campaign {
-      if db.prospects.row(id) is some(saved) {
-        every action: Action {
-          permissions.verdict(action, db, user, campaign, id, saved)
-            == permissions.verdict(action, old db, user, campaign, id, saved)
-        }
-      }
+    if db.prospects.row(id) is some(saved) {
+      permissions.why_not_remove(db, user.id, roles.is_chair(user), id, saved)
+        == permissions.why_not_remove(old db, user.id, roles.is_chair(user), id, saved)
     }
   }
 
